@@ -1,0 +1,23 @@
+// Why the package refuses an input.
+
+// A case that holds an Int gives the position of the event or interval at fault, counted from 0.
+pub type Problem =
+  | empty_recording
+  | recording_too_long
+  | bad_tick_rate
+  | time_outside_recording(Int)
+  | time_out_of_order(Int)
+  | bad_interval(Int)
+
+pub Problem is Shown {
+  fn text(self) -> Text {
+    match self {
+      :empty_recording => "the recording covers no time"
+      :recording_too_long => "the recording has more ticks or events than an Int can hold"
+      :bad_tick_rate => "ticks_per_second has to be from 1e-30 to 1e30"
+      :time_outside_recording(at) => "event {at} is before the recording's start or after its end"
+      :time_out_of_order(at) => "event {at} is earlier than the one before it"
+      :bad_interval(at) => "interval {at} needs a count of 0 or more, and 1e-30 to 1e30 seconds"
+    }
+  }
+}

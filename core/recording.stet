@@ -1,0 +1,133 @@
+// What a counter recorded, and the exact count in each of its latest stretches.
+
+import ./problem { Problem }
+
+// How many events the counter reported over some seconds of ordinary clock time.
+pub data Interval { count: Int, seconds: F64 }
+
+// The latest part of a recording. Its length is in ticks for event times, and otherwise in
+// intervals.
+pub data Window { length: Int, count: Int, seconds: F64 }
+
+pub type Recording { events: Events }
+
+type Events = timed(Times) | counted(Counts)
+
+type Times { ticks: List<Int>, start: Int, end: Int, ticks_per_second: F64 }
+  claim 0 < @end - @start <= Int.max_value()
+  claim @ticks.is_sorted()
+  claim every tick in @ticks { @start <= tick <= @end }
+
+type Counts { intervals: List<Interval> }
+  claim @intervals.size > 0
+
+// The limits keep every rate, and the product of any two, well inside the range of an F64.
+pub fn is_usable_scale(number: F64) -> Bool { 1e-30 <= number <= 1e30 }
+
+pub fn Interval.is_valid(self) -> Bool { @count >= 0 and is_usable_scale(@seconds) }
+
+// The events per second that the counter reported.
+pub fn Window.observed_rate(self) -> F64 { F64(@count) / @seconds }
+
+// Takes the time of each event, oldest first, from a counter that was watched from start to end.
+// All three are in ticks of the caller's clock, so that short gaps stay exact in a long recording.
+pub fn Recording.of_times(
+  take times: List<Int>,
+  start: Int,
+  end: Int,
+  ticks_per_second: F64,
+) -> Recording fails Problem {
+  claim succeeds
+    == (0 < end - start <= Int.max_value()
+      and is_usable_scale(ticks_per_second)
+      and (old times).is_sorted()
+      and (old times).all(time => start <= time <= end))
+  claim if succeeds {
+    every length: Int {
+      result.count_in_last(length) == (old times).count(time => time >= end - length)
+    }
+  }
+
+  if end <= start { fail :empty_recording }
+  if end.checked_sub(start) is none { fail :recording_too_long }
+  if not is_usable_scale(ticks_per_second) { fail :bad_tick_rate }
+  for at, time in times {
+    if not (start <= time <= end) { fail :time_outside_recording(at) }
+    if at > 0 and time < times[at - 1] { fail :time_out_of_order(at) }
+  }
+
+  Recording { events: :timed(Times { ticks: times, start, end, ticks_per_second }) }
+}
+
+// Takes intervals that follow one another, oldest first. Their lengths may differ.
+pub fn Recording.of_intervals(take intervals: List<Interval>) -> Recording fails Problem {
+  claim if succeeds {
+    every length in 1..=(old intervals).size {
+      result.count_in_last(length) == total_of_last(old intervals, length)
+    }
+  }
+
+  if intervals.is_empty() { fail :empty_recording }
+  var total = 0
+  for at, interval in intervals {
+    if not interval.is_valid() { fail :bad_interval(at) }
+    total = total.checked_add(interval.count) else fail :recording_too_long
+  }
+
+  Recording { events: :counted(Counts { intervals }) }
+}
+
+// Takes the counts of equally long intervals that follow one another, oldest first.
+pub fn Recording.of_counts(counts: [Int], seconds_each: F64) -> Recording fails Problem {
+  Recording.of_intervals(counts.map(count => Interval { count, seconds: seconds_each }))
+}
+
+// The length of the whole recording, in ticks or in intervals.
+pub fn Recording.length(self) -> Int {
+  claim result >= 1
+
+  match @events {
+    :timed(times) => times.end - times.start
+    :counted(counts) => counts.intervals.size
+  }
+}
+
+// The last `length` ticks or intervals.
+pub fn Recording.latest(self, length: Int) -> Window {
+  require 1 <= length <= @length()
+  claim result.length == length and result.count == @count_in_last(length)
+
+  match @events {
+    :timed(times) => {
+      earlier = times.ticks.partition_point(tick => tick < times.end - length)
+      Window {
+        length,
+        count: times.ticks.size - earlier,
+        seconds: F64(length) / times.ticks_per_second,
+      }
+    }
+    :counted(counts) => {
+      intervals = counts.intervals.last_items(length)
+      Window {
+        length,
+        count: intervals.sum(each => each.count),
+        seconds: intervals.sum(each => each.seconds),
+      }
+    }
+  }
+}
+
+pub spec fn Recording.count_in_last(self, length: Int) -> Int {
+  match @events {
+    :timed(times) => times.ticks.count(tick => tick >= times.end - length)
+    :counted(counts) => total_of_last(counts.intervals, length)
+  }
+}
+
+pub spec fn total_of_last(intervals: [Interval], length: Int) -> Int {
+  if 0 <= length <= intervals.size {
+    intervals[intervals.size - length..].sum(each => each.count)
+  } else {
+    0
+  }
+}

@@ -8,6 +8,7 @@ pub type Problem =
   | time_outside_recording(Int)
   | time_out_of_order(Int)
   | bad_interval(Int)
+  | bad_confidence
 
 pub Problem is Shown {
   fn text(self) -> Text {
@@ -18,6 +19,7 @@ pub Problem is Shown {
       :time_outside_recording(at) => "event {at} is before the recording's start or after its end"
       :time_out_of_order(at) => "event {at} is earlier than the one before it"
       :bad_interval(at) => "interval {at} needs a count of 0 or more, and 1e-30 to 1e30 seconds"
+      :bad_confidence => "confidence has to be from 0.5 to 0.9999"
     }
   }
 }

@@ -1,0 +1,65 @@
+// Numbers that are known only to within a range, and the range that a count of random events has.
+
+import ./problem { Problem }
+import ./search { bisect }
+
+// The best value of a quantity, and the range that holds its true value at the requested
+// confidence. The range is seldom symmetric.
+pub data Uncertain { value: F64, low: F64, high: F64 }
+
+// The distance to the farther end of the range, which is the figure to write after a ±.
+pub fn Uncertain.uncertainty(self) -> F64 { max(@value - @low, @high - @value) }
+
+// Whether the value is positive, and the whole range is within this fraction of it.
+pub fn Uncertain.is_within(self, fraction: F64) -> Bool {
+  @value > 0.0 and @uncertainty() <= fraction * @value
+}
+
+// `tail` is the chance of missing on each side, and `sigmas` is where a normal curve has that tail.
+pub type Confidence { pub readonly tail: F64, pub readonly sigmas: F64 }
+
+// Outside these limits, `approximate_mean` and the allowance for a window's edges lose accuracy.
+pub fn Confidence.new(level: F64) -> Confidence fails Problem {
+  if not (0.5 <= level <= 0.9999) { fail :bad_confidence }
+  sigmas = bisect(0.0, 10.0, z => (z * F64.sqrt(0.5)).erf() < level)
+  Confidence { tail: (1.0 - level) / 2.0, sigmas }
+}
+
+// From this count on, the approximate limits are within 0.1% of the exact ones.
+const large_count = 100
+
+// The means of a Poisson distribution that could have given this count (Garwood's limits). Unlike
+// the count ± its square root, they hold for a few events, or none.
+pub fn Confidence.poisson_mean(self, count: Int) -> Uncertain {
+  require count >= 0
+
+  value = F64(count)
+  if count >= large_count {
+    return Uncertain {
+      value,
+      low: approximate_mean(value, -@sigmas),
+      high: approximate_mean(value + 1.0, @sigmas),
+    }
+  }
+
+  Uncertain {
+    value,
+    low: bisect(0.0, value, mean => chance_of_fewer(count, mean) > 1.0 - @tail),
+    high: bisect(value, 2.0 * value + 40.0, mean => chance_of_fewer(count + 1, mean) > @tail),
+  }
+}
+
+fn chance_of_fewer(count: Int, mean: F64) -> F64 {
+  var total = 0.0, term = (-mean).exp()
+  for seen in 0..count {
+    total += term
+    term *= mean / F64(seen + 1)
+  }
+
+  total
+}
+
+// Wilson and Hilferty's formula for a quantile of the gamma distribution.
+fn approximate_mean(shape: F64, sigmas: F64) -> F64 {
+  shape * (1.0 - 1.0 / (9.0 * shape) + sigmas / (3.0 * shape.sqrt())).powi(3)
+}

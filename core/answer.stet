@@ -1,0 +1,26 @@
+// What a reading says about the true rate.
+
+import ./uncertainty { Uncertain }
+
+// Every rate is in events per second.
+pub type Answer =
+  // One rate explains the reading.
+  | single(Uncertain)
+  // Two rates do, and the reading can't tell them apart. The lower comes first.
+  | either(Uncertain, Uncertain)
+  // Two rates do, but the higher has only a lower bound. A silent counter may be a jammed one.
+  | either_or_above(Uncertain, F64)
+  // The counter is near saturation, or may be, so the rate has only a lower bound.
+  | at_least(F64)
+
+// Whether any best value or lower bound in the answer is below this rate.
+pub spec fn Answer.goes_below(self, rate: F64) -> Bool {
+  match self {
+    :single(only) => only.value < rate
+    :either(lower, higher) => lower.value < rate or higher.value < rate
+    :either_or_above(lower, bound) => lower.value < rate or bound < rate
+    :at_least(bound) => bound < rate
+  }
+}
+
+pub spec fn Answer.has_two_rates(self) -> Bool { self is :either(_, _) | :either_or_above(_, _) }

@@ -1,0 +1,84 @@
+// Turns the count in one window into what can be said about the true rate.
+
+import ./answer { Answer }
+import ./blindness { Blindness, higher_rate, lower_rate, peak_load, variance_ratio }
+import ./recording { Window }
+import ./search { bisect }
+import ./uncertainty { Confidence, Uncertain }
+
+// `saturation` is the fraction of the peak load from which a reading is only a lower bound.
+pub data Correction {
+  blindness: Blindness,
+  blind_time: Uncertain,
+  confidence: Confidence,
+  saturation: F64,
+}
+
+// Each end of a rate's range pairs an end of the count's range with one of the blind time's. Adding
+// them in quadrature would be too narrow, since a blind time that a coarse clock has rounded can
+// sit at the very end of its range in every recording.
+pub fn Correction.true_rate(self, window: Window) -> Answer {
+  spec load = window.observed_rate() * @blind_time.value
+
+  claim not result.goes_below(window.observed_rate())
+  claim if load >= @saturation * peak_load(@blindness) { result is :at_least(_) }
+  claim result is :at_least(_)
+    or result.has_two_rates() == (@blindness is :prolonged and @blind_time.high != 0.0)
+
+  observed = @observed_range(window)
+  if @is_near_saturation(observed) { return :at_least(@lower_bound(observed)) }
+
+  lower = Uncertain {
+    value: lower_rate(@blindness, observed.value, @blind_time.value),
+    low: lower_rate(@blindness, observed.low, @blind_time.low),
+    high: lower_rate(@blindness, observed.high, @blind_time.high),
+  }
+
+  if @blindness is :fixed or @blind_time.high == 0.0 { return :single(lower) }
+
+  // The higher rate falls as the reading rises, so its ends are the other way around.
+  higher_from = higher_rate(observed.high, @blind_time.high)
+  if observed.low * @blind_time.low == 0.0 { return :either_or_above(lower, higher_from) }
+  :either(lower, Uncertain {
+    value: higher_rate(observed.value, @blind_time.value),
+    low: higher_from,
+    high: higher_rate(observed.low, @blind_time.low),
+  })
+}
+
+fn Correction.is_near_saturation(self, observed: Uncertain) -> Bool {
+  peak = peak_load(@blindness)
+  observed.value * @blind_time.value >= @saturation * peak
+    or observed.high * @blind_time.high >= peak
+}
+
+// Close to the peak, a slight error in the blind time would inflate the correction without limit.
+// So the bound goes no higher than the rate at which saturation begins, unless the reading does.
+fn Correction.lower_bound(self, observed: Uncertain) -> F64 {
+  onset = @saturation * peak_load(@blindness) / @blind_time.high
+  max(observed.value, lower_rate(@blindness, min(observed.low, onset), @blind_time.low))
+}
+
+// The rate that the counter would report in the long run.
+fn Correction.observed_range(self, window: Window) -> Uncertain {
+  claim identical(result.value, window.observed_rate())
+
+  poisson = @confidence.poisson_mean(window.count)
+  count = poisson.value
+  below = count - poisson.low
+  above = poisson.high - count
+  low = bisect(0.0, count, mean => count - mean > @scatter(below, mean / window.seconds))
+  high = bisect(count, poisson.high, mean => mean - count < @scatter(above, mean / window.seconds))
+  Uncertain {
+    value: window.observed_rate(),
+    low: low / window.seconds,
+    high: high / window.seconds,
+  }
+}
+
+// How far a count can stray from its mean at this observed rate, given how far a Poisson count can.
+// Even events as regular as a clock stray by one, by where the window's edges fall among them.
+fn Correction.scatter(self, poisson_scatter: F64, observed: F64) -> F64 {
+  randomness = variance_ratio(@blindness, observed * @blind_time.low).sqrt()
+  randomness * poisson_scatter + (1.0 - randomness)
+}

@@ -1,0 +1,69 @@
+const millisecond = Uncertain { value: 0.001, low: 0.001, high: 0.001 }
+
+fn correct(
+  blindness: Blindness,
+  count: Int,
+  seconds: F64,
+  blind_time: Uncertain = millisecond,
+) -> Answer {
+  correction = Correction { blindness, blind_time, confidence: Confidence(0.95), saturation: 0.9 }
+  correction.true_rate(Window { length: 1, count, seconds })
+}
+
+test "a fixed spell gives one rate, as precise as the same count over the live time" {
+  :single(rate) = correct(:fixed, 1_000_000, 2000.0) else panic("expected one rate")
+  expect rate.value == 1000.0
+  expect rate.low.is_near(1000.0 - 1.96, 0.01) and rate.high.is_near(1000.0 + 1.96, 0.01)
+}
+
+test "a prolonged spell gives both rates" {
+  :either(lower, higher) = correct(:prolonged, 30_000, 100.0) else panic("expected two rates")
+  expect lower.value.is_near(489.402, 0.001) and lower.low < lower.value < lower.high
+  expect higher.value.is_near(1781.337, 0.001) and higher.low < higher.value < higher.high
+}
+
+test "silence is a low rate, or a jam if spells are prolonged" {
+  expect correct(:fixed, 0, 10.0) is :single(rate)
+    and rate.value == 0.0
+    and rate.high.is_near(0.369, 0.001)
+  expect correct(:prolonged, 0, 10.0) is :either_or_above(quiet, jammed)
+    and quiet.value == 0.0
+    and jammed.is_near(10_230.0, 5.0)
+}
+
+test "a counter that's never blind has one rate, which is the observed one" {
+  zero = Uncertain { value: 0.0, low: 0.0, high: 0.0 }
+  expect correct(each(Blindness.all), 500, 2.0, zero) is :single(rate) and rate.value == 250.0
+}
+
+test "from nine tenths of the peak reading, the answer is a lower bound" {
+  expect correct(:fixed, 899_000, 1000.0) is :single(_)
+  expect correct(:fixed, 901_000, 1000.0) is :at_least(fixed) and fixed.is_near(9000.0, 1e-6)
+  expect correct(:prolonged, 331_000, 1000.0) is :either(_, _)
+  expect correct(:prolonged, 332_000, 1000.0) is :at_least(prolonged)
+    and prolonged.is_near(608.3, 0.1)
+}
+
+test "a reading too rough to rule saturation out is a lower bound" {
+  expect correct(:prolonged, 3, 0.01) == :at_least(300.0)
+  expect correct(:fixed, 600_000, 1000.0, Uncertain { ..millisecond, high: 0.002 }) is :at_least(_)
+}
+
+test "a reading at or past the peak is still a lower bound" {
+  expect correct(:fixed, each(1000, 1001), 1.0) is :at_least(bound) and bound.is_near(9000.0, 1e-6)
+  expect correct(each(Blindness.all), 50_000, 1.0) == :at_least(50_000.0)
+}
+
+test "a higher reading never lowers the least that the rate could be" {
+  blindness = each(Blindness.all)
+  var previous = 0.0
+  for count in 0..1200 {
+    least = match correct(blindness, count, 1.0) {
+      :single(rate) | :either(rate, _) | :either_or_above(rate, _) => rate.low
+      :at_least(bound) => bound
+    }
+
+    expect least >= previous
+    previous = least
+  }
+}

@@ -16,7 +16,7 @@ pub Problem is Shown {
       :empty_recording => "the recording covers no time"
       :recording_too_long => "the recording has more ticks or events than an Int can hold"
       :bad_tick_rate => "ticks_per_second has to be from 1e-30 to 1e30"
-      :time_outside_recording(at) => "event {at} is before the recording's start or after its end"
+      :time_outside_recording(at) => "event {at} isn't in the ticks start..end"
       :time_out_of_order(at) => "event {at} is earlier than the one before it"
       :bad_interval(at) => "interval {at} needs a count of 0 or more, and 1e-30 to 1e30 seconds"
       :bad_confidence => "confidence has to be from 0.5 to 0.9999"

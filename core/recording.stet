@@ -16,7 +16,7 @@ type Events = timed(Times) | counted(Counts)
 type Times { ticks: List<Int>, start: Int, end: Int, ticks_per_second: F64 }
   claim 0 < @end - @start <= Int.max_value()
   claim @ticks.is_sorted()
-  claim every tick in @ticks { @start <= tick <= @end }
+  claim every tick in @ticks { @start <= tick < @end }
 
 type Counts { intervals: List<Interval> }
   claim @intervals.size > 0
@@ -29,8 +29,9 @@ pub fn Interval.is_valid(self) -> Bool { @count >= 0 and is_usable_scale(@second
 // The events per second that the counter reported.
 pub fn Window.observed_rate(self) -> F64 { F64(@count) / @seconds }
 
-// Takes the time of each event, oldest first, from a counter that was watched from start to end.
-// All three are in ticks of the caller's clock, so that short gaps stay exact in a long recording.
+// Takes the time of each event, oldest first, from a counter that was watched for the ticks
+// `start..end`. So `end` is the first tick that wasn't watched, and no event can be on it. Times
+// are whole ticks of the caller's clock, so that short gaps stay exact in a long recording.
 pub fn Recording.of_times(
   take times: List<Int>,
   start: Int,
@@ -41,7 +42,7 @@ pub fn Recording.of_times(
     == (0 < end - start <= Int.max_value()
       and is_usable_scale(ticks_per_second)
       and (old times).is_sorted()
-      and (old times).all(time => start <= time <= end))
+      and (old times).all(time => start <= time < end))
   claim if succeeds {
     every length: Int {
       result.count_in_last(length) == (old times).count(time => time >= end - length)
@@ -52,7 +53,7 @@ pub fn Recording.of_times(
   if end.checked_sub(start) is none { fail :recording_too_long }
   if not is_usable_scale(ticks_per_second) { fail :bad_tick_rate }
   for at, time in times {
-    if not (start <= time <= end) { fail :time_outside_recording(at) }
+    if not (start <= time < end) { fail :time_outside_recording(at) }
     if at > 0 and time < times[at - 1] { fail :time_out_of_order(at) }
   }
 

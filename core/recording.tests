@@ -1,5 +1,5 @@
 test "a window holds the events from its first tick on, ties included" {
-  recording = Recording.of_times([-10, 3, 3, 8, 10], -10, 10, 2.0)
+  recording = Recording.of_times([-10, 3, 3, 8, 9], -10, 10, 2.0)
   expect recording.latest(1) == Window { length: 1, count: 1, seconds: 0.5 }
   expect recording.latest(6).count == 2
   expect recording.latest(7).count == 4
@@ -27,7 +27,7 @@ test "bad event times are refused" {
   expect Recording.of_times([], -1, Int.max_value(), 1.0) fails :recording_too_long
   expect Recording.of_times([1, 3, 2], 0, 5, 1.0) fails :time_out_of_order(2)
   expect Recording.of_times([-1], 0, 5, 1.0) fails :time_outside_recording(0)
-  expect Recording.of_times([1, 6], 0, 5, 1.0) fails :time_outside_recording(1)
+  expect Recording.of_times([1, each(5, 6)], 0, 5, 1.0) fails :time_outside_recording(1)
 }
 
 test "bad counts are refused" {

@@ -1,11 +1,80 @@
 // Estimates the true rate of random events from a counter that goes blind after each one.
+//
+// Make a Recording from event times or interval counts, and pass it to `estimate`.
 
 pub module
 
+import ./core/answer
+import ./core/averaging { choose_window }
+import ./core/blindness
+import ./core/correction { Correction }
 import ./core/problem
 import ./core/recording as recordings
+import ./core/uncertainty { Confidence }
 
+pub type Answer = answer.Answer
+pub type Averaging = averaging.Averaging
+pub type Blindness = blindness.Blindness
 pub type Interval = recordings.Interval
 pub type Problem = problem.Problem
 pub type Recording = recordings.Recording
+pub type Stated = uncertainty.Stated
+pub type Uncertain = uncertainty.Uncertain
 pub type Window = recordings.Window
+
+pub data Counter {
+  // Whether a missed event prolongs the blind spell.
+  blindness: Blindness,
+  // In seconds.
+  blind_time: Stated,
+}
+
+pub data Options {
+  // How often a range should hold the true rate. For one standard error, use 0.6827.
+  confidence: F64 = 0.95,
+  // From this fraction of the counter's highest possible reading, the answer is a lower bound.
+  saturation: F64 = 0.9,
+}
+
+pub data Estimate {
+  // The true rate, in events per second.
+  rate: Answer,
+  // The stretch that was averaged, with its raw count.
+  window: Window,
+  averaging: Averaging,
+}
+
+// Estimates the rate at the end of a recording, averaging back only as far as `precision` needs. A
+// precision of 0.05 asks for a range that's within 5% of the rate on each side.
+pub fn estimate(
+  recording: Recording,
+  counter: Counter,
+  precision: F64,
+  options: Options = Options {},
+) -> Estimate fails Problem {
+  // The raw count is exact.
+  claim if succeeds {
+    1 <= result.window.length <= recording.length()
+      and result.window.count == recording.count_in_last(result.window.length)
+  }
+
+  // Correcting never lowers the rate.
+  claim if succeeds { not result.rate.goes_below(result.window.observed_rate()) }
+
+  // Precision is reported only where it was reached.
+  claim if succeeds and result.averaging is :precise { result.rate.is_within(precision) }
+
+  if not (0.0 < precision < 1.0) { fail :bad_precision }
+  if not (0.001 <= options.saturation <= 0.999) { fail :bad_saturation }
+  if not counter.blind_time.is_valid() { fail :bad_blind_time }
+  confidence = Confidence(options.confidence)
+  model = Correction {
+    blindness: counter.blindness,
+    blind_time: confidence.range_of(counter.blind_time),
+    confidence,
+    saturation: options.saturation,
+  }
+
+  (window, outcome) = choose_window(recording, each => model.true_rate(each).is_within(precision))
+  Estimate { rate: model.true_rate(window), window, averaging: outcome }
+}

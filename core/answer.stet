@@ -24,3 +24,11 @@ pub spec fn Answer.goes_below(self, rate: F64) -> Bool {
 }
 
 pub spec fn Answer.has_two_rates(self) -> Bool { self is :either(_, _) | :either_or_above(_, _) }
+
+// Whether the only rate, or the lower of two, is known to within this fraction of itself.
+pub fn Answer.is_within(self, precision: F64) -> Bool {
+  match self {
+    :single(rate) | :either(rate, _) | :either_or_above(rate, _) => rate.is_within(precision)
+    :at_least(_) => false
+  }
+}

@@ -9,6 +9,9 @@ pub type Problem =
   | time_out_of_order(Int)
   | bad_interval(Int)
   | bad_confidence
+  | bad_precision
+  | bad_saturation
+  | bad_blind_time
 
 pub Problem is Shown {
   fn text(self) -> Text {
@@ -20,6 +23,9 @@ pub Problem is Shown {
       :time_out_of_order(at) => "event {at} is earlier than the one before it"
       :bad_interval(at) => "interval {at} needs a count of 0 or more, and 1e-30 to 1e30 seconds"
       :bad_confidence => "confidence has to be from 0.5 to 0.9999"
+      :bad_precision => "precision has to be a fraction between 0 and 1, such as 0.05"
+      :bad_saturation => "saturation has to be from 0.001 to 0.999"
+      :bad_blind_time => "a blind time and its error have to be 0, or 1e-30 to 1e30 seconds"
     }
   }
 }

@@ -1,6 +1,7 @@
 // Numbers that are known only to within a range, and the range that a count of random events has.
 
 import ./problem { Problem }
+import ./recording { is_usable_scale }
 import ./search { bisect }
 
 // The best value of a quantity, and the range that holds its true value at the requested
@@ -15,6 +16,13 @@ pub fn Uncertain.is_within(self, fraction: F64) -> Bool {
   @value > 0.0 and @uncertainty() <= fraction * @value
 }
 
+// A figure that the caller already has, as from a data sheet, with one standard error.
+pub data Stated { value: F64, standard_error: F64 }
+
+pub fn Stated.is_valid(self) -> Bool {
+  [@value, @standard_error].all(number => number == 0.0 or is_usable_scale(number))
+}
+
 // `tail` is the chance of missing on each side, and `sigmas` is where a normal curve has that tail.
 pub type Confidence { pub readonly tail: F64, pub readonly sigmas: F64 }
 
@@ -23,6 +31,16 @@ pub fn Confidence.new(level: F64) -> Confidence fails Problem {
   if not (0.5 <= level <= 0.9999) { fail :bad_confidence }
   sigmas = bisect(0.0, 10.0, z => (z * F64.sqrt(0.5)).erf() < level)
   Confidence { tail: (1.0 - level) / 2.0, sigmas }
+}
+
+// The range of a stated figure, for a quantity that can't be negative.
+pub fn Confidence.range_of(self, stated: Stated) -> Uncertain {
+  margin = @sigmas * stated.standard_error
+  Uncertain {
+    value: stated.value,
+    low: max(0.0, stated.value - margin),
+    high: stated.value + margin,
+  }
 }
 
 // From this count on, the approximate limits are within 0.1% of the exact ones.

@@ -1,0 +1,63 @@
+const millisecond = Stated { value: 0.001, standard_error: 0.0 }
+const fixed = Counter { blindness: :fixed, blind_time: millisecond }
+const prolonged = Counter { blindness: :prolonged, blind_time: millisecond }
+
+// The same count in each of many seconds.
+fn steady(count: Int, seconds: Size) -> Recording {
+  Recording.of_counts(List.filled(seconds, count), 1.0)
+}
+
+test "scarcer events are averaged for longer" {
+  // Precision of 5% takes about 1,600 events, whatever their rate.
+  per_second = each(1, 10, 100)
+  found = estimate(steady(per_second, 5000), fixed, 0.05)
+  expect found.averaging == :precise
+  expect 1590 <= found.window.count <= 1700
+  expect found.window.seconds == F64(found.window.count / per_second)
+}
+
+test "only the latest intervals are used when they're enough" {
+  found = estimate(Recording.of_counts([3, 0, 5000], 10.0), fixed, 0.05)
+  expect found.window == Window { length: 1, count: 5000, seconds: 10.0 }
+  expect found.rate is :single(rate) and rate.value == 1000.0
+}
+
+test "event times give the same rate as their counts" {
+  times = List.filled_by(10_000, at => at * 2)
+  found = estimate(Recording.of_times(times, 0, 20_000, 1000.0), fixed, 0.05)
+  expect found.averaging == :precise
+  expect found.rate is :single(rate) and rate.value.is_near(1000.0, 1.0)
+}
+
+test "two rates are both given, and the lower one sets the precision" {
+  found = estimate(steady(100, 100), prolonged, 0.05)
+  expect found.averaging == :precise
+  expect found.rate is :either(lower, higher)
+    and lower.value.is_near(111.83, 0.01)
+    and higher.value.is_near(3577.15, 0.01)
+}
+
+test "a lower bound is never called precise" {
+  found = estimate(steady(990, 100), fixed, 0.5)
+  expect found.rate is :at_least(_) and found.averaging == :out_of_reach
+}
+
+test "no amount of counting makes up for a rough blind time" {
+  rough = Counter { ..fixed, blind_time: Stated { value: 0.001, standard_error: 0.0001 } }
+  found = estimate(steady(500, 10_000), rough, 0.05)
+  expect found.averaging == :out_of_reach and found.window.length == 10_000
+  expect found.rate is :single(rate)
+    and rate.low.is_near(835.0, 1.0)
+    and rate.high.is_near(1245.0, 1.0)
+}
+
+test "bad settings are refused" {
+  bad = each(-0.1, 1e40, F64.nan(), F64.infinity())
+  recording = steady(5, 5)
+  expect estimate(recording, fixed, each(0.0, 1.0, bad)) fails :bad_precision
+  expect estimate(recording, fixed, 0.1, Options { confidence: bad }) fails :bad_confidence
+  expect estimate(recording, fixed, 0.1, Options { saturation: bad }) fails :bad_saturation
+  blind_time =
+    each(Stated { ..millisecond, value: bad }, Stated { ..millisecond, standard_error: bad })
+  expect estimate(recording, Counter { ..fixed, blind_time }, 0.1) fails :bad_blind_time
+}

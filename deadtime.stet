@@ -6,6 +6,7 @@ pub module
 
 import ./core/answer
 import ./core/averaging { choose_window }
+import ./core/background as backgrounds { background_rate }
 import ./core/blindness
 import ./core/correction { Correction }
 import ./core/problem
@@ -14,6 +15,7 @@ import ./core/uncertainty { Confidence }
 
 pub type Answer = answer.Answer
 pub type Averaging = averaging.Averaging
+pub type Background = backgrounds.Background
 pub type Blindness = blindness.Blindness
 pub type Interval = recordings.Interval
 pub type Problem = problem.Problem
@@ -30,6 +32,7 @@ pub data Counter {
 }
 
 pub data Options {
+  background: Background = :absent,
   // How often a range should hold the true rate. For one standard error, use 0.6827.
   confidence: F64 = 0.95,
   // From this fraction of the counter's highest possible reading, the answer is a lower bound.
@@ -37,8 +40,12 @@ pub data Options {
 }
 
 pub data Estimate {
-  // The true rate, in events per second.
+  // The source's true rate in events per second, which is `gross_rate` less `background`. By chance
+  // it can be negative, and it's left so, since raising it to 0 would bias any average of several.
   rate: Answer,
+  // The rate after correcting for missed events, and before subtracting the background.
+  gross_rate: Answer,
+  background: Uncertain,
   // The stretch that was averaged, with its raw count.
   window: Window,
   averaging: Averaging,
@@ -59,7 +66,9 @@ pub fn estimate(
   }
 
   // Correcting never lowers the rate.
-  claim if succeeds { not result.rate.goes_below(result.window.observed_rate()) }
+  claim if succeeds {
+    not result.gross_rate.goes_below(result.window.observed_rate())
+  }
 
   // Precision is reported only where it was reached.
   claim if succeeds and result.averaging is :precise { result.rate.is_within(precision) }
@@ -75,6 +84,16 @@ pub fn estimate(
     saturation: options.saturation,
   }
 
-  (window, outcome) = choose_window(recording, each => model.true_rate(each).is_within(precision))
-  Estimate { rate: model.true_rate(window), window, averaging: outcome }
+  background = background_rate(options.background, model)
+
+  (window, outcome) =
+    choose_window(recording, each => model.true_rate(each).minus(background).is_within(precision))
+  gross_rate = model.true_rate(window)
+  Estimate {
+    rate: gross_rate.minus(background),
+    gross_rate,
+    background,
+    window,
+    averaging: outcome,
+  }
 }

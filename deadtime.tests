@@ -61,3 +61,58 @@ test "bad settings are refused" {
     each(Stated { ..millisecond, value: bad }, Stated { ..millisecond, standard_error: bad })
   expect estimate(recording, Counter { ..fixed, blind_time }, 0.1) fails :bad_blind_time
 }
+
+fn over_rate(value: F64, standard_error: F64) -> Options {
+  Options { background: :rate(Stated { value, standard_error }) }
+}
+
+fn over_run(count: Int, seconds: F64) -> Options {
+  Options { background: :counted(Interval { count, seconds }) }
+}
+
+test "a counted background is corrected before it's subtracted" {
+  found = estimate(steady(500, 100), fixed, 0.05, over_run(200_000, 1000.0))
+  expect found.background.value == 250.0
+  expect found.gross_rate is :single(gross) and gross.value == 1000.0
+  expect found.rate is :single(net) and net.value == 750.0
+}
+
+test "a source is averaged for longer over a background" {
+  // Half of the events are background, so the same precision takes four times as many.
+  found = estimate(steady(2, 10_000), fixed, 0.05, over_rate(1.0, 0.0))
+  expect found.averaging == :precise and 6200 <= found.window.count <= 6700
+}
+
+test "the background's error adds to the count's in quadrature" {
+  // The count's standard error is 1, so the two together have 1.25.
+  found = estimate(steady(500, 2000), fixed, 0.001, over_rate(100.0, 0.75))
+  expect found.rate is :single(net) and net.uncertainty().is_near(1.96 * 1.25, 0.01)
+}
+
+test "a reading under the background gives a negative rate, which is never precise" {
+  found = estimate(steady(2, 100), fixed, 0.9, over_rate(5.0, 0.0))
+  expect found.rate is :single(net) and net.value.is_near(-3.0, 0.01)
+  expect found.averaging == :out_of_reach
+}
+
+test "the background comes off both rates, and the most that it could be off a bound" {
+  options = over_rate(10.0, 1.0)
+  expect estimate(steady(100, 100), prolonged, 0.05, options).rate is :either(lower, higher)
+    and lower.value.is_near(101.83, 0.01)
+    and higher.value.is_near(3567.15, 0.01)
+  expect estimate(steady(990, 100), fixed, 0.05, options).rate is :at_least(bound)
+    and bound.is_near(9000.0 - 11.96, 0.01)
+
+  silent = estimate(steady(0, 100), prolonged, 0.05, options)
+  expect silent.gross_rate is :either_or_above(_, gross)
+    and silent.rate is :either_or_above(quiet, net)
+    and quiet.value == -10.0
+    and net.is_near(gross - 11.96, 0.01)
+}
+
+test "a background that can't be used is refused" {
+  recording = steady(5, 5)
+  bad = each(over_rate(-1.0, 0.0), over_rate(1.0, F64.nan()), over_run(-1, 1.0), over_run(1, 0.0))
+  expect estimate(recording, fixed, 0.1, bad) fails :bad_background
+  expect estimate(recording, fixed, 0.1, over_run(990, 1.0)) fails :background_near_saturation
+}

@@ -32,3 +32,13 @@ pub fn Answer.is_within(self, precision: F64) -> Bool {
     :at_least(_) => false
   }
 }
+
+// Subtracts a separately measured rate from each possibility.
+pub fn Answer.minus(self, other: Uncertain) -> Answer {
+  match self {
+    :single(only) => :single(only.minus(other))
+    :either(lower, higher) => :either(lower.minus(other), higher.minus(other))
+    :either_or_above(lower, bound) => :either_or_above(lower.minus(other), bound - other.high)
+    :at_least(bound) => :at_least(bound - other.high)
+  }
+}

@@ -12,6 +12,8 @@ pub type Problem =
   | bad_precision
   | bad_saturation
   | bad_blind_time
+  | bad_background
+  | background_near_saturation
 
 pub Problem is Shown {
   fn text(self) -> Text {
@@ -26,6 +28,8 @@ pub Problem is Shown {
       :bad_precision => "precision has to be a fraction between 0 and 1, such as 0.05"
       :bad_saturation => "saturation has to be from 0.001 to 0.999"
       :bad_blind_time => "a blind time and its error have to be 0, or 1e-30 to 1e30 seconds"
+      :bad_background => "the background has a number that's negative or out of range"
+      :background_near_saturation => "the background alone may saturate the counter"
     }
   }
 }

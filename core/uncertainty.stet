@@ -16,6 +16,16 @@ pub fn Uncertain.is_within(self, fraction: F64) -> Bool {
   @value > 0.0 and @uncertainty() <= fraction * @value
 }
 
+// Subtracts an independent measurement. The errors on each side add in quadrature.
+pub fn Uncertain.minus(self, other: Uncertain) -> Uncertain {
+  value = @value - other.value
+  Uncertain {
+    value,
+    low: value - (@value - @low).hypot(other.high - other.value),
+    high: value + (@high - @value).hypot(other.value - other.low),
+  }
+}
+
 // A figure that the caller already has, as from a data sheet, with one standard error.
 pub data Stated { value: F64, standard_error: F64 }
 

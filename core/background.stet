@@ -1,0 +1,35 @@
+// The rate of events that arrive even without the source.
+
+import ./correction { Correction }
+import ./problem { Problem }
+import ./recording { Interval, Window }
+import ./uncertainty { Stated, Uncertain }
+
+pub type Background =
+  | absent
+  // What the same counter reported in a separate run without the source. It's corrected too.
+  | counted(Interval)
+  // A true rate in events per second, which needs no correction.
+  | rate(Stated)
+
+pub fn background_rate(background: Background, correction: Correction) -> Uncertain fails Problem {
+  match background {
+    :absent => Uncertain { value: 0.0, low: 0.0, high: 0.0 }
+    :counted(run) => corrected_run(run, correction)
+    :rate(stated) => {
+      if not stated.is_valid() { fail :bad_background }
+      correction.confidence.range_of(stated)
+    }
+  }
+}
+
+// Of two rates this takes the lower, since nothing can be measured over a background that jams the
+// counter by itself.
+fn corrected_run(run: Interval, correction: Correction) -> Uncertain fails Problem {
+  if not run.is_valid() { fail :bad_background }
+  window = Window { length: 1, count: run.count, seconds: run.seconds }
+  match correction.true_rate(window) {
+    :single(rate) | :either(rate, _) | :either_or_above(rate, _) => rate
+    :at_least(_) => fail :background_near_saturation
+  }
+}

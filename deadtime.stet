@@ -33,6 +33,9 @@ pub data Counter {
 
 pub data Options {
   background: Background = :absent,
+  // The most events per second that can arrive, background included. It's only used to choose
+  // between two rates: the higher is left out if this rules it out, and doesn't rule out the lower.
+  max_rate: F64 = F64.infinity(),
   // How often a range should hold the true rate. For one standard error, use 0.6827.
   confidence: F64 = 0.95,
   // From this fraction of the counter's highest possible reading, the answer is a lower bound.
@@ -75,6 +78,7 @@ pub fn estimate(
 
   if not (0.0 < precision < 1.0) { fail :bad_precision }
   if not (0.001 <= options.saturation <= 0.999) { fail :bad_saturation }
+  if not (options.max_rate > 0.0) { fail :bad_max_rate }
   if not counter.blind_time.is_valid() { fail :bad_blind_time }
   confidence = Confidence(options.confidence)
   model = Correction {
@@ -82,6 +86,7 @@ pub fn estimate(
     blind_time: confidence.range_of(counter.blind_time),
     confidence,
     saturation: options.saturation,
+    max_rate: options.max_rate,
   }
 
   background = background_rate(options.background, model)

@@ -57,6 +57,7 @@ test "bad settings are refused" {
   expect estimate(recording, fixed, each(0.0, 1.0, bad)) fails :bad_precision
   expect estimate(recording, fixed, 0.1, Options { confidence: bad }) fails :bad_confidence
   expect estimate(recording, fixed, 0.1, Options { saturation: bad }) fails :bad_saturation
+  expect estimate(recording, fixed, 0.1, Options { max_rate: -bad.abs() }) fails :bad_max_rate
   blind_time =
     each(Stated { ..millisecond, value: bad }, Stated { ..millisecond, standard_error: bad })
   expect estimate(recording, Counter { ..fixed, blind_time }, 0.1) fails :bad_blind_time
@@ -115,4 +116,16 @@ test "a background that can't be used is refused" {
   bad = each(over_rate(-1.0, 0.0), over_rate(1.0, F64.nan()), over_run(-1, 1.0), over_run(1, 0.0))
   expect estimate(recording, fixed, 0.1, bad) fails :bad_background
   expect estimate(recording, fixed, 0.1, over_run(990, 1.0)) fails :background_near_saturation
+}
+
+test "a known ceiling between two rates leaves the lower" {
+  options = Options { max_rate: 2000.0 }
+  expect estimate(steady(100, 100), prolonged, 0.05, options).rate is :single(rate)
+    and rate.value.is_near(111.83, 0.01)
+  expect estimate(steady(0, 100), prolonged, 0.05, options).rate is :single(_)
+}
+
+test "a ceiling that rules out both rates, or neither for sure, leaves both" {
+  options = Options { max_rate: each(50.0, 3570.0, 5000.0) }
+  expect estimate(steady(100, 100), prolonged, 0.05, options).rate is :either(_, _)
 }

@@ -12,6 +12,7 @@ pub data Correction {
   blind_time: Uncertain,
   confidence: Confidence,
   saturation: F64,
+  max_rate: F64,
 }
 
 // Each end of a rate's range pairs an end of the count's range with one of the blind time's. Adding
@@ -19,11 +20,12 @@ pub data Correction {
 // sit at the very end of its range in every recording.
 pub fn Correction.true_rate(self, window: Window) -> Answer {
   spec load = window.observed_rate() * @blind_time.value
+  spec can_jam = @blindness is :prolonged and @blind_time.high != 0.0
 
   claim not result.goes_below(window.observed_rate())
   claim if load >= @saturation * peak_load(@blindness) { result is :at_least(_) }
-  claim result is :at_least(_)
-    or result.has_two_rates() == (@blindness is :prolonged and @blind_time.high != 0.0)
+  claim if result.has_two_rates() { can_jam }
+  claim if can_jam and @max_rate == F64.infinity() { result is not :single(_) }
 
   observed = @observed_range(window)
   if @is_near_saturation(observed) { return :at_least(@lower_bound(observed)) }
@@ -38,6 +40,7 @@ pub fn Correction.true_rate(self, window: Window) -> Answer {
 
   // The higher rate falls as the reading rises, so its ends are the other way around.
   higher_from = higher_rate(observed.high, @blind_time.high)
+  if lower.low <= @max_rate < higher_from { return :single(lower) }
   if observed.low * @blind_time.low == 0.0 { return :either_or_above(lower, higher_from) }
   :either(lower, Uncertain {
     value: higher_rate(observed.value, @blind_time.value),

@@ -6,7 +6,14 @@ fn correct(
   seconds: F64,
   blind_time: Uncertain = millisecond,
 ) -> Answer {
-  correction = Correction { blindness, blind_time, confidence: Confidence(0.95), saturation: 0.9 }
+  correction = Correction {
+    blindness,
+    blind_time,
+    confidence: Confidence(0.95),
+    saturation: 0.9,
+    max_rate: F64.infinity(),
+  }
+
   correction.true_rate(Window { length: 1, count, seconds })
 }
 

@@ -14,6 +14,7 @@ pub type Problem =
   | bad_blind_time
   | bad_background
   | background_near_saturation
+  | bad_max_rate
 
 pub Problem is Shown {
   fn text(self) -> Text {
@@ -30,6 +31,7 @@ pub Problem is Shown {
       :bad_blind_time => "a blind time and its error have to be 0, or 1e-30 to 1e30 seconds"
       :bad_background => "the background has a number that's negative or out of range"
       :background_near_saturation => "the background alone may saturate the counter"
+      :bad_max_rate => "max_rate has to be above 0"
     }
   }
 }

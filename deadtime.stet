@@ -7,15 +7,20 @@ pub module
 import ./core/answer
 import ./core/averaging { choose_window }
 import ./core/background as backgrounds { background_rate }
+import ./core/blind_time as blind_times { choose_blind_time, gaps_needed }
 import ./core/blindness
 import ./core/correction { Correction }
 import ./core/problem
 import ./core/recording as recordings
 import ./core/uncertainty { Confidence }
 
+pub type Gaps = recordings.Gaps
+
 pub type Answer = answer.Answer
 pub type Averaging = averaging.Averaging
 pub type Background = backgrounds.Background
+pub type BlindTime = blind_times.BlindTime
+pub type BlindTimeSource = blind_times.BlindTimeSource
 pub type Blindness = blindness.Blindness
 pub type Interval = recordings.Interval
 pub type Problem = problem.Problem
@@ -27,8 +32,9 @@ pub type Window = recordings.Window
 pub data Counter {
   // Whether a missed event prolongs the blind spell.
   blindness: Blindness,
-  // In seconds.
-  blind_time: Stated,
+  // In seconds. Interval counts need it. With event times, it's used where the gaps can't do
+  // better.
+  blind_time: Stated? = none,
 }
 
 pub data Options {
@@ -49,6 +55,7 @@ pub data Estimate {
   // The rate after correcting for missed events, and before subtracting the background.
   gross_rate: Answer,
   background: Uncertain,
+  blind_time: BlindTime,
   // The stretch that was averaged, with its raw count.
   window: Window,
   averaging: Averaging,
@@ -79,11 +86,13 @@ pub fn estimate(
   if not (0.0 < precision < 1.0) { fail :bad_precision }
   if not (0.001 <= options.saturation <= 0.999) { fail :bad_saturation }
   if not (options.max_rate > 0.0) { fail :bad_max_rate }
-  if not counter.blind_time.is_valid() { fail :bad_blind_time }
+  if counter.blind_time is some(given) and not given.is_valid() { fail :bad_blind_time }
   confidence = Confidence(options.confidence)
+  stated = counter.blind_time.map(given => confidence.range_of(given))
+  blind_time = choose_blind_time(recording.gaps(gaps_needed), stated, confidence)
   model = Correction {
     blindness: counter.blindness,
-    blind_time: confidence.range_of(counter.blind_time),
+    blind_time: blind_time.seconds,
     confidence,
     saturation: options.saturation,
     max_rate: options.max_rate,
@@ -98,6 +107,7 @@ pub fn estimate(
     rate: gross_rate.minus(background),
     gross_rate,
     background,
+    blind_time,
     window,
     averaging: outcome,
   }

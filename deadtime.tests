@@ -1,3 +1,5 @@
+import ./tests/detector { Detector }
+
 const millisecond = Stated { value: 0.001, standard_error: 0.0 }
 const fixed = Counter { blindness: :fixed, blind_time: millisecond }
 const prolonged = Counter { blindness: :prolonged, blind_time: millisecond }
@@ -128,4 +130,13 @@ test "a known ceiling between two rates leaves the lower" {
 test "a ceiling that rules out both rates, or neither for sure, leaves both" {
   options = Options { max_rate: each(50.0, 3570.0, 5000.0) }
   expect estimate(steady(100, 100), prolonged, 0.05, options).rate is :either(_, _)
+}
+
+test "event times need no stated blind time, and interval counts do" {
+  times = Detector { blind_seconds: 0.001, prolongs: false }.watch(2000.0, 100.0, 1)
+  counter = Counter { blindness: :fixed }
+  found = estimate(Recording.of_times(times, 0, 100_000_000_000, 1e9), counter, 0.01)
+  expect found.blind_time.source == :learned(0) and found.averaging == :precise
+  expect found.rate is :single(rate) and rate.low <= 2000.0 <= rate.high
+  expect estimate(steady(5, 5), counter, 0.01) fails :blind_time_unknown
 }

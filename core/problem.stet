@@ -15,6 +15,8 @@ pub type Problem =
   | bad_background
   | background_near_saturation
   | bad_max_rate
+  | blind_time_unknown
+  | blind_time_contradicted
 
 pub Problem is Shown {
   fn text(self) -> Text {
@@ -32,6 +34,8 @@ pub Problem is Shown {
       :bad_background => "the background has a number that's negative or out of range"
       :background_near_saturation => "the background alone may saturate the counter"
       :bad_max_rate => "max_rate has to be above 0"
+      :blind_time_unknown => "state the blind time, since there are no gaps to learn it from"
+      :blind_time_contradicted => "too many gaps are shorter than the stated blind time"
     }
   }
 }

@@ -1,5 +1,6 @@
 // What a counter recorded, and the exact count in each of its latest stretches.
 
+import sorted
 import ./problem { Problem }
 
 // How many events the counter reported over some seconds of ordinary clock time.
@@ -8,6 +9,10 @@ pub data Interval { count: Int, seconds: F64 }
 // The latest part of a recording. Its length is in ticks for event times, and otherwise in
 // intervals.
 pub data Window { length: Int, count: Int, seconds: F64 }
+
+// How many gaps there are between one event and the next, and the shortest of them in rising order.
+// Every gap is a multiple of `clock_step`. Both are in seconds.
+pub data Gaps { count: Size, shortest: List<F64>, clock_step: F64 }
 
 pub type Recording { events: Events }
 
@@ -115,6 +120,28 @@ pub fn Recording.latest(self, length: Int) -> Window {
         seconds: intervals.sum(each => each.seconds),
       }
     }
+  }
+}
+
+// Returns none without two event times. `how_many` says how many gaps to keep, given their number.
+pub fn Recording.gaps(self, how_many: fn(Size) -> Int) -> Gaps? {
+  :timed(times) = @events else return none
+  if times.ticks.size < 2 { return none }
+
+  gaps = List.filled_by(times.ticks.size - 1, at => times.ticks[at + 1] - times.ticks[at])
+
+  // A clock may be coarser than its unit, as when milliseconds are written in nanoseconds.
+  var step = 0
+  for gap in gaps {
+    step = step.gcd(gap)
+    if step == 1 { break }
+  }
+
+  shortest = sorted.smallest(gaps, how_many(gaps.size), (a, b) => a < b)
+  Gaps {
+    count: gaps.size,
+    shortest: shortest.map(gap => F64(gap) / times.ticks_per_second),
+    clock_step: F64(max(step, 1)) / times.ticks_per_second,
   }
 }
 

@@ -1,0 +1,77 @@
+import ../tests/detector { Detector }
+import ./recording { Recording }
+
+const geiger = Detector { blind_seconds: 0.001, prolongs: false }
+
+// The times are in nanoseconds.
+fn blind_time_of(times: [Int], stated: Uncertain? = none) -> BlindTime {
+  gaps = Recording.of_times(times, 0, Int.max_value(), 1e9).gaps(gaps_needed)
+  choose_blind_time(gaps, stated, Confidence(0.9999))
+}
+
+fn exactly(value: F64) -> Uncertain { Uncertain { value, low: value, high: value } }
+
+fn holds_a_millisecond(found: BlindTime, tolerance: F64) -> Bool {
+  found.seconds.low <= 0.001 <= found.seconds.high and found.seconds.is_within(tolerance)
+}
+
+test "the blind time is learned for either kind of counter" {
+  times = Detector { ..geiger, prolongs: each(false, true) }.watch(500.0, 30.0, each(1..6))
+  found = blind_time_of(times)
+  expect found.source == :learned(0) and holds_a_millisecond(found, 0.01)
+}
+
+test "a few doubled or bouncing events don't shorten it" {
+  times = geiger.watch(500.0, 30.0, 1)
+  found = blind_time_of((times + [times[7], times[900] + 40_000, times[2000] + 300]).sorted())
+  expect found.source == :learned(3) and holds_a_millisecond(found, 0.01)
+}
+
+test "a long lull doesn't hide it" {
+  found = blind_time_of(geiger.watch(500.0, 3.0, 1) + [geiger.tick_at(86_400.0)])
+  expect found.source == :learned(0) and holds_a_millisecond(found, 0.05)
+}
+
+test "its range allows for a clock that's coarser than its ticks" {
+  step = each(30_000, 70_000, 100_000)
+  found = blind_time_of(geiger.watch(500.0, 30.0, 1).map(time => time / step * step))
+  expect found.source is :learned(_) and holds_a_millisecond(found, 0.15)
+}
+
+test "scarce events, or a clock slower than the blind time, only bound it" {
+  times = each(
+    geiger.watch(0.5, 200.0, 1),
+    geiger.watch(500.0, 30.0, 1).map(time => time / 4_000_000 * 4_000_000),
+    [0, 2_000_000],
+  )
+  found = blind_time_of(times)
+  expect found.source == :bounded and found.seconds.value == 0.0 and found.seconds.high >= 0.001
+  expect blind_time_of(times, exactly(0.001)).source == :stated
+}
+
+test "none is invented for a counter that's never blind" {
+  ideal = Detector { ..geiger, blind_seconds: 0.0 }
+  for seed in 0..300 {
+    expect blind_time_of(ideal.watch(F64(20 + seed), 1.0, seed)).source == :bounded
+  }
+}
+
+test "a stated blind time gives way to the gaps, unless it agrees and is sharper" {
+  times = geiger.watch(500.0, 30.0, 1)
+  expect blind_time_of(times, exactly(0.001))
+    == BlindTime { seconds: exactly(0.001), source: :stated }
+  stated =
+    each(exactly(0.0008), exactly(0.0012), Uncertain { value: 0.001, low: 0.0009, high: 0.0011 })
+  expect blind_time_of(times, stated) == blind_time_of(times)
+}
+
+test "a stated blind time that many gaps undercut is refused, if they show no other" {
+  times = Detector { ..geiger, blind_seconds: 0.0 }.watch(500.0, 3.0, 1)
+  expect blind_time_of(times, exactly(0.001)) fails :blind_time_contradicted
+}
+
+test "with no gaps, the blind time has to be stated" {
+  times = List.filled(each(0, 1), 5)
+  expect blind_time_of(times) fails :blind_time_unknown
+  expect blind_time_of(times, exactly(0.001)).source == :stated
+}

@@ -1,0 +1,26 @@
+// A simulated counter. It follows each arrival by the spec's words, and uses none of the package's
+// formulas, so it can judge them.
+
+import random
+
+pub data Detector { blind_seconds: F64, prolongs: Bool, ticks_per_second: F64 = 1e9 }
+
+// The ticks of the events that it reports, out of random arrivals at the true rate.
+pub fn Detector.watch(self, rate: F64, seconds: F64, seed: Int) -> List<Int> {
+  var rng = random.new(u64(seed)), times = List<Int>()
+
+  // It's already running when the recording starts.
+  var now = -20.0 * @blind_seconds, blind_until = -F64.infinity()
+  loop {
+    now -= (1.0 - rng.float()).ln() / rate
+    if now >= seconds { return times }
+
+    is_seen = now >= blind_until
+    if is_seen and now >= 0.0 { times.push(@tick_at(now)) }
+    if is_seen or @prolongs { blind_until = now + @blind_seconds }
+  }
+}
+
+pub fn Detector.tick_at(self, seconds: F64) -> Int {
+  (seconds * @ticks_per_second).floor().to_int() else panic("the simulation is too long")
+}

@@ -7,14 +7,12 @@ pub module
 import ./core/answer
 import ./core/averaging { choose_window }
 import ./core/background as backgrounds { background_rate }
-import ./core/blind_time as blind_times { choose_blind_time, gaps_needed }
+import ./core/blind_time as blind_times { choose_blind_time }
 import ./core/blindness
 import ./core/correction { Correction }
 import ./core/problem
 import ./core/recording as recordings
 import ./core/uncertainty { Confidence }
-
-pub type Gaps = recordings.Gaps
 
 pub type Answer = answer.Answer
 pub type Averaging = averaging.Averaging
@@ -23,6 +21,7 @@ pub type BlindTime = blind_times.BlindTime
 pub type BlindTimeSource = blind_times.BlindTimeSource
 pub type Blindness = blindness.Blindness
 pub type Interval = recordings.Interval
+pub type KnownBlindTime = blind_times.KnownBlindTime
 pub type Problem = problem.Problem
 pub type Recording = recordings.Recording
 pub type Stated = uncertainty.Stated
@@ -32,9 +31,7 @@ pub type Window = recordings.Window
 pub data Counter {
   // Whether a missed event prolongs the blind spell.
   blindness: Blindness,
-  // In seconds. Interval counts need it. With event times, it's used where the gaps can't do
-  // better.
-  blind_time: Stated? = none,
+  blind_time: KnownBlindTime = :unknown,
 }
 
 pub data Options {
@@ -86,10 +83,8 @@ pub fn estimate(
   if not (0.0 < precision < 1.0) { fail :bad_precision }
   if not (0.001 <= options.saturation <= 0.999) { fail :bad_saturation }
   if not (options.max_rate > 0.0) { fail :bad_max_rate }
-  if counter.blind_time is some(given) and not given.is_valid() { fail :bad_blind_time }
   confidence = Confidence(options.confidence)
-  stated = counter.blind_time.map(given => confidence.range_of(given))
-  blind_time = choose_blind_time(recording.gaps(gaps_needed), stated, confidence)
+  blind_time = choose_blind_time(recording, counter.blind_time, confidence)
   model = Correction {
     blindness: counter.blindness,
     blind_time: blind_time.seconds,

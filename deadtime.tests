@@ -1,8 +1,8 @@
 import ./tests/detector { Detector }
 
 const millisecond = Stated { value: 0.001, standard_error: 0.0 }
-const fixed = Counter { blindness: :fixed, blind_time: millisecond }
-const prolonged = Counter { blindness: :prolonged, blind_time: millisecond }
+const fixed = Counter { blindness: :fixed, blind_time: :nominal(millisecond) }
+const prolonged = Counter { blindness: :prolonged, blind_time: :nominal(millisecond) }
 
 // The same count in each of many seconds.
 fn steady(count: Int, seconds: Size) -> Recording {
@@ -45,7 +45,7 @@ test "a lower bound is never called precise" {
 }
 
 test "no amount of counting makes up for a rough blind time" {
-  rough = Counter { ..fixed, blind_time: Stated { value: 0.001, standard_error: 0.0001 } }
+  rough = Counter { ..fixed, blind_time: :nominal(Stated { value: 0.001, standard_error: 0.0001 }) }
   found = estimate(steady(500, 10_000), rough, 0.05)
   expect found.averaging == :out_of_reach and found.window.length == 10_000
   expect found.rate is :single(rate)
@@ -62,7 +62,11 @@ test "bad settings are refused" {
   expect estimate(recording, fixed, 0.1, Options { max_rate: -bad.abs() }) fails :bad_max_rate
   blind_time =
     each(Stated { ..millisecond, value: bad }, Stated { ..millisecond, standard_error: bad })
-  expect estimate(recording, Counter { ..fixed, blind_time }, 0.1) fails :bad_blind_time
+  expect estimate(
+    recording,
+    Counter { ..fixed, blind_time: :nominal(blind_time) },
+    0.1,
+  ) fails :bad_blind_time
 }
 
 fn over_rate(value: F64, standard_error: F64) -> Options {

@@ -4,8 +4,17 @@
 // sorted gaps have an edge there: an empty stretch, far wider than the spaces that follow it.
 
 import ./problem { Problem }
-import ./recording { Gaps }
-import ./uncertainty { Confidence, Uncertain }
+import ./recording { Gaps, Recording }
+import ./uncertainty { Confidence, Stated, Uncertain }
+
+// What the caller knows of the blind time beforehand, in seconds.
+pub type KnownBlindTime =
+  // It has to come from the gaps, which takes event times.
+  | unknown
+  // This figure is used unless the gaps give a better one.
+  | nominal(Stated)
+  // This figure is used whatever the gaps say, as it should be if the event times jitter.
+  | calibrated(Stated)
 
 pub data BlindTime { seconds: Uncertain, source: BlindTimeSource }
 
@@ -27,19 +36,38 @@ const crowd_size = 32
 const false_edge_chance = 1e-6
 
 // How many of the shortest gaps `learn` looks at, out of this many.
-pub fn gaps_needed(gap_count: Size) -> Int { max_strays(gap_count) + crowd_size + 1 }
+fn gaps_needed(gap_count: Size) -> Int { max_strays(gap_count) + crowd_size + 1 }
 
 // This many false events are lost in the count's own noise. With more, the count itself is spoiled.
 fn max_strays(gap_count: Size) -> Int { gap_count.isqrt() / 2 }
 
-// Uses what the gaps show, unless the stated figure agrees with them and says more.
-pub fn choose_blind_time(gaps: Gaps?, stated: Uncertain?, confidence: Confidence) -> BlindTime
-    fails Problem {
-  seen = gaps.map(each => learn(each, confidence))
-  seconds = stated else return seen else fail :blind_time_unknown
-  given = BlindTime { seconds, source: :stated }
-  found = seen else return given
+pub fn choose_blind_time(
+  recording: Recording,
+  known: KnownBlindTime,
+  confidence: Confidence,
+) -> BlindTime fails Problem {
+  match known {
+    :unknown => {
+      gaps = recording.gaps(gaps_needed) else fail :blind_time_unknown
+      learn(gaps, confidence)
+    }
+    :nominal(stated) => {
+      given = as_stated(stated, confidence)
+      gaps = recording.gaps(gaps_needed) else return given
+      better_of(given, learn(gaps, confidence))
+    }
+    :calibrated(stated) => as_stated(stated, confidence)
+  }
+}
 
+fn as_stated(stated: Stated, confidence: Confidence) -> BlindTime fails Problem {
+  if not stated.is_valid() { fail :bad_blind_time }
+  BlindTime { seconds: confidence.range_of(stated), source: :stated }
+}
+
+// What the gaps show wins, unless the caller's figure agrees with them and is sharper.
+fn better_of(given: BlindTime, found: BlindTime) -> BlindTime fails Problem {
+  seconds = given.seconds
   agrees = seconds.low <= found.seconds.high and found.seconds.low <= seconds.high
   if found.source is :bounded {
     if not agrees { fail :blind_time_contradicted }

@@ -1,15 +1,15 @@
 import ../tests/detector { Detector }
-import ./recording { Recording }
 
 const geiger = Detector { blind_seconds: 0.001, prolongs: false }
 
 // The times are in nanoseconds.
-fn blind_time_of(times: [Int], stated: Uncertain? = none) -> BlindTime {
-  gaps = Recording.of_times(times, 0, Int.max_value(), 1e9).gaps(gaps_needed)
-  choose_blind_time(gaps, stated, Confidence(0.9999))
+fn blind_time_of(times: [Int], known: KnownBlindTime = :unknown) -> BlindTime {
+  choose_blind_time(Recording.of_times(times, 0, Int.max_value(), 1e9), known, Confidence(0.9999))
 }
 
-fn exactly(value: F64) -> Uncertain { Uncertain { value, low: value, high: value } }
+fn nominal(value: F64, standard_error: F64 = 0.0) -> KnownBlindTime {
+  :nominal(Stated { value, standard_error })
+}
 
 fn holds_a_millisecond(found: BlindTime, tolerance: F64) -> Bool {
   found.seconds.low <= 0.001 <= found.seconds.high and found.seconds.is_within(tolerance)
@@ -46,7 +46,7 @@ test "scarce events, or a clock slower than the blind time, only bound it" {
   )
   found = blind_time_of(times)
   expect found.source == :bounded and found.seconds.value == 0.0 and found.seconds.high >= 0.001
-  expect blind_time_of(times, exactly(0.001)).source == :stated
+  expect blind_time_of(times, nominal(0.001)).source == :stated
 }
 
 test "none is invented for a counter that's never blind" {
@@ -58,20 +58,25 @@ test "none is invented for a counter that's never blind" {
 
 test "a stated blind time gives way to the gaps, unless it agrees and is sharper" {
   times = geiger.watch(500.0, 30.0, 1)
-  expect blind_time_of(times, exactly(0.001))
-    == BlindTime { seconds: exactly(0.001), source: :stated }
-  stated =
-    each(exactly(0.0008), exactly(0.0012), Uncertain { value: 0.001, low: 0.0009, high: 0.0011 })
+  expect blind_time_of(times, nominal(0.001))
+    == BlindTime { seconds: Uncertain { value: 0.001, low: 0.001, high: 0.001 }, source: :stated }
+  stated = each(nominal(0.0008), nominal(0.0012), nominal(0.001, 0.0001))
   expect blind_time_of(times, stated) == blind_time_of(times)
 }
 
 test "a stated blind time that many gaps undercut is refused, if they show no other" {
   times = Detector { ..geiger, blind_seconds: 0.0 }.watch(500.0, 3.0, 1)
-  expect blind_time_of(times, exactly(0.001)) fails :blind_time_contradicted
+  expect blind_time_of(times, nominal(0.001)) fails :blind_time_contradicted
 }
 
 test "with no gaps, the blind time has to be stated" {
   times = List.filled(each(0, 1), 5)
   expect blind_time_of(times) fails :blind_time_unknown
-  expect blind_time_of(times, exactly(0.001)).source == :stated
+  expect blind_time_of(times, nominal(0.001)).source == :stated
+}
+
+test "a calibrated blind time stands, whatever the gaps say" {
+  times = Detector { ..geiger, blind_seconds: each(0.0, 0.0009) }.watch(500.0, 3.0, 1)
+  found = blind_time_of(times, :calibrated(Stated { value: 0.001, standard_error: 0.0 }))
+  expect found.source == :stated and found.seconds.value == 0.001
 }

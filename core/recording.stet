@@ -29,7 +29,7 @@ type Counts { intervals: List<Interval> }
 // The limits keep every rate, and the product of any two, well inside the range of an F64.
 pub fn is_usable_scale(number: F64) -> Bool { 1e-30 <= number <= 1e30 }
 
-pub fn Interval.is_valid(self) -> Bool { @count >= 0 and is_usable_scale(@seconds) }
+internal fn Interval.is_valid(self) -> Bool { @count >= 0 and is_usable_scale(@seconds) }
 
 // The events per second that the counter reported.
 pub fn Window.observed_rate(self) -> F64 { F64(@count) / @seconds }
@@ -124,7 +124,7 @@ pub fn Recording.latest(self, length: Int) -> Window {
 }
 
 // Returns none without two event times. `how_many` says how many gaps to keep, given their number.
-pub fn Recording.gaps(self, how_many: fn(Size) -> Int) -> Gaps? {
+internal fn Recording.gaps(self, how_many: fn(Size) -> Int) -> Gaps? {
   :timed(times) = @events else return none
   if times.ticks.size < 2 { return none }
 

@@ -29,7 +29,7 @@ pub fn Uncertain.minus(self, other: Uncertain) -> Uncertain {
 // A figure that the caller already has, as from a data sheet, with one standard error.
 pub data Stated { value: F64, standard_error: F64 }
 
-pub fn Stated.is_valid(self) -> Bool {
+internal fn Stated.is_valid(self) -> Bool {
   [@value, @standard_error].all(number => number == 0.0 or is_usable_scale(number))
 }
 

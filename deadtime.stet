@@ -67,10 +67,7 @@ pub fn estimate(
   options: Options = Options {},
 ) -> Estimate fails Problem {
   // The raw count is exact.
-  claim if succeeds {
-    1 <= result.window.length <= recording.length()
-      and result.window.count == recording.count_in_last(result.window.length)
-  }
+  claim if succeeds { recording.ends_with(result.window) }
 
   // Correcting never lowers the rate.
   claim if succeeds {

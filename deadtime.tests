@@ -144,3 +144,38 @@ test "event times need no stated blind time, and interval counts do" {
   expect found.rate is :single(rate) and rate.low <= 2000.0 <= rate.high
   expect estimate(steady(5, 5), counter, 0.01) fails :blind_time_unknown
 }
+
+test "a quiet past doesn't hide that the counter is saturated now" {
+  seconds = each(1, 5, 100, 777)
+  counts = List.filled(5000, 20) + List.filled(seconds, 990)
+  found = estimate(Recording.of_counts(counts, 1.0), fixed, 0.05)
+  expect found.rate is :at_least(_) and found.averaging == :rate_changed
+  expect seconds * 7 / 8 <= found.window.length <= seconds
+}
+
+test "a source that was taken away doesn't lend its counts to the present" {
+  counts = List.filled(100, 500) + List.filled(10, 2)
+  found = estimate(Recording.of_counts(counts, 1.0), fixed, 0.05)
+  expect found.averaging == :rate_changed
+  expect found.window == Window { length: 10, count: 20, seconds: 10.0 }
+}
+
+test "a busy counter that falls silent may be jammed" {
+  times = Detector { blind_seconds: 0.001, prolongs: true }.watch(200.0, 20.0, 1)
+  recording = Recording.of_times(times, 0, 25_000_000_000, 1e9)
+  found = estimate(recording, Counter { blindness: :prolonged }, 0.05)
+  expect found.averaging == :rate_changed and found.window.count == 0
+  expect found.rate is :either_or_above(_, jammed) and jammed > 8000.0
+}
+
+test "rounding isn't taken for a change" {
+  ideal = Counter { ..fixed, blind_time: :nominal(Stated { value: 0.0, standard_error: 0.0 }) }
+  recording = each(
+    Recording.of_counts(List.filled(90, 100_000_000_000_000_003), 0.1),
+    Recording.of_intervals([
+      Interval { count: 1, seconds: 1e-30 },
+      Interval { count: 9, seconds: 1.0 },
+    ]),
+  )
+  expect estimate(recording, ideal, 1e-12).window.length == recording.length()
+}

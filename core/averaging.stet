@@ -1,11 +1,14 @@
 // Chooses how much of a recording to average.
 
 import ./recording { Recording, Window }
+import ./steadiness { window_since_change }
 
 // Why the window is as long as it is.
 pub type Averaging =
   // The rate has the requested precision. Where there are two rates, the lower one does.
   | precise
+  // The rate was plainly different just before the window, so it stops short of that precision.
+  | rate_changed
   // Even the whole recording doesn't give that precision.
   | out_of_reach
 
@@ -15,13 +18,19 @@ pub fn choose_window(
   recording: Recording,
   is_precise: pure fn(Window) -> Bool,
 ) -> (Window, Averaging) {
-  var length = 1
+  claim recording.ends_with(result.0)
+  claim if result.1 is :precise { is_precise(result.0) }
+
+  var length = 1, tried = List<Window>()
   loop {
+    invariant every each in tried { recording.ends_with(each) }
     decreases recording.length() - length
 
     window = recording.latest(length)
+    if window_since_change(window, tried) is some(recent) { return (recent, :rate_changed) }
     if is_precise(window) { return (window, :precise) }
     if length == recording.length() { return (window, :out_of_reach) }
+    tried.push(window)
     length += min(growth(length), recording.length() - length)
   }
 }

@@ -145,6 +145,11 @@ internal fn Recording.gaps(self, how_many: fn(Size) -> Int) -> Gaps? {
   }
 }
 
+// Whether the window is one of the recording's latest stretches, with exactly its count.
+pub spec fn Recording.ends_with(self, window: Window) -> Bool {
+  1 <= window.length <= @length() and window.count == @count_in_last(window.length)
+}
+
 pub spec fn Recording.count_in_last(self, length: Int) -> Int {
   match @events {
     :timed(times) => times.ticks.count(tick => tick >= times.end - length)

@@ -179,3 +179,16 @@ test "rounding isn't taken for a change" {
   )
   expect estimate(recording, ideal, 1e-12).window.length == recording.length()
 }
+
+test "stopping right after an event isn't taken for a burst" {
+  detector = Detector { blind_seconds: 0.001, prolongs: false, ticks_per_second: 1e12 }
+  times = detector.watch(10.0, 300.0, 1)
+  recording = Recording.of_times(times, 0, times[times.size - 1] + 1, 1e12)
+  expect estimate(recording, fixed, 0.05).averaging == :precise
+}
+
+test "whole seconds written in milliseconds aren't taken for bursts and lulls" {
+  times = List.filled_by(10_000, at => at / 200 * 1000)
+  found = estimate(Recording.of_times(times, 0, each(49_001, 50_000), 1000.0), fixed, 0.05)
+  expect found.averaging == :precise and found.window.observed_rate() == 200.0
+}

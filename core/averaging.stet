@@ -21,19 +21,19 @@ pub fn choose_window(
   claim recording.ends_with(result.0)
   claim if result.1 is :precise { is_precise(result.0) }
 
-  var length = 1, tried = List<Window>()
+  var length = 0, tried = List<Window>()
   loop {
     invariant every each in tried { recording.ends_with(each) }
     decreases recording.length() - length
 
+    length += min(growth(length, recording.grain()), recording.length() - length)
     window = recording.latest(length)
     if window_since_change(window, tried) is some(recent) { return (recent, :rate_changed) }
     if is_precise(window) { return (window, :precise) }
     if length == recording.length() { return (window, :out_of_reach) }
     tried.push(window)
-    length += min(growth(length), recording.length() - length)
   }
 }
 
 // Growing by a sixteenth overshoots little, and covers any recording in under 700 steps.
-fn growth(length: Int) -> Int { max(1, length / 16) }
+fn growth(length: Int, grain: Int) -> Int { max(1, length / grain / 16) * grain }

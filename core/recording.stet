@@ -18,7 +18,8 @@ pub type Recording { events: Events }
 
 type Events = timed(Times) | counted(Counts)
 
-type Times { ticks: List<Int>, start: Int, end: Int, ticks_per_second: F64 }
+type Times { ticks: List<Int>, start: Int, end: Int, ticks_per_second: F64, clock_step: Int }
+  claim @clock_step >= 1
   claim 0 < @end - @start <= Int.max_value()
   claim @ticks.is_sorted()
   claim every tick in @ticks { @start <= tick < @end }
@@ -62,7 +63,19 @@ pub fn Recording.of_times(
     if at > 0 and time < times[at - 1] { fail :time_out_of_order(at) }
   }
 
-  Recording { events: :timed(Times { ticks: times, start, end, ticks_per_second }) }
+  clock_step = clock_step_of(times)
+  Recording { events: :timed(Times { ticks: times, start, end, ticks_per_second, clock_step }) }
+}
+
+// A clock may be coarser than its ticks, as when whole milliseconds are written in nanoseconds.
+fn clock_step_of(times: [Int]) -> Int {
+  var step = 0
+  for at in 1..times.size {
+    step = step.gcd(times[at] - times[at - 1])
+    if step == 1 { break }
+  }
+
+  max(step, 1)
 }
 
 // Takes intervals that follow one another, oldest first. Their lengths may differ.
@@ -98,6 +111,16 @@ pub fn Recording.length(self) -> Int {
   }
 }
 
+// The shortest length that the recording resolves.
+internal fn Recording.grain(self) -> Int {
+  claim result >= 1
+
+  match @events {
+    :timed(times) => times.clock_step
+    :counted(_) => 1
+  }
+}
+
 // The last `length` ticks or intervals.
 pub fn Recording.latest(self, length: Int) -> Window {
   require 1 <= length <= @length()
@@ -129,19 +152,11 @@ internal fn Recording.gaps(self, how_many: fn(Size) -> Int) -> Gaps? {
   if times.ticks.size < 2 { return none }
 
   gaps = List.filled_by(times.ticks.size - 1, at => times.ticks[at + 1] - times.ticks[at])
-
-  // A clock may be coarser than its unit, as when milliseconds are written in nanoseconds.
-  var step = 0
-  for gap in gaps {
-    step = step.gcd(gap)
-    if step == 1 { break }
-  }
-
   shortest = sorted.smallest(gaps, how_many(gaps.size), (a, b) => a < b)
   Gaps {
     count: gaps.size,
     shortest: shortest.map(gap => F64(gap) / times.ticks_per_second),
-    clock_step: F64(max(step, 1)) / times.ticks_per_second,
+    clock_step: F64(times.clock_step) / times.ticks_per_second,
   }
 }
 

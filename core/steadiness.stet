@@ -7,6 +7,10 @@ import ./recording { Window }
 // comparisons that one estimate makes.
 const convincing_evidence = 36.0
 
+// A recording is often stopped just after an event, which may have bounced. So this many events
+// aren't a rise in the rate, however close to the end they come.
+const too_few_for_a_burst = 3
+
 // `shorter` has the windows that were tried before this one, shortest first. If the rate changed
 // inside `window`, this returns the one of them to use in its place.
 pub fn window_since_change(window: Window, shorter: [Window]) -> Window? {
@@ -29,6 +33,9 @@ fn evidence_of_change(whole: Window, recent: Window) -> F64 {
   if recent_share >= 1.0 { return 0.0 }
 
   total = F64(whole.count)
+  is_rise = F64(recent.count) > total * recent_share
+  if is_rise and recent.count <= too_few_for_a_burst { return 0.0 }
+
   older_count = whole.count - recent.count
   2.0 * (
     surprise(recent.count, total * recent_share)

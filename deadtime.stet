@@ -5,9 +5,9 @@
 pub module
 
 import ./core/answer
-import ./core/averaging { choose_window }
+import ./core/averaging { choose_window, seconds_needed }
 import ./core/background as backgrounds { background_rate }
-import ./core/blind_time as blind_times { choose_blind_time }
+import ./core/blind_time as blind_times { choose_blind_time, foreseen_range }
 import ./core/blindness
 import ./core/correction { Correction }
 import ./core/problem
@@ -93,7 +93,13 @@ pub fn estimate(
   background = background_rate(options.background, model)
 
   (window, outcome) =
-    choose_window(recording, each => model.true_rate(each).minus(background).is_within(precision))
+    choose_window(recording, each => is_precise(each, model, background, precision))
+  needed = if outcome is :out_of_reach {
+    forecast(recording, blind_time, model, background, precision)
+  } else {
+    none
+  }
+
   gross_rate = model.true_rate(window)
   Estimate {
     rate: gross_rate.minus(background),
@@ -101,6 +107,25 @@ pub fn estimate(
     background,
     blind_time,
     window,
-    averaging: outcome,
+    averaging: if needed is some(seconds) { :needs_seconds(seconds) } else { outcome },
   }
+}
+
+fn is_precise(window: Window, model: Correction, background: Uncertain, precision: F64) -> Bool {
+  model.true_rate(window).minus(background).is_within(precision)
+}
+
+// The seconds that a recording would need, allowing for a learned blind time to sharpen meanwhile.
+fn forecast(
+  recording: Recording,
+  blind_time: BlindTime,
+  model: Correction,
+  background: Uncertain,
+  precision: F64,
+) -> F64? {
+  whole = recording.latest(recording.length())
+  seconds_needed(whole, longer => {
+    sharper = foreseen_range(blind_time, recording, longer.seconds / whole.seconds)
+    is_precise(longer, Correction { ..model, blind_time: sharper }, background, precision)
+  })
 }

@@ -192,3 +192,25 @@ test "whole seconds written in milliseconds aren't taken for bursts and lulls" {
   found = estimate(Recording.of_times(times, 0, each(49_001, 50_000), 1000.0), fixed, 0.05)
   expect found.averaging == :precise and found.window.observed_rate() == 200.0
 }
+
+test "a short recording says how long would do" {
+  options = each(Options {}, over_rate(1.0, 0.01))
+  found = estimate(steady(2, 10), fixed, 0.05, options)
+  :needs_seconds(needed) = found.averaging else panic("expected a forecast")
+  seconds = needed.ceil().to_int() else panic("expected a finite forecast")
+  expect found.window.count == 20
+  expect estimate(steady(2, seconds), fixed, 0.05, options).averaging == :precise
+  expect estimate(steady(2, seconds - 1), fixed, 0.05, options).averaging is :needs_seconds(_)
+}
+
+test "a blind time that's rough for want of events doesn't put precision out of reach" {
+  times = Detector { blind_seconds: 0.001, prolongs: false }.watch(2.0, 15.0, 1)
+  recording = Recording.of_times(times, 0, 15_000_000_000, 1e9)
+  found = estimate(recording, Counter { blindness: :fixed }, 0.01)
+  expect found.blind_time.source == :bounded
+  expect found.averaging is :needs_seconds(needed) and 15_000.0 < needed < 40_000.0
+}
+
+test "silence gives nothing to forecast from" {
+  expect estimate(steady(0, 10), fixed, 0.05).averaging == :out_of_reach
+}

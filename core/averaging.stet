@@ -1,6 +1,7 @@
 // Chooses how much of a recording to average.
 
 import ./recording { Recording, Window }
+import ./search { bisect }
 import ./steadiness { window_since_change }
 
 // Why the window is as long as it is.
@@ -9,7 +10,10 @@ pub type Averaging =
   | precise
   // The rate was plainly different just before the window, so it stops short of that precision.
   | rate_changed
-  // Even the whole recording doesn't give that precision.
+  // The whole recording was used. At this reading, it would take about this many seconds in all.
+  | needs_seconds(F64)
+  // The whole recording was used, and more of the same wouldn't do: nothing shows above the
+  // background, the counter is near saturation, or the blind time or the background is too rough.
   | out_of_reach
 
 // Grows a window back from the end of the recording, and stops as soon as it's precise enough, so
@@ -37,3 +41,20 @@ pub fn choose_window(
 
 // Growing by a sixteenth overshoots little, and covers any recording in under 700 steps.
 fn growth(length: Int, grain: Int) -> Int { max(1, length / grain / 16) * grain }
+
+// How long a window would have to be to become precise, if the counter went on reading the same.
+// Returns none if even a count near the largest Int wouldn't do.
+pub fn seconds_needed(window: Window, is_precise: pure fn(Window) -> Bool) -> F64? {
+  if window.count == 0 or not is_precise(extended(window, max_count_bits)) { return none }
+  bits =
+    bisect(F64(window.count).log2(), max_count_bits, each => not is_precise(extended(window, each)))
+  max(window.seconds, bits.exp2().ceil() / window.observed_rate())
+}
+
+const max_count_bits = 62.0
+
+// The window, drawn out at the same observed rate until it holds 2 to this power events.
+fn extended(window: Window, count_bits: F64) -> Window {
+  count = count_bits.exp2().to_int() else panic("62 bits fit in an Int")
+  Window { length: 1, count, seconds: F64(count) / window.observed_rate() }
+}

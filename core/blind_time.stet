@@ -60,6 +60,24 @@ pub fn choose_blind_time(
   }
 }
 
+// About how well the blind time would be known if the recording were this many times as long.
+pub fn foreseen_range(
+  blind_time: BlindTime,
+  recording: Recording,
+  times_as_long: F64,
+) -> Uncertain {
+  now = blind_time.seconds
+  if blind_time.source is :stated { return now }
+
+  clock_step = recording.latest(recording.grain()).seconds
+  margin = max(clock_step, now.uncertainty() / times_as_long.sqrt())
+  Uncertain {
+    ..now,
+    low: max(now.low, now.value - margin),
+    high: min(now.high, now.value + margin),
+  }
+}
+
 fn as_stated(stated: Stated, confidence: Confidence) -> BlindTime fails Problem {
   if not stated.is_valid() { fail :bad_blind_time }
   BlindTime { seconds: confidence.range_of(stated), source: :stated }

@@ -22,6 +22,7 @@ pub type BlindTimeSource = blind_times.BlindTimeSource
 pub type Blindness = blindness.Blindness
 pub type Interval = recordings.Interval
 pub type KnownBlindTime = blind_times.KnownBlindTime
+pub type LowerBound = answer.LowerBound
 pub type Problem = problem.Problem
 pub type Recording = recordings.Recording
 pub type Stated = uncertainty.Stated

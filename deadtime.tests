@@ -108,7 +108,8 @@ test "the background comes off both rates, and the most that it could be off a b
     and lower.value.is_near(101.83, 0.01)
     and higher.value.is_near(3567.15, 0.01)
   expect estimate(steady(990, 100), fixed, 0.05, options).rate is :at_least(bound)
-    and bound.is_near(9000.0 - 11.96, 0.01)
+    and bound.value.is_near(9000.0 - 11.96, 0.01)
+    and bound.low == bound.value
 
   silent = estimate(steady(0, 100), prolonged, 0.05, options)
   expect silent.gross_rate is :either_or_above(_, gross)

@@ -11,7 +11,12 @@ pub type Answer =
   // Two rates do, but the higher has only a lower bound. A silent counter may be a jammed one.
   | either_or_above(Uncertain, F64)
   // The counter is near saturation, or may be, so the rate has only a lower bound.
-  | at_least(F64)
+  | at_least(LowerBound)
+
+// Events arrived at `value` or faster, which is never below the observed rate. The source's
+// long-run rate is at least `low`, which is smaller where a lucky count could have raised the
+// reading.
+pub data LowerBound { value: F64, low: F64 }
 
 // Whether any best value or lower bound in the answer is below this rate.
 pub spec fn Answer.goes_below(self, rate: F64) -> Bool {
@@ -19,7 +24,7 @@ pub spec fn Answer.goes_below(self, rate: F64) -> Bool {
     :single(only) => only.value < rate
     :either(lower, higher) => lower.value < rate or higher.value < rate
     :either_or_above(lower, bound) => lower.value < rate or bound < rate
-    :at_least(bound) => bound < rate
+    :at_least(bound) => bound.value < rate
   }
 }
 
@@ -39,6 +44,7 @@ pub fn Answer.minus(self, other: Uncertain) -> Answer {
     :single(only) => :single(only.minus(other))
     :either(lower, higher) => :either(lower.minus(other), higher.minus(other))
     :either_or_above(lower, bound) => :either_or_above(lower.minus(other), bound - other.high)
-    :at_least(bound) => :at_least(bound - other.high)
+    :at_least(bound) =>
+      :at_least(LowerBound { value: bound.value - other.high, low: bound.low - other.high })
   }
 }

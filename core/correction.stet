@@ -1,6 +1,6 @@
 // Turns the count in one window into what can be said about the true rate.
 
-import ./answer { Answer }
+import ./answer { Answer, LowerBound }
 import ./blindness { Blindness, higher_rate, lower_rate, peak_load, variance_ratio }
 import ./recording { Window }
 import ./search { bisect }
@@ -57,9 +57,10 @@ fn Correction.is_near_saturation(self, observed: Uncertain) -> Bool {
 
 // Close to the peak, a slight error in the blind time would inflate the correction without limit.
 // So the bound goes no higher than the rate at which saturation begins, unless the reading does.
-fn Correction.lower_bound(self, observed: Uncertain) -> F64 {
+fn Correction.lower_bound(self, observed: Uncertain) -> LowerBound {
   onset = @saturation * peak_load(@blindness) / @blind_time.high
-  max(observed.value, lower_rate(@blindness, min(observed.low, onset), @blind_time.low))
+  low = lower_rate(@blindness, min(observed.low, onset), @blind_time.low)
+  LowerBound { value: max(observed.value, low), low }
 }
 
 // The rate that the counter would report in the long run.

@@ -45,20 +45,23 @@ test "a counter that's never blind has one rate, which is the observed one" {
 
 test "from nine tenths of the peak reading, the answer is a lower bound" {
   expect correct(:fixed, 899_000, 1000.0) is :single(_)
-  expect correct(:fixed, 901_000, 1000.0) is :at_least(fixed) and fixed.is_near(9000.0, 1e-6)
+  expect correct(:fixed, 901_000, 1000.0) is :at_least(fixed) and fixed.value.is_near(9000.0, 1e-6)
   expect correct(:prolonged, 331_000, 1000.0) is :either(_, _)
   expect correct(:prolonged, 332_000, 1000.0) is :at_least(prolonged)
-    and prolonged.is_near(608.3, 0.1)
+    and prolonged.value.is_near(608.3, 0.1)
 }
 
 test "a reading too rough to rule saturation out is a lower bound" {
-  expect correct(:prolonged, 3, 0.01) == :at_least(300.0)
+  expect correct(:prolonged, 3, 0.01) is :at_least(bound)
+    and bound.value == 300.0
+    and bound.low < 100.0
   expect correct(:fixed, 600_000, 1000.0, Uncertain { ..millisecond, high: 0.002 }) is :at_least(_)
 }
 
 test "a reading at or past the peak is still a lower bound" {
-  expect correct(:fixed, each(1000, 1001), 1.0) is :at_least(bound) and bound.is_near(9000.0, 1e-6)
-  expect correct(each(Blindness.all), 50_000, 1.0) == :at_least(50_000.0)
+  expect correct(:fixed, each(1000, 1001), 1.0) is :at_least(bound)
+    and bound.value.is_near(9000.0, 1e-6)
+  expect correct(each(Blindness.all), 50_000, 1.0) is :at_least(huge) and huge.value == 50_000.0
 }
 
 test "a higher reading never lowers the least that the rate could be" {
@@ -67,7 +70,7 @@ test "a higher reading never lowers the least that the rate could be" {
   for count in 0..1200 {
     least = match correct(blindness, count, 1.0) {
       :single(rate) | :either(rate, _) | :either_or_above(rate, _) => rate.low
-      :at_least(bound) => bound
+      :at_least(bound) => bound.value
     }
 
     expect least >= previous

@@ -1,0 +1,95 @@
+// Counts how often the answer holds the rate that a simulated counter was really given.
+
+import deadtime { Answer, Counter, Interval, Options, Recording, Stated, Uncertain, estimate }
+import ./detector { Detector }
+
+const runs = 400
+const blind_seconds = 0.001
+
+data Experiment {
+  rate: F64,
+  seconds: F64,
+  prolongs: Bool = false,
+  learns: Bool = false,
+  precision: F64 = 0.1,
+  background: F64 = 0.0,
+  ticks_per_second: F64 = 1e6,
+}
+
+data Tally { hits: Int = 0, false_changes: Int = 0 }
+
+fn Experiment.repeat(self) -> Tally {
+  detector = Detector { blind_seconds, prolongs: @prolongs, ticks_per_second: @ticks_per_second }
+  counter = Counter {
+    blindness: if @prolongs { :prolonged } else { :fixed },
+    blind_time: if @learns {
+      :unknown
+    } else {
+      :calibrated(Stated { value: blind_seconds, standard_error: 0.0 })
+    },
+  }
+
+  var tally = Tally {}
+  for seed in 0..runs {
+    var options = Options {}
+    if @background > 0.0 {
+      count = detector.watch(@background, @seconds, runs + seed).size
+      options.background = :counted(Interval { count, seconds: @seconds })
+    }
+
+    times = detector.watch(@rate + @background, @seconds, seed)
+    recording = Recording.of_times(times, 0, detector.tick_at(@seconds), @ticks_per_second)
+    found = estimate(recording, counter, @precision, options)
+    if allows(found.rate, @rate) { tally.hits += 1 }
+    if found.averaging is :rate_changed { tally.false_changes += 1 }
+  }
+
+  tally
+}
+
+fn allows(answer: Answer, truth: F64) -> Bool {
+  match answer {
+    :single(only) => holds(only, truth)
+    :either(lower, higher) => holds(lower, truth) or holds(higher, truth)
+    :either_or_above(lower, bound) => holds(lower, truth) or truth >= bound
+    :at_least(bound) => truth >= bound.low
+  }
+}
+
+fn holds(range: Uncertain, truth: F64) -> Bool { range.low <= truth <= range.high }
+
+// At 95%, 400 runs give 380 hits, with a standard error of 4.4. These are three of those either
+// way.
+const fewest_hits = 367
+const most_hits = 393
+
+test "ranges hold the true rate 95 times in 100, and aren't needlessly wide" {
+  set_time_limit(120s)
+  experiment = each(
+    Experiment { rate: 100.0, seconds: 10.0 },
+    Experiment { rate: 1000.0, seconds: 3.0, learns: true },
+    Experiment { rate: 500.0, seconds: 3.0, prolongs: true },
+    Experiment { rate: 3000.0, seconds: 3.0, prolongs: true },
+    Experiment { rate: 300.0, seconds: 10.0, prolongs: true, learns: true },
+    Experiment { rate: 50.0, seconds: 20.0, background: 100.0, precision: 0.3 },
+  )
+  tally = experiment.repeat()
+  expect fewest_hits <= tally.hits <= most_hits and tally.false_changes == 0
+}
+
+test "answers hold with few events, no source, a coarse clock, saturation or a jam" {
+  set_time_limit(120s)
+  experiment = each(
+    Experiment { rate: 5.0, seconds: 0.3 },
+    Experiment { rate: 5.0, seconds: 3.0, prolongs: true, learns: true },
+    Experiment { rate: 0.0, seconds: 10.0, background: 20.0, precision: 0.9 },
+    Experiment { rate: 300.0, seconds: 5.0, learns: true, ticks_per_second: 1900.0 },
+    Experiment { rate: 2000.0, seconds: 2.0, learns: true, ticks_per_second: 10_900.0 },
+    Experiment { rate: 8000.0, seconds: 0.03 },
+    Experiment { rate: 9000.0, seconds: 0.3 },
+    Experiment { rate: 600.0, seconds: 3.0, prolongs: true },
+    Experiment { rate: 8000.0, seconds: 0.3, prolongs: true },
+  )
+  tally = experiment.repeat()
+  expect tally.hits >= fewest_hits and tally.false_changes == 0
+}

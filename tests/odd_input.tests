@@ -1,0 +1,87 @@
+// Any input that's accepted gives ordered, finite ranges, and never a panic or a NaN.
+
+import deadtime {
+  Answer, Blindness, Counter, Estimate, Interval, Options, Recording, Stated, Uncertain, estimate,
+}
+
+type Exponent = Int where -29 <= it <= 29
+type Percent = Int where 1 <= it <= 99
+
+fn is_ordered(range: Uncertain) -> Bool {
+  range.low.is_finite() and range.low <= range.value <= range.high and range.high.is_finite()
+}
+
+fn is_sound(answer: Answer) -> Bool {
+  match answer {
+    :single(only) => is_ordered(only)
+    :either(lower, higher) =>
+      is_ordered(lower) and is_ordered(higher) and lower.value <= higher.value
+    :either_or_above(lower, bound) => is_ordered(lower) and bound.is_finite()
+    :at_least(bound) =>
+      bound.low.is_finite() and bound.low <= bound.value and bound.value.is_finite()
+  }
+}
+
+fn expect_sound(found: Estimate) {
+  expect is_sound(found.rate) and is_sound(found.gross_rate)
+  expect is_ordered(found.background) and is_ordered(found.blind_time.seconds)
+  if found.averaging is :needs_seconds(needed) {
+    expect needed.is_finite() and needed >= found.window.seconds
+  }
+}
+
+test "any gaps, on any clock" (
+  blind_ticks: u16,
+  waits: List<u32>,
+  scale: Exponent,
+  blindness: Blindness,
+  percent: Percent,
+) {
+  var times: List<Int> = [0, blind_ticks], now = Int(blind_ticks)
+  for wait in waits {
+    now += Int(blind_ticks) + wait
+    times.push(now)
+  }
+
+  recording = Recording.of_times(times, 0, now + 1, F64.powi(10.0, scale))
+  found = estimate(recording, Counter { blindness }, F64(percent) / 100.0)
+  expect_sound(found)
+  expect found.window.count == times.count(time => time > now - found.window.length)
+}
+
+test "any counts, with any blind time" (
+  first: u32,
+  rest: List<u32>,
+  scale: Exponent,
+  blind: Exponent,
+  error: Exponent,
+  blindness: Blindness,
+) {
+  recording =
+    Recording.of_counts([Int(first)] + rest.map(count => Int(count)), F64.powi(10.0, scale))
+  stated = Stated { value: F64.powi(10.0, blind), standard_error: F64.powi(10.0, error) }
+  expect_sound(estimate(recording, Counter { blindness, blind_time: :nominal(stated) }, 0.01))
+}
+
+test "the ends of every range, together" {
+  set_time_limit(120s)
+  recording = Recording.of_counts([each(0, 1, 1000, Int.max_value())], each(1e-30, 1.0, 1e30))
+  stated = Stated { value: each(0.0, 1e-30, 3.6e-20, 1e30), standard_error: each(0.0, 1e-30, 1e30) }
+  options = each(
+    Options { confidence: 0.5, saturation: 0.999 },
+    Options { confidence: 0.9999, saturation: 0.001, background: :rate(stated) },
+  )
+  counter = Counter { blindness: each(Blindness.all), blind_time: :calibrated(stated) }
+  expect_sound(estimate(recording, counter, each(1e-300, 0.999), options))
+}
+
+test "intervals of wildly different lengths" (first: u16, rest: List<(u16, Exponent)>) {
+  intervals = rest.map(((count, scale)) => Interval { count, seconds: F64.powi(10.0, scale) })
+  recording = Recording.of_intervals([Interval { count: first, seconds: 1.0 }] + intervals)
+  counter = Counter {
+    blindness: :prolonged,
+    blind_time: :nominal(Stated { value: 1e-6, standard_error: 0.0 }),
+  }
+
+  expect_sound(estimate(recording, counter, 0.001))
+}

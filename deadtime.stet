@@ -75,8 +75,27 @@ pub fn estimate(
     not result.gross_rate.goes_below(result.window.observed_rate())
   }
 
+  // A counter that can jam never gives one rate alone, unless the caller has set a ceiling.
+  claim if succeeds and counter.blindness is :prolonged and options.max_rate == F64.infinity() {
+    result.blind_time.seconds.high == 0.0 or result.rate is not :single(_)
+  }
+
+  // Near saturation the answer is a lower bound. At most, a counter reports one event in each blind
+  // time, or 1/e of one if its spells are prolonged.
+  spec peak = if counter.blindness is :fixed { 1.0 } else { 0.36787944117144233 }
+  claim if succeeds
+      and result.window.observed_rate() * result.blind_time.seconds.value
+        >= options.saturation * peak {
+    result.rate is :at_least(_) and result.averaging is not :precise
+  }
+
   // Precision is reported only where it was reached.
   claim if succeeds and result.averaging is :precise { result.rate.is_within(precision) }
+
+  // It gives up on a steady rate only after using the whole recording.
+  claim if succeeds and result.averaging is :needs_seconds(_) | :out_of_reach {
+    result.window.length == recording.length()
+  }
 
   if not (0.0 < precision < 1.0) { fail :bad_precision }
   if not (0.001 <= options.saturation <= 0.999) { fail :bad_saturation }

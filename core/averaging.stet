@@ -24,6 +24,7 @@ pub fn choose_window(
 ) -> (Window, Averaging) {
   claim recording.ends_with(result.0)
   claim if result.1 is :precise { is_precise(result.0) }
+  claim if result.1 is :needs_seconds(_) | :out_of_reach { result.0.length == recording.length() }
 
   var length = 0, tried = List<Window>()
   loop {

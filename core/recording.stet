@@ -111,6 +111,13 @@ pub fn Recording.length(self) -> Int {
   }
 }
 
+// How many events the whole recording holds.
+pub fn Recording.count(self) -> Int {
+  claim result == @count_in_last(@length())
+
+  @latest(@length()).count
+}
+
 // The shortest length that the recording resolves.
 internal fn Recording.grain(self) -> Int {
   claim result >= 1

@@ -1,6 +1,7 @@
 test "a window holds the events from its first tick on, ties included" {
   recording = Recording.of_times([-10, 3, 3, 8, 9], -10, 10, 2.0)
   expect recording.latest(1) == Window { length: 1, count: 1, seconds: 0.5 }
+  expect recording.count() == 5
   expect recording.latest(6).count == 2
   expect recording.latest(7).count == 4
   expect recording.latest(recording.length()) == Window { length: 20, count: 5, seconds: 10.0 }
@@ -13,6 +14,7 @@ test "a window adds up the latest intervals" {
     Interval { count: 5, seconds: 2.0 },
   ])
   expect recording.latest(2) == Window { length: 2, count: 5, seconds: 2.5 }
+  expect recording.count() == 14
   expect recording.latest(2).observed_rate() == 2.0
 }
 

@@ -1,5 +1,11 @@
 # Notes
 
+## Open questions about the spec
+- **How near is "near saturation"?** Taken as 90% of the highest possible reading (an option), or any reading whose range reaches that peak.
+- **Does "never below the observed one" cover the low end of a range?** Taken as no: it covers each `value`, a lower bound's included. A `low` has to go under a lucky count, or rule 5 would break.
+- **What is "precision"?** Taken as the farther end of the 95% range, as a fraction of the rate after the background is subtracted. Of two rates, the lower has to meet it.
+- **Which stretch is averaged?** Taken as the latest, as on a rate meter. A precision that can't be reached uses all of a steady recording.
+
 ## Rules that must always hold
 1. The raw count is exactly the number of events that I recorded in the stretch that was averaged.
 2. Before the background is subtracted, the corrected rate is never below the observed one.
@@ -7,3 +13,15 @@
 4. Near saturation I'm given a lower bound, and never a figure that looks exact.
 5. The true rate is inside the range that I'm given at least as often as the confidence says.
 6. I'm told that my precision was reached only if it was, and scarcer events are averaged for longer.
+
+## Other rules that a user would notice
+- A window grows by a sixteenth at a time, in whole intervals or clock steps, so it can be that much longer than needed.
+- The clock's step is the greatest common divisor of the gaps. A learned blind time is uncertain by at least that.
+- A change in the rate stops the averaging at six standard errors. Three events or fewer are never a rise.
+- Of n gaps, up to √n / 2 may be strays that are shorter than the blind time. Learning skips them, and the count keeps them.
+- A `:bounded` blind time makes no correction to the value, and widens the range upward.
+- A `:nominal` blind time is refused if more gaps than that undercut it, and they show no other.
+- A lower bound stops rising at the rate where saturation begins, unless the observed rate is higher. A reading above the highest possible is a lower bound too, and not a failure.
+- A counted background takes the lower of two rates, and is refused if it may be near saturation.
+- A forecast takes the present reading at face value, so for a source that's barely above the background it's rough.
+- Seconds, tick rates and stated figures other than 0 have to be from 1e-30 to 1e30, so that no float overflows.

@@ -215,3 +215,5 @@ test "a blind time that's rough for want of events doesn't put precision out of 
 test "silence gives nothing to forecast from" {
   expect estimate(steady(0, 10), fixed, 0.05).averaging == :out_of_reach
 }
+
+expect "{Problem.time_out_of_order(2)}" == "event 2 is earlier than the one before it"

@@ -33,7 +33,11 @@ pub fn is_usable_scale(number: F64) -> Bool { 1e-30 <= number <= 1e30 }
 internal fn Interval.is_valid(self) -> Bool { @count >= 0 and is_usable_scale(@seconds) }
 
 // The events per second that the counter reported.
-pub fn Window.observed_rate(self) -> F64 { F64(@count) / @seconds }
+pub fn Window.observed_rate(self) -> F64 {
+  claim identical(result, F64(@count) / @seconds)
+
+  F64(@count) / @seconds
+}
 
 // Takes the time of each event, oldest first, from a counter that was watched for the ticks
 // `start..end`. So `end` is the first tick that wasn't watched, and no event can be on it. Times
@@ -98,6 +102,12 @@ pub fn Recording.of_intervals(take intervals: List<Interval>) -> Recording fails
 
 // Takes the counts of equally long intervals that follow one another, oldest first.
 pub fn Recording.of_counts(counts: [Int], seconds_each: F64) -> Recording fails Problem {
+  claim if succeeds {
+    every length in 1..=counts.size {
+      result.count_in_last(length) == counts[counts.size - length..].sum()
+    }
+  }
+
   Recording.of_intervals(counts.map(count => Interval { count, seconds: seconds_each }))
 }
 

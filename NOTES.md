@@ -5,6 +5,7 @@
 - **Does "never below the observed one" cover the low end of a range?** Taken as no: it covers each `value`, a lower bound's included. A `low` has to go under a lucky count, or rule 5 would break.
 - **What is "precision"?** Taken as the farther end of the 95% range, as a fraction of the rate after the background is subtracted. Of two rates, the lower has to meet it.
 - **Which stretch is averaged?** Taken as the latest, as on a rate meter. A precision that can't be reached uses all of a steady recording.
+- **How brief a saturation counts?** Taken as one that stands six standard errors from what came before, since a steady counter's last few events often look saturated. For a `:fixed` counter with a well-known blind time, 100 events at its peak are enough. A `:prolonged` one that was already close to saturation can take 1,500. Anything less plain is averaged with its past.
 
 ## Rules that must always hold
 1. The raw count is exactly the number of events that I recorded in the stretch that was averaged.
@@ -17,7 +18,7 @@
 ## Other rules that a user would notice
 - A window grows by a sixteenth at a time, in whole intervals or clock steps, so it can be that much longer than needed.
 - The clock's step is the greatest common divisor of the gaps. A learned blind time is uncertain by at least that.
-- A change in the rate stops the averaging at six standard errors. Three events or fewer are never a rise.
+- A change in the rate stops the averaging at six standard errors of the blinded count, which varies less the busier the counter is, up to the onset of saturation. Three events or fewer are never a rise.
 - Of n gaps, up to √n / 2 may be strays that are shorter than the blind time. Learning skips them, and the count keeps them.
 - A `:bounded` blind time makes no correction to the value, and widens the range upward.
 - A `:nominal` blind time is refused if more gaps than that undercut it, and they show no other.

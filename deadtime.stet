@@ -113,7 +113,7 @@ pub fn estimate(
   background = background_rate(options.background, model)
 
   (window, outcome) =
-    choose_window(recording, each => is_precise(each, model, background, precision))
+    choose_window(recording, model, each => is_precise(each, model, background, precision))
   needed = if outcome is :out_of_reach {
     forecast(recording, blind_time, model, background, precision)
   } else {

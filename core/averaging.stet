@@ -1,5 +1,6 @@
 // Chooses how much of a recording to average.
 
+import ./correction { Correction }
 import ./recording { Recording, Window }
 import ./search { bisect }
 import ./steadiness { window_since_change }
@@ -20,6 +21,7 @@ pub type Averaging =
 // that the answer is as fresh as it can be.
 pub fn choose_window(
   recording: Recording,
+  model: Correction,
   is_precise: pure fn(Window) -> Bool,
 ) -> (Window, Averaging) {
   claim recording.ends_with(result.0)
@@ -33,7 +35,7 @@ pub fn choose_window(
 
     length += min(growth(length, recording.grain()), recording.length() - length)
     window = recording.latest(length)
-    if window_since_change(window, tried) is some(recent) { return (recent, :rate_changed) }
+    if window_since_change(window, tried, model) is some(recent) { return (recent, :rate_changed) }
     if is_precise(window) { return (window, :precise) }
     if length == recording.length() { return (window, :out_of_reach) }
     tried.push(window)

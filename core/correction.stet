@@ -49,6 +49,12 @@ pub fn Correction.true_rate(self, window: Window) -> Answer {
   })
 }
 
+// The most that a long count's variance can be at this observed rate, as a fraction of its mean. It
+// stops falling where saturation begins, or at the peak any flutter would look like a change.
+pub fn Correction.most_variance_ratio(self, observed: F64) -> F64 {
+  variance_ratio(@blindness, min(observed * @blind_time.low, @saturation * peak_load(@blindness)))
+}
+
 fn Correction.is_near_saturation(self, observed: Uncertain) -> Bool {
   peak = peak_load(@blindness)
   observed.value * @blind_time.value >= @saturation * peak

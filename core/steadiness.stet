@@ -1,6 +1,7 @@
 // Notices when a growing window has reached back past a change in the rate. Averaging over one
 // could make a counter that's saturated now look as if it were comfortably in range.
 
+import ./correction { Correction }
 import ./recording { Window }
 
 // Evidence of 36 is six standard errors, which chance almost never gives, even in the thousands of
@@ -11,36 +12,54 @@ const convincing_evidence = 36.0
 // aren't a rise in the rate, however close to the end they come.
 const too_few_for_a_burst = 3
 
+// However regular the events are, a window's edges, jitter or a bounce can add or take one.
+const edge_variance = 1.0
+
 // `shorter` has the windows that were tried before this one, shortest first. If the rate changed
 // inside `window`, this returns the one of them to use in its place.
-pub fn window_since_change(window: Window, shorter: [Window]) -> Window? {
+pub fn window_since_change(window: Window, shorter: [Window], model: Correction) -> Window? {
   claim if result is some(found) { shorter.any(each => identical(each, found)) }
 
-  split = try shorter.find_max_by(recent => evidence_of_change(window, recent))
-  if evidence_of_change(window, shorter[split]) < convincing_evidence { return none }
+  split = try shorter.find_max_by(recent => fit_of_change(window, recent, model) else 0.0)
+  if fit_of_change(window, shorter[split], model) is none { return none }
 
   // Where lengths were skipped, the change may be just inside the window that fits best.
   is_exact = split == 0 or shorter[split - 1].length + 1 == shorter[split].length
   if is_exact { shorter[split] } else { shorter[split - 1] }
 }
 
-// Twice the log of how much likelier the counts are if the recent part has a rate of its own (the
-// G-test). Blinded counts vary less than it assumes, so it errs toward a steady rate.
-fn evidence_of_change(whole: Window, recent: Window) -> F64 {
+// The log of how much likelier Poisson counts are if the recent part has a rate of its own, or none
+// if that isn't convincing. The evidence is twice that (the G-test), scaled up by how little
+// blinded counts vary. Each split has its own scale, so the evidence can't say which of them fits
+// best.
+fn fit_of_change(whole: Window, recent: Window, model: Correction) -> F64? {
   recent_share = recent.seconds / whole.seconds
 
   // The older part can be so brief that it's lost in rounding, and then it has no rate to compare.
-  if recent_share >= 1.0 { return 0.0 }
+  if recent_share >= 1.0 { return none }
 
   total = F64(whole.count)
   is_rise = F64(recent.count) > total * recent_share
-  if is_rise and recent.count <= too_few_for_a_burst { return 0.0 }
+  if is_rise and recent.count <= too_few_for_a_burst { return none }
 
-  older_count = whole.count - recent.count
-  2.0 * (
-    surprise(recent.count, total * recent_share)
-      + surprise(older_count, total * (1.0 - recent_share))
-  )
+  parts = [(recent.count, recent_share), (whole.count - recent.count, 1.0 - recent_share)]
+  var fit = 0.0, evidence = 0.0
+  for (count, share) in parts {
+    expected = total * share
+    part_fit = surprise(count, expected)
+    fit += part_fit
+    evidence += 2.0 * part_fit / variance_ratio(count, expected, whole.seconds * share, model)
+  }
+
+  if evidence >= convincing_evidence { fit } else { none }
+}
+
+// A part's variance, as a fraction of a Poisson count's. A busy counter reads almost as regularly
+// as a clock, so a slight rise in its count can be a large one in the true rate. This goes by the
+// lower of the two counts, which varies more, so that one long wait isn't taken for a fall.
+fn variance_ratio(count: Int, expected: F64, seconds: F64, model: Correction) -> F64 {
+  in_long_run = model.most_variance_ratio(min(F64(count), expected) / seconds)
+  min(1.0, in_long_run + edge_variance / expected)
 }
 
 // The two parts' excesses cancel. Taking each off here keeps rounding small for a huge count.

@@ -137,6 +137,18 @@ test "a ceiling that rules out both rates, or neither for sure, leaves both" {
   expect estimate(steady(100, 100), prolonged, 0.05, options).rate is :either(_, _)
 }
 
+test "a ceiling drops the higher rate only if the blind time's error can't bring it under" {
+  // The higher rate is 3,577, but would be 3,391 with the longest blind time.
+  rough = Counter {
+    ..prolonged,
+    blind_time: :nominal(Stated { value: 0.001, standard_error: 2e-5 }),
+  }
+
+  recording = Recording.of_counts([10_000_000_000], 1e8)
+  expect estimate(recording, rough, 0.05, Options { max_rate: 3390.0 }).rate is :single(_)
+  expect estimate(recording, rough, 0.05, Options { max_rate: 3391.0 }).rate is :either(_, _)
+}
+
 test "event times need no stated blind time, and interval counts do" {
   times = Detector { blind_seconds: 0.001, prolongs: false }.watch(2000.0, 100.0, 1)
   counter = Counter { blindness: :fixed }

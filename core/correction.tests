@@ -77,3 +77,53 @@ test "a higher reading never lowers the least that the rate could be" {
     previous = least
   }
 }
+
+// With so many events, all of a range comes from the blind time. The expected rates are from
+// mpmath.
+const lopsided = Uncertain { value: 0.001, low: 0.00095, high: 0.0011 }
+
+fn correct_long_run(blindness: Blindness, per_second: Int) -> Answer {
+  correct(blindness, per_second * 1_000_000_000_000, 1e12, lopsided)
+}
+
+fn Uncertain.is_near(self, low: F64, value: F64, high: F64) -> Bool {
+  @low.is_near(low, 0.001) and @value.is_near(value, 0.001) and @high.is_near(high, 0.001)
+}
+
+test "each end of each rate's range allows for the blind time's error" {
+  expect correct_long_run(:fixed, 300) is :single(rate)
+    and rate.is_near(419.5804, 428.5714, 447.7612)
+  :either(lower, higher) = correct_long_run(:prolonged, 300) else panic("expected two rates")
+  expect lower.is_near(467.9277, 489.4022, 548.4242)
+  expect higher.is_near(1401.1529, 1781.337, 1993.5885)
+}
+
+test "the bound on a jam goes by the longest blind time" {
+  expect correct(:prolonged, 0, 10.0, lopsided) is :either_or_above(_, jammed)
+    and jammed.is_near(9204.0, 1.0)
+}
+
+test "a blind time that may be 0 leaves the higher rate with only a bound" {
+  expect correct(:prolonged, 300, 10.0, Uncertain { ..lopsided, low: 0.0 })
+    is :either_or_above(_, _)
+}
+
+test "a lower bound corrects with the shortest blind time, from the earliest onset" {
+  expect correct_long_run(:fixed, 990) is :at_least(fixed) and fixed.low.is_near(3673.4694, 0.001)
+  expect correct_long_run(:prolonged, 360) is :at_least(prolonged)
+    and prolonged.low.is_near(470.7244, 0.001)
+}
+
+test "the two rates' ranges come from the same range of readings" {
+  :either(lower, higher) = correct(:prolonged, each(3, 300, 3000), 10.0) else panic("expected two")
+  expect reading_of(lower.low).is_near(reading_of(higher.high), 1e-9)
+  expect reading_of(lower.high).is_near(reading_of(higher.low), 1e-9)
+}
+
+fn reading_of(rate: F64) -> F64 { rate * (-rate * millisecond.value).exp() }
+
+test "a count's range narrows only as much as the shortest blind time allows" {
+  perhaps_never_blind = Uncertain { value: 0.0, low: 0.0, high: 0.001 }
+  expect correct(:fixed, 10, 0.1, perhaps_never_blind) is :single(rate)
+    and rate.low.is_near(47.95389, 1e-5)
+}

@@ -1,6 +1,7 @@
 // Counts how often the answer holds the rate that a simulated counter was really given.
 
 import deadtime { Answer, Counter, Interval, Options, Recording, Stated, Uncertain, estimate }
+import random
 import ./detector { Detector }
 
 const runs = 400
@@ -11,6 +12,8 @@ data Experiment {
   seconds: F64,
   prolongs: Bool = false,
   learns: Bool = false,
+  // The standard error by which the stated blind time misses the true one, afresh in each run.
+  blind_error: F64 = 0.0,
   precision: F64 = 0.1,
   background: F64 = 0.0,
   ticks_per_second: F64 = 1e6,
@@ -20,16 +23,7 @@ data Tally { hits: Int = 0, false_changes: Int = 0 }
 
 fn Experiment.repeat(self) -> Tally {
   detector = Detector { blind_seconds, prolongs: @prolongs, ticks_per_second: @ticks_per_second }
-  counter = Counter {
-    blindness: if @prolongs { :prolonged } else { :fixed },
-    blind_time: if @learns {
-      :unknown
-    } else {
-      :calibrated(Stated { value: blind_seconds, standard_error: 0.0 })
-    },
-  }
-
-  var tally = Tally {}
+  var tally = Tally {}, rng = random.new(u64(2 * runs))
   for seed in 0..runs {
     var options = Options {}
     if @background > 0.0 {
@@ -39,12 +33,24 @@ fn Experiment.repeat(self) -> Tally {
 
     times = detector.watch(@rate + @background, @seconds, seed)
     recording = Recording.of_times(times, 0, detector.tick_at(@seconds), @ticks_per_second)
-    found = estimate(recording, counter, @precision, options)
+    found = estimate(recording, @counter(edit rng), @precision, options)
     if allows(found.rate, @rate) { tally.hits += 1 }
     if found.averaging is :rate_changed { tally.false_changes += 1 }
   }
 
   tally
+}
+
+fn Experiment.counter(self, edit rng: random.Rng) -> Counter {
+  stated = Stated {
+    value: blind_seconds + @blind_error * rng.normal(),
+    standard_error: @blind_error,
+  }
+
+  Counter {
+    blindness: if @prolongs { :prolonged } else { :fixed },
+    blind_time: if @learns { :unknown } else { :calibrated(stated) },
+  }
 }
 
 fn allows(answer: Answer, truth: F64) -> Bool {
@@ -91,5 +97,17 @@ test "answers hold with few events, no source, a coarse clock, saturation or a j
     Experiment { rate: 8000.0, seconds: 0.3, prolongs: true },
   )
   tally = experiment.repeat()
+  expect tally.hits >= fewest_hits and tally.false_changes == 0
+}
+
+test "answers hold when the stated blind time is off by its error" {
+  set_time_limit(120s)
+  experiment = each(
+    Experiment { rate: 3000.0, seconds: 2.0 },
+    Experiment { rate: 6000.0, seconds: 1.0 },
+    Experiment { rate: 500.0, seconds: 3.0, prolongs: true },
+    Experiment { rate: 3000.0, seconds: 3.0, prolongs: true },
+  )
+  tally = Experiment { ..experiment, blind_error: 8e-5 }.repeat()
   expect tally.hits >= fewest_hits and tally.false_changes == 0
 }

@@ -96,6 +96,12 @@ test "the background's error adds to the count's in quadrature" {
   expect found.rate is :single(net) and net.uncertainty().is_near(1.96 * 1.25, 0.01)
 }
 
+test "a background run that saw nothing can only widen the range downward" {
+  found = estimate(Recording.of_counts([100_000_000], 1e7), fixed, 0.05, over_run(0, 1.0))
+  :single(net) = found.rate else panic("expected one rate")
+  expect (net.value - net.low).is_near(3.689, 0.02) and net.high - net.value < 0.01
+}
+
 test "a reading under the background gives a negative rate, which is never precise" {
   found = estimate(steady(2, 100), fixed, 0.9, over_rate(5.0, 0.0))
   expect found.rate is :single(net) and net.value.is_near(-3.0, 0.01)

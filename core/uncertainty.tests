@@ -30,3 +30,13 @@ test "precision goes by the farther end of the range, and needs a positive value
   expect not Uncertain { value: 8.0, low: 6.0, high: 9.0 }.is_within(0.24)
   expect not Uncertain { value: 0.0, low: 0.0, high: 0.0 }.is_within(0.5)
 }
+
+test "a difference is lowest when the background is highest, and highest when it's lowest" {
+  gross = Uncertain { value: 100.0, low: 95.0, high: 104.0 }
+  background = Uncertain { value: 10.0, low: 7.0, high: 22.0 }
+  expect gross.minus(background) == Uncertain { value: 90.0, low: 77.0, high: 95.0 }
+}
+
+test "a stated figure's range stops at 0" {
+  expect Confidence(0.95).range_of(Stated { value: 1.0, standard_error: 1.0 }).low == 0.0
+}

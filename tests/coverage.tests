@@ -15,6 +15,7 @@ data Experiment {
   // The standard error by which the stated blind time misses the true one, afresh in each run.
   blind_error: F64 = 0.0,
   precision: F64 = 0.1,
+  confidence: F64 = 0.95,
   background: F64 = 0.0,
   ticks_per_second: F64 = 1e6,
 }
@@ -25,7 +26,7 @@ fn Experiment.repeat(self) -> Tally {
   detector = Detector { blind_seconds, prolongs: @prolongs, ticks_per_second: @ticks_per_second }
   var tally = Tally {}, rng = random.new(u64(2 * runs))
   for seed in 0..runs {
-    var options = Options {}
+    var options = Options { confidence: @confidence }
     if @background > 0.0 {
       count = detector.watch(@background, @seconds, runs + seed).size
       options.background = :counted(Interval { count, seconds: @seconds })
@@ -81,6 +82,18 @@ test "ranges hold the true rate 95 times in 100, and aren't needlessly wide" {
   )
   tally = experiment.repeat()
   expect fewest_hits <= tally.hits <= most_hits and tally.false_changes == 0
+}
+
+test "ranges hold the true rate as often as another confidence says" {
+  set_time_limit(120s)
+
+  // As above, the limits are three standard errors either way.
+  (confidence, fewest, most) = each((0.6827, 245, 301), (0.999, 398, runs))
+  experiment = each(
+    Experiment { rate: 100.0, seconds: 10.0, confidence },
+    Experiment { rate: 3000.0, seconds: 3.0, prolongs: true, confidence },
+  )
+  expect fewest <= experiment.repeat().hits <= most
 }
 
 test "answers hold with few events, no source, a coarse clock, saturation or a jam" {

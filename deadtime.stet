@@ -67,7 +67,7 @@ pub fn estimate(
   precision: F64,
   options: Options = Options {},
 ) -> Estimate fails Problem {
-  // The raw count is exact.
+  // The raw count is exact, and so are the seconds that it took.
   claim if succeeds { recording.ends_with(result.window) }
 
   // Correcting never lowers the rate.

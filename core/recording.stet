@@ -20,12 +20,14 @@ type Events = timed(Times) | counted(Counts)
 
 type Times { ticks: List<Int>, start: Int, end: Int, ticks_per_second: F64, clock_step: Int }
   claim @clock_step >= 1
+  claim is_usable_scale(@ticks_per_second)
   claim 0 < @end - @start <= Int.max_value()
   claim @ticks.is_sorted()
   claim every tick in @ticks { @start <= tick < @end }
 
 type Counts { intervals: List<Interval> }
   claim @intervals.size > 0
+  claim every interval in @intervals { interval.is_valid() }
 
 // The limits keep every rate, and the product of any two, well inside the range of an F64.
 pub fn is_usable_scale(number: F64) -> Bool { 1e-30 <= number <= 1e30 }
@@ -50,12 +52,19 @@ pub fn Recording.of_times(
 ) -> Recording fails Problem {
   claim succeeds
     == (0 < end - start <= Int.max_value()
-      and is_usable_scale(ticks_per_second)
+      and 1e-30 <= ticks_per_second <= 1e30
       and (old times).is_sorted()
       and (old times).all(time => start <= time < end))
   claim if succeeds {
     every length: Int {
       result.count_in_last(length) == (old times).count(time => time >= end - length)
+    }
+  }
+
+  claim if succeeds { result.length() == end - start }
+  claim if succeeds {
+    every length: Int {
+      identical(result.seconds_in_last(length), F64(length) / ticks_per_second)
     }
   }
 
@@ -84,9 +93,15 @@ fn clock_step_of(times: [Int]) -> Int {
 
 // Takes intervals that follow one another, oldest first. Their lengths may differ.
 pub fn Recording.of_intervals(take intervals: List<Interval>) -> Recording fails Problem {
+  claim succeeds
+    == ((old intervals).size > 0
+      and (old intervals).all(each => each.count >= 0 and 1e-30 <= each.seconds <= 1e30)
+      and (old intervals).sum(each => each.count) <= Int.max_value())
+  claim if succeeds { result.length() == (old intervals).size }
   claim if succeeds {
     every length in 1..=(old intervals).size {
       result.count_in_last(length) == total_of_last(old intervals, length)
+        and identical(result.seconds_in_last(length), seconds_of_last(old intervals, length))
     }
   }
 
@@ -102,13 +117,35 @@ pub fn Recording.of_intervals(take intervals: List<Interval>) -> Recording fails
 
 // Takes the counts of equally long intervals that follow one another, oldest first.
 pub fn Recording.of_counts(counts: [Int], seconds_each: F64) -> Recording fails Problem {
+  claim succeeds
+    == (counts.size > 0
+      and counts.all(count => count >= 0)
+      and 1e-30 <= seconds_each <= 1e30
+      and counts.sum() <= Int.max_value())
+  claim if succeeds { result.length() == counts.size }
   claim if succeeds {
     every length in 1..=counts.size {
       result.count_in_last(length) == counts[counts.size - length..].sum()
     }
   }
 
-  Recording.of_intervals(counts.map(count => Interval { count, seconds: seconds_each }))
+  claim if succeeds {
+    every length in 1..=counts.size {
+      identical(
+        result.seconds_in_last(length),
+        counts[counts.size - length..].sum(_ => seconds_each),
+      )
+    }
+  }
+
+  intervals = counts.map(count => Interval { count, seconds: seconds_each })
+  prove every from in 0..counts.size {
+    identical(intervals[from..].sum(each => each.seconds), counts[from..].sum(_ => seconds_each))
+  } by {
+    equal_seconds_add_up(intervals[from..], counts[from..], seconds_each)
+  }
+
+  Recording.of_intervals(intervals)
 }
 
 // The length of the whole recording, in ticks or in intervals.
@@ -142,6 +179,8 @@ internal fn Recording.grain(self) -> Int {
 pub fn Recording.latest(self, length: Int) -> Window {
   require 1 <= length <= @length()
   claim result.length == length and result.count == @count_in_last(length)
+  claim identical(result.seconds, @seconds_in_last(length))
+  claim result.count >= 0 and 1e-31 <= result.seconds <= 1e50
 
   match @events {
     :timed(times) => {
@@ -154,6 +193,7 @@ pub fn Recording.latest(self, length: Int) -> Window {
     }
     :counted(counts) => {
       intervals = counts.intervals.last_items(length)
+      proof seconds_are_bounded(intervals)
       Window {
         length,
         count: intervals.sum(each => each.count),
@@ -177,9 +217,12 @@ internal fn Recording.gaps(self, how_many: fn(Size) -> Int) -> Gaps? {
   }
 }
 
-// Whether the window is one of the recording's latest stretches, with exactly its count.
+// Whether the window is one of the recording's latest stretches, with exactly its count and
+// seconds.
 pub spec fn Recording.ends_with(self, window: Window) -> Bool {
-  1 <= window.length <= @length() and window.count == @count_in_last(window.length)
+  1 <= window.length <= @length()
+    and window.count == @count_in_last(window.length)
+    and identical(window.seconds, @seconds_in_last(window.length))
 }
 
 pub spec fn Recording.count_in_last(self, length: Int) -> Int {
@@ -194,5 +237,39 @@ pub spec fn total_of_last(intervals: [Interval], length: Int) -> Int {
     intervals[intervals.size - length..].sum(each => each.count)
   } else {
     0
+  }
+}
+
+pub spec fn Recording.seconds_in_last(self, length: Int) -> F64 {
+  match @events {
+    :timed(times) => F64(length) / times.ticks_per_second
+    :counted(counts) => seconds_of_last(counts.intervals, length)
+  }
+}
+
+pub spec fn seconds_of_last(intervals: [Interval], length: Int) -> F64 {
+  if 0 <= length <= intervals.size {
+    intervals[intervals.size - length..].sum(each => each.seconds)
+  } else {
+    0.0
+  }
+}
+
+proof fn seconds_are_bounded(intervals: [Interval]) {
+  require 1 <= intervals.size <= 1 << 48
+  require every each in intervals { 1e-30 <= each.seconds <= 1e30 }
+  claim 1e-30 <= intervals.sum(each => each.seconds) <= F64(intervals.size) * 2e30
+
+  if intervals.size > 1 { seconds_are_bounded(intervals[..intervals.size - 1]) }
+}
+
+proof fn equal_seconds_add_up(intervals: [Interval], counts: [Int], seconds_each: F64) {
+  require intervals.size == counts.size
+  require every each in intervals { identical(each.seconds, seconds_each) }
+  claim identical(intervals.sum(each => each.seconds), counts.sum(_ => seconds_each))
+
+  last = counts.size - 1
+  if last >= 0 {
+    equal_seconds_add_up(intervals[..last], counts[..last], seconds_each)
   }
 }

@@ -70,9 +70,13 @@ pub fn estimate(
   // The raw count is exact, and so are the seconds that it took.
   claim if succeeds { recording.ends_with(result.window) }
 
-  // Correcting never lowers the rate.
+  // The observed rate is a number, and correcting never lowers it.
   claim if succeeds {
-    not result.gross_rate.goes_below(result.window.observed_rate())
+    result.window.observed_rate() >= 0.0 and result.window.observed_rate().is_finite()
+  }
+
+  claim if succeeds {
+    result.gross_rate.is_at_or_above(result.window.observed_rate())
   }
 
   // A counter that can jam never gives one rate alone, unless the caller has set a ceiling.

@@ -18,13 +18,13 @@ pub type Answer =
 // reading.
 pub data LowerBound { value: F64, low: F64 }
 
-// Whether any best value or lower bound in the answer is below this rate.
-pub spec fn Answer.goes_below(self, rate: F64) -> Bool {
+// Whether every best value and lower bound in the answer is this rate or more. A NaN isn't.
+pub spec fn Answer.is_at_or_above(self, rate: F64) -> Bool {
   match self {
-    :single(only) => only.value < rate
-    :either(lower, higher) => lower.value < rate or higher.value < rate
-    :either_or_above(lower, bound) => lower.value < rate or bound < rate
-    :at_least(bound) => bound.value < rate
+    :single(only) => only.value >= rate
+    :either(lower, higher) => lower.value >= rate and higher.value >= rate
+    :either_or_above(lower, bound) => lower.value >= rate and bound >= rate
+    :at_least(bound) => bound.value >= rate
   }
 }
 

@@ -22,7 +22,7 @@ pub fn Correction.true_rate(self, window: Window) -> Answer {
   spec load = window.observed_rate() * @blind_time.value
   spec can_jam = @blindness is :prolonged and @blind_time.high != 0.0
 
-  claim not result.goes_below(window.observed_rate())
+  claim if window.is_valid() { result.is_at_or_above(window.observed_rate()) }
   claim if load >= @saturation * peak_load(@blindness) { result is :at_least(_) }
   claim if result.has_two_rates() { can_jam }
   claim if can_jam and @max_rate == F64.infinity() { result is not :single(_) }

@@ -34,9 +34,13 @@ pub fn is_usable_scale(number: F64) -> Bool { 1e-30 <= number <= 1e30 }
 
 internal fn Interval.is_valid(self) -> Bool { @count >= 0 and is_usable_scale(@seconds) }
 
+// Every stretch of a recording is within these limits, so it has a rate.
+pub spec fn Window.is_valid(self) -> Bool { @count >= 0 and 1e-31 <= @seconds <= 1e50 }
+
 // The events per second that the counter reported.
 pub fn Window.observed_rate(self) -> F64 {
   claim identical(result, F64(@count) / @seconds)
+  claim if @is_valid() { 0.0 <= result <= 1e50 }
 
   F64(@count) / @seconds
 }
@@ -180,7 +184,7 @@ pub fn Recording.latest(self, length: Int) -> Window {
   require 1 <= length <= @length()
   claim result.length == length and result.count == @count_in_last(length)
   claim identical(result.seconds, @seconds_in_last(length))
-  claim result.count >= 0 and 1e-31 <= result.seconds <= 1e50
+  claim result.is_valid()
 
   match @events {
     :timed(times) => {

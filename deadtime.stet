@@ -79,6 +79,30 @@ pub fn estimate(
     result.gross_rate.is_at_or_above(result.window.observed_rate())
   }
 
+  // The rate is the gross rate less the background.
+  claim if succeeds {
+    result.rate.is_difference(result.gross_rate, result.background)
+  }
+
+  // The gross rate and the background come from the caller's figures, at the caller's confidence.
+  claim if succeeds and Confidence(options.confidence) returns confidence {
+    asked = Correction {
+      blindness: counter.blindness,
+      blind_time: result.blind_time.seconds,
+      confidence,
+      saturation: options.saturation,
+      max_rate: options.max_rate,
+    }
+
+    identical(result.gross_rate, asked.true_rate(result.window))
+      and identical(result.background, background_rate(options.background, asked))
+  }
+
+  // So does a calibrated blind time.
+  claim if succeeds and counter.blind_time is :calibrated(stated) {
+    identical(result.blind_time.seconds, Confidence(options.confidence).range_of(stated))
+  }
+
   // A counter that can jam never gives one rate alone, unless the caller has set a ceiling.
   claim if succeeds and counter.blindness is :prolonged and options.max_rate == F64.infinity() {
     result.blind_time.seconds.high == 0.0 or result.rate is not :single(_)

@@ -43,8 +43,27 @@ pub fn Answer.is_within(self, precision: F64) -> Bool {
   }
 }
 
+// Whether this is the same kind of answer as `gross`, with the background taken off each rate, and
+// the most that the background could be taken off each bound.
+pub spec fn Answer.is_difference(self, gross: Answer, background: Uncertain) -> Bool {
+  match gross {
+    :single(only) => self is :single(net) and net.is_difference(only, background)
+    :either(lower, higher) => self is :either(net_lower, net_higher)
+      and net_lower.is_difference(lower, background)
+      and net_higher.is_difference(higher, background)
+    :either_or_above(lower, bound) => self is :either_or_above(net_lower, net_bound)
+      and net_lower.is_difference(lower, background)
+      and identical(net_bound, bound - background.high)
+    :at_least(bound) => self is :at_least(net)
+      and identical(net.value, bound.value - background.high)
+      and identical(net.low, bound.low - background.high)
+  }
+}
+
 // Subtracts a separately measured rate from each possibility.
 pub fn Answer.minus(self, other: Uncertain) -> Answer {
+  claim result.is_difference(self, other)
+
   match self {
     :single(only) => :single(only.minus(other))
     :either(lower, higher) => :either(lower.minus(other), higher.minus(other))

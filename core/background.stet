@@ -13,6 +13,14 @@ pub type Background =
   | rate(Stated)
 
 pub fn background_rate(background: Background, correction: Correction) -> Uncertain fails Problem {
+  claim if background is :absent {
+    succeeds and result == Uncertain { value: 0.0, low: 0.0, high: 0.0 }
+  }
+
+  claim if succeeds and background is :rate(stated) {
+    identical(result, correction.confidence.range_of(stated))
+  }
+
   match background {
     :absent => Uncertain { value: 0.0, low: 0.0, high: 0.0 }
     :counted(run) => corrected_run(run, correction)

@@ -30,6 +30,15 @@ pub fn Uncertain.minus(self, other: Uncertain) -> Uncertain {
   }
 }
 
+// Whether this is `gross` less `background`. It's lowest when the background is highest.
+pub spec fn Uncertain.is_difference(self, gross: Uncertain, background: Uncertain) -> Bool {
+  below = (gross.value - gross.low).hypot(background.high - background.value)
+  above = (gross.high - gross.value).hypot(background.value - background.low)
+  identical(@value, gross.value - background.value)
+    and identical(@low, @value - below)
+    and identical(@high, @value + above)
+}
+
 // A figure that the caller already has, as from a data sheet, with one standard error.
 pub data Stated { value: F64, standard_error: F64 }
 
@@ -42,6 +51,8 @@ pub type Confidence { pub readonly tail: F64, pub readonly sigmas: F64 }
 
 // Outside these limits, `approximate_mean` and the allowance for a window's edges lose accuracy.
 pub fn Confidence.new(level: F64) -> Confidence fails Problem {
+  claim succeeds == (0.5 <= level <= 0.9999)
+
   if not (0.5 <= level <= 0.9999) { fail :bad_confidence }
   sigmas = bisect(0.0, 10.0, z => (z * F64.sqrt(0.5)).erf() < level)
   Confidence { tail: (1.0 - level) / 2.0, sigmas }
@@ -49,6 +60,8 @@ pub fn Confidence.new(level: F64) -> Confidence fails Problem {
 
 // The range of a stated figure, for a quantity that can't be negative.
 pub fn Confidence.range_of(self, stated: Stated) -> Uncertain {
+  claim identical(result.value, stated.value)
+
   margin = @sigmas * stated.standard_error
   Uncertain {
     value: stated.value,

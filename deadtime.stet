@@ -85,15 +85,8 @@ pub fn estimate(
   }
 
   // The gross rate and the background come from the caller's figures, at the caller's confidence.
-  claim if succeeds and Confidence(options.confidence) returns confidence {
-    asked = Correction {
-      blindness: counter.blindness,
-      blind_time: result.blind_time.seconds,
-      confidence,
-      saturation: options.saturation,
-      max_rate: options.max_rate,
-    }
-
+  claim if succeeds {
+    asked = model_asked_for(counter, options, Confidence(options.confidence), result.blind_time)
     identical(result.gross_rate, asked.true_rate(result.window))
       and identical(result.background, background_rate(options.background, asked))
   }
@@ -106,6 +99,23 @@ pub fn estimate(
   // A counter that can jam never gives one rate alone, unless the caller has set a ceiling.
   claim if succeeds and counter.blindness is :prolonged and options.max_rate == F64.infinity() {
     result.blind_time.seconds.high == 0.0 or result.rate is not :single(_)
+  }
+
+  // Even then, the ceiling has to allow the lower rate, and rule out the least that the higher
+  // could be, which is at the highest reading and the longest blind time.
+  claim if succeeds and can_jam(counter, result.blind_time) and result.gross_rate is :single(only) {
+    asked = model_asked_for(counter, options, Confidence(options.confidence), result.blind_time)
+    highest_reading = asked.observed_range(result.window).high
+    only.low <= options.max_rate < blindness.higher_rate(highest_reading, asked.blind_time.high)
+  }
+
+  // No other counter gives two rates.
+  claim if succeeds and result.rate.has_two_rates() { can_jam(counter, result.blind_time) }
+
+  // The two lie on each side of one event per blind time, which is where the reading peaks.
+  claim if succeeds and result.gross_rate is :either(lower, higher) {
+    lower.value * result.blind_time.seconds.value < 1.0
+      and higher.value >= 1.0 / result.blind_time.seconds.value
   }
 
   // Near saturation the answer is a lower bound. At most, a counter reports one event in each blind
@@ -156,6 +166,25 @@ pub fn estimate(
     blind_time,
     window,
     averaging: if needed is some(seconds) { :needs_seconds(seconds) } else { outcome },
+  }
+}
+
+spec fn can_jam(counter: Counter, blind_time: BlindTime) -> Bool {
+  counter.blindness is :prolonged and blind_time.seconds.high != 0.0
+}
+
+spec fn model_asked_for(
+  counter: Counter,
+  options: Options,
+  confidence: Confidence,
+  blind_time: BlindTime,
+) -> Correction {
+  Correction {
+    blindness: counter.blindness,
+    blind_time: blind_time.seconds,
+    confidence,
+    saturation: options.saturation,
+    max_rate: options.max_rate,
   }
 }
 

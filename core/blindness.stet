@@ -30,6 +30,7 @@ pub fn variance_ratio(blindness: Blindness, load: F64) -> F64 {
 pub fn lower_rate(blindness: Blindness, observed: F64, blind_time: F64) -> F64 {
   require observed >= 0.0, blind_time >= 0.0, observed * blind_time < peak_load(blindness)
   claim result >= observed
+  claim if blindness is :prolonged { result * blind_time < 1.0 }
 
   match blindness {
     :fixed => observed / (1.0 - observed * blind_time)
@@ -43,12 +44,11 @@ pub fn lower_rate(blindness: Blindness, observed: F64, blind_time: F64) -> F64 {
 // only keep the counter blind.
 pub fn higher_rate(observed: F64, blind_time: F64) -> F64 {
   require 0.0 < observed * blind_time < peak_load(:prolonged)
-  claim result >= observed
+  claim result >= observed and result >= 1.0 / blind_time
 
+  too_low = max(observed, 1.0 / blind_time)
   too_high = -2.0 * (observed * blind_time).ln() / blind_time
-  bisect(observed, too_high, rate => {
-    rate * blind_time < 1.0 or observed_if_prolonged(rate, blind_time) > observed
-  })
+  bisect(too_low, too_high, rate => observed_if_prolonged(rate, blind_time) > observed)
 }
 
 fn observed_if_prolonged(rate: F64, blind_time: F64) -> F64 { rate * (-rate * blind_time).exp() }

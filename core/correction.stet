@@ -26,6 +26,13 @@ pub fn Correction.true_rate(self, window: Window) -> Answer {
   claim if load >= @saturation * peak_load(@blindness) { result is :at_least(_) }
   claim if result.has_two_rates() { can_jam }
   claim if can_jam and @max_rate == F64.infinity() { result is not :single(_) }
+  claim if can_jam and result is :single(only) {
+    only.low <= @max_rate < higher_rate(@observed_range(window).high, @blind_time.high)
+  }
+
+  claim if result is :either(lower, higher) {
+    lower.value * @blind_time.value < 1.0 and higher.value >= 1.0 / @blind_time.value
+  }
 
   observed = @observed_range(window)
   if @is_near_saturation(observed) { return :at_least(@lower_bound(observed)) }
@@ -70,7 +77,7 @@ fn Correction.lower_bound(self, observed: Uncertain) -> LowerBound {
 }
 
 // The rate that the counter would report in the long run.
-fn Correction.observed_range(self, window: Window) -> Uncertain {
+pub fn Correction.observed_range(self, window: Window) -> Uncertain {
   claim identical(result.value, window.observed_rate())
 
   poisson = @confidence.poisson_mean(window.count)

@@ -54,7 +54,7 @@ fn Experiment.counter(self, edit rng: random.Rng) -> Counter {
   }
 }
 
-fn allows(answer: Answer, truth: F64) -> Bool {
+pub fn allows(answer: Answer, truth: F64) -> Bool {
   match answer {
     :single(only) => holds(only, truth)
     :either(lower, higher) => holds(lower, truth) or holds(higher, truth)

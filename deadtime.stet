@@ -67,6 +67,22 @@ pub fn estimate(
   precision: F64,
   options: Options = Options {},
 ) -> Estimate fails Problem {
+  // A setting out of range is refused. Anything else is accepted, but for three reasons.
+  spec is_in_range = 0.0 < precision < 1.0
+    and 0.5 <= options.confidence <= 0.9999
+    and 0.001 <= options.saturation <= 0.999
+    and options.max_rate > 0.0
+    and options.background.is_in_range()
+    and counter.blind_time.is_in_range()
+  claim if not is_in_range { fails }
+  claim if is_in_range and fails {
+    (fails :blind_time_unknown and counter.blind_time is :unknown and not recording.has_gaps())
+      or (fails :blind_time_contradicted
+        and counter.blind_time is :nominal(_)
+        and recording.has_gaps())
+      or (fails :background_near_saturation and options.background is :counted(_))
+  }
+
   // The raw count is exact, and so are the seconds that it took.
   claim if succeeds { recording.ends_with(result.window) }
 

@@ -12,7 +12,18 @@ pub type Background =
   // A true rate in events per second, which needs no correction.
   | rate(Stated)
 
+pub spec fn Background.is_in_range(self) -> Bool {
+  match self {
+    :absent => true
+    :counted(run) => run.count >= 0 and 1e-30 <= run.seconds <= 1e30
+    :rate(stated) => stated.is_in_range()
+  }
+}
+
 pub fn background_rate(background: Background, correction: Correction) -> Uncertain fails Problem {
+  claim (fails :bad_background) == not background.is_in_range()
+  claim if fails :background_near_saturation { background is :counted(_) }
+  claim succeeds or fails :bad_background | :background_near_saturation
   claim if background is :absent {
     succeeds and result == Uncertain { value: 0.0, low: 0.0, high: 0.0 }
   }

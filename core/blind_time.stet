@@ -16,6 +16,13 @@ pub type KnownBlindTime =
   // This figure is used whatever the gaps say, as it should be if the event times jitter.
   | calibrated(Stated)
 
+pub spec fn KnownBlindTime.is_in_range(self) -> Bool {
+  match self {
+    :unknown => true
+    :nominal(stated) | :calibrated(stated) => stated.is_in_range()
+  }
+}
+
 pub data BlindTime { seconds: Uncertain, source: BlindTimeSource }
 
 pub type BlindTimeSource =
@@ -46,6 +53,11 @@ pub fn choose_blind_time(
   known: KnownBlindTime,
   confidence: Confidence,
 ) -> BlindTime fails Problem {
+  claim (fails :bad_blind_time) == not known.is_in_range()
+  claim (fails :blind_time_unknown) == (known is :unknown and not recording.has_gaps())
+  claim if fails :blind_time_contradicted { known is :nominal(_) and recording.has_gaps() }
+  claim succeeds or fails :bad_blind_time | :blind_time_unknown | :blind_time_contradicted
+
   match known {
     :unknown => {
       gaps = recording.gaps(gaps_needed) else fail :blind_time_unknown

@@ -66,6 +66,7 @@ pub fn Recording.of_times(
   }
 
   claim if succeeds { result.length() == end - start }
+  claim if succeeds { result.has_gaps() == ((old times).size >= 2) }
   claim if succeeds {
     every length: Int {
       identical(result.seconds_in_last(length), F64(length) / ticks_per_second)
@@ -101,7 +102,10 @@ pub fn Recording.of_intervals(take intervals: List<Interval>) -> Recording fails
     == ((old intervals).size > 0
       and (old intervals).all(each => each.count >= 0 and 1e-30 <= each.seconds <= 1e30)
       and (old intervals).sum(each => each.count) <= Int.max_value())
-  claim if succeeds { result.length() == (old intervals).size }
+  claim if succeeds {
+    result.length() == (old intervals).size and not result.has_gaps()
+  }
+
   claim if succeeds {
     every length in 1..=(old intervals).size {
       result.count_in_last(length) == total_of_last(old intervals, length)
@@ -126,7 +130,7 @@ pub fn Recording.of_counts(counts: [Int], seconds_each: F64) -> Recording fails 
       and counts.all(count => count >= 0)
       and 1e-30 <= seconds_each <= 1e30
       and counts.sum() <= Int.max_value())
-  claim if succeeds { result.length() == counts.size }
+  claim if succeeds { result.length() == counts.size and not result.has_gaps() }
   claim if succeeds {
     every length in 1..=counts.size {
       result.count_in_last(length) == counts[counts.size - length..].sum()
@@ -209,6 +213,8 @@ pub fn Recording.latest(self, length: Int) -> Window {
 
 // Returns none without two event times. `how_many` says how many gaps to keep, given their number.
 internal fn Recording.gaps(self, how_many: fn(Size) -> Int) -> Gaps? {
+  claim (result is not none) == @has_gaps()
+
   :timed(times) = @events else return none
   if times.ticks.size < 2 { return none }
 
@@ -228,6 +234,8 @@ pub spec fn Recording.ends_with(self, window: Window) -> Bool {
     and window.count == @count_in_last(window.length)
     and identical(window.seconds, @seconds_in_last(window.length))
 }
+
+pub spec fn Recording.has_gaps(self) -> Bool { @events is :timed(times) and times.ticks.size >= 2 }
 
 pub spec fn Recording.count_in_last(self, length: Int) -> Int {
   match @events {

@@ -42,7 +42,14 @@ pub spec fn Uncertain.is_difference(self, gross: Uncertain, background: Uncertai
 // A figure that the caller already has, as from a data sheet, with one standard error.
 pub data Stated { value: F64, standard_error: F64 }
 
+pub spec fn Stated.is_in_range(self) -> Bool {
+  (@value == 0.0 or 1e-30 <= @value <= 1e30)
+    and (@standard_error == 0.0 or 1e-30 <= @standard_error <= 1e30)
+}
+
 internal fn Stated.is_valid(self) -> Bool {
+  claim result == @is_in_range()
+
   [@value, @standard_error].all(number => number == 0.0 or is_usable_scale(number))
 }
 

@@ -143,6 +143,12 @@ pub fn estimate(
     result.rate is :at_least(_) and result.averaging is not :precise
   }
 
+  // Far from saturation it never is.
+  claim if succeeds and result.rate is :at_least(_) {
+    asked = model_asked_for(counter, options, Confidence(options.confidence), result.blind_time)
+    asked.may_be_saturated(result.window.count, result.window.seconds)
+  }
+
   // Precision is reported only where it was reached.
   claim if succeeds and result.averaging is :precise { result.rate.is_within(precision) }
 

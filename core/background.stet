@@ -22,7 +22,10 @@ pub spec fn Background.is_in_range(self) -> Bool {
 
 pub fn background_rate(background: Background, correction: Correction) -> Uncertain fails Problem {
   claim (fails :bad_background) == not background.is_in_range()
-  claim if fails :background_near_saturation { background is :counted(_) }
+  claim if fails :background_near_saturation {
+    background is :counted(run) and correction.may_be_saturated(run.count, run.seconds)
+  }
+
   claim succeeds or fails :bad_background | :background_near_saturation
   claim if background is :absent {
     succeeds and result == Uncertain { value: 0.0, low: 0.0, high: 0.0 }

@@ -4,7 +4,7 @@ import ./answer { Answer, LowerBound }
 import ./blindness { Blindness, higher_rate, lower_rate, peak_load, variance_ratio }
 import ./recording { Window }
 import ./search { bisect }
-import ./uncertainty { Confidence, Uncertain }
+import ./uncertainty { Confidence, Uncertain, most_plausible_mean }
 
 // `saturation` is the fraction of the peak load from which a reading is only a lower bound.
 pub data Correction {
@@ -24,6 +24,10 @@ pub fn Correction.true_rate(self, window: Window) -> Answer {
 
   claim if window.is_valid() { result.is_at_or_above(window.observed_rate()) }
   claim if load >= @saturation * peak_load(@blindness) { result is :at_least(_) }
+  claim if window.is_valid() and result is :at_least(_) {
+    @may_be_saturated(window.count, window.seconds)
+  }
+
   claim if result.has_two_rates() { can_jam }
   claim if can_jam and @max_rate == F64.infinity() { result is not :single(_) }
   claim if can_jam and result is :single(only) {
@@ -35,6 +39,12 @@ pub fn Correction.true_rate(self, window: Window) -> Answer {
   }
 
   observed = @observed_range(window)
+  proof more_reaches_too(
+    observed.high,
+    most_plausible_mean(window.count) / window.seconds,
+    @blind_time.high,
+    peak_load(@blindness),
+  )
   if @is_near_saturation(observed) { return :at_least(@lower_bound(observed)) }
 
   lower = Uncertain {
@@ -62,6 +72,14 @@ pub fn Correction.most_variance_ratio(self, observed: F64) -> F64 {
   variance_ratio(@blindness, min(observed * @blind_time.low, @saturation * peak_load(@blindness)))
 }
 
+// Whether the reading is at the onset of saturation, or would be at the peak with the highest
+// plausible count and the longest blind time.
+pub spec fn Correction.may_be_saturated(self, count: Int, seconds: F64) -> Bool {
+  peak = if @blindness is :fixed { 1.0 } else { 0.36787944117144233 }
+  F64(count) / seconds * @blind_time.value >= @saturation * peak
+    or most_plausible_mean(count) / seconds * @blind_time.high >= peak
+}
+
 fn Correction.is_near_saturation(self, observed: Uncertain) -> Bool {
   peak = peak_load(@blindness)
   observed.value * @blind_time.value >= @saturation * peak
@@ -79,6 +97,9 @@ fn Correction.lower_bound(self, observed: Uncertain) -> LowerBound {
 // The rate that the counter would report in the long run.
 pub fn Correction.observed_range(self, window: Window) -> Uncertain {
   claim identical(result.value, window.observed_rate())
+  claim if window.is_valid() {
+    0.0 <= result.high <= most_plausible_mean(window.count) / window.seconds
+  }
 
   poisson = @confidence.poisson_mean(window.count)
   count = poisson.value
@@ -98,4 +119,8 @@ pub fn Correction.observed_range(self, window: Window) -> Uncertain {
 fn Correction.scatter(self, poisson_scatter: F64, observed: F64) -> F64 {
   randomness = variance_ratio(@blindness, observed * @blind_time.low).sqrt()
   randomness * poisson_scatter + (1.0 - randomness)
+}
+
+proof fn more_reaches_too(rate: F64, more: F64, blind_time: F64, load: F64) {
+  claim if 0.0 <= rate <= more and rate * blind_time >= load > 0.0 { more * blind_time >= load }
 }

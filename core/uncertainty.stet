@@ -55,13 +55,17 @@ internal fn Stated.is_valid(self) -> Bool {
 
 // `tail` is the chance of missing on each side, and `sigmas` is where a normal curve has that tail.
 pub type Confidence { pub readonly tail: F64, pub readonly sigmas: F64 }
+  claim 0.0 <= @sigmas <= max_sigmas
+
+// The highest confidence, 0.9999, takes 3.89.
+const max_sigmas = 4.0
 
 // Outside these limits, `approximate_mean` and the allowance for a window's edges lose accuracy.
 pub fn Confidence.new(level: F64) -> Confidence fails Problem {
   claim succeeds == (0.5 <= level <= 0.9999)
 
   if not (0.5 <= level <= 0.9999) { fail :bad_confidence }
-  sigmas = bisect(0.0, 10.0, z => (z * F64.sqrt(0.5)).erf() < level)
+  sigmas = bisect(0.0, max_sigmas, z => (z * F64.sqrt(0.5)).erf() < level)
   Confidence { tail: (1.0 - level) / 2.0, sigmas }
 }
 
@@ -84,9 +88,12 @@ const large_count = 100
 // the count ± its square root, they hold for a few events, or none.
 pub fn Confidence.poisson_mean(self, count: Int) -> Uncertain {
   require count >= 0
+  claim identical(result.value, F64(count))
+  claim 0.0 <= result.high <= most_plausible_mean(count)
 
   value = F64(count)
   if count >= large_count {
+    prove (value + 1.0).sqrt() <= 1.01 * value.sqrt()
     return Uncertain {
       value,
       low: approximate_mean(value, -@sigmas),
@@ -94,12 +101,16 @@ pub fn Confidence.poisson_mean(self, count: Int) -> Uncertain {
     }
   }
 
+  too_high = value + max_sigmas * value.sqrt() + 10.0
   Uncertain {
     value,
     low: bisect(0.0, value, mean => chance_of_fewer(count, mean) > 1.0 - @tail),
-    high: bisect(value, 2.0 * value + 40.0, mean => chance_of_fewer(count + 1, mean) > @tail),
+    high: bisect(value, too_high, mean => chance_of_fewer(count + 1, mean) > @tail),
   }
 }
+
+// No confidence puts the mean behind a count higher than this.
+pub spec fn most_plausible_mean(count: Int) -> F64 { F64(count) + 5.0 * F64(count).sqrt() + 10.0 }
 
 fn chance_of_fewer(count: Int, mean: F64) -> F64 {
   var total = 0.0, term = (-mean).exp()
@@ -113,5 +124,26 @@ fn chance_of_fewer(count: Int, mean: F64) -> F64 {
 
 // Wilson and Hilferty's formula for a quantile of the gamma distribution.
 fn approximate_mean(shape: F64, sigmas: F64) -> F64 {
-  shape * (1.0 - 1.0 / (9.0 * shape) + sigmas / (3.0 * shape.sqrt())).powi(3)
+  spec is_upper_limit = 100.0 <= shape <= 1e19 and 0.0 <= sigmas <= max_sigmas
+  claim if is_upper_limit { 0.0 <= result <= shape + 4.8 * shape.sqrt() }
+
+  cube_root = 1.0 - 1.0 / (9.0 * shape) + sigmas / (3.0 * shape.sqrt())
+  spec excess = 1.0 / shape.sqrt()
+  prove if is_upper_limit { 1e-10 <= excess <= 0.101 }
+  prove if is_upper_limit { 0.9 <= cube_root <= 1.0 + 1.34 * excess }
+  prove if is_upper_limit {
+    0.0 <= cube_root * cube_root * cube_root <= 1.0 + 4.7 * excess
+  } by {
+    cube_near_one(cube_root, excess)
+  }
+
+  prove if is_upper_limit { shape * (1.0 + 4.7 * excess) <= shape + 4.8 * shape.sqrt() }
+  shape * (cube_root * cube_root * cube_root)
+}
+
+proof fn cube_near_one(number: F64, excess: F64) {
+  require 1e-10 <= excess <= 0.101, 0.9 <= number <= 1.0 + 1.34 * excess
+  claim 0.0 <= number * number * number <= 1.0 + 4.7 * excess
+
+  prove number * number <= 1.0 + 2.87 * excess
 }

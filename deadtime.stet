@@ -149,8 +149,10 @@ pub fn estimate(
     asked.may_be_saturated(result.window.count, result.window.seconds)
   }
 
-  // Precision is reported only where it was reached.
-  claim if succeeds and result.averaging is :precise { result.rate.is_within(precision) }
+  // Precision is reported exactly where it was reached.
+  claim if succeeds {
+    (result.averaging is :precise) == result.rate.is_within(precision)
+  }
 
   // It gives up on a steady rate only after using the whole recording.
   claim if succeeds and result.averaging is :needs_seconds(_) | :out_of_reach {

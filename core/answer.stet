@@ -32,10 +32,9 @@ pub spec fn Answer.has_two_rates(self) -> Bool { self is :either(_, _) | :either
 
 // Whether the only rate, or the lower of two, is known to within this fraction of itself.
 pub fn Answer.is_within(self, precision: F64) -> Bool {
-  claim if result {
-    self is :single(first) | :either(first, _) | :either_or_above(first, _)
-      and first.is_within(precision)
-  }
+  claim result
+    == (self is :single(first) | :either(first, _) | :either_or_above(first, _)
+      and first.is_within(precision))
 
   match self {
     :single(rate) | :either(rate, _) | :either_or_above(rate, _) => rate.is_within(precision)

@@ -25,12 +25,15 @@ pub fn choose_window(
   is_precise: pure fn(Window) -> Bool,
 ) -> (Window, Averaging) {
   claim recording.ends_with(result.0) and result.0.is_valid()
-  claim if result.1 is :precise { is_precise(result.0) }
+  claim (result.1 is :precise) == is_precise(result.0)
   claim if result.1 is :needs_seconds(_) | :out_of_reach { result.0.length == recording.length() }
 
   var length = 0, tried = List<Window>()
   loop {
-    invariant every each in tried { recording.ends_with(each) and each.is_valid() }
+    invariant every each in tried {
+      recording.ends_with(each) and each.is_valid() and not is_precise(each)
+    }
+
     decreases recording.length() - length
 
     length += min(growth(length, recording.grain()), recording.length() - length)

@@ -13,9 +13,8 @@ pub fn Uncertain.uncertainty(self) -> F64 { max(@value - @low, @high - @value) }
 
 // Whether the value is positive, and the whole range is within this fraction of it.
 pub fn Uncertain.is_within(self, fraction: F64) -> Bool {
-  claim if result {
-    @value - @low <= fraction * @value and @high - @value <= fraction * @value
-  }
+  claim result
+    == (@value > 0.0 and @value - @low <= fraction * @value and @high - @value <= fraction * @value)
 
   @value > 0.0 and @uncertainty() <= fraction * @value
 }

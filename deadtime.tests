@@ -44,6 +44,12 @@ test "a lower bound is never called precise" {
   expect found.rate is :at_least(_) and found.averaging == :out_of_reach
 }
 
+test "a lower bound is the rate at which the caller says that saturation begins" {
+  (saturation, onset_rate) = each((0.5, 1000.0), (0.98, 49_000.0))
+  found = estimate(steady(990, 100), fixed, 0.05, Options { saturation })
+  expect found.rate is :at_least(bound) and bound.low.is_near(onset_rate, 1e-6)
+}
+
 test "no amount of counting makes up for a rough blind time" {
   rough = Counter { ..fixed, blind_time: :nominal(Stated { value: 0.001, standard_error: 0.0001 }) }
   found = estimate(steady(500, 10_000), rough, 0.05)
@@ -82,6 +88,12 @@ test "a counted background is corrected before it's subtracted" {
   expect found.background.value == 250.0
   expect found.gross_rate is :single(gross) and gross.value == 1000.0
   expect found.rate is :single(net) and net.value == 750.0
+}
+
+test "a prolonged counter's background is the lower of its two rates" {
+  (count, rate) = each((100_000, 111.83), (0, 0.0))
+  found = estimate(steady(300, 100), prolonged, 0.05, over_run(count, 1000.0))
+  expect found.background.value.is_near(rate, 0.01)
 }
 
 test "a source is averaged for longer over a background" {
@@ -136,6 +148,12 @@ test "a known ceiling between two rates leaves the lower" {
   expect estimate(steady(100, 100), prolonged, 0.05, options).rate is :single(rate)
     and rate.value.is_near(111.83, 0.01)
   expect estimate(steady(0, 100), prolonged, 0.05, options).rate is :single(_)
+}
+
+test "a ceiling that allows any of the lower rate's range leaves it" {
+  expect estimate(steady(100, 100), prolonged, 0.05, Options { max_rate: 110.0 }).rate
+      is :single(rate)
+    and rate.low < 110.0 < rate.value
 }
 
 test "a ceiling that rules out both rates, or neither for sure, leaves both" {

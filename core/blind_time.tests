@@ -80,3 +80,31 @@ test "a calibrated blind time stands, whatever the gaps say" {
   found = blind_time_of(times, :calibrated(Stated { value: 0.001, standard_error: 0.0 }))
   expect found.source == :stated and found.seconds.value == 0.001
 }
+
+// A hundred gaps, of which `strays` are 0 and the rest rise by a tick at a time from `shortest`.
+fn hundred_gaps(shortest: Int, strays: Int = 0) -> List<Int> {
+  List.filled(strays, 0) + List.filled_by(101 - strays, at => shortest * at + at * (at - 1) / 2)
+}
+
+test "five strays in a hundred gaps are skipped, and six aren't" {
+  expect blind_time_of(hundred_gaps(1000, 5)).source == :learned(5)
+  expect blind_time_of(hundred_gaps(1000, 6)).source == :bounded
+}
+
+test "strays don't lower the bound on a blind time" {
+  found = blind_time_of(hundred_gaps(10, 5))
+  expect found.source == :bounded and found.seconds.high.is_near(11e-9, 1e-15)
+}
+
+test "an edge is a space that chance would leave once in a million" {
+  // Beside 32 spaces in 33 ticks that's 17.8 ticks, and rounding may add one.
+  expect blind_time_of(hundred_gaps(18)).source == :bounded
+  expect blind_time_of(hundred_gaps(19)).source == :learned(0)
+}
+
+test "a blind time is foreseen to sharpen as the root of the time, down to a step of the clock" {
+  recording = Recording.of_times([0, 10, 30], 0, 40, 1.0)
+  rough = BlindTime { seconds: Uncertain { value: 0.0, low: 0.0, high: 80.0 }, source: :bounded }
+  expect foreseen_range(rough, recording, 4.0).high == 40.0
+  expect foreseen_range(rough, recording, 1e6).high == 10.0
+}

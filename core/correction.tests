@@ -123,7 +123,21 @@ test "the two rates' ranges come from the same range of readings" {
 fn reading_of(rate: F64) -> F64 { rate * (-rate * millisecond.value).exp() }
 
 test "a count's range narrows only as much as the shortest blind time allows" {
-  perhaps_never_blind = Uncertain { value: 0.0, low: 0.0, high: 0.001 }
+  perhaps_never_blind = Uncertain { value: each(0.0, 0.001), low: 0.0, high: 0.001 }
   expect correct(:fixed, 10, 0.1, perhaps_never_blind) is :single(rate)
     and rate.low.is_near(47.95389, 1e-5)
+}
+
+test "a prolonged counter's count has a variance of 1 - 2 × load times its mean" {
+  :either(lower, _) = correct(:prolonged, 3_000_000, 10_000.0) else panic("expected two rates")
+  margin = 1.96 * F64.sqrt(0.4 * 3e6) / 10_000.0
+  expect reading_of(lower.low).is_near(300.0 - margin, 0.001)
+  expect reading_of(lower.high).is_near(300.0 + margin, 0.001)
+}
+
+test "each end of a count's range goes by the variance at that end" {
+  // Poisson limits of 63.43 and 99.57 narrow to 75.13 and 83.97.
+  expect correct(:fixed, 80, 0.1) is :single(rate)
+    and rate.low.is_near(3021.0, 1.0)
+    and rate.high.is_near(5240.0, 1.0)
 }

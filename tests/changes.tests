@@ -1,6 +1,6 @@
 // Whatever came before, the answer is about the counter as it is now.
 
-import deadtime { Counter, Estimate, Options, Recording, Stated, Window, estimate }
+import deadtime { Counter, Estimate, Interval, Options, Recording, Stated, Window, estimate }
 import ./detector { Detector }
 
 const millisecond = Stated { value: 0.001, standard_error: 0.0 }
@@ -70,6 +70,33 @@ test "a saturated counter's count may vary as much as at the onset of saturation
   recording = step(98, 99, 10)
   expect not has_changed(estimate(recording, fixed, 0.001))
   expect has_changed(estimate(recording, fixed, 0.001, Options { saturation: 0.999 }))
+}
+
+test "a window never reaches past a plain change, even where its lengths skip" {
+  before = each(2, 80)
+  for tenths in 30..130 {
+    expect tenths * 7 / 8
+      <= estimate(step(before, 100, tenths), fixed, 0.05).window.length
+      <= tenths
+  }
+}
+
+test "four events are a burst, and three aren't" {
+  count = each(3, 4)
+  recording = Recording.of_intervals([
+    Interval { count: 10, seconds: 1000.0 },
+    Interval { count, seconds: 0.1 },
+  ])
+  expect has_changed(estimate(recording, fixed, 0.05)) == (count == 4)
+}
+
+test "one long wait on a busy counter isn't a fall" {
+  // At a true 1,000 a second, chance gives this wait more often than it gives six standard errors.
+  recording = Recording.of_intervals([
+    Interval { count: 5000, seconds: 10.0 },
+    Interval { count: 0, seconds: 0.017 },
+  ])
+  expect not has_changed(estimate(recording, fixed, 0.05))
 }
 
 test "a last event that bounces on a busy counter isn't a change" {

@@ -8,6 +8,7 @@ pub fn bisect(low: F64, high: F64, is_before: pure fn(F64) -> Bool) -> F64 {
 
   var before = low, after = high
   for _ in 0..60 {
+    // `before` only ever moves to a point that passed the test.
     invariant identical(before, low) or (low < before < high and is_before(before))
     invariant identical(after, high) or after < high
 

@@ -143,6 +143,4 @@ fn approximate_mean(shape: F64, sigmas: F64) -> F64 {
 proof fn cube_near_one(number: F64, excess: F64) {
   require 1e-10 <= excess <= 0.101, 0.9 <= number <= 1.0 + 1.34 * excess
   claim 0.0 <= number * number * number <= 1.0 + 4.7 * excess
-
-  prove number * number <= 1.0 + 2.87 * excess
 }

@@ -28,6 +28,16 @@ test "no past hides a hundred events at a fixed counter's peak" {
   }
 }
 
+test "no past hides a hundred event times at the peak" {
+  precision = each(0.05, 0.9)
+  for gap in 1001..1500 by 7 {
+    past = List.filled_by(3000, at => (at - 3000) * gap)
+    recording =
+      Recording.of_times(past + List.filled_by(100, at => at * 1000), past[0], 100_000, 1e6)
+    expect estimate(recording, fixed, precision).rate is :at_least(_)
+  }
+}
+
 test "no past hides 1,500 events at a prolonged counter's peak" {
   precision = each(0.01, 0.05, 0.3, 0.9)
   for before in 0..=37 {
@@ -74,7 +84,7 @@ test "a saturated counter's count may vary as much as at the onset of saturation
 
 test "a window never reaches past a plain change, even where its lengths skip" {
   before = each(2, 80)
-  for tenths in 30..130 {
+  for tenths in 30..400 {
     expect tenths * 7 / 8
       <= estimate(step(before, 100, tenths), fixed, 0.05).window.length
       <= tenths

@@ -42,23 +42,30 @@ fn fit_of_change(whole: Window, recent: Window, model: Correction) -> F64? {
   is_rise = F64(recent.count) > total * recent_share
   if is_rise and recent.count <= too_few_for_a_burst { return none }
 
-  parts = [(recent.count, recent_share), (whole.count - recent.count, 1.0 - recent_share)]
-  var fit = 0.0, evidence = 0.0
-  for (count, share) in parts {
-    expected = total * share
-    part_fit = surprise(count, expected)
-    fit += part_fit
-    evidence += 2.0 * part_fit / variance_ratio(count, expected, whole.seconds * share, model)
+  older_count = whole.count - recent.count
+  older_share = 1.0 - recent_share
+  recent_fit = surprise(recent.count, total * recent_share)
+  older_fit = surprise(older_count, total * older_share)
+  fit = recent_fit + older_fit
+
+  // Neither part is taken to vary less than the whole, which settles most splits cheaply.
+  if 2.0 * fit < convincing_evidence * model.most_variance_ratio(whole.observed_rate()) {
+    return none
   }
 
+  evidence = 2.0 * (
+    recent_fit / variance_ratio(recent.count, recent_share, whole, model)
+      + older_fit / variance_ratio(older_count, older_share, whole, model)
+  )
   if evidence >= convincing_evidence { fit } else { none }
 }
 
 // A part's variance, as a fraction of a Poisson count's. A busy counter reads almost as regularly
 // as a clock, so a slight rise in its count can be a large one in the true rate. This goes by the
 // lower of the two counts, which varies more, so that one long wait isn't taken for a fall.
-fn variance_ratio(count: Int, expected: F64, seconds: F64, model: Correction) -> F64 {
-  in_long_run = model.most_variance_ratio(min(F64(count), expected) / seconds)
+fn variance_ratio(count: Int, share: F64, whole: Window, model: Correction) -> F64 {
+  expected = F64(whole.count) * share
+  in_long_run = model.most_variance_ratio(min(F64(count), expected) / (whole.seconds * share))
   min(1.0, in_long_run + edge_variance / expected)
 }
 

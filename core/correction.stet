@@ -98,7 +98,7 @@ fn Correction.lower_bound(self, observed: Uncertain) -> LowerBound {
 pub fn Correction.observed_range(self, window: Window) -> Uncertain {
   claim identical(result.value, window.observed_rate())
   claim if window.is_valid() {
-    0.0 <= result.high <= most_plausible_mean(window.count) / window.seconds
+    0.0 <= result.value <= result.high <= most_plausible_mean(window.count) / window.seconds
   }
 
   poisson = @confidence.poisson_mean(window.count)

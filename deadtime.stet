@@ -134,13 +134,16 @@ pub fn estimate(
       and higher.value >= 1.0 / result.blind_time.seconds.value
   }
 
-  // Near saturation the answer is a lower bound. At most, a counter reports one event in each blind
-  // time, or 1/e of one if its spells are prolonged.
+  // Near saturation the answer is a lower bound, wherever in its range the true blind time is. At
+  // most, a counter reports one event in each blind time, or 1/e of one if its spells are prolonged.
   spec peak = if counter.blindness is :fixed { 1.0 } else { 0.36787944117144233 }
-  claim if succeeds
-      and result.window.observed_rate() * result.blind_time.seconds.value
-        >= options.saturation * peak {
-    result.rate is :at_least(_) and result.averaging is not :precise
+  claim if succeeds {
+    every true_blind_time: F64 {
+      if true_blind_time <= result.blind_time.seconds.high
+          and result.window.observed_rate() * true_blind_time >= options.saturation * peak {
+        result.rate is :at_least(_) and result.averaging is not :precise
+      }
+    }
   }
 
   // Far from saturation it never is.

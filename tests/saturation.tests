@@ -1,6 +1,6 @@
 // Near saturation the answer is a lower bound, however little is known of the blind time.
 
-import deadtime { Counter, Recording, estimate }
+import deadtime { Blindness, Counter, KnownBlindTime, Recording, Stated, estimate }
 import ./detector { Detector }
 
 test "a clock that rounds the blind time down doesn't hide saturation" {
@@ -9,4 +9,21 @@ test "a clock that rounds the blind time down doesn't hide saturation" {
   recording = Recording.of_times(detector.watch(12_000.0, 5.0, 1), 0, 19_500, 3900.0)
   found = estimate(recording, Counter { blindness: :fixed }, 0.05)
   expect found.rate is :at_least(bound) and bound.value <= 12_000.0
+}
+
+test "a saturated counter gives a lower bound on any clock, whatever is said of its blind time" {
+  (blindness, rate) = each((Blindness.fixed, 11_000.0), (Blindness.prolonged, 1000.0))
+  too_short = Stated { value: 0.0009, standard_error: 0.00006 }
+  blind_time = each(KnownBlindTime.unknown, :nominal(too_short), :calibrated(too_short))
+  for ticks in 250..12_000 by 235 {
+    ticks_per_second = F64(ticks)
+    detector = Detector {
+      blind_seconds: 0.001,
+      prolongs: blindness is :prolonged,
+      ticks_per_second,
+    }
+
+    recording = Recording.of_times(detector.watch(rate, 3.0, ticks), 0, 3 * ticks, ticks_per_second)
+    expect estimate(recording, Counter { blindness, blind_time }, 0.05).rate is :at_least(_)
+  }
 }

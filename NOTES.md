@@ -1,7 +1,7 @@
 # Notes
 
 ## Open questions about the spec
-- **How near is "near saturation"?** Taken as 90% of the highest possible reading (an option), or any reading whose range reaches that peak.
+- **How near is "near saturation"?** Taken as 90% of the highest possible reading (an option), or any reading whose range reaches that peak. Both go by the longest that the blind time could be.
 - **Does "never below the observed one" cover the low end of a range?** Taken as no: it covers each `value`, a lower bound's included. A `low` has to go under a lucky count, or rule 5 would break.
 - **What is "precision"?** Taken as the farther end of the 95% range, as a fraction of the rate after the background is subtracted. Of two rates, the lower has to meet it.
 - **Which stretch is averaged?** Taken as the latest, as on a rate meter. A precision that can't be reached uses all of a steady recording.

@@ -135,7 +135,8 @@ pub fn estimate(
   }
 
   // Near saturation the answer is a lower bound, wherever in its range the true blind time is. At
-  // most, a counter reports one event in each blind time, or 1/e of one if its spells are prolonged.
+  // most, a counter reports one event in each blind time, or 1/e of one if its spells are
+  // prolonged.
   spec peak = if counter.blindness is :fixed { 1.0 } else { 0.36787944117144233 }
   claim if succeeds {
     every true_blind_time: F64 {
@@ -186,6 +187,11 @@ pub fn estimate(
   }
 
   gross_rate = model.true_rate(window)
+  proof longer_reaches_too(
+    window.observed_rate(),
+    blind_time.seconds.high,
+    options.saturation * peak,
+  )
   Estimate {
     rate: gross_rate.minus(background),
     gross_rate,
@@ -232,4 +238,11 @@ fn forecast(
     sharper = foreseen_range(blind_time, recording, longer.seconds / whole.seconds)
     is_precise(longer, Correction { ..model, blind_time: sharper }, background, precision)
   })
+}
+
+proof fn longer_reaches_too(rate: F64, longest: F64, load: F64) {
+  require rate >= 0.0, load > 0.0
+  claim every blind_time: F64 {
+    if blind_time <= longest and rate * blind_time >= load { rate * longest >= load }
+  }
 }

@@ -24,6 +24,7 @@ pub spec fn KnownBlindTime.is_in_range(self) -> Bool {
 }
 
 pub data BlindTime { seconds: Uncertain, source: BlindTimeSource }
+  where seconds.value <= seconds.high
 
 pub type BlindTimeSource =
   // The caller's figure was used.

@@ -19,11 +19,11 @@ pub data Correction {
 // them in quadrature would be too narrow, since a blind time that a coarse clock has rounded can
 // sit at the very end of its range in every recording.
 pub fn Correction.true_rate(self, window: Window) -> Answer {
-  spec load = window.observed_rate() * @blind_time.value
+  spec most_load = window.observed_rate() * @blind_time.high
   spec can_jam = @blindness is :prolonged and @blind_time.high != 0.0
 
   claim if window.is_valid() { result.is_at_or_above(window.observed_rate()) }
-  claim if load >= @saturation * peak_load(@blindness) { result is :at_least(_) }
+  claim if most_load >= @saturation * peak_load(@blindness) { result is :at_least(_) }
   claim if window.is_valid() and result is :at_least(_) {
     @may_be_saturated(window.count, window.seconds)
   }
@@ -72,17 +72,19 @@ pub fn Correction.most_variance_ratio(self, observed: F64) -> F64 {
   variance_ratio(@blindness, min(observed * @blind_time.low, @saturation * peak_load(@blindness)))
 }
 
-// Whether the reading is at the onset of saturation, or would be at the peak with the highest
-// plausible count and the longest blind time.
+// Whether, with the longest blind time, the reading is at the onset of saturation, or the highest
+// plausible count would be at the peak.
 pub spec fn Correction.may_be_saturated(self, count: Int, seconds: F64) -> Bool {
   peak = if @blindness is :fixed { 1.0 } else { 0.36787944117144233 }
-  F64(count) / seconds * @blind_time.value >= @saturation * peak
+  F64(count) / seconds * @blind_time.high >= @saturation * peak
     or most_plausible_mean(count) / seconds * @blind_time.high >= peak
 }
 
+// This goes by the longest blind time, since the best value can be far too short: a coarse clock
+// rounds it down, and one that's only bounded is 0.
 fn Correction.is_near_saturation(self, observed: Uncertain) -> Bool {
   peak = peak_load(@blindness)
-  observed.value * @blind_time.value >= @saturation * peak
+  observed.value * @blind_time.high >= @saturation * peak
     or observed.high * @blind_time.high >= peak
 }
 

@@ -17,6 +17,8 @@ data Experiment {
   precision: F64 = 0.1,
   confidence: F64 = 0.95,
   background: F64 = 0.0,
+  // The background's true rate is stated exactly, and not counted in a run of its own.
+  knows_background: Bool = false,
   ticks_per_second: F64 = 1e6,
 }
 
@@ -27,7 +29,9 @@ fn Experiment.repeat(self) -> Tally {
   var tally = Tally {}, rng = random.new(u64(2 * runs))
   for seed in 0..runs {
     var options = Options { confidence: @confidence }
-    if @background > 0.0 {
+    if @knows_background {
+      options.background = :rate(Stated { value: @background, standard_error: 0.0 })
+    } else if @background > 0.0 {
       count = detector.watch(@background, @seconds, runs + seed).size
       options.background = :counted(Interval { count, seconds: @seconds })
     }
@@ -123,4 +127,17 @@ test "answers hold when the stated blind time is off by its error" {
   )
   tally = Experiment { ..experiment, blind_error: 8e-5 }.repeat()
   expect tally.hits >= fewest_hits and tally.false_changes == 0
+}
+
+test "a loose precision doesn't let the averaging pick out a lucky window" {
+  set_time_limit(120s)
+  (confidence, fewest) = each((0.6827, 245), (0.95, fewest_hits))
+  experiment = each(
+    Experiment { rate: 0.0, seconds: 200.0, background: 20.0, knows_background: true },
+    Experiment { rate: 0.5, seconds: 200.0, background: 20.0, knows_background: true },
+    Experiment { rate: 3.0, seconds: 200.0, background: 20.0, knows_background: true },
+    Experiment { rate: 1000.0, seconds: 5.0, prolongs: true },
+  )
+  tally = Experiment { ..experiment, confidence, precision: 0.9 }.repeat()
+  expect tally.hits >= fewest and tally.false_changes == 0
 }

@@ -1,6 +1,6 @@
 // Near saturation the answer is a lower bound, however little is known of the blind time.
 
-import deadtime { Blindness, Counter, KnownBlindTime, Recording, Stated, estimate }
+import deadtime { Blindness, Counter, KnownBlindTime, Options, Recording, Stated, estimate }
 import ./detector { Detector }
 
 test "a clock that rounds the blind time down doesn't hide saturation" {
@@ -25,5 +25,17 @@ test "a saturated counter gives a lower bound on any clock, whatever is said of 
 
     recording = Recording.of_times(detector.watch(rate, 3.0, ticks), 0, 3 * ticks, ticks_per_second)
     expect estimate(recording, Counter { blindness, blind_time }, 0.05).rate is :at_least(_)
+  }
+}
+
+test "a counter that's steadily saturated gives a lower bound, however loose the precision" {
+  (blindness, rate) = each((Blindness.fixed, 12_000.0), (Blindness.prolonged, 1000.0))
+  confidence = each(0.5, 0.95)
+  exact = Stated { value: 0.001, standard_error: 0.0 }
+  counter = Counter { blindness, blind_time: :calibrated(exact) }
+  detector = Detector { blind_seconds: 0.001, prolongs: blindness is :prolonged }
+  for seed in 0..50 {
+    recording = Recording.of_times(detector.watch(rate, 3.0, seed), 0, 3_000_000_000, 1e9)
+    expect estimate(recording, counter, 0.9, Options { confidence }).rate is :at_least(_)
   }
 }

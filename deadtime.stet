@@ -163,6 +163,11 @@ pub fn estimate(
     result.window.length == recording.length()
   }
 
+  // It reports a change only if there's a part that it left out.
+  claim if succeeds and result.averaging is :rate_changed {
+    result.window.length < recording.length()
+  }
+
   if not (0.0 < precision < 1.0) { fail :bad_precision }
   if not (0.001 <= options.saturation <= 0.999) { fail :bad_saturation }
   if not (options.max_rate > 0.0) { fail :bad_max_rate }

@@ -3,7 +3,7 @@
 import ./correction { Correction }
 import ./recording { Recording, Window }
 import ./search { bisect }
-import ./steadiness { window_since_change }
+import ./steadiness { last_since_change }
 
 // Why the window is as long as it is.
 pub type Averaging =
@@ -17,8 +17,11 @@ pub type Averaging =
   // background, the counter is near saturation, or the blind time or the background is too rough.
   | out_of_reach
 
-// Grows a window back from the end of the recording, and stops as soon as it's precise enough, so
-// that the answer is as fresh as it can be.
+// Chooses the shortest window that's precise enough, so that the answer is as fresh as it can be.
+//
+// Among so many windows, chance makes some look like a source where there's only background, or
+// like a reading below saturation. So a window also has to be long enough at the rate of the whole
+// steady stretch, which luck moves the least.
 pub fn choose_window(
   recording: Recording,
   model: Correction,
@@ -27,22 +30,44 @@ pub fn choose_window(
   claim recording.ends_with(result.0) and result.0.is_valid()
   claim (result.1 is :precise) == is_precise(result.0)
   claim if result.1 is :needs_seconds(_) | :out_of_reach { result.0.length == recording.length() }
+  claim if result.1 is :rate_changed { result.0.length < recording.length() }
 
-  var length = 0, tried = List<Window>()
-  loop {
-    invariant every each in tried {
-      recording.ends_with(each) and each.is_valid() and not is_precise(each)
-    }
+  windows = steady_windows(recording, model)
+  longest = windows[windows.size - 1]
+  for window in windows[..windows.size - 1] {
+    if is_precise(at_rate_of(longest, window)) and is_precise(window) { return (window, :precise) }
+  }
 
+  if is_precise(longest) { return (longest, :precise) }
+  (longest, if longest.length < recording.length() { :rate_changed } else { :out_of_reach })
+}
+
+// Ever longer windows, which reach back to the latest change in the rate, or else to the start.
+fn steady_windows(recording: Recording, model: Correction) -> List<Window> {
+  claim result.size > 0
+  claim every each in result { recording.ends_with(each) and each.is_valid() }
+
+  var length = 0, windows = List<Window>()
+  while length < recording.length() {
+    invariant length == 0 or windows.size > 0
+    invariant every each in windows { recording.ends_with(each) and each.is_valid() }
     decreases recording.length() - length
 
     length += min(growth(length, recording.grain()), recording.length() - length)
     window = recording.latest(length)
-    if window_since_change(window, tried, model) is some(recent) { return (recent, :rate_changed) }
-    if is_precise(window) { return (window, :precise) }
-    if length == recording.length() { return (window, :out_of_reach) }
-    tried.push(window)
+    if last_since_change(window, windows, model) is some(last) { return windows[..=last] }
+    windows.push(window)
   }
+
+  windows
+}
+
+// A part of `whole`, with the count that it would have if it read at the same rate.
+fn at_rate_of(whole: Window, part: Window) -> Window {
+  count = F64(whole.count) * (part.seconds / whole.seconds)
+
+  // As a float, a count near the largest Int can round past it.
+  Window { ..part, count: count.round().to_int_clamped(0, whole.count) }
 }
 
 // Growing by a sixteenth overshoots little, and covers any recording in under 700 steps.

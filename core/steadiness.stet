@@ -16,16 +16,16 @@ const too_few_for_a_burst = 3
 const edge_variance = 1.0
 
 // `shorter` has the windows that were tried before this one, shortest first. If the rate changed
-// inside `window`, this returns the one of them to use in its place.
-pub fn window_since_change(window: Window, shorter: [Window], model: Correction) -> Window? {
-  claim if result is some(found) { shorter.any(each => identical(each, found)) }
+// inside `window`, this returns the position of the last of them that stops short of the change.
+pub fn last_since_change(window: Window, shorter: [Window], model: Correction) -> Int? {
+  claim if result is some(last) { 0 <= last < shorter.size }
 
   split = try shorter.find_max_by(recent => fit_of_change(window, recent, model) else 0.0)
   if fit_of_change(window, shorter[split], model) is none { return none }
 
   // Where lengths were skipped, the change may be just inside the window that fits best.
   is_exact = split == 0 or shorter[split - 1].length + 1 == shorter[split].length
-  if is_exact { shorter[split] } else { shorter[split - 1] }
+  if is_exact { split } else { split - 1 }
 }
 
 // The log of how much likelier Poisson counts are if the recent part has a rate of its own, or none

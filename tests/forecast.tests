@@ -30,3 +30,30 @@ test "more gaps will sharpen the correction of a counted background" {
 test "one gap isn't taken for a step of the clock" {
   expect has_forecast(estimate(Recording.of_times([3000, 7101], 0, 10_000, 1000.0), unknown, 0.05))
 }
+
+test "a precision that a run reaches was never out of reach while the source showed" {
+  counter = each(unknown, Counter { ..unknown, blind_time: :nominal(rough) })
+  options = each(Options {}, background)
+  for seed in 0..10 {
+    times = tube.watch(100.0, 300.0, seed)
+    expect estimate(watched(100.0, 300.0, seed), counter, 0.03, options).averaging == :precise
+    for events in [2, 3, 4, 6, 10, 30, 100, 300, 1000] {
+      so_far = Recording.of_times(times[..events], 0, times[events], 1e6)
+      found = estimate(so_far, counter, 0.03, options) catch :background_near_saturation {
+        continue
+      }
+
+      expect has_forecast(found) or found.window.observed_rate() < 1.2 * found.background.value
+    }
+  }
+}
+
+test "more gaps don't improve on a calibrated blind time, or on a clock that's too coarse" {
+  calibrated = Counter { ..unknown, blind_time: :calibrated(rough) }
+  expect estimate(watched(100.0, 3.0), calibrated, 0.01).averaging == :out_of_reach
+
+  times = tube.watch(100.0, 3.0, 1).map(time => time / 500 * 500)
+  counter = each(unknown, Counter { ..unknown, blind_time: :nominal(rough) })
+  expect estimate(Recording.of_times(times, 0, 3_000_000, 1e6), counter, 0.01).averaging
+    == :out_of_reach
+}

@@ -18,12 +18,12 @@
 ## Other rules that a user would notice
 - A window grows by a sixteenth at a time, in whole intervals or clock steps, so it can be that much longer than needed.
 - A window has to be precise both at its own rate and at that of the whole steady stretch, back to the latest change. So a call searches all of that stretch, even when the window is short.
-- The clock's step is the greatest common divisor of the gaps. A learned blind time is uncertain by at least that.
+- The clock's step is the greatest common divisor of the gaps. A learned blind time is uncertain by at least that. It takes 20 gaps to show that the clock is really so coarse.
 - A change in the rate stops the averaging at six standard errors of the blinded count, which varies less the busier the counter is, up to the onset of saturation. Three events or fewer are never a rise.
 - Of n gaps, up to √n / 2 may be strays that are shorter than the blind time. Learning skips them, and the count keeps them.
 - A `:bounded` blind time makes no correction to the value, and widens the range upward.
 - A `:nominal` blind time is refused if more gaps than that undercut it, and they show no other.
 - A lower bound stops rising at the rate where saturation begins, unless the observed rate is higher. A reading above the highest possible is a lower bound too, and not a failure.
 - A counted background takes the lower of two rates, and is refused if it may be near saturation.
-- A forecast takes the present reading at face value, so for a source that's barely above the background it's rough.
+- A forecast takes the present reading at face value, so for a source that's barely above the background it's rough, and a reading that's at or under the background is `:out_of_reach`, however few its events. It expects more gaps to sharpen any blind time but a `:calibrated` one.
 - Seconds, tick rates and stated figures other than 0 have to be from 1e-30 to 1e30, so that no float overflows.

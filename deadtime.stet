@@ -186,7 +186,7 @@ pub fn estimate(
   (window, outcome) =
     choose_window(recording, model, each => is_precise(each, model, background, precision))
   needed = if outcome is :out_of_reach {
-    forecast(recording, blind_time, model, background, precision)
+    forecast(recording, counter.blind_time, blind_time, model, options.background, precision)
   } else {
     none
   }
@@ -230,18 +230,24 @@ fn is_precise(window: Window, model: Correction, background: Uncertain, precisio
   model.true_rate(window).minus(background).is_within(precision)
 }
 
-// The seconds that a recording would need, allowing for a learned blind time to sharpen meanwhile.
+// The seconds that a recording would need, allowing for the blind time to sharpen meanwhile, and
+// with it the correction of a counted background.
 fn forecast(
   recording: Recording,
+  known: KnownBlindTime,
   blind_time: BlindTime,
   model: Correction,
-  background: Uncertain,
+  background: Background,
   precision: F64,
 ) -> F64? {
   whole = recording.latest(recording.length())
   seconds_needed(whole, longer => {
-    sharper = foreseen_range(blind_time, recording, longer.seconds / whole.seconds)
-    is_precise(longer, Correction { ..model, blind_time: sharper }, background, precision)
+    foreseen = foreseen_range(blind_time, known, recording, longer.seconds / whole.seconds)
+    sharper = Correction { ..model, blind_time: foreseen }
+
+    // A recording that would be refused isn't precise.
+    rate = background_rate(background, sharper) catch _ { return false }
+    is_precise(longer, sharper, rate, precision)
   })
 }
 

@@ -73,16 +73,18 @@ pub fn choose_blind_time(
   }
 }
 
-// About how well the blind time would be known if the recording were this many times as long.
+// About how well the blind time would be known if the recording were this many times as long. A
+// nominal figure sharpens too, since the gaps take over once they're better.
 pub fn foreseen_range(
   blind_time: BlindTime,
+  known: KnownBlindTime,
   recording: Recording,
   times_as_long: F64,
 ) -> Uncertain {
   now = blind_time.seconds
-  if blind_time.source is :stated { return now }
+  if known is :calibrated(_) { return now }
 
-  clock_step = recording.latest(recording.grain()).seconds
+  clock_step = recording.gap_resolution() else return now
   margin = max(clock_step, now.uncertainty() / times_as_long.sqrt())
   Uncertain {
     ..now,

@@ -103,8 +103,8 @@ test "an edge is a space that chance would leave once in a million" {
 }
 
 test "a blind time is foreseen to sharpen as the root of the time, down to a step of the clock" {
-  recording = Recording.of_times([0, 10, 30], 0, 40, 1.0)
+  recording = Recording.of_times(List.filled_by(21, at => at * 10), 0, 210, 1.0)
   rough = BlindTime { seconds: Uncertain { value: 0.0, low: 0.0, high: 80.0 }, source: :bounded }
-  expect foreseen_range(rough, recording, 4.0).high == 40.0
-  expect foreseen_range(rough, recording, 1e6).high == 10.0
+  expect foreseen_range(rough, :unknown, recording, 4.0).high == 40.0
+  expect foreseen_range(rough, :unknown, recording, 1e6).high == 10.0
 }

@@ -96,6 +96,14 @@ fn clock_step_of(times: [Int]) -> Int {
   max(step, 1)
 }
 
+// This many gaps have a common factor by chance about once in a million times.
+const gaps_to_show_a_step = 20
+
+// The step that the clock is known to have. That of a few gaps is only the most that it could be.
+fn Times.sure_step(self) -> Int {
+  if @ticks.size > gaps_to_show_a_step { @clock_step } else { 1 }
+}
+
 // Takes intervals that follow one another, oldest first. Their lengths may differ.
 pub fn Recording.of_intervals(take intervals: List<Interval>) -> Recording fails Problem {
   claim succeeds
@@ -181,6 +189,12 @@ internal fn Recording.grain(self) -> Int {
     :timed(times) => times.clock_step
     :counted(_) => 1
   }
+}
+
+// The seconds to which any more gaps could be measured, or none for interval counts.
+internal fn Recording.gap_resolution(self) -> F64? {
+  :timed(times) = @events else return none
+  F64(times.sure_step()) / times.ticks_per_second
 }
 
 // The last `length` ticks or intervals.

@@ -150,7 +150,7 @@ pub fn estimate(
   // Far from saturation it never is.
   claim if succeeds and result.rate is :at_least(_) {
     asked = model_asked_for(counter, options, Confidence(options.confidence), result.blind_time)
-    asked.may_be_saturated(result.window.count, result.window.seconds)
+    asked.may_be_saturated(result.window.count, result.window.least_seconds())
   }
 
   // Precision is reported exactly where it was reached.

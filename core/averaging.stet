@@ -87,5 +87,14 @@ const max_count_bits = 62.0
 // The window, drawn out at the same observed rate until it holds 2 to this power events.
 fn extended(window: Window, count_bits: F64) -> Window {
   count = count_bits.exp2().to_int() else panic("62 bits fit in an Int")
-  Window { length: 1, count, seconds: F64(count) / window.observed_rate() }
+
+  // The time that's in doubt doesn't grow with it.
+  shrink = F64(window.count) / F64(count)
+  Window {
+    length: 1,
+    count,
+    seconds: F64(count) / window.observed_rate(),
+    least_watched: 1.0 + (window.least_watched - 1.0) * shrink,
+    most_watched: 1.0 + (window.most_watched - 1.0) * shrink,
+  }
 }

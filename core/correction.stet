@@ -23,9 +23,12 @@ pub fn Correction.true_rate(self, window: Window) -> Answer {
   spec can_jam = @blindness is :prolonged and @blind_time.high != 0.0
 
   claim if window.is_valid() { result.is_at_or_above(window.observed_rate()) }
-  claim if most_load >= @saturation * peak_load(@blindness) { result is :at_least(_) }
+  claim if window.is_valid() and most_load >= @saturation * peak_load(@blindness) > 0.0 {
+    result is :at_least(_)
+  }
+
   claim if window.is_valid() and result is :at_least(_) {
-    @may_be_saturated(window.count, window.seconds)
+    @may_be_saturated(window.count, window.least_seconds())
   }
 
   claim if result.has_two_rates() { can_jam }
@@ -41,11 +44,19 @@ pub fn Correction.true_rate(self, window: Window) -> Answer {
   observed = @observed_range(window)
   proof more_reaches_too(
     observed.high,
-    most_plausible_mean(window.count) / window.seconds,
+    most_plausible_mean(window.count) / window.least_seconds(),
     @blind_time.high,
     peak_load(@blindness),
   )
-  if @is_near_saturation(observed) { return :at_least(@lower_bound(observed)) }
+  spec most_observed = F64(window.count) / window.least_seconds()
+  prove if window.is_valid() { window.observed_rate() <= most_observed }
+  proof more_reaches_too(
+    window.observed_rate(),
+    most_observed,
+    @blind_time.high,
+    @saturation * peak_load(@blindness),
+  )
+  if @is_near_saturation(window, observed) { return :at_least(@lower_bound(observed)) }
 
   lower = Uncertain {
     value: lower_rate(@blindness, observed.value, @blind_time.value),
@@ -82,9 +93,9 @@ pub spec fn Correction.may_be_saturated(self, count: Int, seconds: F64) -> Bool 
 
 // This goes by the longest blind time, since the best value can be far too short: a coarse clock
 // rounds it down, and one that's only bounded is 0.
-fn Correction.is_near_saturation(self, observed: Uncertain) -> Bool {
+fn Correction.is_near_saturation(self, window: Window, observed: Uncertain) -> Bool {
   peak = peak_load(@blindness)
-  observed.value * @blind_time.high >= @saturation * peak
+  F64(window.count) / window.least_seconds() * @blind_time.high >= @saturation * peak
     or observed.high * @blind_time.high >= peak
 }
 
@@ -100,19 +111,20 @@ fn Correction.lower_bound(self, observed: Uncertain) -> LowerBound {
 pub fn Correction.observed_range(self, window: Window) -> Uncertain {
   claim identical(result.value, window.observed_rate())
   claim if window.is_valid() {
-    0.0 <= result.value <= result.high <= most_plausible_mean(window.count) / window.seconds
+    0.0 <= result.value <= result.high <= most_plausible_mean(window.count) / window.least_seconds()
   }
 
   poisson = @confidence.poisson_mean(window.count)
   count = poisson.value
   below = count - poisson.low
   above = poisson.high - count
-  low = bisect(0.0, count, mean => count - mean > @scatter(below, mean / window.seconds))
-  high = bisect(count, poisson.high, mean => mean - count < @scatter(above, mean / window.seconds))
+  longest = max(window.seconds, window.most_seconds())
+  low = bisect(0.0, count, mean => count - mean > @scatter(below, mean / longest))
+  high = bisect(count, poisson.high, mean => mean - count < @scatter(above, mean / longest))
   Uncertain {
     value: window.observed_rate(),
-    low: low / window.seconds,
-    high: high / window.seconds,
+    low: low / longest,
+    high: high / window.least_seconds(),
   }
 }
 

@@ -8,7 +8,15 @@ pub data Interval { count: Int, seconds: F64 }
 
 // The latest part of a recording. Its length is in ticks for event times, and otherwise in
 // intervals.
-pub data Window { length: Int, count: Int, seconds: F64 }
+pub data Window {
+  length: Int,
+  count: Int,
+  seconds: F64,
+  // The time in which its events arrived, as a fraction of `seconds`. These differ from 1 only if
+  // the clock is coarser than its ticks, and the window starts or ends between two of its steps.
+  least_watched: F64 = 1.0,
+  most_watched: F64 = 1.0,
+}
 
 // How many gaps there are between one event and the next, and the shortest of them in rising order.
 // Every gap is a multiple of `clock_step`. Both are in seconds.
@@ -35,7 +43,20 @@ pub fn is_usable_scale(number: F64) -> Bool { 1e-30 <= number <= 1e30 }
 internal fn Interval.is_valid(self) -> Bool { @count >= 0 and is_usable_scale(@seconds) }
 
 // Every stretch of a recording is within these limits, so it has a rate.
-pub spec fn Window.is_valid(self) -> Bool { @count >= 0 and 1e-31 <= @seconds <= 1e50 }
+pub spec fn Window.is_valid(self) -> Bool {
+  @count >= 0 and 1e-31 <= @seconds <= 1e50 and 1e-20 <= @least_watched <= 1.0
+}
+
+// The shortest time in which its events may have arrived.
+pub fn Window.least_seconds(self) -> F64 {
+  claim identical(result, @seconds * @least_watched)
+  claim if @is_valid() { 1e-52 <= result <= @seconds }
+
+  @seconds * @least_watched
+}
+
+// The longest time in which its events may have arrived.
+pub fn Window.most_seconds(self) -> F64 { @seconds * @most_watched }
 
 // The events per second that the counter reported.
 pub fn Window.observed_rate(self) -> F64 {
@@ -203,14 +224,18 @@ pub fn Recording.latest(self, length: Int) -> Window {
   claim result.length == length and result.count == @count_in_last(length)
   claim identical(result.seconds, @seconds_in_last(length))
   claim result.is_valid()
+  claim if @grain() == 1 { result.least_watched == 1.0 }
 
   match @events {
     :timed(times) => {
       earlier = times.ticks.partition_point(tick => tick < times.end - length)
+      (least_watched, most_watched) = times.watched_in_last(length)
       Window {
         length,
         count: times.ticks.size - earlier,
         seconds: F64(length) / times.ticks_per_second,
+        least_watched,
+        most_watched,
       }
     }
     :counted(counts) => {
@@ -223,6 +248,22 @@ pub fn Recording.latest(self, length: Int) -> Window {
       }
     }
   }
+}
+
+// The least and the most time that the events in the last `length` ticks stand for, as fractions of
+// that length. An event has the first tick of its step. So the ticks before the window's first step
+// can hold none, and its last step may have been watched only until `end`, or for all of it.
+fn Times.watched_in_last(self, length: Int) -> (F64, F64) {
+  claim if length >= 1 { 1e-20 <= result.0 <= 1.0 }
+  claim if length >= 1 and @clock_step == 1 { result.0 == 1.0 }
+
+  step = @sure_step()
+  if step == 1 { return (1.0, 1.0) }
+
+  in_last_step = (@end - 1 - @ticks[0]) % step + 1
+  before_first_step = max(0, length - in_last_step) % step
+  least = F64(length - before_first_step)
+  (least / F64(length), (least + F64(step - in_last_step)) / F64(length))
 }
 
 // Returns none without two event times. `how_many` says how many gaps to keep, given their number.
@@ -247,6 +288,7 @@ pub spec fn Recording.ends_with(self, window: Window) -> Bool {
   1 <= window.length <= @length()
     and window.count == @count_in_last(window.length)
     and identical(window.seconds, @seconds_in_last(window.length))
+    and (@grain() > 1 or window.least_watched == 1.0)
 }
 
 pub spec fn Recording.has_gaps(self) -> Bool { @events is :timed(times) and times.ticks.size >= 2 }

@@ -33,7 +33,8 @@ pub fn last_since_change(window: Window, shorter: [Window], model: Correction) -
 // blinded counts vary. Each split has its own scale, so the evidence can't say which of them fits
 // best.
 fn fit_of_change(whole: Window, recent: Window, model: Correction) -> F64? {
-  recent_share = recent.seconds / whole.seconds
+  if whole.count == 0 { return none }
+  recent_share = share_of_time(whole, recent)
 
   // The older part can be so brief that it's lost in rounding, and then it has no rate to compare.
   if recent_share >= 1.0 { return none }
@@ -58,6 +59,14 @@ fn fit_of_change(whole: Window, recent: Window, model: Correction) -> F64? {
       + older_fit / variance_ratio(older_count, older_share, whole, model)
   )
   if evidence >= convincing_evidence { fit } else { none }
+}
+
+// The recent part's share of the time. Where a coarse clock leaves that in doubt, this is whichever
+// share is nearest to that of the events.
+fn share_of_time(whole: Window, recent: Window) -> F64 {
+  least = recent.least_seconds() / whole.least_seconds()
+  most = recent.most_seconds() / whole.most_seconds()
+  max(least, min(F64(recent.count) / F64(whole.count), most))
 }
 
 // A part's variance, as a fraction of a Poisson count's. A busy counter reads almost as regularly

@@ -85,3 +85,26 @@ test "intervals of wildly different lengths" (first: u16, rest: List<(u16, Expon
 
   expect_sound(estimate(recording, counter, 0.001))
 }
+
+type StepBits = Int where 1 <= it <= 48
+
+test "any clock that's coarser than its ticks, with any start and end" (
+  bits: StepBits,
+  waits: [u8; 24],
+  before: u32,
+  after: u32,
+  scale: Exponent,
+  blindness: Blindness,
+  learns: Bool,
+) {
+  var times = List<Int>(), now = 0
+  for wait in waits {
+    now += Int(wait) << bits
+    times.push(now)
+  }
+
+  recording = Recording.of_times(times, -Int(before), now + 1 + after, F64.powi(10.0, scale))
+  stated = Stated { value: 1e-6, standard_error: 0.0 }
+  counter = Counter { blindness, blind_time: if learns { :unknown } else { :calibrated(stated) } }
+  expect_sound(estimate(recording, counter, 0.05))
+}

@@ -38,7 +38,7 @@ fn describe(answer: Answer) -> Text {
     :single(rate) => plus_minus(rate)
     :either(lower, higher) => "{plus_minus(lower)}, or {plus_minus(higher)}"
     :either_or_above(lower, bound) => "{plus_minus(lower)}, or over {bound.floor()}"
-    :at_least(bound) => "at least {bound.value.floor()}"
+    :at_least(bound) => "at least {bound.low.floor()}"
   }
 }
 

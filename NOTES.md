@@ -5,7 +5,9 @@
 - **Does "never below the observed one" cover the low end of a range?** Taken as no: it covers each `value`, a lower bound's included. A `low` has to go under a lucky count, or rule 5 would break.
 - **What is "precision"?** Taken as the farther end of the 95% range, as a fraction of the rate after the background is subtracted. Of two rates, the lower has to meet it.
 - **Which stretch is averaged?** Taken as the latest, as on a rate meter. A precision that can't be reached uses all of a steady recording.
-- **How brief a saturation counts?** Taken as one that stands six standard errors from what came before, since a steady counter's last few events often look saturated. For a `:fixed` counter with a well-known blind time, 100 events at its peak are enough. A `:prolonged` one that was already close to saturation can take 1,500. Anything less plain is averaged with its past.
+- **How brief a saturation counts?** Taken as one that stands six standard errors from what came before, since a steady counter's last few events often look saturated. For a `:fixed` counter with a well-known blind time, 100 events at its peak are enough. A `:prolonged` one that was already close to saturation can take 1,500. Anything less plain is averaged with its past. So is any other change: at a precision of 0.1, a rate that went from 130 to 100 a second two seconds ago is out of range in most runs, and called precise. A lower threshold would cut steady recordings short more often.
+- **Should gaps that jitter or echo be trusted?** Taken as yes, since the spec says to learn from the shortest, and they overrule a `:nominal` figure. That breaks rule 5 with no warning. At a true 1,000 a second and 1 ms blind, an echo after one event in 100 gives a precise 522, and 10 µs of jitter leaves one 2% range in nine holding the truth. A clock whose step isn't a whole number of ticks does the same, more mildly. Only a `:calibrated` blind time avoids it. The alternatives are to refuse gaps that contradict a `:nominal` figure, or to fit a blurred edge.
+- **Are the lengths of intervals exact?** Taken as yes. On a counter that's blind 80% of the time, lengths that are really 2% off go unnoticed, and 4% gives `:rate_changed` with the last interval's wrong rate. The alternative is an option for their error.
 
 ## Rules that must always hold
 1. The raw count is exactly the number of events that I recorded in the stretch that was averaged.

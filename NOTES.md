@@ -1,13 +1,7 @@
 # Notes
 
 ## Open questions about the spec
-- **How near is "near saturation"?** Taken as 90% of the highest possible reading (an option), or any reading whose range reaches that peak. Both go by the longest that the blind time could be.
-- **Does "never below the observed one" cover the low end of a range?** Taken as no: it covers each `value`, a lower bound's included. A `low` has to go under a lucky count, or rule 5 would break.
-- **What is "precision"?** Taken as the farther end of the 95% range, as a fraction of the rate after the background is subtracted. Of two rates, the lower has to meet it.
-- **Which stretch is averaged?** Taken as the latest, as on a rate meter. A precision that can't be reached uses all of a steady recording.
-- **How brief a saturation counts?** Taken as one that stands six standard errors from what came before, since a steady counter's last few events often look saturated. For a `:fixed` counter with a well-known blind time, 100 events at its peak are enough. A `:prolonged` one that was already close to saturation can take 1,500. Anything less plain is averaged with its past. So is any other change: at a precision of 0.1, a rate that went from 130 to 100 a second two seconds ago is out of range in most runs, and called precise. A lower threshold would cut steady recordings short more often.
 - **Should gaps that jitter or echo be trusted?** Taken as yes, since the spec says to learn from the shortest, and they overrule a `:nominal` figure. That breaks rule 5 with no warning. At a true 1,000 a second and 1 ms blind, an echo after one event in 100 gives a precise 522, and 10 µs of jitter leaves one 2% range in nine holding the truth. A clock whose step isn't a whole number of ticks does the same, more mildly. Only a `:calibrated` blind time avoids it. The alternatives are to refuse gaps that contradict a `:nominal` figure, or to fit a blurred edge.
-- **Are the lengths of intervals exact?** Taken as yes. On a counter that's blind 80% of the time, lengths that are really 2% off go unnoticed, and 4% gives `:rate_changed` with the last interval's wrong rate. The alternative is an option for their error.
 
 ## Rules that must always hold
 1. The raw count is exactly the number of events that I recorded in the stretch that was averaged.
@@ -18,6 +12,11 @@
 6. I'm told that my precision was reached only if it was, and scarcer events are averaged for longer.
 
 ## Other rules that a user would notice
+- Near saturation means 90% of the highest possible reading (an option), or any reading whose range reaches that peak. Both go by the longest that the blind time could be.
+- Rule 2 covers each `value`, a lower bound's included. A `low` has to go under a lucky count, or rule 5 would break.
+- The precision is the farther end of the range, as a fraction of the rate after the background is subtracted. Of two rates, the lower has to meet it.
+- The latest stretch is averaged, as on a rate meter. A precision that can't be reached uses all of a steady recording.
+- A saturation or any other change that's under six standard errors is averaged with its past, and may be called precise. For a `:fixed` counter with a well-known blind time, 100 events at its peak are enough to show. A `:prolonged` one that was already close to saturation can take 1,500.
 - A window grows by a sixteenth at a time, in whole intervals or clock steps, so it can be that much longer than needed.
 - A window has to be precise both at its own rate and at that of the whole steady stretch, back to the latest change. So a call searches all of that stretch, even when the window is short.
 - The clock's step is the greatest common divisor of the gaps. A learned blind time is uncertain by at least that. It takes 20 gaps to show that the clock is really so coarse.

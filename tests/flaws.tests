@@ -1,0 +1,23 @@
+// What real equipment does to a simulated counter's times.
+
+import random
+
+// With this chance, an event is logged `repeats` more times. Each comes from `soonest` to `latest`
+// ticks after the one before.
+pub data Echo { chance: F64, soonest: Int, latest: Int, repeats: Int = 1 }
+
+pub fn Echo.add_to(self, times: [Int], end: Int, seed: Int) -> List<Int> {
+  var rng = random.stream(u64(seed), 1), logged = List<Int>()
+  for time in times {
+    logged.push(time)
+    if not rng.chance(@chance) { continue }
+
+    var again = time
+    for _ in 0..@repeats {
+      again += rng.between(@soonest, @latest)
+      if again < end { logged.push(again) }
+    }
+  }
+
+  logged.sorted()
+}

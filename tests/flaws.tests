@@ -21,3 +21,14 @@ pub fn Echo.add_to(self, times: [Int], end: Int, seed: Int) -> List<Int> {
 
   logged.sorted()
 }
+
+// Gives each time a normal error with this standard deviation, in ticks.
+pub fn jittered(times: [Int], deviation: F64, end: Int, seed: Int) -> List<Int> {
+  var rng = random.stream(u64(seed), 2), stamps = List<Int>()
+  for time in times {
+    stamp = time + ((deviation * rng.normal()).round().to_int() else panic("jitter is small"))
+    if 0 <= stamp < end { stamps.push(stamp) }
+  }
+
+  stamps.sorted()
+}

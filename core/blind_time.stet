@@ -3,8 +3,9 @@
 // No gap is shorter than the blind time, and random events crowd the lengths just above it. So the
 // sorted gaps have an edge there: an empty stretch, far wider than the spaces that follow it.
 
+import ./gaps { Gaps }
 import ./problem { Problem }
-import ./recording { Gaps, Recording }
+import ./recording { Recording }
 import ./uncertainty { Confidence, Stated, Uncertain }
 
 // What the caller knows of the blind time beforehand, in seconds.
@@ -36,19 +37,6 @@ pub type BlindTimeSource =
   // the longest that they allow.
   | bounded
 
-// How many gaps above an edge are used to tell how crowded they are. Using only those, and not the
-// mean gap, keeps a lull in the recording from hiding the edge.
-const crowd_size = 32
-
-// An empty stretch is an edge if chance would leave one so wide less often than this.
-const false_edge_chance = 1e-6
-
-// How many of the shortest gaps `learn` looks at, out of this many.
-fn gaps_needed(gap_count: Size) -> Int { max_strays(gap_count) + crowd_size + 1 }
-
-// This many false events are lost in the count's own noise. With more, the count itself is spoiled.
-fn max_strays(gap_count: Size) -> Int { gap_count.isqrt() / 2 }
-
 pub fn choose_blind_time(
   recording: Recording,
   known: KnownBlindTime,
@@ -61,12 +49,12 @@ pub fn choose_blind_time(
 
   match known {
     :unknown => {
-      gaps = recording.gaps(gaps_needed) else fail :blind_time_unknown
+      gaps = recording.gaps() else fail :blind_time_unknown
       learn(gaps, confidence)
     }
     :nominal(stated) => {
       given = as_stated(stated, confidence)
-      gaps = recording.gaps(gaps_needed) else return given
+      gaps = recording.gaps() else return given
       better_of(given, learn(gaps, confidence))
     }
     :calibrated(stated) => as_stated(stated, confidence)
@@ -111,37 +99,29 @@ fn better_of(given: BlindTime, found: BlindTime) -> BlindTime fails Problem {
 }
 
 fn learn(gaps: Gaps, confidence: Confidence) -> BlindTime {
-  most_strays = max_strays(gaps.count)
+  most_strays = gaps.max_strays()
   for strays in reverse 0..most_strays + 1 {
     if edge_at(gaps, strays, confidence) is some(seconds) {
       return BlindTime { seconds, source: :learned(strays) }
     }
   }
 
-  longest = gaps.shortest[most_strays] + gaps.clock_step
+  longest = gaps.lengths[most_strays] + gaps.clock_step
   BlindTime { seconds: Uncertain { value: 0.0, low: 0.0, high: longest }, source: :bounded }
 }
 
 // The blind time, if the gap at this position is the first above an edge. Rounding to the clock can
 // move any gap by a step either way.
 fn edge_at(gaps: Gaps, at: Int, confidence: Confidence) -> Uncertain? {
-  crowd = min(crowd_size, (gaps.count - at) / 2)
-  if crowd == 0 { return none }
-
-  gap = gaps.shortest[at]
-  previous = if at == 0 { 0.0 } else { gaps.shortest[at - 1] }
-  spread = gaps.shortest[at + crowd] - gap + gaps.clock_step
-  if gap - gaps.clock_step - previous <= spread * chance_space(crowd, false_edge_chance) {
-    return none
-  }
+  crowd = try gaps.crowd_after(at)
+  gap = gaps.lengths[at]
+  previous = if at == 0 { 0.0 } else { gaps.lengths[at - 1] }
+  if not crowd.rules_out(gap - gaps.clock_step - previous) { return none }
 
   // Even the shortest gap had to wait for an event, by about one space.
   Uncertain {
-    value: gap - spread / F64(crowd),
-    low: gap - gaps.clock_step - spread * chance_space(crowd, confidence.tail),
+    value: gap - crowd.spread / F64(crowd.size),
+    low: gap - gaps.clock_step - crowd.chance_space(confidence.tail),
     high: gap + gaps.clock_step,
   }
 }
-
-// With this chance, one random space is wider than this multiple of the next `crowd` put together.
-fn chance_space(crowd: Int, chance: F64) -> F64 { chance.pow(-1.0 / F64(crowd)) - 1.0 }

@@ -1,6 +1,6 @@
 // What a counter recorded, and the exact count in each of its latest stretches.
 
-import sorted
+import ./gaps { Gaps }
 import ./problem { Problem }
 
 // How many events the counter reported over some seconds of ordinary clock time.
@@ -17,10 +17,6 @@ pub data Window {
   least_watched: F64 = 1.0,
   most_watched: F64 = 1.0,
 }
-
-// How many gaps there are between one event and the next, and the shortest of them in rising order.
-// Every gap is a multiple of `clock_step`. Both are in seconds.
-pub data Gaps { count: Size, shortest: List<F64>, clock_step: F64 }
 
 pub type Recording { events: Events }
 
@@ -266,18 +262,17 @@ fn Times.watched_in_last(self, length: Int) -> (F64, F64) {
   (least / F64(length), (least + F64(step - in_last_step)) / F64(length))
 }
 
-// Returns none without two event times. `how_many` says how many gaps to keep, given their number.
-internal fn Recording.gaps(self, how_many: fn(Size) -> Int) -> Gaps? {
+// Returns none without two event times.
+internal fn Recording.gaps(self) -> Gaps? {
   claim (result is not none) == @has_gaps()
 
   :timed(times) = @events else return none
   if times.ticks.size < 2 { return none }
 
-  gaps = List.filled_by(times.ticks.size - 1, at => times.ticks[at + 1] - times.ticks[at])
-  shortest = sorted.smallest(gaps, how_many(gaps.size), (a, b) => a < b)
+  var gaps = List.filled_by(times.ticks.size - 1, at => times.ticks[at + 1] - times.ticks[at])
+  gaps.sort()
   Gaps {
-    count: gaps.size,
-    shortest: shortest.map(gap => F64(gap) / times.ticks_per_second),
+    lengths: gaps.map(gap => F64(gap) / times.ticks_per_second),
     clock_step: F64(times.clock_step) / times.ticks_per_second,
   }
 }

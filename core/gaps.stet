@@ -1,0 +1,32 @@
+// The gaps between one event and the next, and the spaces that chance leaves among their lengths.
+
+// Every gap, shortest first. Each is a multiple of `clock_step`. Both are in seconds.
+pub data Gaps { lengths: List<F64>, clock_step: F64 }
+
+// Some gaps that follow one another in length, and the seconds that they're spread over.
+pub data Crowd { size: Int, spread: F64 }
+
+// How many gaps above a length are used to tell how crowded they are. Using only those, and not the
+// mean gap, keeps a lull in the recording from hiding an edge.
+const crowd_size = 32
+
+// A stretch is plainly empty if chance would leave one so wide less often than this.
+const false_edge_chance = 1e-6
+
+// This many false events are lost in the count's own noise. With more, the count itself is spoiled.
+pub fn Gaps.max_strays(self) -> Int { @lengths.size.isqrt() / 2 }
+
+// The crowd that follows the gap at this position, or none if that's the longest.
+pub fn Gaps.crowd_after(self, at: Int) -> Crowd? {
+  size = min(crowd_size, (@lengths.size - at) / 2)
+  if size == 0 { return none }
+  Crowd { size, spread: @lengths[at + size] - @lengths[at] + @clock_step }
+}
+
+// With this chance, one random space among gaps that are so crowded is wider than this.
+pub fn Crowd.chance_space(self, chance: F64) -> F64 {
+  @spread * (chance.pow(-1.0 / F64(@size)) - 1.0)
+}
+
+// Whether a space of these seconds, just below the crowd, is too wide to be empty by chance.
+pub fn Crowd.rules_out(self, space: F64) -> Bool { space > @chance_space(false_edge_chance) }

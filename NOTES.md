@@ -1,7 +1,8 @@
 # Notes
 
 ## Open questions about the spec
-- **Should gaps that jitter or echo be trusted?** Taken as yes, since the spec says to learn from the shortest, and they overrule a `:nominal` figure. That breaks rule 5 with no warning. At a true 1,000 a second and 1 ms blind, an echo after one event in 100 gives a precise 522, and 10 µs of jitter leaves one 2% range in nine holding the truth. A clock whose step isn't a whole number of ticks does the same, more mildly. Only a `:calibrated` blind time avoids it. The alternatives are to refuse gaps that contradict a `:nominal` figure, or to fit a blurred edge.
+- **Should gaps that jitter be trusted?** Taken as yes, so far. That breaks rule 5 with no warning, and so does a clock whose step isn't a whole number of ticks.
+- **When are short gaps a burst, and not echoes?** A source that's switched on and off leaves an empty stretch in the gaps too, below its lulls. Taken as echoes up to 2.5 events for each long gap, and as bursts over 10, unless they all share a time stamp or are far below a `:nominal` blind time that's about as long as the rest. Between those it goes by the shape of the gaps. So a pulsed source with an event or two in each pulse may be refused, and with an `:unknown` blind time, ten echoes after every event go unnoticed.
 
 ## Rules that must always hold
 1. The raw count is exactly the number of events that I recorded in the stretch that was averaged.
@@ -10,6 +11,7 @@
 4. Near saturation I'm given a lower bound, and never a figure that looks exact.
 5. The true rate is inside the range that I'm given at least as often as the confidence says.
 6. I'm told that my precision was reached only if it was, and scarcer events are averaged for longer.
+7. Gaps that plainly show too many echoes never give me a rate, unless my blind time is calibrated.
 
 ## Other rules that a user would notice
 - Near saturation means 90% of the highest possible reading (an option), or any reading whose range reaches that peak. Both go by the longest that the blind time could be.
@@ -23,6 +25,7 @@
 - Such a clock is taken to round down. If the recording starts or ends between two of its steps, the range and the test for saturation allow for up to a step of time that wasn't watched, so a precision takes more steps. The value still goes by the window's ticks.
 - A change in the rate stops the averaging at six standard errors of the blinded count, which varies less the busier the counter is, up to the onset of saturation. Three events or fewer are never a rise.
 - Of n gaps, up to √n / 2 may be strays that are shorter than the blind time. Learning skips them, and the count keeps them.
+- More than that are refused as echoes if they're under three quarters of the length at which the rest begin, which is the refusal's figure. The stretch between has to be emptier than chance would leave it once in a million, but may hold one stray for every 16 echoes.
 - A `:bounded` blind time makes no correction to the value, and widens the range upward.
 - A `:nominal` blind time is refused if more gaps than that undercut it, and they show no other.
 - A lower bound stops rising at the rate where saturation begins, unless the observed rate is higher. A reading above the highest possible is a lower bound too, and not a failure.

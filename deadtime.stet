@@ -67,7 +67,7 @@ pub fn estimate(
   precision: F64,
   options: Options = Options {},
 ) -> Estimate fails Problem {
-  // A setting out of range is refused. Anything else is accepted, but for three reasons.
+  // A setting out of range is refused. Anything else is accepted, but for four reasons.
   spec is_in_range = 0.0 < precision < 1.0
     and 0.5 <= options.confidence <= 0.9999
     and 0.001 <= options.saturation <= 0.999
@@ -80,6 +80,7 @@ pub fn estimate(
       or (fails :blind_time_contradicted
         and counter.blind_time is :nominal(_)
         and recording.has_gaps())
+      or (fails :echoing(_) and counter.blind_time is not :calibrated(_) and recording.has_gaps())
       or (fails :background_near_saturation and options.background is :counted(_))
   }
 

@@ -3,6 +3,7 @@
 // No gap is shorter than the blind time, and random events crowd the lengths just above it. So the
 // sorted gaps have an edge there: an empty stretch, far wider than the spaces that follow it.
 
+import ./echoes { echo_limit }
 import ./gaps { Gaps }
 import ./problem { Problem }
 import ./recording { Recording }
@@ -14,7 +15,7 @@ pub type KnownBlindTime =
   | unknown
   // This figure is used unless the gaps give a better one.
   | nominal(Stated)
-  // This figure is used whatever the gaps say, as it should be if the event times jitter.
+  // This figure is used whatever the gaps say, so any echoes stay in the count.
   | calibrated(Stated)
 
 pub spec fn KnownBlindTime.is_in_range(self) -> Bool {
@@ -45,17 +46,19 @@ pub fn choose_blind_time(
   claim (fails :bad_blind_time) == not known.is_in_range()
   claim (fails :blind_time_unknown) == (known is :unknown and not recording.has_gaps())
   claim if fails :blind_time_contradicted { known is :nominal(_) and recording.has_gaps() }
-  claim succeeds or fails :bad_blind_time | :blind_time_unknown | :blind_time_contradicted
+  claim if fails :echoing(_) { known is not :calibrated(_) and recording.has_gaps() }
+  claim succeeds
+    or fails :bad_blind_time | :blind_time_unknown | :blind_time_contradicted | :echoing(_)
 
   match known {
     :unknown => {
       gaps = recording.gaps() else fail :blind_time_unknown
-      learn(gaps, confidence)
+      learn(gaps, 0.0, confidence)
     }
     :nominal(stated) => {
       given = as_stated(stated, confidence)
       gaps = recording.gaps() else return given
-      better_of(given, learn(gaps, confidence))
+      better_of(given, learn(gaps, stated.value, confidence))
     }
     :calibrated(stated) => as_stated(stated, confidence)
   }
@@ -98,7 +101,17 @@ fn better_of(given: BlindTime, found: BlindTime) -> BlindTime fails Problem {
   if agrees and seconds.uncertainty() <= found.seconds.uncertainty() { given } else { found }
 }
 
-fn learn(gaps: Gaps, confidence: Confidence) -> BlindTime {
+// `nominal` is the caller's figure, or 0.
+fn learn(gaps: Gaps, nominal: F64, confidence: Confidence) -> BlindTime fails Problem {
+  claim succeeds or fails :echoing(_)
+
+  sharp = as_if_sharp(gaps, confidence)
+  if echo_limit(gaps, sharp.source is :learned(_), nominal) is some(limit) { fail :echoing(limit) }
+  sharp
+}
+
+// What the shortest gaps would mean, if every blind spell were equally long and exactly timed.
+fn as_if_sharp(gaps: Gaps, confidence: Confidence) -> BlindTime {
   most_strays = gaps.max_strays()
   for strays in reverse 0..most_strays + 1 {
     if edge_at(gaps, strays, confidence) is some(seconds) {

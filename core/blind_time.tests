@@ -86,9 +86,9 @@ fn hundred_gaps(shortest: Int, strays: Int = 0) -> List<Int> {
   List.filled(strays, 0) + List.filled_by(101 - strays, at => shortest * at + at * (at - 1) / 2)
 }
 
-test "five strays in a hundred gaps are skipped, and six aren't" {
+test "five strays in a hundred gaps are skipped, and six are echoes" {
   expect blind_time_of(hundred_gaps(1000, 5)).source == :learned(5)
-  expect blind_time_of(hundred_gaps(1000, 6)).source == :bounded
+  expect blind_time_of(hundred_gaps(1000, 6)) fails :echoing(_)
 }
 
 test "strays don't lower the bound on a blind time" {

@@ -17,6 +17,8 @@ pub type Problem =
   | bad_max_rate
   | blind_time_unknown
   | blind_time_contradicted
+  // Too many gaps look like echoes, which are those under this many seconds.
+  | echoing(F64)
 
 pub Problem is Shown {
   fn text(self) -> Text {
@@ -36,6 +38,9 @@ pub Problem is Shown {
       :bad_max_rate => "max_rate has to be above 0"
       :blind_time_unknown => "state the blind time, since there are no gaps to learn it from"
       :blind_time_contradicted => "too many gaps are shorter than the stated blind time"
+      :echoing(seconds) => "too many gaps are under {seconds} s, far below the rest. "
+        + "If events echo, drop each one that's closer than that to the last one kept. "
+        + "If the clock's step isn't a whole number of ticks, give the times in its own steps"
     }
   }
 }

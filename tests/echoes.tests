@@ -1,6 +1,9 @@
 // A counter that logs too many of its events twice is refused, since its count is spoiled.
 
-import deadtime { Blindness, Counter, Estimate, KnownBlindTime, Recording, Stated, estimate }
+import deadtime {
+  Blindness, Counter, Estimate, KnownBlindTime, Problem, Recording, Stated, estimate,
+}
+import ./coverage { allows }
 import ./detector { Detector }
 import ./flaws { Echo, jittered }
 
@@ -19,8 +22,97 @@ fn read_minute(times: [Int], blind_time: KnownBlindTime = :unknown) -> Estimate 
   estimate(recording, Counter { blindness: :fixed, blind_time }, 0.05)
 }
 
+fn echo_limit(times: [Int], blind_time: KnownBlindTime = :unknown) -> F64 {
+  _ = read_minute(times, blind_time) catch :echoing(seconds) { return seconds }
+  panic("expected a refusal")
+}
+
+fn without_echoes(times: [Int], seconds: F64) -> List<Int> {
+  var kept = List<Int>()
+  for time in times {
+    if kept.last() is some(last) and F64(time - last) / 1e9 < seconds { continue }
+    kept.push(time)
+  }
+
+  kept
+}
+
+// At 95%, 100 runs give 95 hits, with a standard error of 2.2. This is three of those fewer.
+const fewest_hits = 89
+
 test "an echo after one event in 100 is refused, and doesn't halve the rate" {
-  expect read_minute(logged(bounce, 1), each(KnownBlindTime.unknown, :nominal(millisecond))) fails _
+  known = each(KnownBlindTime.unknown, :nominal(millisecond))
+  expect read_minute(logged(bounce, 1), known) fails :echoing(_)
+}
+
+test "dropping the gaps under the refusal's figure gives a precise rate that holds" {
+  set_time_limit(120s)
+  echo = each(bounce, Echo { ..bounce, soonest: 0, latest: 100_000 })
+  var hits = 0
+  for seed in 0..100 {
+    times = logged(echo, seed)
+    limit = echo_limit(times)
+    expect F64(echo.latest) / 1e9 < limit <= 0.001
+    found = read_minute(without_echoes(times, limit))
+    expect found.averaging == :precise
+    if allows(found.rate, 1000.0) { hits += 1 }
+  }
+
+  expect hits >= fewest_hits
+}
+
+test "the figure is above every echo, when they come at two delays or late in the blind spell" {
+  late = Echo { ..bounce, soonest: 400_000, latest: 400_000 }
+  expect 0.0004 < echo_limit(logged(late, 1)) <= 0.001
+
+  doubled = Echo { ..bounce, soonest: 0, latest: 0 }
+  expect 50e-6 < echo_limit(doubled.add_to(logged(bounce, 1), minute, 2)) <= 0.001
+}
+
+test "a few strays in the empty stretch don't hide the echoes" {
+  times = logged(bounce, 1)
+  strays = List.filled_by(9, at => times[at * 1000] + (at + 1) * 100_000)
+  expect read_minute((times + strays).sorted()) fails :echoing(_)
+}
+
+test "a nominal blind time tells a long train of echoes from a burst" {
+  ringing = Echo { chance: 1.0, soonest: 20_000, latest: 20_000, repeats: 12 }
+  expect read_minute(logged(ringing, 1), :nominal(millisecond)) fails :echoing(_)
+}
+
+test "the message gives the figure, and both causes" {
+  message = "{Problem.echoing(0.00075)}"
+  expect message.contains("under 0.00075 s") and message.contains("echo")
+  expect message.contains("isn't a whole number of ticks")
+}
+
+test "an echo after one event in 500 is skipped" {
+  set_time_limit(120s)
+  var hits = 0
+  for seed in 0..100 {
+    times = logged(Echo { ..bounce, chance: 0.002 }, seed)
+    found = read_minute(times)
+    expect found.averaging == :precise
+
+    // With the gaps that the echoes shorten, about one run in 300 has more strays than 86.
+    strays =
+      List.filled_by(times.size - 1, at => times[at + 1] - times[at]).count(gap => gap < 1_000_000)
+    if strays <= 86 {
+      expect found.blind_time.source is :learned(_)
+      expect found.blind_time.seconds.value.is_near(0.001, 1e-6)
+    }
+
+    if allows(found.rate, 1000.0) { hits += 1 }
+  }
+
+  expect hits >= fewest_hits
+}
+
+test "a calibrated blind time leaves the echoes in the count" {
+  recording = Recording.of_times(logged(bounce, 1), 0, minute, 1e9)
+  counter = Counter { blindness: :fixed, blind_time: :calibrated(millisecond) }
+  expect estimate(recording, counter, 0.001).rate is :single(rate)
+    and rate.value.is_near(1020.0, 15.0)
 }
 
 type Percent = Int where 5 <= it <= 100
@@ -52,5 +144,5 @@ test "too many echoes never give a rate, whatever their pattern, the counter or 
     blind_time: if is_nominal { :nominal(millisecond) } else { :unknown },
   }
 
-  expect estimate(recording, counter, 0.05) fails _
+  expect estimate(recording, counter, 0.05) fails :echoing(_)
 }

@@ -30,6 +30,12 @@ fn expect_sound(found: Estimate) {
   }
 }
 
+// More gaps than may be strays are under the figure, and some aren't.
+fn expect_echoes(times: [Int], limit_ticks: F64) {
+  gaps = List.filled_by(times.size - 1, at => times[at + 1] - times[at])
+  expect gaps.size.isqrt() / 2 < gaps.count(gap => F64(gap) < limit_ticks) < gaps.size
+}
+
 test "any gaps, on any clock" (
   blind_ticks: u16,
   waits: List<u32>,
@@ -44,7 +50,11 @@ test "any gaps, on any clock" (
   }
 
   recording = Recording.of_times(times, 0, now + 1, F64.powi(10.0, scale))
-  found = estimate(recording, Counter { blindness }, F64(percent) / 100.0)
+  found = estimate(recording, Counter { blindness }, F64(percent) / 100.0) catch :echoing(limit) {
+    expect_echoes(times, limit * F64.powi(10.0, scale))
+    return
+  }
+
   expect_sound(found)
   expect found.window.count == times.count(time => time > now - found.window.length)
 }
@@ -106,5 +116,10 @@ test "any clock that's coarser than its ticks, with any start and end" (
   recording = Recording.of_times(times, -Int(before), now + 1 + after, F64.powi(10.0, scale))
   stated = Stated { value: 1e-6, standard_error: 0.0 }
   counter = Counter { blindness, blind_time: if learns { :unknown } else { :calibrated(stated) } }
-  expect_sound(estimate(recording, counter, 0.05))
+  found = estimate(recording, counter, 0.05) catch :echoing(limit) {
+    expect_echoes(times, limit * F64.powi(10.0, scale))
+    return
+  }
+
+  expect_sound(found)
 }

@@ -10,6 +10,7 @@ import ./core/background as backgrounds { background_rate }
 import ./core/blind_time as blind_times { choose_blind_time, foreseen_range }
 import ./core/blindness
 import ./core/correction { Correction }
+import ./core/echoes { plainly_echoes }
 import ./core/problem
 import ./core/recording as recordings
 import ./core/uncertainty { Confidence }
@@ -83,6 +84,9 @@ pub fn estimate(
       or (fails :echoing(_) and counter.blind_time is not :calibrated(_) and recording.has_gaps())
       or (fails :background_near_saturation and options.background is :counted(_))
   }
+
+  // Gaps that plainly show too many echoes never give a rate, unless the blind time is calibrated.
+  claim if counter.blind_time is not :calibrated(_) and plainly_echoes(recording) { fails }
 
   // The raw count is exact, and so are the seconds that it took.
   claim if succeeds { recording.ends_with(result.window) }

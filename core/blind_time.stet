@@ -3,7 +3,7 @@
 // No gap is shorter than the blind time, and random events crowd the lengths just above it. So the
 // sorted gaps have an edge there: an empty stretch, far wider than the spaces that follow it.
 
-import ./echoes { echo_limit }
+import ./echoes { echo_limit, plainly_echoes, show_echoes }
 import ./gaps { Gaps }
 import ./problem { Problem }
 import ./recording { Recording }
@@ -47,6 +47,7 @@ pub fn choose_blind_time(
   claim (fails :blind_time_unknown) == (known is :unknown and not recording.has_gaps())
   claim if fails :blind_time_contradicted { known is :nominal(_) and recording.has_gaps() }
   claim if fails :echoing(_) { known is not :calibrated(_) and recording.has_gaps() }
+  claim if known is not :calibrated(_) and plainly_echoes(recording) { fails }
   claim succeeds
     or fails :bad_blind_time | :blind_time_unknown | :blind_time_contradicted | :echoing(_)
 
@@ -104,6 +105,7 @@ fn better_of(given: BlindTime, found: BlindTime) -> BlindTime fails Problem {
 // `nominal` is the caller's figure, or 0.
 fn learn(gaps: Gaps, nominal: F64, confidence: Confidence) -> BlindTime fails Problem {
   claim succeeds or fails :echoing(_)
+  claim if gaps.is_in_order() and show_echoes(gaps) { fails }
 
   sharp = as_if_sharp(gaps, confidence)
   if echo_limit(gaps, sharp.source is :learned(_), nominal) is some(limit) { fail :echoing(limit) }
@@ -129,7 +131,7 @@ fn edge_at(gaps: Gaps, at: Int, confidence: Confidence) -> Uncertain? {
   crowd = try gaps.crowd_after(at)
   gap = gaps.lengths[at]
   previous = if at == 0 { 0.0 } else { gaps.lengths[at - 1] }
-  if not crowd.rules_out(gap - gaps.clock_step - previous) { return none }
+  if gap - gaps.clock_step - previous <= crowd.widest_space() { return none }
 
   // Even the shortest gap had to wait for an event, by about one space.
   Uncertain {

@@ -4,6 +4,7 @@
 // rest begin, with nothing between, they aren't gaps between one arrival and the next.
 
 import ./gaps { Gaps }
+import ./recording { Recording }
 
 // A gap is far below another if it's under this fraction of it. A half would be too little, since
 // the gap after an echo is shortened by as much as the echo was late.
@@ -17,13 +18,28 @@ const echoes_per_straggler = 16
 // `has_edge` says whether the shortest gaps have one, and `nominal` is the caller's blind time
 // or 0.
 pub fn echo_limit(gaps: Gaps, has_edge: Bool, nominal: F64) -> F64? {
+  claim if gaps.is_in_order() and show_echoes(gaps) { result is not none }
+
   most_strays = gaps.max_strays()
   var short = gaps.lengths.size
 
   // Echoes can come at several delays, and the highest empty stretch is above them all.
   for at, gap in reverse gaps.lengths {
+    invariant 0 <= short <= gaps.lengths.size
+    invariant every start: Int {
+      if gaps.is_in_order() and gaps_echo_before(gaps, start) { start <= at and start <= short }
+    }
+
     limit = far_below * gap
-    while short > 0 and gaps.lengths[short - 1] >= limit { short -= 1 }
+    short = count_under(gaps.lengths[..short], limit)
+    prove every start: Int {
+      if gaps.is_in_order() and gaps_echo_before(gaps, start) {
+        start <= short and (at > start or short == start)
+      }
+    } by {
+      half_is_far_below(gaps.lengths[start - 1], gaps.lengths[start], gap)
+    }
+
     if short <= most_strays { return none }
     if not is_empty_between(gaps, short, at) { continue }
     if nominal >= limit or not are_bursts(gaps, short, has_edge) { return limit }
@@ -32,26 +48,46 @@ pub fn echo_limit(gaps: Gaps, has_edge: Bool, nominal: F64) -> F64? {
   none
 }
 
+// This counts back from the end, since the limit falls only a little each time.
+fn count_under(lengths: [F64], limit: F64) -> Int {
+  claim 0 <= result <= lengths.size
+  claim result == 0 or not (lengths[result - 1] >= limit)
+  claim every at in result..lengths.size { lengths[at] >= limit }
+
+  var count = lengths.size
+  while count > 0 and lengths[count - 1] >= limit {
+    invariant every at in count..lengths.size { lengths[at] >= limit }
+
+    count -= 1
+  }
+
+  count
+}
+
 // Whether the stretch from the first `short` gaps up to the one at this position is plainly empty.
 fn is_empty_between(gaps: Gaps, short: Int, at: Int) -> Bool {
+  claim if short == at and gaps_echo_before(gaps, at) { result }
+
   stragglers = at - short
   if stragglers * echoes_per_straggler > short { return false }
 
   crowd = gaps.crowd_after(at) else return false
   width = gaps.lengths[at] - gaps.clock_step - gaps.lengths[short - 1]
-  crowd.rules_out(width / F64(stragglers + 1))
+  proof once_is_itself(crowd.widest_space(), stragglers + 1, width)
+  width > crowd.widest_space() * F64(stragglers + 1)
 }
 
 // Whether the first `short` gaps are better explained by bursts of real events, and the rest by
 // lulls between them. A source that's switched on and off leaves an empty stretch too.
 fn are_bursts(gaps: Gaps, short: Int, has_edge: Bool) -> Bool {
+  claim if 2 * short <= gaps.lengths.size { not result }
+
   // Events that always share one time stamp are repeats, or the frames of a slow clock.
   if gaps.lengths[short - 1] == 0.0 { return false }
 
   rest = gaps.lengths.size - short
-  events_per_burst = F64(gaps.lengths.size) / F64(rest)
-  if events_per_burst > 10.0 { return true }
-  if events_per_burst <= 2.5 { return false }
+  if short > 9 * rest { return true }
+  if 2 * short <= 3 * rest { return false }
 
   // Between those, it goes by shape. Random gaps trail off, where echoes end as abruptly as they
   // begin. Lulls of one length vary only by the waits for an event on each side.
@@ -66,4 +102,31 @@ fn are_bursts(gaps: Gaps, short: Int, has_edge: Bool) -> Bool {
 
   is_too_coarse_to_trail_off = typical < 16.0 * gaps.clock_step
   is_too_coarse_to_trail_off and lull_scatter < gaps.lengths[short] / 10.0
+}
+
+pub spec fn plainly_echoes(recording: Recording) -> Bool {
+  recording.gaps() is some(gaps) and show_echoes(gaps)
+}
+
+pub spec fn show_echoes(gaps: Gaps) -> Bool {
+  any start in 1..gaps.lengths.size { gaps_echo_before(gaps, start) }
+}
+
+// The plainest case: more gaps than the strays, and up to half of them all, are under half the
+// length at which the rest begin, and chance wouldn't leave the stretch between so empty.
+spec fn gaps_echo_before(gaps: Gaps, start: Int) -> Bool {
+  gaps.lengths.size.isqrt() / 2 < start <= gaps.lengths.size / 2
+    and gaps.lengths[start - 1] < gaps.lengths[start] / 2.0
+    and gaps.crowd_after(start) is some(crowd)
+    and gaps.lengths[start] - gaps.clock_step - gaps.lengths[start - 1] > crowd.widest_space()
+}
+
+proof fn half_is_far_below(echo: F64, first: F64, gap: F64) {
+  claim if 0.0 <= echo < first / 2.0 and 1e-31 <= first <= gap <= 1e50 {
+    echo < far_below * gap <= gap
+  }
+}
+
+proof fn once_is_itself(space: F64, times: Int, width: F64) {
+  claim if times == 1 and width > space { width > space * F64(times) }
 }

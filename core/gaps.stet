@@ -28,5 +28,12 @@ pub fn Crowd.chance_space(self, chance: F64) -> F64 {
   @spread * (chance.pow(-1.0 / F64(@size)) - 1.0)
 }
 
-// Whether a space of these seconds, just below the crowd, is too wide to be empty by chance.
-pub fn Crowd.rules_out(self, space: F64) -> Bool { space > @chance_space(false_edge_chance) }
+// An empty stretch just below the crowd is no accident if it's wider than this.
+pub fn Crowd.widest_space(self) -> F64 { @chance_space(false_edge_chance) }
+
+pub spec fn Gaps.is_in_order(self) -> Bool {
+  @lengths.all(gap => gap == 0.0 or 1e-31 <= gap <= 1e50)
+    and (every last in 0..@lengths.size {
+      every at in 0..=last { @lengths[at] <= @lengths[last] }
+    })
+}

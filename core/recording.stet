@@ -265,16 +265,23 @@ fn Times.watched_in_last(self, length: Int) -> (F64, F64) {
 // Returns none without two event times.
 internal fn Recording.gaps(self) -> Gaps? {
   claim (result is not none) == @has_gaps()
+  claim if result is some(gaps) { gaps.is_in_order() }
 
   :timed(times) = @events else return none
   if times.ticks.size < 2 { return none }
 
   var gaps = List.filled_by(times.ticks.size - 1, at => times.ticks[at + 1] - times.ticks[at])
+  prove every gap in gaps { gap >= 0 }
   gaps.sort()
-  Gaps {
-    lengths: gaps.map(gap => F64(gap) / times.ticks_per_second),
-    clock_step: F64(times.clock_step) / times.ticks_per_second,
+  prove every gap in gaps { gap >= 0 }
+  lengths = gaps.map(gap => F64(gap) / times.ticks_per_second)
+  prove every last in 0..gaps.size {
+    every at in 0..=last { lengths[at] <= lengths[last] }
+  } by {
+    seconds_keep_order(gaps[at], gaps[last], times.ticks_per_second)
   }
+
+  Gaps { lengths, clock_step: F64(times.clock_step) / times.ticks_per_second }
 }
 
 // Whether the window is one of the recording's latest stretches, with exactly its count and
@@ -335,4 +342,9 @@ proof fn equal_seconds_add_up(intervals: [Interval], counts: [Int], seconds_each
   if last >= 0 {
     equal_seconds_add_up(intervals[..last], counts[..last], seconds_each)
   }
+}
+
+proof fn seconds_keep_order(less: Int, more: Int, ticks_per_second: F64) {
+  require 0 <= less <= more <= Int.max_value(), 1e-30 <= ticks_per_second <= 1e30
+  claim F64(less) / ticks_per_second <= F64(more) / ticks_per_second
 }

@@ -32,3 +32,11 @@ pub fn jittered(times: [Int], deviation: F64, end: Int, seed: Int) -> List<Int> 
 
   stamps.sorted()
 }
+
+// Rounds each time down to its video frame, and then down to a tick. The times are in nanoseconds.
+pub fn in_frames(times: [Int], frames_per_second: F64, ticks_per_second: F64) -> List<Int> {
+  times.map(time => {
+    frame = (F64(time) / 1e9 * frames_per_second).floor()
+    (frame * ticks_per_second / frames_per_second).floor().to_int() else panic("a run is short")
+  })
+}

@@ -24,3 +24,32 @@ test "video frames hold the true rate, in milliseconds or as frame numbers" {
 
   expect hits >= 95
 }
+
+test "any frame rate, in any ticks, is refused or gives ranges that hold" {
+  set_time_limit(120s)
+  frames_per_second = each(7.0, 24.0, 29.97, 60.0, 144.0)
+  ticks_per_second = each(1e3, 1e6)
+  var answers = 0, hits = 0
+
+  // The blind time runs from a fifth of a frame to 20 frames, and meets each part of a frame.
+  for seed in 0..54 {
+    blind_seconds = (0.2 + 0.37 * F64(seed)) / frames_per_second
+    rate = [0.3, 1.0, 3.0][seed % 3] / blind_seconds
+    seconds = 3000.0 * (blind_seconds + 1.0 / rate)
+    detector = Detector { ..gate, blind_seconds }
+    times = in_frames(detector.watch(rate, seconds, seed), frames_per_second, ticks_per_second)
+    end = Detector { ..detector, ticks_per_second }.tick_at(seconds) + 1
+    recording = Recording.of_times(times, 0, end, ticks_per_second)
+    found = estimate(recording, Counter { blindness: :fixed }, 0.05) catch :echoing(_) {
+      // Only gaps of up to three frames can be far below the next.
+      expect blind_seconds * frames_per_second < 4.0
+      continue
+    }
+
+    expect found.blind_time.seconds.low <= blind_seconds <= found.blind_time.seconds.high
+    answers += 1
+    if allows(found.rate, rate) { hits += 1 }
+  }
+
+  expect hits * 100 >= answers * 95
+}

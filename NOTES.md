@@ -1,7 +1,7 @@
 # Notes
 
 ## Open questions about the spec
-- **Should gaps that jitter be trusted?** Taken as yes, so far. That breaks rule 5 with no warning, and so does a clock whose step isn't a whole number of ticks.
+- **Should gaps that jitter be trusted?** Taken as yes, so far. That breaks rule 5 with no warning.
 - **When are short gaps a burst, and not echoes?** A source that's switched on and off leaves an empty stretch in the gaps too, below its lulls. Taken as echoes up to 2.5 events for each long gap, and as bursts over 10, unless they all share a time stamp or are far below a `:nominal` blind time that's about as long as the rest. Between those it goes by the shape of the gaps. So a pulsed source with an event or two in each pulse may be refused, and with an `:unknown` blind time, ten echoes after every event go unnoticed.
 
 ## Rules that must always hold
@@ -22,7 +22,8 @@
 - A window grows by a sixteenth at a time, in whole intervals or clock steps, so it can be that much longer than needed.
 - A window has to be precise both at its own rate and at that of the whole steady stretch, back to the latest change. So a call searches all of that stretch, even when the window is short.
 - The clock's step is the greatest common divisor of the gaps. A learned blind time is uncertain by at least that. It takes 20 gaps to show that the clock is really so coarse.
-- Such a clock is taken to round down. If the recording starts or ends between two of its steps, the range and the test for saturation allow for up to a step of time that wasn't watched, so a precision takes more steps. The value still goes by the window's ticks.
+- A step that isn't a whole number of ticks shows as clumps in the gaps. The blind time is then `:blurred`, and uncertain by that step. If it's under about three steps, the clumps are refused as echoes instead.
+- A coarse clock is taken to round down. If the recording starts or ends between two of its steps, the range and the test for saturation allow for up to a step of time that wasn't watched, so a precision takes more steps. The value still goes by the window's ticks.
 - A change in the rate stops the averaging at six standard errors of the blinded count, which varies less the busier the counter is, up to the onset of saturation. Three events or fewer are never a rise.
 - Of n gaps, up to √n / 2 may be strays that are shorter than the blind time. Learning skips them, and the count keeps them.
 - More than that are refused as echoes if they're under three quarters of the length at which the rest begin, which is the refusal's figure. The stretch between has to be emptier than chance would leave it once in a million, but may hold one stray for every 16 echoes.

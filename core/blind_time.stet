@@ -3,6 +3,7 @@
 // No gap is shorter than the blind time, and random events crowd the lengths just above it. So the
 // sorted gaps have an edge there: an empty stretch, far wider than the spaces that follow it.
 
+import ./blur { hidden_step }
 import ./echoes { echo_limit, plainly_echoes, show_echoes }
 import ./gaps { Gaps }
 import ./problem { Problem }
@@ -37,6 +38,9 @@ pub type BlindTimeSource =
   // The blind time is too short to show in these gaps. It's taken as 0, with a range that reaches
   // the longest that they allow.
   | bounded
+  // The gaps have a blurred edge, since the clock's step isn't a whole number of ticks. The range
+  // allows for that.
+  | blurred
 
 pub fn choose_blind_time(
   recording: Recording,
@@ -109,7 +113,14 @@ fn learn(gaps: Gaps, nominal: F64, confidence: Confidence) -> BlindTime fails Pr
 
   sharp = as_if_sharp(gaps, confidence)
   if echo_limit(gaps, sharp.source is :learned(_), nominal) is some(limit) { fail :echoing(limit) }
-  sharp
+
+  clock_step = hidden_step(gaps, first_trusted(gaps, sharp)) else return sharp
+  BlindTime { ..as_if_sharp(Gaps { ..gaps, clock_step }, confidence), source: :blurred }
+}
+
+// The position of the gap that sets the top of this blind time's range.
+fn first_trusted(gaps: Gaps, sharp: BlindTime) -> Int {
+  if sharp.source is :learned(strays) { strays } else { gaps.max_strays() }
 }
 
 // What the shortest gaps would mean, if every blind spell were equally long and exactly timed.

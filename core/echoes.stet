@@ -96,7 +96,10 @@ fn are_bursts(gaps: Gaps, short: Int, has_edge: Bool) -> Bool {
   below = typical - gaps.lengths[outliers]
   above = gaps.lengths[short - 1 - outliers] - typical
   lull_scatter = gaps.lengths[short + rest / 2] - gaps.lengths[short + rest / 10]
-  if above - gaps.clock_step > 1.5 * below {
+
+  // One step of the clock is no tail, and the extra quarter keeps a float's error from making it
+  // one.
+  if above > 1.5 * below + 1.25 * gaps.clock_step {
     return has_edge or lull_scatter <= 3.0 * (typical + gaps.clock_step)
   }
 

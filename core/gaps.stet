@@ -1,6 +1,6 @@
 // The gaps between one event and the next, and the spaces that chance leaves among their lengths.
 
-// Every gap, shortest first. Each is a multiple of `clock_step`. Both are in seconds.
+// Every gap, shortest first. The clock rounds each to its `clock_step`. Both are in seconds.
 pub data Gaps { lengths: List<F64>, clock_step: F64 }
 
 // Some gaps that follow one another in length, and the seconds that they're spread over.
@@ -17,8 +17,8 @@ const false_edge_chance = 1e-6
 pub fn Gaps.max_strays(self) -> Int { @lengths.size.isqrt() / 2 }
 
 // The crowd that follows the gap at this position, or none if that's the longest.
-pub fn Gaps.crowd_after(self, at: Int) -> Crowd? {
-  size = min(crowd_size, (@lengths.size - at) / 2)
+pub fn Gaps.crowd_after(self, at: Int, most: Int = crowd_size) -> Crowd? {
+  size = min(most, (@lengths.size - at) / 2)
   if size == 0 { return none }
   Crowd { size, spread: @lengths[at + size] - @lengths[at] + @clock_step }
 }

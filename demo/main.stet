@@ -50,6 +50,7 @@ fn explain(found: Estimate) -> Text {
   seconds = found.blind_time.seconds
   blind_time = match found.blind_time.source {
     :stated | :learned(_) => "blind for {(seconds.value * 1e6).round()} µs"
+    :blurred => "blind for {(seconds.low * 1e6).floor()} to {(seconds.high * 1e6).ceil()} µs"
     :bounded => "blind for under {(seconds.high * 1e6).ceil()} µs"
   }
 

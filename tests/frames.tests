@@ -25,6 +25,18 @@ test "video frames hold the true rate, in milliseconds or as frame numbers" {
   expect hits >= 95
 }
 
+test "frames that are written in milliseconds blur the edge, by about a frame" {
+  found = filmed(1000, 1).blind_time
+  expect found.source == :blurred and 0.19 < found.seconds.low and found.seconds.high < 0.27
+  expect filmed(30, 1).blind_time.source is :learned(_)
+}
+
+test "frames that each hold many events are refused" {
+  times = in_frames(Detector { ..gate, blind_seconds: 0.001 }.watch(1000.0, 10.0, 1), 30.0, 1e6)
+  recording = Recording.of_times(times, 0, 10_000_000, 1e6)
+  expect estimate(recording, Counter { blindness: :fixed }, 0.05) fails :echoing(_)
+}
+
 test "any frame rate, in any ticks, is refused or gives ranges that hold" {
   set_time_limit(120s)
   frames_per_second = each(7.0, 24.0, 29.97, 60.0, 144.0)

@@ -3,7 +3,13 @@
 
 import random
 
-pub data Detector { blind_seconds: F64, prolongs: Bool, ticks_per_second: F64 = 1e9 }
+pub data Detector {
+  blind_seconds: F64,
+  prolongs: Bool,
+  ticks_per_second: F64 = 1e9,
+  // Each blind spell is longer or shorter by up to this many seconds, evenly.
+  varies_by: F64 = 0.0,
+}
 
 // The ticks of the events that it reports, out of random arrivals at the true rate.
 pub fn Detector.watch(self, rate: F64, seconds: F64, seed: Int) -> List<Int> {
@@ -17,8 +23,13 @@ pub fn Detector.watch(self, rate: F64, seconds: F64, seed: Int) -> List<Int> {
 
     is_seen = now >= blind_until
     if is_seen and now >= 0.0 { times.push(@tick_at(now)) }
-    if is_seen or @prolongs { blind_until = now + @blind_seconds }
+    if is_seen or @prolongs { blind_until = max(blind_until, now + @spell(edit rng)) }
   }
+}
+
+fn Detector.spell(self, edit rng: random.Rng) -> F64 {
+  if @varies_by == 0.0 { return @blind_seconds }
+  @blind_seconds + @varies_by * (2.0 * rng.float() - 1.0)
 }
 
 pub fn Detector.tick_at(self, seconds: F64) -> Int {

@@ -71,3 +71,55 @@ test "jitter doesn't hide saturation" {
     expect found.rate is :at_least(bound) and bound.low < 12_000.0
   }
 }
+
+type Micros = Int where 40 <= it <= 400
+type Blur = jitter(Micros) | varied(Micros) | both(Micros, Micros)
+type Rate = Int where 500 <= it <= 2500
+type RushRate = Int where 10_000 <= it <= 60_000
+type TicksPerSecond = Int where 50_000 <= it <= 1_000_000_000
+
+fn Run.blurred_by(self, blur: Blur, ticks_per_second: Int) -> Run {
+  (jitter, varies_by) = match blur {
+    :jitter(micros) => (micros, 0)
+    :varied(micros) => (0, 2 * micros)
+    :both(jitter, micros) => (jitter, micros)
+  }
+
+  detector = Detector {
+    ..@detector,
+    varies_by: F64(varies_by) / 1e6,
+    ticks_per_second: F64(ticks_per_second),
+  }
+
+  Run { ..self, detector, jitter: F64(jitter) / 1e6 }
+}
+
+test "any plain blur is allowed for, on either kind of counter" (
+  blur: Blur,
+  rate: Rate,
+  prolongs: Bool,
+  ticks_per_second: TicksPerSecond,
+  seed: u16,
+) {
+  // At this confidence, a range that misses is no accident.
+  run = Run {
+    detector: Detector { ..tube, prolongs },
+    rate: F64(rate),
+    seconds: if prolongs { 100.0 } else { 30.0 },
+    options: Options { confidence: 0.9999 },
+  }.blurred_by(blur, ticks_per_second)
+
+  found = run.read(seed)
+  expect run.holds_blind_time(found) and allows(found.rate, run.rate)
+  expect found.blind_time.source == :blurred
+}
+
+test "a saturated counter gives a lower bound, however its edge is blurred" (
+  blur: Blur,
+  rate: RushRate,
+  ticks_per_second: TicksPerSecond,
+  seed: u16,
+) {
+  run = Run { rate: F64(rate), seconds: 5.0 }.blurred_by(blur, ticks_per_second)
+  expect run.read(seed).rate is :at_least(bound) and bound.low < run.rate
+}

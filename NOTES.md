@@ -1,15 +1,15 @@
 # Notes
 
 ## Open questions about the spec
-- **Should gaps that jitter be trusted?** Taken as yes, so far. That breaks rule 5 with no warning.
 - **When are short gaps a burst, and not echoes?** A source that's switched on and off leaves an empty stretch in the gaps too, below its lulls. Taken as echoes up to 2.5 events for each long gap, and as bursts over 10, unless they all share a time stamp or are far below a `:nominal` blind time that's about as long as the rest. Between those it goes by the shape of the gaps. So a pulsed source with an event or two in each pulse may be refused, and with an `:unknown` blind time, ten echoes after every event go unnoticed.
+- **What about spells that vary in a way that no gap shows?** A long tail of spells gives the same gaps as short spells at a lower rate, and a jammed counter's long spells hardly ever end. The range is taken to cover the blur that shows, so there it can miss the mean, and break rule 5. The alternative is a lower bound for every blurred edge.
 
 ## Rules that must always hold
 1. The raw count is exactly the number of events that I recorded in the stretch that was averaged.
 2. Before the background is subtracted, the corrected rate is never below the observed one.
 3. When two true rates could explain my reading, I'm given both.
-4. Near saturation I'm given a lower bound, and never a figure that looks exact.
-5. The true rate is inside the range that I'm given at least as often as the confidence says.
+4. Near saturation I'm given a lower bound, and never a figure that looks exact, also when my times jitter.
+5. The true rate is inside the range that I'm given at least as often as the confidence says, also when my gaps show a blurred edge.
 6. I'm told that my precision was reached only if it was, and scarcer events are averaged for longer.
 7. Gaps that plainly show too many echoes never give me a rate, unless my blind time is calibrated.
 
@@ -27,6 +27,8 @@
 - A change in the rate stops the averaging at six standard errors of the blinded count, which varies less the busier the counter is, up to the onset of saturation. Three events or fewer are never a rise.
 - Of n gaps, up to √n / 2 may be strays that are shorter than the blind time. Learning skips them, and the count keeps them.
 - More than that are refused as echoes if they're under three quarters of the length at which the rest begin, which is the refusal's figure. The stretch between has to be emptier than chance would leave it once in a million, but may hold one stray for every 16 echoes.
+- An edge is `:blurred` if the gaps get more crowded above it by 4.5 standard errors, or stay level and then drop by 8. The range runs from the shortest gap that isn't a stray to the top of the blur, and more gaps don't narrow it. The value is only rough, and errs low on a busy counter.
+- A `:nominal` blind time is used if its range overlaps the one from the gaps and is no wider, whether the edge is sharp or blurred.
 - A `:bounded` blind time makes no correction to the value, and widens the range upward.
 - A `:nominal` blind time is refused if more gaps than that undercut it, and they show no other.
 - A lower bound stops rising at the rate where saturation begins, unless the observed rate is higher. A reading above the highest possible is a lower bound too, and not a failure.

@@ -3,7 +3,7 @@
 // No gap is shorter than the blind time, and random events crowd the lengths just above it. So the
 // sorted gaps have an edge there: an empty stretch, far wider than the spaces that follow it.
 
-import ./blur { hidden_step }
+import ./blur { blur_above, hidden_step }
 import ./echoes { echo_limit, plainly_echoes, show_echoes }
 import ./gaps { Gaps }
 import ./problem { Problem }
@@ -38,8 +38,8 @@ pub type BlindTimeSource =
   // The blind time is too short to show in these gaps. It's taken as 0, with a range that reaches
   // the longest that they allow.
   | bounded
-  // The gaps have a blurred edge, since the clock's step isn't a whole number of ticks. The range
-  // allows for that.
+  // The gaps have a blurred edge, because the times jitter, the blind spell varies or the clock's
+  // step isn't a whole number of ticks. The range allows for that, and is for the mean blind time.
   | blurred
 
 pub fn choose_blind_time(
@@ -114,8 +114,19 @@ fn learn(gaps: Gaps, nominal: F64, confidence: Confidence) -> BlindTime fails Pr
   sharp = as_if_sharp(gaps, confidence)
   if echo_limit(gaps, sharp.source is :learned(_), nominal) is some(limit) { fail :echoing(limit) }
 
-  clock_step = hidden_step(gaps, first_trusted(gaps, sharp)) else return sharp
-  BlindTime { ..as_if_sharp(Gaps { ..gaps, clock_step }, confidence), source: :blurred }
+  clock_step = hidden_step(gaps, first_trusted(gaps, sharp)) else return allow_for_blur(gaps, sharp)
+
+  coarse = Gaps { ..gaps, clock_step }
+  BlindTime { ..allow_for_blur(coarse, as_if_sharp(coarse, confidence)), source: :blurred }
+}
+
+// The range reaches from the foot of the blur to its top.
+fn allow_for_blur(gaps: Gaps, sharp: BlindTime) -> BlindTime {
+  blur = blur_above(gaps, first_trusted(gaps, sharp)) else return sharp
+  BlindTime {
+    seconds: Uncertain { value: blur.middle, low: sharp.seconds.low, high: blur.top },
+    source: :blurred,
+  }
 }
 
 // The position of the gap that sets the top of this blind time's range.

@@ -16,6 +16,10 @@ const false_edge_chance = 1e-6
 // This many false events are lost in the count's own noise. With more, the count itself is spoiled.
 pub fn Gaps.max_strays(self) -> Int { @lengths.size.isqrt() / 2 }
 
+pub fn Gaps.count_under(self, seconds: F64) -> Int {
+  @lengths.partition_point(gap => gap < seconds)
+}
+
 // The crowd that follows the gap at this position, or none if that's the longest.
 pub fn Gaps.crowd_after(self, at: Int, most: Int = crowd_size) -> Crowd? {
   size = min(most, (@lengths.size - at) / 2)

@@ -79,7 +79,7 @@ fn variance_ratio(count: Int, share: F64, whole: Window, model: Correction) -> F
 }
 
 // The two parts' excesses cancel. Taking each off here keeps rounding small for a huge count.
-fn surprise(count: Int, expected: F64) -> F64 {
+pub fn surprise(count: Int, expected: F64) -> F64 {
   excess = F64(count) - expected
   if count == 0 { expected } else { -F64(count) * (-excess / F64(count)).log1p() - excess }
 }

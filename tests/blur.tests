@@ -1,7 +1,9 @@
 // Times that jitter and blind spells that vary blur the edge of the gaps. Ranges still have to
 // hold.
 
-import deadtime { Counter, Estimate, KnownBlindTime, Options, Recording, estimate }
+import deadtime {
+  Counter, Estimate, Interval, KnownBlindTime, Options, Recording, Stated, estimate,
+}
 import ./coverage { allows }
 import ./detector { Detector }
 import ./flaws { jittered }
@@ -72,6 +74,91 @@ test "jitter doesn't hide saturation" {
   }
 }
 
+test "slight jitter costs little" {
+  set_time_limit(120s)
+  (jitter, precision) = each((1e-6, 0.05), (10e-6, 0.1))
+  var hits = 0
+  for seed in 0..100 {
+    found = Run { jitter, precision }.read(seed)
+    expect found.averaging == :precise
+    if allows(found.rate, 1000.0) { hits += 1 }
+  }
+
+  // At 95%, this is three standard errors short.
+  expect hits >= 89
+}
+
+test "a nominal figure is used if it agrees with the blur and is sharper, and otherwise loses" {
+  set_time_limit(120s)
+  run = Run { jitter: 50e-6, precision: 0.02 }
+  right = Stated { value: 0.001, standard_error: 1e-6 }
+  var hits = 0
+  for seed in 0..100 {
+    found = run.read(seed, :nominal(right))
+    expect found == run.read(seed, :calibrated(right))
+    expect found.blind_time.source == :stated and found.averaging == :precise
+    if allows(found.rate, 1000.0) { hits += 1 }
+  }
+
+  expect hits >= 89
+  for loser in [Stated { ..right, value: 0.0005 }, Stated { ..right, standard_error: 0.0005 }] {
+    for seed in 0..10 { expect run.read(seed, :nominal(loser)) == run.read(seed) }
+  }
+}
+
+test "a sharp edge still overrules a wrong nominal figure" {
+  var hits = 0
+  for seed in 0..100 {
+    found = Run {}.read(seed, :nominal(Stated { value: 0.0012, standard_error: 5e-6 }))
+    expect found.blind_time.source == :learned(0) and found.averaging == :precise
+    expect found.blind_time.seconds.value.is_near(0.001, 1e-6)
+    if allows(found.rate, 1000.0) { hits += 1 }
+  }
+
+  expect hits >= 89
+}
+
+test "the best value is near the mean blind time" {
+  run = each(Run { jitter: 50e-6 }, Run { detector: turnstile, rate: 0.5, seconds: 72_000.0 })
+  expect (run.read(1).blind_time.seconds.value / run.detector.blind_seconds).is_near(1.0, 0.04)
+}
+
+test "a counted background is corrected with the blurred range" {
+  // It reads 500 a second, which is a true 1,000.
+  options = Options { background: :counted(Interval { count: 500_000_000, seconds: 1e6 }) }
+  found = Run { rate: 2000.0, jitter: 50e-6, options }.read(1)
+  expect found.background.low < 900.0 and found.background.high > 1100.0
+  expect allows(found.rate, 1000.0)
+}
+
+test "a rush after a quiet day gives a lower bound, when the blind spell varies" {
+  rush = turnstile.watch(25.0, 3600.0, 2).map(time => time + 7_201_000)
+  recording = Recording.of_times(turnstile.watch(0.5, 7200.0, 1) + rush, 0, 10_801_000, 1000.0)
+  found = estimate(recording, Counter { blindness: :fixed }, 0.05)
+  expect found.rate is :at_least(_) and found.blind_time.seconds.high >= 0.8
+}
+
+test "a rush gives a lower bound even if the edge rises within a step of the clock" {
+  detector = Detector { ..tube, varies_by: 116e-6, ticks_per_second: 50_000.0 }
+  rate = each(37_933.0, 200_000.0)
+  for seed in 0..5 {
+    expect Run { detector, rate, seconds: 5.0 }.read(seed).rate is :at_least(_)
+  }
+}
+
+test "a jammed counter whose spells vary widely is allowed for" {
+  detector = Detector { ..tube, prolongs: true, varies_by: 0.0008, ticks_per_second: 60_087.0 }
+  run = Run { detector, rate: 2115.0, seconds: 100.0 }
+  found = run.read(0)
+  expect run.holds_blind_time(found) and allows(found.rate, run.rate)
+}
+
+test "a blur that's only a few steps of the clock wide is allowed for" {
+  detector = Detector { ..turnstile, blind_seconds: 0.25, varies_by: 0.06, ticks_per_second: 30.0 }
+  run = Run { detector, rate: 4.0, seconds: 3600.0 }
+  for seed in 0..30 { expect run.holds_blind_time(run.read(seed)) }
+}
+
 type Micros = Int where 40 <= it <= 400
 type Blur = jitter(Micros) | varied(Micros) | both(Micros, Micros)
 type Rate = Int where 500 <= it <= 2500
@@ -110,8 +197,11 @@ test "any plain blur is allowed for, on either kind of counter" (
   }.blurred_by(blur, ticks_per_second)
 
   found = run.read(seed)
-  expect run.holds_blind_time(found) and allows(found.rate, run.rate)
-  expect found.blind_time.source == :blurred
+  expect found.blind_time.source == :blurred and allows(found.rate, run.rate)
+
+  // In a jam, the longer spells nearly always start over before they end, so no gap shows them.
+  hides_long_spells = prolongs and run.rate * run.detector.varies_by > 1.5
+  expect run.holds_blind_time(found) or hides_long_spells
 }
 
 test "a saturated counter gives a lower bound, however its edge is blurred" (

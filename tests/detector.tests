@@ -23,7 +23,7 @@ pub fn Detector.watch(self, rate: F64, seconds: F64, seed: Int) -> List<Int> {
 
     is_seen = now >= blind_until
     if is_seen and now >= 0.0 { times.push(@tick_at(now)) }
-    if is_seen or @prolongs { blind_until = max(blind_until, now + @spell(edit rng)) }
+    if is_seen or @prolongs { blind_until = now + @spell(edit rng) }
   }
 }
 

@@ -39,6 +39,7 @@ test "a sharp edge looks otherwise in under one recording in 1,000" {
     Source { rate: 300.0, on: 0.2, period: 10.0, seconds: 200.0 },
     Source { rate: 1000.0, on: 0.01, period: 0.1, seconds: 10.0 },
     Source { rate: 20.0, on: 0.5, period: 1.0, seconds: 60.0 },
+    Source { rate: 2.0, on: 0.5, period: 1.0, dim_rate: 0.2, seconds: 2000.0 },
   )
   var runs = 0, flawed = 0
   for blindness in Blindness.all {

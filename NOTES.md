@@ -1,7 +1,7 @@
 # Notes
 
 ## Open questions about the spec
-- **When are short gaps a burst, and not echoes?** A source that's switched on and off leaves an empty stretch in the gaps too, below its lulls. Taken as echoes up to 2.5 events for each long gap, and as bursts over 10, unless they all share a time stamp or are far below a `:nominal` blind time that's about as long as the rest. Between those it goes by the shape of the gaps. So a pulsed source with an event or two in each pulse may be refused, and with an `:unknown` blind time, ten echoes after every event go unnoticed.
+- **When are short gaps a burst, and not echoes?** A source that's switched on and off leaves an empty stretch in the gaps too, below its lulls. Taken as echoes up to 2.5 events for each long gap, and as bursts over 10, unless they all share a time stamp or are far below a `:nominal` blind time that's about as long as the rest. Between those it goes by the shape of the gaps. So a pulsed source with an event or two in each pulse may be refused or called `:blurred`, and with an `:unknown` blind time, ten echoes after every event go unnoticed.
 - **What about spells that vary in a way that no gap shows?** A long tail of spells gives the same gaps as short spells at a lower rate, and a jammed counter's long spells hardly ever end. The range is taken to cover the blur that shows, so there it can miss the mean, and break rule 5. The alternative is a lower bound for every blurred edge.
 
 ## Rules that must always hold
@@ -33,5 +33,5 @@
 - A `:nominal` blind time is refused if more gaps than that undercut it, and they show no other.
 - A lower bound stops rising at the rate where saturation begins, unless the observed rate is higher. A reading above the highest possible is a lower bound too, and not a failure.
 - A counted background takes the lower of two rates, and is refused if it may be near saturation.
-- A forecast takes the present reading at face value, so for a source that's barely above the background it's rough, and a reading that's at or under the background is `:out_of_reach`, however few its events. It expects more gaps to sharpen any blind time but a `:calibrated` one.
+- A forecast takes the present reading at face value, so for a source that's barely above the background it's rough, and a reading that's at or under the background is `:out_of_reach`, however few its events. It expects more gaps to sharpen any blind time, unless it's `:calibrated` or the gaps show a blur.
 - Seconds, tick rates and stated figures other than 0 have to be from 1e-30 to 1e30, so that no float overflows.

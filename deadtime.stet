@@ -177,7 +177,7 @@ pub fn estimate(
   if not (0.001 <= options.saturation <= 0.999) { fail :bad_saturation }
   if not (options.max_rate > 0.0) { fail :bad_max_rate }
   confidence = Confidence(options.confidence)
-  blind_time = choose_blind_time(recording, counter.blind_time, confidence)
+  (blind_time, sharpens) = choose_blind_time(recording, counter.blind_time, confidence)
   model = Correction {
     blindness: counter.blindness,
     blind_time: blind_time.seconds,
@@ -191,7 +191,7 @@ pub fn estimate(
   (window, outcome) =
     choose_window(recording, model, each => is_precise(each, model, background, precision))
   needed = if outcome is :out_of_reach {
-    forecast(recording, counter.blind_time, blind_time, model, options.background, precision)
+    forecast(recording, blind_time, sharpens, model, options.background, precision)
   } else {
     none
   }
@@ -235,19 +235,24 @@ fn is_precise(window: Window, model: Correction, background: Uncertain, precisio
   model.true_rate(window).minus(background).is_within(precision)
 }
 
-// The seconds that a recording would need, allowing for the blind time to sharpen meanwhile, and
+// The seconds that a recording would need, allowing for a blind time that sharpens meanwhile, and
 // with it the correction of a counted background.
 fn forecast(
   recording: Recording,
-  known: KnownBlindTime,
   blind_time: BlindTime,
+  sharpens: Bool,
   model: Correction,
   background: Background,
   precision: F64,
 ) -> F64? {
   whole = recording.latest(recording.length())
   seconds_needed(whole, longer => {
-    foreseen = foreseen_range(blind_time, known, recording, longer.seconds / whole.seconds)
+    foreseen = if sharpens {
+      foreseen_range(blind_time, recording, longer.seconds / whole.seconds)
+    } else {
+      blind_time.seconds
+    }
+
     sharper = Correction { ..model, blind_time: foreseen }
 
     // A recording that would be refused isn't precise.

@@ -42,11 +42,13 @@ pub type BlindTimeSource =
   // step isn't a whole number of ticks. The range allows for that, and is for the mean blind time.
   | blurred
 
+// Also returns whether more gaps would sharpen it. They'd sharpen a nominal figure too, by taking
+// over once they're better, but they don't narrow a blur.
 pub fn choose_blind_time(
   recording: Recording,
   known: KnownBlindTime,
   confidence: Confidence,
-) -> BlindTime fails Problem {
+) -> (BlindTime, Bool) fails Problem {
   claim (fails :bad_blind_time) == not known.is_in_range()
   claim (fails :blind_time_unknown) == (known is :unknown and not recording.has_gaps())
   claim if fails :blind_time_contradicted { known is :nominal(_) and recording.has_gaps() }
@@ -58,28 +60,27 @@ pub fn choose_blind_time(
   match known {
     :unknown => {
       gaps = recording.gaps() else fail :blind_time_unknown
-      learn(gaps, 0.0, confidence)
+      found = learn(gaps, 0.0, confidence)
+      (found, found.source is not :blurred)
     }
     :nominal(stated) => {
       given = as_stated(stated, confidence)
-      gaps = recording.gaps() else return given
-      better_of(given, learn(gaps, stated.value, confidence))
+      gaps = recording.gaps() else return (given, true)
+      found = learn(gaps, stated.value, confidence)
+      (better_of(given, found), found.source is not :blurred)
     }
-    :calibrated(stated) => as_stated(stated, confidence)
+    :calibrated(stated) => (as_stated(stated, confidence), false)
   }
 }
 
-// About how well the blind time would be known if the recording were this many times as long. A
-// nominal figure sharpens too, since the gaps take over once they're better.
+// About how well a blind time that sharpens would be known, if the recording were this many times
+// as long.
 pub fn foreseen_range(
   blind_time: BlindTime,
-  known: KnownBlindTime,
   recording: Recording,
   times_as_long: F64,
 ) -> Uncertain {
   now = blind_time.seconds
-  if known is :calibrated(_) { return now }
-
   clock_step = recording.gap_resolution() else return now
   margin = max(clock_step, now.uncertainty() / times_as_long.sqrt())
   Uncertain {

@@ -4,7 +4,7 @@ const geiger = Detector { blind_seconds: 0.001, prolongs: false }
 
 // The times are in nanoseconds.
 fn blind_time_of(times: [Int], known: KnownBlindTime = :unknown) -> BlindTime {
-  choose_blind_time(Recording.of_times(times, 0, Int.max_value(), 1e9), known, Confidence(0.9999))
+  choose_blind_time(Recording.of_times(times, 0, Int.max_value(), 1e9), known, Confidence(0.9999)).0
 }
 
 fn nominal(value: F64, standard_error: F64 = 0.0) -> KnownBlindTime {
@@ -105,6 +105,6 @@ test "an edge is a space that chance would leave once in a million" {
 test "a blind time is foreseen to sharpen as the root of the time, down to a step of the clock" {
   recording = Recording.of_times(List.filled_by(21, at => at * 10), 0, 210, 1.0)
   rough = BlindTime { seconds: Uncertain { value: 0.0, low: 0.0, high: 80.0 }, source: :bounded }
-  expect foreseen_range(rough, :unknown, recording, 4.0).high == 40.0
-  expect foreseen_range(rough, :unknown, recording, 1e6).high == 10.0
+  expect foreseen_range(rough, recording, 4.0).high == 40.0
+  expect foreseen_range(rough, recording, 1e6).high == 10.0
 }

@@ -1,7 +1,8 @@
-// Nobody is told that waiting won't help when it would.
+// Nobody is told that waiting won't help when it would, or to wait for what won't come.
 
 import deadtime { Counter, Estimate, Interval, Options, Recording, Stated, estimate }
 import ./detector { Detector }
+import ./flaws { in_frames, jittered }
 
 const tube = Detector { blind_seconds: 0.001, prolongs: false, ticks_per_second: 1e6 }
 const rough = Stated { value: 0.001, standard_error: 0.0003 }
@@ -56,4 +57,33 @@ test "more gaps don't improve on a calibrated blind time, or on a clock that's t
   counter = each(unknown, Counter { ..unknown, blind_time: :nominal(rough) })
   expect estimate(Recording.of_times(times, 0, 3_000_000, 1e6), counter, 0.01).averaging
     == :out_of_reach
+}
+
+// Five seconds at a true 1,000 a second, with 50 µs of jitter.
+fn blurred() -> Recording {
+  Recording.of_times(jittered(tube.watch(1000.0, 5.0, 1), 50.0, 5_000_000, 1), 0, 5_000_000, 1e6)
+}
+
+test "more gaps don't narrow a blur, or a clock's hidden step" {
+  nanoseconds = Detector { ..tube, ticks_per_second: 1e9 }.watch(1000.0, 5.0, 1)
+  frames = Recording.of_times(in_frames(nanoseconds, 7000.0, 1e6), 0, 5_000_000, 1e6)
+  found = estimate(each(blurred(), frames), unknown, 0.05)
+  expect found.blind_time.source == :blurred and found.averaging == :out_of_reach
+}
+
+test "blurred gaps won't improve on a nominal blind time either" {
+  stated = Stated { value: 0.001, standard_error: 3e-5 }
+  precision = each(0.03, 0.08)
+  found = estimate(blurred(), Counter { ..unknown, blind_time: :nominal(stated) }, precision)
+  expect found
+    == estimate(blurred(), Counter { ..unknown, blind_time: :calibrated(stated) }, precision)
+  expect has_forecast(found) == (precision == 0.08)
+}
+
+test "more events still narrow the count, when the edge is blurred" {
+  // The count's own error is about a sixth of the range, and the blur is the rest.
+  :single(rate) = estimate(blurred(), unknown, 0.01).rate else panic("expected one rate")
+  reached = rate.uncertainty() / rate.value
+  expect has_forecast(estimate(blurred(), unknown, 0.9 * reached))
+  expect estimate(blurred(), unknown, 0.7 * reached).averaging == :out_of_reach
 }

@@ -116,7 +116,6 @@ fn learn(gaps: Gaps, nominal: F64, confidence: Confidence) -> BlindTime fails Pr
   if echo_limit(gaps, sharp.source is :learned(_), nominal) is some(limit) { fail :echoing(limit) }
 
   clock_step = hidden_step(gaps, first_trusted(gaps, sharp)) else return allow_for_blur(gaps, sharp)
-
   coarse = Gaps { ..gaps, clock_step }
   BlindTime { ..allow_for_blur(coarse, as_if_sharp(coarse, confidence)), source: :blurred }
 }

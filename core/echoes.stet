@@ -55,11 +55,7 @@ fn count_under(lengths: [F64], limit: F64) -> Int {
   claim every at in result..lengths.size { lengths[at] >= limit }
 
   var count = lengths.size
-  while count > 0 and lengths[count - 1] >= limit {
-    invariant every at in count..lengths.size { lengths[at] >= limit }
-
-    count -= 1
-  }
+  while count > 0 and lengths[count - 1] >= limit { count -= 1 }
 
   count
 }

@@ -271,7 +271,6 @@ internal fn Recording.gaps(self) -> Gaps? {
   if times.ticks.size < 2 { return none }
 
   var gaps = List.filled_by(times.ticks.size - 1, at => times.ticks[at + 1] - times.ticks[at])
-  prove every gap in gaps { gap >= 0 }
   gaps.sort()
   prove every gap in gaps { gap >= 0 }
   lengths = gaps.map(gap => F64(gap) / times.ticks_per_second)

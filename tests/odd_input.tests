@@ -59,6 +59,32 @@ test "any gaps, on any clock" (
   expect found.window.count == times.count(time => time > now - found.window.length)
 }
 
+type Bits = Int where 0 <= it <= 40
+type Clumps = List<(u16, u8, u8)> where 1 <= it.size <= 12
+
+test "gaps in clumps of any length, width and size" (
+  clumps: Clumps,
+  bits: Bits,
+  scale: Exponent,
+  blindness: Blindness,
+) {
+  var times: List<Int> = [0], now = 0
+  for (length, width, size) in clumps {
+    for at in 0..=Int(size) {
+      now += (Int(length) << (bits / 2)) + ((at * Int(width) / 16) << (bits / 4)) + at % 2
+      times.push(now)
+    }
+  }
+
+  recording = Recording.of_times(times, 0, now + 1, F64.powi(10.0, scale))
+  found = estimate(recording, Counter { blindness }, 0.05) catch :echoing(limit) {
+    expect_echoes(times, limit * F64.powi(10.0, scale))
+    return
+  }
+
+  expect_sound(found)
+}
+
 test "any counts, with any blind time" (
   first: u32,
   rest: List<u32>,

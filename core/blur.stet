@@ -54,7 +54,7 @@ pub fn blur_above(gaps: Gaps, first: Int) -> Blur? {
 
   // In a rush, the gaps are little more than the blind spells. They rise as fast as events arrive,
   // stay level for as long as the spells vary, and drop. The mean is in the middle of that hump.
-  hump = splits.last_where(split => split.drop(gaps) >= plain_drop) else return blur
+  hump = splits.last_where(split => split.is_hump(gaps)) else return blur
   top = hump.length + hump.reach / 4.0
   rise = blur else return Blur { middle: hump.length, top }
   Blur { ..rise, top: max(rise.top, top) }
@@ -94,11 +94,15 @@ fn Split.rise(self) -> F64 {
   if @start_crowding > 1.0 { 0.0 } else { evidence_of_shortfall(@below, @above, @least_share) }
 }
 
-// The evidence that the next stretch holds under half as many as the upper one. Waits for an event
+// Whether the next stretch plainly holds under half as many as the upper one. Waits for an event
 // can't thin out that fast, so soon after being level.
-fn Split.drop(self, gaps: Gaps) -> F64 {
+fn Split.is_hump(self, gaps: Gaps) -> Bool {
+  // A sparse start can make gaps that are already falling look level.
+  if @start_crowding < 0.5 and @rise() == 0.0 { return false }
+
   end = @length + @reach
-  evidence_of_shortfall(gaps.count_under(end + @reach) - gaps.count_under(end), @above, 1.0 / 3.0)
+  beyond = gaps.count_under(end + @reach) - gaps.count_under(end)
+  evidence_of_shortfall(beyond, @above, 1.0 / 3.0) >= plain_drop
 }
 
 // The sharp edge that would put as many of this many gaps in each of the two stretches.

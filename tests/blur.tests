@@ -118,6 +118,11 @@ test "a sharp edge still overrules a wrong nominal figure" {
   expect hits >= 89
 }
 
+test "a long recording doesn't widen the range much" {
+  seconds = Run { jitter: 50e-6, seconds: 3000.0 }.read(1).blind_time.seconds
+  expect 0.0006 < seconds.low and seconds.high < 0.0014
+}
+
 test "the best value is near the mean blind time" {
   run = each(Run { jitter: 50e-6 }, Run { detector: turnstile, rate: 0.5, seconds: 72_000.0 })
   expect (run.read(1).blind_time.seconds.value / run.detector.blind_seconds).is_near(1.0, 0.04)
@@ -144,6 +149,11 @@ test "a rush gives a lower bound even if the edge rises within a step of the clo
   for seed in 0..5 {
     expect Run { detector, rate, seconds: 5.0 }.read(seed).rate is :at_least(_)
   }
+}
+
+test "a rush gives a lower bound if the edge rises plainly, but far faster than the spells vary" {
+  detector = Detector { ..tube, varies_by: 798e-6, ticks_per_second: 548_135.0 }
+  expect Run { detector, rate: 46_721.0, seconds: 5.0 }.read(18).rate is :at_least(_)
 }
 
 test "a jammed counter whose spells vary widely is allowed for" {

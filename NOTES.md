@@ -3,6 +3,7 @@
 ## Open questions about the spec
 - **When are short gaps a burst, and not echoes?** A source that's switched on and off leaves an empty stretch in the gaps too, below its lulls. Taken as echoes up to 2.5 events for each long gap, and as bursts over 10, unless they all share a time stamp or are far below a `:nominal` blind time that's about as long as the rest. Between those it goes by the shape of the gaps. So a pulsed source with an event or two in each pulse may be refused or called `:blurred`, and with an `:unknown` blind time, ten echoes after every event go unnoticed.
 - **What about spells that vary in a way that no gap shows?** A long tail of spells gives the same gaps as short spells at a lower rate, and a jammed counter's long spells hardly ever end. The range is taken to cover the blur that shows, so there it can miss the mean, and break rule 5. The alternative is a lower bound for every blurred edge.
+- **Should a sharp `:nominal` figure be trusted when the spells vary?** Taken as yes, since it has to give the same answer as a `:calibrated` one. Varied spells make the count vary more than that allows for, which bends rule 5 on a busy counter. README.md says how far.
 
 ## Rules that must always hold
 1. The raw count is exactly the number of events that I recorded in the stretch that was averaged.

@@ -1,9 +1,7 @@
 # Notes
 
 ## Open questions about the spec
-- **When are short gaps a burst, and not echoes?** A source that's switched on and off leaves an empty stretch in the gaps too, below its lulls. Taken as echoes up to 2.5 events for each long gap, and as bursts over 10, unless they all share a time stamp or are far below a `:nominal` blind time that's about as long as the rest. Between those it goes by the shape of the gaps. So a pulsed source with an event or two in each pulse may be refused or called `:blurred`, and with an `:unknown` blind time, ten echoes after every event go unnoticed.
-- **What about spells that vary in a way that no gap shows?** A long tail of spells gives the same gaps as short spells at a lower rate, and a jammed counter's long spells hardly ever end. The range is taken to cover the blur that shows, so there it can miss the mean, and break rule 5. The alternative is a lower bound for every blurred edge.
-- **Should a sharp `:nominal` figure be trusted when the spells vary?** Taken as yes, since it has to give the same answer as a `:calibrated` one. Varied spells make the count vary more than that allows for, which bends rule 5 on a busy counter. README.md says how far.
+- **How much may a history's total allow for changes that it can't place or can't see?** Its range has to hold, but the correction isn't linear, so a cut that's an event off, or a wobble under six standard errors, moves the total the same way every time. Taken as: the value corrects each run from one change to the next in one piece, whatever the precision, and only the range allows for those two. So the value isn't quite the sum over the stretches.
 
 ## Rules that must always hold
 1. The raw count is exactly the number of events that I recorded in the stretch that was averaged.
@@ -13,6 +11,9 @@
 5. The true rate is inside the range that I'm given at least as often as the confidence says, also when my gaps show a blurred edge.
 6. I'm told that my precision was reached only if it was, and scarcer events are averaged for longer.
 7. Gaps that plainly show too many echoes never give me a rate, unless my blind time is calibrated.
+8. Every moment and every event of my recording is in exactly one stretch of its history, so their raw counts add up to the whole count.
+9. Each stretch keeps an estimate's rules: its corrected rate is never below the observed one, it gives both rates or a lower bound where they're due, and it's called precise only if it is.
+10. My total never looks exact if any stretch has a lower bound or two rates.
 
 ## Other rules that a user would notice
 - Near saturation means 90% of the highest possible reading (an option), or any reading whose range reaches that peak. Both go by the longest that the blind time could be.
@@ -36,3 +37,16 @@
 - A counted background takes the lower of two rates, and is refused if it may be near saturation.
 - A forecast takes the present reading at face value, so for a source that's barely above the background it's rough, and a reading that's at or under the background is `:out_of_reach`, however few its events. It expects more gaps to sharpen any blind time, unless it's `:calibrated` or the gaps show a blur.
 - Seconds, tick rates and stated figures other than 0 have to be from 1e-30 to 1e30, so that no float overflows.
+- A source that's switched on and off leaves an empty stretch in the gaps, as echoes do. Short gaps are echoes up to 2.5 events for each long gap, and bursts over 10, unless they all share a time stamp or are far below a `:nominal` blind time that's about as long as the rest. Between those it goes by the shape of the gaps. So a pulsed source with an event or two in each pulse may be refused or called `:blurred`, and with an `:unknown` blind time, ten echoes after every event go unnoticed.
+- A blurred range covers only the blur that shows. With a long tail of spells, or on a jammed counter, it can miss the mean, which is an accepted limit of rule 5.
+- A sharp `:nominal` figure gives the same answer as a `:calibrated` one, even when the spells vary, which is another accepted limit of rule 5.
+
+### Of a history
+- It refuses what an estimate does, with the same problem, and has an estimate's blind time and background for the whole recording. The limits above apply to it too.
+- Cuts fall only between intervals, or between steps of the clock. There's one wherever the rate changes by an estimate's test of six standard errors, and wherever a drift adds up to that.
+- Between changes, stretches average at most half as long again as an estimate's window at that rate. A leftover that's too short joins a neighbor, but never across a change.
+- A stretch misses the precision only if it runs from one change, or the start, to the next, or the end. It then says `:rate_changed`, or gives an estimate's reason and forecast if it's the whole recording.
+- On a drift, rule 5 asks only that 90 ranges in 100 hold their stretch's mean, at a confidence of 0.95.
+- The total's range holds as often as the confidence says, at any precision. Errors in the blind time and the background are shared by all stretches, and don't shrink with their number.
+- Before the background, the total's value is never below the raw count. After it, it may be negative.
+- A total that's a lower bound counts each stretch at its bound, or at the lower of its rates.

@@ -1,4 +1,4 @@
-// What a counter recorded, and the exact count in each of its latest stretches.
+// What a counter recorded, and the exact count in each of its stretches.
 
 import ./gaps { Gaps }
 import ./problem { Problem }
@@ -6,8 +6,7 @@ import ./problem { Problem }
 // How many events the counter reported over some seconds of ordinary clock time.
 pub data Interval { count: Int, seconds: F64 }
 
-// The latest part of a recording. Its length is in ticks for event times, and otherwise in
-// intervals.
+// A part of a recording. Its length is in ticks for event times, and otherwise in intervals.
 pub data Window {
   length: Int,
   count: Int,
@@ -181,6 +180,21 @@ pub fn Recording.of_counts(counts: [Int], seconds_each: F64) -> Recording fails 
   Recording.of_intervals(intervals)
 }
 
+// The recording's first tick, or 0 for intervals.
+pub fn Recording.start(self) -> Int {
+  match @events {
+    :timed(times) => times.start
+    :counted(_) => 0
+  }
+}
+
+// The first tick after the recording, or the number of its intervals.
+pub fn Recording.end(self) -> Int {
+  claim result == @start() + @length()
+
+  @start() + @length()
+}
+
 // The length of the whole recording, in ticks or in intervals.
 pub fn Recording.length(self) -> Int {
   claim result >= 1
@@ -222,20 +236,27 @@ pub fn Recording.latest(self, length: Int) -> Window {
   claim result.is_valid()
   claim if @grain() == 1 { result.least_watched == 1.0 }
 
+  @between(@end() - length, @end())
+}
+
+// The ticks or intervals `start..end`.
+internal fn Recording.between(self, start: Int, end: Int) -> Window {
+  require @start() <= start < end <= @end()
+
+  length = end - start
   match @events {
     :timed(times) => {
-      earlier = times.ticks.partition_point(tick => tick < times.end - length)
-      (least_watched, most_watched) = times.watched_in_last(length)
+      (least_watched, most_watched) = times.watched_before(end, length)
       Window {
         length,
-        count: times.ticks.size - earlier,
+        count: times.count_before(end) - times.count_before(start),
         seconds: F64(length) / times.ticks_per_second,
         least_watched,
         most_watched,
       }
     }
     :counted(counts) => {
-      intervals = counts.intervals.last_items(length)
+      intervals = counts.intervals[start..end]
       proof seconds_are_bounded(intervals)
       Window {
         length,
@@ -246,17 +267,20 @@ pub fn Recording.latest(self, length: Int) -> Window {
   }
 }
 
-// The least and the most time that the events in the last `length` ticks stand for, as fractions of
-// that length. An event has the first tick of its step. So the ticks before the window's first step
-// can hold none, and its last step may have been watched only until `end`, or for all of it.
-fn Times.watched_in_last(self, length: Int) -> (F64, F64) {
+fn Times.count_before(self, end: Int) -> Int { @ticks.partition_point(tick => tick < end) }
+
+// The least and the most time that the events in the `length` ticks before `end` stand for, as
+// fractions of that length. An event has the first tick of its step. So the ticks before the
+// window's first step can hold none, and its last step may have been watched only until `end`, or
+// for all of it.
+fn Times.watched_before(self, end: Int, length: Int) -> (F64, F64) {
   claim if length >= 1 { 1e-20 <= result.0 <= 1.0 }
   claim if length >= 1 and @clock_step == 1 { result.0 == 1.0 }
 
   step = @sure_step()
   if step == 1 { return (1.0, 1.0) }
 
-  in_last_step = (@end - 1 - @ticks[0]) % step + 1
+  in_last_step = (end - 1 - @ticks[0]).floor_mod(step) + 1
   before_first_step = max(0, length - in_last_step) % step
   least = F64(length - before_first_step)
   (least / F64(length), (least + F64(step - in_last_step)) / F64(length))

@@ -43,3 +43,27 @@ test "a bad unit of time is refused" {
   expect Recording.of_times([], 0, 5, scale) fails :bad_tick_rate
   expect Recording.of_counts([1], scale) fails :bad_interval(0)
 }
+
+test "an event on a window's end belongs to the next" {
+  recording = Recording.of_times([-10, 3, 3, 8, 9], -10, 10, 2.0)
+  expect (recording.start(), recording.end()) == (-10, 10)
+  expect recording.between(-10, 3) == Window { length: 13, count: 1, seconds: 6.5 }
+  expect recording.between(3, 8) == Window { length: 5, count: 2, seconds: 2.5 }
+}
+
+test "intervals are counted from 0, and a long one doesn't blur a short one's seconds" {
+  recording = Recording.of_intervals([
+    Interval { count: 9, seconds: 1e30 },
+    Interval { count: 2, seconds: 1e-30 },
+    Interval { count: 5, seconds: 2.0 },
+  ])
+  expect (recording.start(), recording.end()) == (0, 3)
+  expect recording.between(1, 2) == Window { length: 1, count: 2, seconds: 1e-30 }
+}
+
+test "only an edge that's between two steps of the clock leaves the time in doubt" {
+  recording = Recording.of_times(List.filled_by(30, at => 100 + 10 * at), 75, 395, 1.0)
+  expect recording.between(80, 90) == Window { length: 10, count: 0, seconds: 10.0 }
+  expect recording.between(75, 100).least_seconds() == 20.0
+  expect recording.between(390, 395).most_seconds() == 10.0
+}

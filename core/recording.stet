@@ -17,6 +17,21 @@ pub data Window {
   most_watched: F64 = 1.0,
 }
 
+// A place where a recording can be cut, and the number of events before it.
+internal data Mark { at: Int, count: Int }
+
+// The events between two marks. They arrived in at least `seconds`, and in up to `doubt` more if
+// the recording ends between two steps of its clock.
+internal data Tally { count: Int = 0, seconds: F64 = 0.0, doubt: F64 = 0.0 }
+
+internal fn Tally.plus(self, other: Tally) -> Tally {
+  Tally {
+    count: @count + other.count,
+    seconds: @seconds + other.seconds,
+    doubt: @doubt + other.doubt,
+  }
+}
+
 pub type Recording { events: Events }
 
 type Events = timed(Times) | counted(Counts)
@@ -284,6 +299,61 @@ fn Times.watched_before(self, end: Int, length: Int) -> (F64, F64) {
   before_first_step = max(0, length - in_last_step) % step
   least = F64(length - before_first_step)
   (least / F64(length), (least + F64(step - in_last_step)) / F64(length))
+}
+
+internal fn Recording.is_timed(self) -> Bool { @events is :timed(_) }
+
+// Moves from `here` toward `goal` by one interval, by one step of the clock that holds events, or
+// by all of the empty steps up to the next such. Also returns what it passed.
+internal fn Recording.advance(self, here: Mark, goal: Mark) -> (Mark, Tally) {
+  is_forward = here.at < goal.at
+  match @events {
+    :timed(times) => {
+      next = if is_forward { times.mark_after(here) } else { times.mark_before(here) }
+      (next, if is_forward { times.tally(here, next) } else { times.tally(next, here) })
+    }
+    :counted(counts) => {
+      passed = counts.intervals[if is_forward { here.at } else { here.at - 1 }]
+      sign = if is_forward { 1 } else { -1 }
+      next = Mark { at: here.at + sign, count: here.count + sign * passed.count }
+      (next, Tally { count: passed.count, seconds: passed.seconds })
+    }
+  }
+}
+
+fn Times.mark_after(self, here: Mark) -> Mark {
+  tick = @ticks.get(here.count) else @end
+  if tick > here.at { return Mark { ..here, at: tick } }
+
+  var count = here.count
+  while count < @ticks.size and @ticks[count] == tick { count += 1 }
+  Mark { at: tick + min(@clock_step, @end - tick), count }
+}
+
+fn Times.mark_before(self, here: Mark) -> Mark {
+  tick = @ticks.get(here.count - 1) else return Mark { at: @start, count: 0 }
+  if here.at - tick > @clock_step { return Mark { ..here, at: tick + @clock_step } }
+
+  var count = here.count
+  while count > 0 and @ticks[count - 1] == tick { count -= 1 }
+  Mark { at: tick, count }
+}
+
+// As in `watched_before`, but for any step that the clock may have, so that a partial one is never
+// taken for a change.
+fn Times.tally(self, start: Mark, end: Mark) -> Tally {
+  unused = if start.at == @start { @ticks_to_step(@start) } else { 0 }
+  doubt = if end.at == @end { @ticks_to_step(@end) } else { 0 }
+  Tally {
+    count: end.count - start.count,
+    seconds: F64(end.at - start.at - unused) / @ticks_per_second,
+    doubt: F64(doubt) / @ticks_per_second,
+  }
+}
+
+// How far it is from this tick to the start of a step, which is 0 if it's on one.
+fn Times.ticks_to_step(self, tick: Int) -> Int {
+  if @clock_step == 1 { 0 } else { (@ticks[0] - tick).floor_mod(@clock_step) }
 }
 
 // Returns none without two event times.

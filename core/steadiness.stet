@@ -1,8 +1,8 @@
-// Notices when a growing window has reached back past a change in the rate. Averaging over one
-// could make a counter that's saturated now look as if it were comfortably in range.
+// The test for a change in the rate. Averaging over one could make a counter that's saturated now
+// look as if it were comfortably in range.
 
 import ./correction { Correction }
-import ./recording { Window }
+import ./recording { Tally, Window }
 
 // Evidence of 36 is six standard errors, which chance almost never gives, even in the thousands of
 // comparisons that one estimate makes.
@@ -39,15 +39,42 @@ fn fit_of_change(whole: Window, recent: Window, model: Correction) -> F64? {
   // The older part can be so brief that it's lost in rounding, and then it has no rate to compare.
   if recent_share >= 1.0 { return none }
 
-  total = F64(whole.count)
-  is_rise = F64(recent.count) > total * recent_share
+  is_rise = F64(recent.count) > F64(whole.count) * recent_share
   if is_rise and recent.count <= too_few_for_a_burst { return none }
+  fit_of_part(whole, recent.count, recent_share, model)
+}
 
-  older_count = whole.count - recent.count
-  older_share = 1.0 - recent_share
-  recent_fit = surprise(recent.count, total * recent_share)
-  older_fit = surprise(older_count, total * older_share)
-  fit = recent_fit + older_fit
+// The same test, of whether `busy` has a higher rate than its neighbor. If one of its events chose
+// where it ends, that one would be there at any rate, so it's no evidence.
+internal fn fit_of_rise(quiet: Tally, busy: Tally, ends_at_event: Bool, model: Correction) -> F64? {
+  if busy.count <= too_few_for_a_burst { return none }
+  count = if ends_at_event { busy.count - 1 } else { busy.count }
+  seconds = busy.seconds + busy.doubt
+  excess = F64(count) * quiet.seconds - F64(quiet.count) * seconds
+  if excess <= 0.0 { return none }
+
+  // The fit is never more than Pearson's statistic, which settles most splits with no logarithm.
+  whole = Window { length: 1, count: quiet.count + count, seconds: quiet.seconds + seconds }
+  variance =
+    F64(whole.count) * quiet.seconds * seconds * model.most_variance_ratio(whole.observed_rate())
+  if 2.0 * excess * excess < convincing_evidence * variance { return none }
+
+  // It goes by the briefer part, whose share isn't lost in rounding.
+  if seconds < quiet.seconds {
+    return fit_of_part(whole, count, seconds / whole.seconds, model)
+  }
+
+  fit_of_part(whole, quiet.count, quiet.seconds / whole.seconds, model)
+}
+
+// The fit, if a part with this count and this share of the time convincingly differs from the rest.
+fn fit_of_part(whole: Window, count: Int, share: F64, model: Correction) -> F64? {
+  total = F64(whole.count)
+  rest_count = whole.count - count
+  rest_share = 1.0 - share
+  part_fit = surprise(count, total * share)
+  rest_fit = surprise(rest_count, total * rest_share)
+  fit = part_fit + rest_fit
 
   // Neither part is taken to vary less than the whole, which settles most splits cheaply.
   if 2.0 * fit < convincing_evidence * model.most_variance_ratio(whole.observed_rate()) {
@@ -55,8 +82,8 @@ fn fit_of_change(whole: Window, recent: Window, model: Correction) -> F64? {
   }
 
   evidence = 2.0 * (
-    recent_fit / variance_ratio(recent.count, recent_share, whole, model)
-      + older_fit / variance_ratio(older_count, older_share, whole, model)
+    part_fit / variance_ratio(count, share, whole, model)
+      + rest_fit / variance_ratio(rest_count, rest_share, whole, model)
   )
   if evidence >= convincing_evidence { fit } else { none }
 }

@@ -1,0 +1,107 @@
+// Walks through a recording in either direction, and looks for a change in what it has passed.
+//
+// The likeliest place for a rise is always a corner of the lower convex hull of the running count,
+// and for a fall, of the upper one. Random events leave only about log n corners, so it can look
+// again at every step, as if the recording ended there.
+
+import ./correction { Correction }
+import ./recording { Mark, Recording, Tally }
+import ./steadiness { fit_of_rise }
+
+// One side of a hull. `behind` is all that was passed before its `start`, in `steps_behind` steps.
+data Side { start: Mark, behind: Tally, steps_behind: Int, own: Tally }
+
+type Survey {
+  here: Mark,
+  passed: Tally = Tally {},
+  steps: Int = 0,
+  // Each side has a higher rate than the one before it.
+  rising: List<Side> = [],
+  // Each has a lower one.
+  falling: List<Side> = [],
+}
+
+data Candidate { cut: Mark, fit: F64 }
+
+// A corner that's this many steps back is tested at every step, one that's twice as far at every
+// second step, and so on. So a change shows a 32nd late at worst, and a smooth drift, which leaves
+// many corners, stays cheap.
+const steps_always_tested = 64
+
+// The first change that shows on the way from one mark to another.
+internal fn first_change(recording: Recording, from: Mark, to: Mark, model: Correction) -> Mark? {
+  var survey = Survey { here: from }
+  while survey.here != to {
+    count = survey.advance(recording, to).count
+    is_last = survey.here == to
+    reach = if is_last {
+      survey.steps
+    } else {
+      steps_always_tested << survey.steps.trailing_zeros()
+    }
+
+    ends_at_event = recording.is_timed() and count > 0 and not is_last
+    if survey.best_cut(reach, ends_at_event, model) is some(cut) { return cut }
+  }
+
+  none
+}
+
+// Takes one step, and returns what it passed.
+fn Survey.advance(edit self, recording: Recording, goal: Mark) -> Tally {
+  (next, own) = recording.advance(@here, goal)
+  side = Side { start: @here, behind: @passed, steps_behind: @steps, own }
+  extend_hull(edit @rising, side, (last, new) => is_slower(last, new))
+  extend_hull(edit @falling, side, (last, new) => is_slower(new, last))
+  @here = next
+  @passed = @passed.plus(own)
+  @steps += 1
+  own
+}
+
+fn extend_hull(edit hull: List<Side>, side: Side, is_corner: pure fn(Tally, Tally) -> Bool) {
+  var new = side
+  while hull.last() is some(last) and not is_corner(last.own, new.own) {
+    new = Side { ..last, own: last.own.plus(new.own) }
+    _ = hull.pop()
+  }
+
+  hull.push(new)
+}
+
+fn is_slower(one: Tally, other: Tally) -> Bool {
+  F64(one.count) * other.seconds < F64(other.count) * one.seconds
+}
+
+// Of the convincing cuts in the last `reach` steps, the one that fits best.
+fn Survey.best_cut(self, reach: Int, ends_at_event: Bool, model: Correction) -> Mark? {
+  rise = best_corner(@rising, @steps - reach, (behind, since) => {
+    fit_of_rise(behind, since, ends_at_event, model)
+  })
+
+  fall = best_corner(
+    @falling,
+    @steps - reach,
+    (behind, since) => fit_of_rise(since, behind, false, model),
+  )
+  better(rise, fall)?.cut
+}
+
+fn best_corner(hull: [Side], first_step: Int, fit_of: pure fn(Tally, Tally) -> F64?) -> Candidate? {
+  var best: Candidate? = none, since = Tally {}
+  for side in reverse hull[1..] {
+    if side.steps_behind < first_step { break }
+
+    // Adding up from this end keeps a brief part from being lost in the rounding of a long one.
+    since = since.plus(side.own)
+    fit = fit_of(side.behind, since) else continue
+    best = better(best, Candidate { cut: side.start, fit })
+  }
+
+  best
+}
+
+fn better(one: Candidate?, other: Candidate?) -> Candidate? {
+  first = one else return other
+  if other is some(second) and second.fit > first.fit { other } else { one }
+}

@@ -28,6 +28,10 @@ data Candidate { cut: Mark, fit: F64 }
 // many corners, stays cheap.
 const steps_always_tested = 64
 
+// A silent counter may be a jammed one, and one event from beside the silence would hide that. So a
+// cut that leaves one side empty wins, unless another is e to this power times as likely.
+const preference_for_silence = 6.0
+
 // The first change that shows on the way from one mark to another.
 internal fn first_change(recording: Recording, from: Mark, to: Mark, model: Correction) -> Mark? {
   var survey = Survey { here: from }
@@ -45,6 +49,13 @@ internal fn first_change(recording: Recording, from: Mark, to: Mark, model: Corr
   }
 
   none
+}
+
+// The best place for a single cut between two marks, if any is convincing.
+internal fn best_change(recording: Recording, from: Mark, to: Mark, model: Correction) -> Mark? {
+  var survey = Survey { here: from }
+  while survey.here != to { _ = survey.advance(recording, to) }
+  survey.best_cut(survey.steps, false, model)
 }
 
 // Takes one step, and returns what it passed.
@@ -95,7 +106,8 @@ fn best_corner(hull: [Side], first_step: Int, fit_of: pure fn(Tally, Tally) -> F
     // Adding up from this end keeps a brief part from being lost in the rounding of a long one.
     since = since.plus(side.own)
     fit = fit_of(side.behind, since) else continue
-    best = better(best, Candidate { cut: side.start, fit })
+    bonus = if side.behind.count == 0 or since.count == 0 { preference_for_silence } else { 0.0 }
+    best = better(best, Candidate { cut: side.start, fit: fit + bonus })
   }
 
   best

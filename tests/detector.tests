@@ -13,18 +13,34 @@ pub data Detector {
 
 // The ticks of the events that it reports, out of random arrivals at the true rate.
 pub fn Detector.watch(self, rate: F64, seconds: F64, seed: Int) -> List<Int> {
+  @follow([Phase { rate, seconds }], seed)
+}
+
+// A true rate that lasts for some seconds.
+pub data Phase { rate: F64, seconds: F64 }
+
+// The same, for a source that goes through these phases.
+pub fn Detector.follow(self, phases: [Phase], seed: Int) -> List<Int> {
   var rng = random.new(u64(seed)), times = List<Int>()
 
   // It's already running when the recording starts.
-  var now = -20.0 * @blind_seconds, blind_until = -F64.infinity()
-  loop {
-    now -= (1.0 - rng.float()).ln() / rate
-    if now >= seconds { return times }
+  var now = -20.0 * @blind_seconds, end = 0.0, blind_until = -F64.infinity()
+  for phase in phases {
+    end += phase.seconds
+    loop {
+      now -= (1.0 - rng.float()).ln() / phase.rate
+      if not (now < end) { break }
 
-    is_seen = now >= blind_until
-    if is_seen and now >= 0.0 { times.push(@tick_at(now)) }
-    if is_seen or @prolongs { blind_until = now + @spell(edit rng) }
+      is_seen = now >= blind_until
+      if is_seen and now >= 0.0 { times.push(@tick_at(now)) }
+      if is_seen or @prolongs { blind_until = now + @spell(edit rng) }
+    }
+
+    // Random arrivals have no memory, so the wait can start over.
+    now = end
   }
+
+  times
 }
 
 fn Detector.spell(self, edit rng: random.Rng) -> F64 {

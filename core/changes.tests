@@ -1,0 +1,37 @@
+import ../tests/detector { Detector, Phase }
+import ./survey { fixed_model }
+
+fn edges_of(runs: [(Size, Int)]) -> List<Int> {
+  counts = runs.flat_map(((length, count)) => List.filled(length, count))
+  run_edges(Recording.of_counts(counts, 1.0), fixed_model(0.001))
+}
+
+test "each change is cut where it happened" {
+  expect edges_of([(7, 200)]) == [0, 7]
+  expect edges_of([(10, 200), (5, 950), (4, 500)]) == [0, 10, 15, 19]
+  expect edges_of([(3000, 200), (3000, 203), (1, 0), (5, 203)]) == [0, 3000, 6000, 6001, 6006]
+}
+
+test "a brief rise that stands out only from a long past, or a long future, is found" {
+  expect edges_of([(500, 200), (1, 280), (1, 200)]) == [0, 500, 502]
+  expect edges_of([(1, 200), (1, 280), (500, 200)]) == [0, 2, 502]
+}
+
+test "a sudden rise is one change, even if a lucky few events came just before it" {
+  set_time_limit(120s)
+  detector = Detector { blind_seconds: 0.001, prolongs: false }
+  phases = [Phase { rate: 250.0, seconds: 2.0 }, Phase { rate: 100_000.0, seconds: 0.5 }]
+  for seed in 0..300 {
+    recording = Recording.of_times(detector.follow(phases, seed), 0, 2_500_000_000, 1e9)
+    expect run_edges(recording, fixed_model(0.001)) is [_, cut, _]
+      and 1_950_000_000 < cut < 2_010_000_000
+  }
+}
+
+test "a silence is cut clear of an event that lingers at its edge" {
+  // The last gap before it is eight times the usual one.
+  before = List.filled_by(1000, at => at * 5 + at % 2) + [5035]
+  after = List.filled_by(1000, at => 5536 + at * 5 + at % 2)
+  recording = Recording.of_times(before + after, 0, 10_536, 1000.0)
+  expect run_edges(recording, fixed_model(0.0)) == [0, 5036, 5536, 10_536]
+}

@@ -173,6 +173,37 @@ pub fn estimate(
     result.window.length < recording.length()
   }
 
+  setup = set_up(recording, counter, precision, options)
+  (window, outcome) = choose_window(recording, setup.model, each => setup.is_precise(each))
+  gross_rate = setup.model.true_rate(window)
+  proof longer_reaches_too(
+    window.observed_rate(),
+    setup.blind_time.seconds.high,
+    options.saturation * peak,
+  )
+  Estimate {
+    rate: gross_rate.minus(setup.background),
+    gross_rate,
+    background: setup.background,
+    blind_time: setup.blind_time,
+    window,
+    averaging: if outcome is :out_of_reach { setup.forecast(recording, options) } else { outcome },
+  }
+}
+
+// What holds for the whole of a recording. `sharpens` is whether more gaps would narrow its blind
+// time.
+data Setup {
+  blind_time: BlindTime,
+  sharpens: Bool,
+  model: Correction,
+  background: Uncertain,
+  precision: F64,
+}
+
+// Makes every refusal.
+fn set_up(recording: Recording, counter: Counter, precision: F64, options: Options) -> Setup
+    fails Problem {
   if not (0.0 < precision < 1.0) { fail :bad_precision }
   if not (0.001 <= options.saturation <= 0.999) { fail :bad_saturation }
   if not (options.max_rate > 0.0) { fail :bad_max_rate }
@@ -187,29 +218,7 @@ pub fn estimate(
   }
 
   background = background_rate(options.background, model)
-
-  (window, outcome) =
-    choose_window(recording, model, each => is_precise(each, model, background, precision))
-  needed = if outcome is :out_of_reach {
-    forecast(recording, blind_time, sharpens, model, options.background, precision)
-  } else {
-    none
-  }
-
-  gross_rate = model.true_rate(window)
-  proof longer_reaches_too(
-    window.observed_rate(),
-    blind_time.seconds.high,
-    options.saturation * peak,
-  )
-  Estimate {
-    rate: gross_rate.minus(background),
-    gross_rate,
-    background,
-    blind_time,
-    window,
-    averaging: if needed is some(seconds) { :needs_seconds(seconds) } else { outcome },
-  }
+  Setup { blind_time, sharpens, model, background, precision }
 }
 
 spec fn can_jam(counter: Counter, blind_time: BlindTime) -> Bool {
@@ -231,34 +240,31 @@ spec fn model_asked_for(
   }
 }
 
-fn is_precise(window: Window, model: Correction, background: Uncertain, precision: F64) -> Bool {
-  model.true_rate(window).minus(background).is_within(precision)
+fn Setup.is_precise(self, window: Window) -> Bool {
+  @model.true_rate(window).minus(@background).is_within(@precision)
 }
 
 // The seconds that a recording would need, allowing for a blind time that sharpens meanwhile, and
 // with it the correction of a counted background.
-fn forecast(
-  recording: Recording,
-  blind_time: BlindTime,
-  sharpens: Bool,
-  model: Correction,
-  background: Background,
-  precision: F64,
-) -> F64? {
+fn Setup.forecast(self, recording: Recording, options: Options) -> Averaging {
+  claim result is :needs_seconds(_) | :out_of_reach
+
   whole = recording.latest(recording.length())
-  seconds_needed(whole, longer => {
-    foreseen = if sharpens {
-      foreseen_range(blind_time, recording, longer.seconds / whole.seconds)
+  needed = seconds_needed(whole, longer => {
+    foreseen = if @sharpens {
+      foreseen_range(@blind_time, recording, longer.seconds / whole.seconds)
     } else {
-      blind_time.seconds
+      @blind_time.seconds
     }
 
-    sharper = Correction { ..model, blind_time: foreseen }
+    model = Correction { ..@model, blind_time: foreseen }
 
     // A recording that would be refused isn't precise.
-    rate = background_rate(background, sharper) catch _ { return false }
-    is_precise(longer, sharper, rate, precision)
+    background = background_rate(options.background, model) catch _ { return false }
+    Setup { ..self, model, background }.is_precise(longer)
   })
+
+  if needed is some(seconds) { :needs_seconds(seconds) } else { :out_of_reach }
 }
 
 proof fn longer_reaches_too(rate: F64, longest: F64, load: F64) {

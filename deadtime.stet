@@ -1,6 +1,7 @@
 // Estimates the true rate of random events from a counter that goes blind after each one.
 //
-// Make a Recording from event times or interval counts, and pass it to `estimate`.
+// Make a Recording from event times or interval counts, and pass it to `estimate` for the rate at
+// its end, or to `history` for the rate over time.
 
 pub module
 
@@ -9,10 +10,12 @@ import ./core/averaging { choose_window, seconds_needed }
 import ./core/background as backgrounds { background_rate }
 import ./core/blind_time as blind_times { choose_blind_time, foreseen_range }
 import ./core/blindness
+import ./core/changes { run_edges }
 import ./core/correction { Correction }
 import ./core/echoes { plainly_echoes }
 import ./core/problem
 import ./core/recording as recordings
+import ./core/stretches as stretching { divide }
 import ./core/uncertainty { Confidence }
 
 pub type Answer = answer.Answer
@@ -27,6 +30,7 @@ pub type LowerBound = answer.LowerBound
 pub type Problem = problem.Problem
 pub type Recording = recordings.Recording
 pub type Stated = uncertainty.Stated
+pub type Stretch = stretching.Stretch
 pub type Uncertain = uncertainty.Uncertain
 pub type Window = recordings.Window
 
@@ -58,6 +62,13 @@ pub data Estimate {
   // The stretch that was averaged, with its raw count.
   window: Window,
   averaging: Averaging,
+}
+
+pub data History {
+  // They cover the whole recording, oldest first.
+  stretches: List<Stretch>,
+  background: Uncertain,
+  blind_time: BlindTime,
 }
 
 // Estimates the rate at the end of a recording, averaging back only as far as `precision` needs. A
@@ -174,7 +185,10 @@ pub fn estimate(
   }
 
   setup = set_up(recording, counter, precision, options)
-  (window, outcome) = choose_window(recording, setup.model, each => setup.is_precise(each))
+  (window, outcome) = choose_window(recording, setup.model, each => {
+    setup.model.is_precise(each, setup.background, precision)
+  })
+
   gross_rate = setup.model.true_rate(window)
   proof longer_reaches_too(
     window.observed_rate(),
@@ -189,6 +203,24 @@ pub fn estimate(
     window,
     averaging: if outcome is :out_of_reach { setup.forecast(recording, options) } else { outcome },
   }
+}
+
+// Gives the rate over the whole of a recording. It's cut wherever the rate changes, and between
+// changes into stretches that are about as short as `precision` allows.
+pub fn history(
+  recording: Recording,
+  counter: Counter,
+  precision: F64,
+  options: Options = Options {},
+) -> History fails Problem {
+  setup = set_up(recording, counter, precision, options)
+  edges = run_edges(recording, setup.model)
+  var stretches = divide(recording, edges, setup.model, setup.background, precision)
+  if stretches[0].averaging is :out_of_reach {
+    stretches[0].averaging = setup.forecast(recording, options)
+  }
+
+  History { stretches, background: setup.background, blind_time: setup.blind_time }
 }
 
 // What holds for the whole of a recording. `sharpens` is whether more gaps would narrow its blind
@@ -240,10 +272,6 @@ spec fn model_asked_for(
   }
 }
 
-fn Setup.is_precise(self, window: Window) -> Bool {
-  @model.true_rate(window).minus(@background).is_within(@precision)
-}
-
 // The seconds that a recording would need, allowing for a blind time that sharpens meanwhile, and
 // with it the correction of a counted background.
 fn Setup.forecast(self, recording: Recording, options: Options) -> Averaging {
@@ -261,7 +289,7 @@ fn Setup.forecast(self, recording: Recording, options: Options) -> Averaging {
 
     // A recording that would be refused isn't precise.
     background = background_rate(options.background, model) catch _ { return false }
-    Setup { ..self, model, background }.is_precise(longer)
+    model.is_precise(longer, background, @precision)
   })
 
   if needed is some(seconds) { :needs_seconds(seconds) } else { :out_of_reach }

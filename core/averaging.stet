@@ -9,7 +9,7 @@ import ./steadiness { last_since_change }
 pub type Averaging =
   // The rate has the requested precision. Where there are two rates, the lower one does.
   | precise
-  // The rate was plainly different just before the window, so it stops short of that precision.
+  // The rate was plainly different just outside the window, so it stops short of that precision.
   | rate_changed
   // The whole recording was used. At this reading, it would take about this many seconds in all.
   | needs_seconds(F64)
@@ -80,6 +80,16 @@ pub fn seconds_needed(window: Window, is_precise: pure fn(Window) -> Bool) -> F6
   bits =
     bisect(F64(window.count).log2(), max_count_bits, each => not is_precise(extended(window, each)))
   max(window.seconds, bits.exp2().ceil() / window.observed_rate())
+}
+
+// About how short a part of a precise run can be, and still be precise at the run's own rate.
+internal fn seconds_enough(run: Window, is_precise: pure fn(Window) -> Bool) -> F64 {
+  plain = Window { length: 1, count: run.count, seconds: run.seconds }
+  most_bits = min(F64(run.count).log2(), max_count_bits)
+
+  // Twelve halvings come within 1%. A history may need this for every one of many changes.
+  bits = bisect(0.0, most_bits, each => not is_precise(extended(plain, each)), halvings: 12)
+  bits.exp2().ceil() / run.observed_rate()
 }
 
 const max_count_bits = 62.0

@@ -6,7 +6,7 @@ import ./survey { best_change, first_change }
 
 // The recording's start, each change and its end, in order. The stretch from each to the next is a
 // steady run.
-internal fn run_edges(recording: Recording, model: Correction) -> List<Int> {
+pub fn run_edges(recording: Recording, model: Correction) -> List<Int> {
   start = Mark { at: recording.start(), count: 0 }
   end = Mark { at: recording.end(), count: recording.count() }
 

@@ -77,6 +77,11 @@ pub fn Correction.true_rate(self, window: Window) -> Answer {
   })
 }
 
+// Whether the window gives the rate above this background to within this fraction.
+pub fn Correction.is_precise(self, window: Window, background: Uncertain, precision: F64) -> Bool {
+  @true_rate(window).minus(background).is_within(precision)
+}
+
 // The most that a long count's variance can be at this observed rate, as a fraction of its mean. It
 // stops falling where saturation begins, or at the peak any flutter would look like a change.
 pub fn Correction.most_variance_ratio(self, observed: F64) -> F64 {

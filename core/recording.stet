@@ -301,6 +301,28 @@ fn Times.watched_before(self, end: Int, length: Int) -> (F64, F64) {
   (least / F64(length), (least + F64(step - in_last_step)) / F64(length))
 }
 
+// The first place to cut that's at least these seconds after `start`, or else `limit`.
+internal fn Recording.cut_after(self, start: Int, seconds: F64, limit: Int) -> Int {
+  require @start() <= start < limit <= @end()
+  claim start < result <= limit
+
+  match @events {
+    :timed(times) => {
+      tick = start + (seconds * times.ticks_per_second).ceil().to_int_clamped(1, limit - start)
+      tick + min(times.ticks_to_step(tick), limit - tick)
+    }
+    :counted(counts) => {
+      var end = start + 1, passed = counts.intervals[start].seconds
+      while end < limit and passed < seconds {
+        passed += counts.intervals[end].seconds
+        end += 1
+      }
+
+      end
+    }
+  }
+}
+
 internal fn Recording.is_timed(self) -> Bool { @events is :timed(_) }
 
 // Moves from `here` toward `goal` by one interval, by one step of the clock that holds events, or

@@ -16,6 +16,7 @@ import ./core/echoes { plainly_echoes }
 import ./core/problem
 import ./core/recording as recordings
 import ./core/stretches as stretching { divide }
+import ./core/total as totals { add_up }
 import ./core/uncertainty { Confidence }
 
 pub type Answer = answer.Answer
@@ -31,6 +32,7 @@ pub type Problem = problem.Problem
 pub type Recording = recordings.Recording
 pub type Stated = uncertainty.Stated
 pub type Stretch = stretching.Stretch
+pub type Total = totals.Total
 pub type Uncertain = uncertainty.Uncertain
 pub type Window = recordings.Window
 
@@ -67,6 +69,11 @@ pub data Estimate {
 pub data History {
   // They cover the whole recording, oldest first.
   stretches: List<Stretch>,
+  // The events that arrived from the source, which is `gross_total` less the background. By chance
+  // it can be negative.
+  total: Total,
+  // The true rate added up over the whole recording, background included.
+  gross_total: Total,
   background: Uncertain,
   blind_time: BlindTime,
 }
@@ -220,7 +227,15 @@ pub fn history(
     stretches[0].averaging = setup.forecast(recording, options)
   }
 
-  History { stretches, background: setup.background, blind_time: setup.blind_time }
+  has_one_rate = stretches.all(stretch => stretch.gross_rate is :single(_))
+  gross_total = add_up(recording, edges, setup.model, has_one_rate)
+  History {
+    stretches,
+    total: gross_total.minus(setup.background, recording.latest(recording.length()).seconds),
+    gross_total,
+    background: setup.background,
+    blind_time: setup.blind_time,
+  }
 }
 
 // What holds for the whole of a recording. `sharpens` is whether more gaps would narrow its blind

@@ -18,6 +18,11 @@ pub type Answer =
 // reading.
 pub data LowerBound { value: F64, low: F64 }
 
+// Subtracts the most that a separate measurement could be.
+internal fn LowerBound.minus(self, other: Uncertain) -> LowerBound {
+  LowerBound { value: @value - other.high, low: @low - other.high }
+}
+
 // Whether every best value and lower bound in the answer is this rate or more. A NaN isn't.
 pub spec fn Answer.is_at_or_above(self, rate: F64) -> Bool {
   match self {
@@ -67,7 +72,6 @@ pub fn Answer.minus(self, other: Uncertain) -> Answer {
     :single(only) => :single(only.minus(other))
     :either(lower, higher) => :either(lower.minus(other), higher.minus(other))
     :either_or_above(lower, bound) => :either_or_above(lower.minus(other), bound - other.high)
-    :at_least(bound) =>
-      :at_least(LowerBound { value: bound.value - other.high, low: bound.low - other.high })
+    :at_least(bound) => :at_least(bound.minus(other))
   }
 }

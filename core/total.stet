@@ -1,0 +1,96 @@
+// Adds up the true rate over a whole recording.
+//
+// The correction curves upward, so it makes more of a lucky count than it takes from an unlucky
+// one. Summing many short stretches would pile that up. So this corrects each steady run in one
+// piece, and the precision has no part in it.
+
+import ./answer { LowerBound }
+import ./blindness { lower_rate }
+import ./correction { Correction }
+import ./recording { Recording, Window }
+import ./uncertainty { Uncertain }
+
+// A number of events.
+pub type Total =
+  | about(Uncertain)
+  // Some stretch has a lower bound or two rates. It's counted at its bound, or at the lower rate.
+  | at_least(LowerBound)
+
+// What one run adds to the raw count. The range of `missed` has the errors that all runs share. The
+// run's own luck can take `below` more off its low end, or add `above` to its high end.
+data Share { missed: Uncertain, below: F64, above: F64, is_bound: Bool }
+
+// The total before the background. `edges` has the recording's start, each change and its end.
+pub fn add_up(recording: Recording, edges: [Int], model: Correction, has_one_rate: Bool) -> Total {
+  shares = List.filled_by(edges.size - 1, at => {
+    share_of(recording.between(edges[at], edges[at + 1]), model)
+  })
+
+  (below, above) = joint_luck(shares)
+  count = F64(recording.count())
+  value = count + shares.sum(each => each.missed.value)
+  low = count + shares.sum(each => each.missed.low) - below
+  if not has_one_rate or shares.any(each => each.is_bound) {
+    return :at_least(LowerBound { value, low })
+  }
+
+  :about(Uncertain { value, low, high: count + shares.sum(each => each.missed.high) + above })
+}
+
+// Takes off a rate that lasted for these seconds. Its error is the same in all of them.
+pub fn Total.minus(self, rate: Uncertain, seconds: F64) -> Total {
+  events = Uncertain {
+    value: rate.value * seconds,
+    low: rate.low * seconds,
+    high: rate.high * seconds,
+  }
+
+  match self {
+    :about(gross) => :about(gross.minus(events))
+    :at_least(bound) => :at_least(bound.minus(events))
+  }
+}
+
+fn share_of(run: Window, model: Correction) -> Share {
+  match model.true_rate(run) {
+    :at_least(bound) => {
+      value = missed_at(bound.value, run)
+      missed = Uncertain { value, low: missed_at(bound.low, run), high: value }
+      Share { missed, below: 0.0, above: 0.0, is_bound: true }
+    }
+    :single(rate) | :either(rate, _) | :either_or_above(rate, _) => {
+      // These are the rates at the very count that was seen, for each end of the blind time, and of
+      // the time that a coarse clock leaves in doubt.
+      count = F64(run.count)
+      longest = max(run.seconds, run.most_seconds())
+      least = lower_rate(model.blindness, count / longest, model.blind_time.low)
+      most = lower_rate(model.blindness, count / run.least_seconds(), model.blind_time.high)
+      Share {
+        missed: Uncertain {
+          value: missed_at(rate.value, run),
+          low: missed_at(least, run),
+          high: missed_at(most, run),
+        },
+        below: (least - rate.low) * run.seconds,
+        above: (rate.high - most) * run.seconds,
+        is_bound: false,
+      }
+    }
+  }
+}
+
+fn missed_at(rate: F64, run: Window) -> F64 { (rate - run.observed_rate()) * run.seconds }
+
+// The runs' luck adds in quadrature. A small count's range is short on its low side, but a sum of
+// many is even on both. So only the widest keeps its short side, and the rest count at the
+// geometric mean of their two.
+fn joint_luck(shares: [Share]) -> (F64, F64) {
+  widest = shares.find_max_by(each => each.below)
+  var below = 0.0, above = 0.0
+  for at, share in shares {
+    below += share.below * if at == widest { share.below } else { share.above }
+    above += share.above * share.above
+  }
+
+  (below.sqrt(), above.sqrt())
+}

@@ -35,3 +35,23 @@ test "a silence is cut clear of an event that lingers at its edge" {
   recording = Recording.of_times(before + after, 0, 10_536, 1000.0)
   expect run_edges(recording, fixed_model(0.0)) == [0, 5036, 5536, 10_536]
 }
+
+// A minute in which the true rate climbs evenly from 100 a second to 3,100.
+fn ramp(seed: Int) -> Recording {
+  phases = List.filled_by(600, at => Phase { rate: 102.5 + 5.0 * F64(at), seconds: 0.1 })
+  times = Detector { blind_seconds: 0.001, prolongs: false }.follow(phases, seed)
+  Recording.of_times(times, 0, 60_000_000_001, 1e9)
+}
+
+test "a drift is cut until no run holds a change" {
+  recording = ramp(each(0..10))
+  model = fixed_model(0.001)
+  marks = run_edges(recording, model).map(at => {
+    Mark { at, count: if at == 0 { 0 } else { recording.between(0, at).count } }
+  })
+
+  expect 8 <= marks.size <= 16
+  for at in 1..marks.size {
+    expect edges_between(recording, marks[at - 1], marks[at], model).size == 2
+  }
+}

@@ -44,6 +44,8 @@
 ### Of a history
 - It refuses what an estimate does, with the same problem, and has an estimate's blind time and background for the whole recording. The limits above apply to it too.
 - Cuts fall only between intervals, or between steps of the clock. There's one wherever the rate changes by an estimate's test of six standard errors, and wherever a drift adds up to that.
+- A step is cut where it fits best, and a drift midway between the cuts on each side. A cut leans toward leaving a silence empty, so that a jammed `:prolonged` counter gets its bound above.
+- Three events or fewer are never a burst, on either side of a cut. The event that a burst ends at is no evidence for it.
 - Between changes, stretches average at most half as long again as an estimate's window at that rate. A leftover that's too short joins a neighbor, but never across a change.
 - A stretch misses the precision only if it runs from one change, or the start, to the next, or the end. It then says `:rate_changed`, or gives an estimate's reason and forecast if it's the whole recording.
 - On a drift, rule 5 asks only that 90 ranges in 100 hold their stretch's mean, at a confidence of 0.95.

@@ -55,3 +55,14 @@ test "a drift is cut until no run holds a change" {
     expect edges_between(recording, marks[at - 1], marks[at], model).size == 2
   }
 }
+
+test "a drift is cut in the middle, whatever luck there is nearby" {
+  var counts = List.filled_by(54, at => 473 + at)
+  counts[each(23, 24)] += 25
+  expect run_edges(Recording.of_counts(counts, 1.0), fixed_model(0.001)) == [0, 27, 54]
+}
+
+test "a step that's only just convincing is cut where it is, even near the middle" {
+  at = each(15..26)
+  expect edges_of([(Size(at), 490), (Size(40 - at), 513)]) == [0, at, 40]
+}

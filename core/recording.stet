@@ -326,12 +326,13 @@ internal fn Recording.cut_after(self, start: Int, seconds: F64, limit: Int) -> I
 internal fn Recording.is_timed(self) -> Bool { @events is :timed(_) }
 
 // Moves from `here` toward `goal` by one interval, by one step of the clock that holds events, or
-// by all of the empty steps up to the next such. Also returns what it passed.
+// by all of the empty steps up to the next such, or to the goal. Also returns what it passed.
 internal fn Recording.advance(self, here: Mark, goal: Mark) -> (Mark, Tally) {
   is_forward = here.at < goal.at
   match @events {
     :timed(times) => {
-      next = if is_forward { times.mark_after(here) } else { times.mark_before(here) }
+      stop = if is_forward { times.mark_after(here) } else { times.mark_before(here) }
+      next = if (stop.at < goal.at) == is_forward { stop } else { goal }
       (next, if is_forward { times.tally(here, next) } else { times.tally(next, here) })
     }
     :counted(counts) => {

@@ -15,13 +15,15 @@ type Survey {
   here: Mark,
   passed: Tally = Tally {},
   steps: Int = 0,
+  // The area under the running count, in events times seconds.
+  area: F64 = 0.0,
   // Each side has a higher rate than the one before it.
   rising: List<Side> = [],
   // Each has a lower one.
   falling: List<Side> = [],
 }
 
-data Candidate { cut: Mark, fit: F64 }
+data Candidate { cut: Mark, behind: Tally, fit: F64 }
 
 // A corner that's this many steps back is tested at every step, one that's twice as far at every
 // second step, and so on. So a change shows a 32nd late at worst, and a smooth drift, which leaves
@@ -31,6 +33,9 @@ const steps_always_tested = 64
 // A silent counter may be a jammed one, and one event from beside the silence would hide that. So a
 // cut that leaves one side empty wins, unless another is e to this power times as likely.
 const preference_for_silence = 6.0
+
+// A step is placed where it fits best, so luck alone adds about this much to its evidence.
+const luck_of_a_step = 4.0
 
 // The first change that shows on the way from one mark to another.
 internal fn first_change(recording: Recording, from: Mark, to: Mark, model: Correction) -> Mark? {
@@ -45,17 +50,35 @@ internal fn first_change(recording: Recording, from: Mark, to: Mark, model: Corr
     }
 
     ends_at_event = recording.is_timed() and count > 0 and not is_last
-    if survey.best_cut(reach, ends_at_event, model) is some(cut) { return cut }
+    if survey.best_cut(reach, ends_at_event, model) is some(best) { return best.cut }
   }
 
   none
 }
 
-// The best place for a single cut between two marks, if any is convincing.
-internal fn best_change(recording: Recording, from: Mark, to: Mark, model: Correction) -> Mark? {
-  var survey = Survey { here: from }
-  while survey.here != to { _ = survey.advance(recording, to) }
-  survey.best_cut(survey.steps, false, model)
+// The best place for a single cut between two marks, if any is convincing. On a drift, the cut that
+// fits best has a lucky count on one side and an unlucky one on the other, so ranges beside it
+// would miss too often. There it's the middle instead.
+internal fn best_change(recording: Recording, start: Mark, end: Mark, model: Correction) -> Mark? {
+  var survey = Survey { here: start }
+  while survey.here != end { _ = survey.advance(recording, end) }
+  best = try survey.best_cut(survey.steps, false, model)
+  if not survey.is_drift(best.behind, model) { return best.cut }
+
+  at = recording.cut_after(start.at, survey.passed.seconds / 2.0, end.at)
+  if at == end.at { return best.cut }
+  Mark { at, count: start.count + recording.between(start.at, at).count }
+}
+
+// Whether an even slope explains the counts better than a step after `behind` does, by Pearson's
+// statistic. If either is true, the other explains at most three quarters as much.
+fn Survey.is_drift(self, behind: Tally, model: Correction) -> Bool {
+  count = F64(@passed.count)
+  share = behind.seconds / @passed.seconds
+  slope = 12.0 * (@area / @passed.seconds - count / 2.0).powi(2)
+  step = (F64(behind.count) - count * share).powi(2) / (share * (1.0 - share))
+  variance = count * model.most_variance_ratio(count / @passed.seconds)
+  slope > step - luck_of_a_step * variance
 }
 
 // Takes one step, and returns what it passed.
@@ -64,6 +87,7 @@ fn Survey.advance(edit self, recording: Recording, goal: Mark) -> Tally {
   side = Side { start: @here, behind: @passed, steps_behind: @steps, own }
   extend_hull(edit @rising, side, (last, new) => is_slower(last, new))
   extend_hull(edit @falling, side, (last, new) => is_slower(new, last))
+  @area += own.seconds * (F64(@passed.count) + F64(own.count) / 2.0)
   @here = next
   @passed = @passed.plus(own)
   @steps += 1
@@ -85,7 +109,7 @@ fn is_slower(one: Tally, other: Tally) -> Bool {
 }
 
 // Of the convincing cuts in the last `reach` steps, the one that fits best.
-fn Survey.best_cut(self, reach: Int, ends_at_event: Bool, model: Correction) -> Mark? {
+fn Survey.best_cut(self, reach: Int, ends_at_event: Bool, model: Correction) -> Candidate? {
   rise = best_corner(@rising, @steps - reach, (behind, since) => {
     fit_of_rise(behind, since, ends_at_event, model)
   })
@@ -95,7 +119,7 @@ fn Survey.best_cut(self, reach: Int, ends_at_event: Bool, model: Correction) -> 
     @steps - reach,
     (behind, since) => fit_of_rise(since, behind, false, model),
   )
-  better(rise, fall)?.cut
+  better(rise, fall)
 }
 
 fn best_corner(hull: [Side], first_step: Int, fit_of: pure fn(Tally, Tally) -> F64?) -> Candidate? {
@@ -107,7 +131,7 @@ fn best_corner(hull: [Side], first_step: Int, fit_of: pure fn(Tally, Tally) -> F
     since = since.plus(side.own)
     fit = fit_of(side.behind, since) else continue
     bonus = if side.behind.count == 0 or since.count == 0 { preference_for_silence } else { 0.0 }
-    best = better(best, Candidate { cut: side.start, fit: fit + bonus })
+    best = better(best, Candidate { cut: side.start, behind: side.behind, fit: fit + bonus })
   }
 
   best

@@ -26,6 +26,18 @@ pub fn variance_ratio(blindness: Blindness, load: F64) -> F64 {
   }
 }
 
+// The first and second derivatives of the lower rate by the observed one, where it's `rate`.
+pub fn slope_and_bend(blindness: Blindness, rate: F64, blind_time: F64) -> (F64, F64) {
+  per_spell = rate * blind_time
+  match blindness {
+    :fixed => ((1.0 + per_spell).powi(2), 2.0 * blind_time * (1.0 + per_spell).powi(3))
+    :prolonged => {
+      slope = per_spell.exp() / (1.0 - per_spell)
+      (slope, blind_time * slope * slope * (2.0 - per_spell) / (1.0 - per_spell))
+    }
+  }
+}
+
 // The lowest true rate that gives this observed one.
 pub fn lower_rate(blindness: Blindness, observed: F64, blind_time: F64) -> F64 {
   require observed >= 0.0, blind_time >= 0.0, observed * blind_time < peak_load(blindness)

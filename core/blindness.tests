@@ -32,3 +32,13 @@ test "correcting undoes the losses" {
     expect found.is_near(rate, 1e-8)
   }
 }
+
+test "the slope and the bend are those of the lower rate" {
+  blindness = each(Blindness.all)
+  observed = each(10.0, 150.0, 330.0)
+  [less, rate, more] = [-0.01, 0.0, 0.01].map(by => lower_rate(blindness, observed + by, 0.001))
+    else panic("three rates")
+  (slope, bend) = slope_and_bend(blindness, rate, 0.001)
+  expect slope.is_near((more - less) / 0.02, 1e-5)
+  expect bend.is_near((more - 2.0 * rate + less) / 1e-4, 1e-6)
+}

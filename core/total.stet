@@ -5,7 +5,7 @@
 // piece, and the precision has no part in it.
 
 import ./answer { LowerBound }
-import ./blindness { lower_rate }
+import ./blindness { lower_rate, slope_and_bend }
 import ./correction { Correction }
 import ./recording { Recording, Window }
 import ./uncertainty { Uncertain }
@@ -16,14 +16,16 @@ pub type Total =
   // Some stretch has a lower bound or two rates. It's counted at its bound, or at the lower rate.
   | at_least(LowerBound)
 
-// What one run adds to the raw count. The range of `missed` has the errors that all runs share. The
-// run's own luck can take `below` more off its low end, or add `above` to its high end.
+// What one run adds to the raw count. The range of `missed` has the errors that go the same way in
+// all runs. The run's own luck can take `below` more off its low end, or add `above` to its high
+// end.
 data Share { missed: Uncertain, below: F64, above: F64, is_bound: Bool }
 
 // The total before the background. `edges` has the recording's start, each change and its end.
 pub fn add_up(recording: Recording, edges: [Int], model: Correction, has_one_rate: Bool) -> Total {
   shares = List.filled_by(edges.size - 1, at => {
-    share_of(recording.between(edges[at], edges[at + 1]), model)
+    changes = Int(at > 0) + Int(at + 2 < edges.size)
+    share_of(recording.between(edges[at], edges[at + 1]), changes, model)
   })
 
   (below, above) = joint_luck(shares)
@@ -51,7 +53,8 @@ pub fn Total.minus(self, rate: Uncertain, seconds: F64) -> Total {
   }
 }
 
-fn share_of(run: Window, model: Correction) -> Share {
+// `changes` is how many of the run's two ends are changes.
+fn share_of(run: Window, changes: Int, model: Correction) -> Share {
   match model.true_rate(run) {
     :at_least(bound) => {
       value = missed_at(bound.value, run)
@@ -65,10 +68,14 @@ fn share_of(run: Window, model: Correction) -> Share {
       longest = max(run.seconds, run.most_seconds())
       least = lower_rate(model.blindness, count / longest, model.blind_time.low)
       most = lower_rate(model.blindness, count / run.least_seconds(), model.blind_time.high)
+
+      // Each run still gains a little from its luck, and a cut hugs the events on its busier side.
+      // That adds up over many changes, by less than what one more event at each would have missed.
+      (slope, _) = slope_and_bend(model.blindness, most, model.blind_time.high)
       Share {
         missed: Uncertain {
           value: missed_at(rate.value, run),
-          low: missed_at(least, run),
+          low: missed_at(least, run) - F64(changes) * (slope - 1.0),
           high: missed_at(most, run),
         },
         below: (least - rate.low) * run.seconds,

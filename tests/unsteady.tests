@@ -1,0 +1,38 @@
+// The total has to hold however often the rate changes, since a slight bias at each adds up.
+
+import deadtime { Options }
+import ./detector { Detector, Phase }
+import ./sources { Source, are_often_true }
+
+fn repeated(times: Size, one: (F64, F64), other: (F64, F64)) -> List<Phase> {
+  List.filled_by(2 * times, at => {
+    (rate, seconds) = if at % 2 == 0 { one } else { other }
+    Phase { rate, seconds }
+  })
+}
+
+// It has to hold without being uselessly wide.
+fn expect_total_holds(source: Source, within: F64) {
+  runs = List.filled_by(60, seed => source.history(seed, 0.05, Options { max_rate: 900.0 }))
+  expect are_often_true(runs.map(found => source.total_is_held_by(found)))
+  expect runs.all(found => found.total is :about(total) and total.is_within(within))
+}
+
+const turnstile = Detector { blind_seconds: 0.8, prolongs: false }
+
+test "the total holds over hundreds of changes" {
+  set_time_limit(120s)
+  source = each(
+    Source { phases: repeated(200, (0.0, 1.0), (1000.0, 0.1)) },
+    Source {
+      phases: repeated(200, (0.05, 240.0), (1.0, 60.0)),
+      detector: turnstile,
+      interval: 60.0,
+    },
+    Source {
+      phases: repeated(100, (20.0, 1.0), (400.0, 1.0)),
+      detector: Detector { blind_seconds: 0.001, prolongs: true },
+    },
+  )
+  expect_total_holds(source, 0.1)
+}

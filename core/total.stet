@@ -9,6 +9,7 @@ import ./blindness { lower_rate, slope_and_bend }
 import ./correction { Correction }
 import ./recording { Recording, Window }
 import ./uncertainty { Uncertain }
+import ./unseen { unseen_events }
 
 // A number of events.
 pub type Total =
@@ -36,7 +37,8 @@ pub fn add_up(recording: Recording, edges: [Int], model: Correction, has_one_rat
     return :at_least(LowerBound { value, low })
   }
 
-  :about(Uncertain { value, low, high: count + shares.sum(each => each.missed.high) + above })
+  high = count + shares.sum(each => each.missed.high) + above
+  :about(Uncertain { value, low, high: high + unseen_events(recording, edges, model) })
 }
 
 // Takes off a rate that lasted for these seconds. Its error is the same in all of them.

@@ -1,6 +1,7 @@
 // The total has to hold however often the rate changes, since a slight bias at each adds up.
 
 import deadtime { Options }
+import math { tau }
 import ./detector { Detector, Phase }
 import ./sources { Source, are_often_true }
 
@@ -35,4 +36,20 @@ test "the total holds over hundreds of changes" {
     },
   )
   expect_total_holds(source, 0.1)
+}
+
+fn wave(rate: F64, swing: F64, period: F64, periods: Size) -> List<Phase> {
+  List.filled_by(32 * periods, at => {
+    Phase { rate: rate * (1.0 + swing * (F64(at) / 32.0 * tau).sin()), seconds: period / 32.0 }
+  })
+}
+
+test "the total holds over swings that are seldom or only roughly cut" {
+  set_time_limit(120s)
+  source = each(
+    Source { phases: wave(1000.0, 0.2, 1.0, 100) },
+    Source { phases: wave(2000.0, 0.8, 3.0, 20) },
+    Source { phases: repeated(50, (800.0, 1.0), (1200.0, 1.0)), interval: 0.25 },
+  )
+  expect_total_holds(source, 0.05)
 }

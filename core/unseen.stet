@@ -3,10 +3,10 @@
 
 import ./blindness { lower_rate, slope_and_bend }
 import ./correction { Correction }
-import ./recording { Recording }
+import ./recording { Recording, Window }
 
 // A run that isn't near saturation, and the correction at its reading, by the longest blind time.
-data Run { start: Int, end: Int, observed: F64, bend: F64 }
+data Run { start: Int, end: Int, observed: F64, rate: F64, slope: F64, bend: F64 }
 
 // How far something is over what chance gives on average, and the variance that chance gives it.
 data Excess { value: F64 = 0.0, variance: F64 = 0.0 }
@@ -21,18 +21,22 @@ const variance_of_edges = 1.0 / 6.0
 internal fn unseen_events(recording: Recording, edges: [Int], model: Correction) -> F64 {
   runs = List.filled_by(edges.size - 1, at => Run(recording, edges[at], edges[at + 1], model))
   uneven = runs.map(run => run.unevenness(recording, model))
+  var unseen = 0.0
+  for at, run in runs {
+    unseen += run.at_edges(runs.get(at - 1) else run, runs.get(at + 1) else run, recording)
+  }
 
   // Steady runs seldom show more than two standard errors. The rest is doubled, since the parts
   // smooth over some of it.
   error = uneven.sum(each => each.variance).sqrt()
-  2.0 * max(0.0, uneven.sum(each => each.value) - 2.0 * error)
+  unseen + 2.0 * max(0.0, uneven.sum(each => each.value) - 2.0 * error)
 }
 
 fn Run.new(recording: Recording, start: Int, end: Int, model: Correction) -> Run {
   observed = recording.between(start, end).observed_rate()
   rate = lower_rate(model.blindness, observed, model.blind_time.high)
-  (_, bend) = slope_and_bend(model.blindness, rate, model.blind_time.high)
-  Run { start, end, observed, bend }
+  (slope, bend) = slope_and_bend(model.blindness, rate, model.blind_time.high)
+  Run { start, end, observed, rate, slope, bend }
 }
 
 // A drift or a swing that's too slight to be a change still hides events: each second, half the
@@ -58,4 +62,28 @@ fn Run.unevenness(self, recording: Recording, model: Correction) -> Excess {
   }
 
   excess
+}
+
+// A change seldom falls just between two intervals, or steps of the clock. So the one at either
+// edge of a run may be partly at its neighbor's rate, and a run of only one may be a mix of both.
+fn Run.at_edges(self, before: Run, after: Run, recording: Recording) -> F64 {
+  first = recording.between(@start, recording.cut_after(@start, 0.0, @end))
+  if @start + first.length == @end { return @if_mixed(first, before, after) }
+
+  last = recording.between(@end - min(recording.grain(), @end - @start), @end)
+  @if_mixed(first, before, self) + @if_mixed(last, self, after)
+}
+
+// How many more events a part of this run had than it's counted for, if it's a mix of two readings.
+fn Run.if_mixed(self, part: Window, one: Run, other: Run) -> F64 {
+  observed = part.observed_rate()
+  is_between = min(one.observed, other.observed) < observed < max(one.observed, other.observed)
+  if not is_between { return 0.0 }
+
+  share = (observed - one.observed) / (other.observed - one.observed)
+  mixed = one.rate + share * (other.rate - one.rate)
+  counted = @rate + @slope * (observed - @observed)
+
+  // Where the correction is straight, only rounding sets the two apart.
+  max(0.0, mixed - counted) * part.seconds
 }

@@ -53,3 +53,13 @@ test "the total holds over swings that are seldom or only roughly cut" {
   )
   expect_total_holds(source, 0.05)
 }
+
+test "the total holds when the rate changes inside an interval" {
+  set_time_limit(120s)
+  phases = each(
+    repeated(1, (100.0, 10.5), (2000.0, 9.5)),
+    repeated(1, (2000.0, 9.93), (100.0, 10.07)),
+    repeated(20, (100.0, 3.3), (2000.0, 3.7)),
+  )
+  expect_total_holds(Source { phases, interval: 1.0 }, 0.15)
+}

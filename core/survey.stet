@@ -25,9 +25,9 @@ type Survey {
 
 data Candidate { cut: Mark, behind: Tally, fit: F64 }
 
-// A corner that's this many steps back is tested at every step, one that's twice as far at every
-// second step, and so on. So a change shows a 32nd late at worst, and a smooth drift, which leaves
-// many corners, stays cheap.
+// A corner that's this many steps back is in every test, one that's twice as far is in every second
+// test, and so on. So a change shows only a little late, and a smooth drift, which leaves many
+// corners, stays cheap.
 const steps_always_tested = 64
 
 // A silent counter may be a jammed one, and one event from beside the silence would hide that. So a
@@ -39,22 +39,26 @@ const luck_of_a_step = 4.0
 
 // The first change that shows on the way from one mark to another.
 internal fn first_change(recording: Recording, from: Mark, to: Mark, model: Correction) -> Mark? {
-  var survey = Survey { here: from }
-  while survey.here != to {
-    count = survey.advance(recording, to).count
-    is_last = survey.here == to
-    reach = if is_last {
-      survey.steps
+  var survey = Survey { here: from }, fast_steps = 0
+  loop {
+    step = survey.advance(recording, to)
+    if survey.here == to { return survey.best_cut(model)?.cut }
+
+    // Only a step that's faster than the mean adds to the evidence for a rise, and only a slower
+    // one to that for a fall.
+    found = if is_slower(survey.passed, step) {
+      fast_steps += 1
+      survey.best_rise(reach(fast_steps), recording.is_timed(), model)
     } else {
-      steps_always_tested << survey.steps.trailing_zeros()
+      survey.best_fall(reach(survey.steps - fast_steps), model)
     }
 
-    ends_at_event = recording.is_timed() and count > 0 and not is_last
-    if survey.best_cut(reach, ends_at_event, model) is some(best) { return best.cut }
+    if found is some(best) { return best.cut }
   }
-
-  none
 }
+
+// How many steps back the test with this number looks.
+fn reach(test_number: Int) -> Int { steps_always_tested << test_number.trailing_zeros() }
 
 // The best place for a single cut between two marks, if any is convincing. On a drift, the cut that
 // fits best has a lucky count on one side and an unlucky one on the other, so ranges beside it
@@ -62,7 +66,7 @@ internal fn first_change(recording: Recording, from: Mark, to: Mark, model: Corr
 internal fn best_change(recording: Recording, start: Mark, end: Mark, model: Correction) -> Mark? {
   var survey = Survey { here: start }
   while survey.here != end { _ = survey.advance(recording, end) }
-  best = try survey.best_cut(survey.steps, false, model)
+  best = try survey.best_cut(model)
   if not survey.is_drift(best.behind, model) { return best.cut }
 
   at = recording.cut_after(start.at, survey.passed.seconds / 2.0, end.at)
@@ -108,18 +112,21 @@ fn is_slower(one: Tally, other: Tally) -> Bool {
   F64(one.count) * other.seconds < F64(other.count) * one.seconds
 }
 
-// Of the convincing cuts in the last `reach` steps, the one that fits best.
-fn Survey.best_cut(self, reach: Int, ends_at_event: Bool, model: Correction) -> Candidate? {
-  rise = best_corner(@rising, @steps - reach, (behind, since) => {
+// Of the convincing cuts, the one that fits best.
+fn Survey.best_cut(self, model: Correction) -> Candidate? {
+  better(@best_rise(@steps, false, model), @best_fall(@steps, model))
+}
+
+fn Survey.best_rise(self, steps_back: Int, ends_at_event: Bool, model: Correction) -> Candidate? {
+  best_corner(@rising, @steps - steps_back, (behind, since) => {
     fit_of_rise(behind, since, ends_at_event, model)
   })
+}
 
-  fall = best_corner(
-    @falling,
-    @steps - reach,
-    (behind, since) => fit_of_rise(since, behind, false, model),
-  )
-  better(rise, fall)
+fn Survey.best_fall(self, steps_back: Int, model: Correction) -> Candidate? {
+  best_corner(@falling, @steps - steps_back, (behind, since) => {
+    fit_of_rise(since, behind, false, model)
+  })
 }
 
 fn best_corner(hull: [Side], first_step: Int, fit_of: pure fn(Tally, Tally) -> F64?) -> Candidate? {

@@ -4,14 +4,14 @@ import deadtime {
   Answer, Blindness, Counter, Estimate, Interval, Options, Recording, Stated, Uncertain, estimate,
 }
 
-type Exponent = Int where -29 <= it <= 29
-type Percent = Int where 1 <= it <= 99
+pub type Exponent = Int where -29 <= it <= 29
+pub type Percent = Int where 1 <= it <= 99
 
-fn is_ordered(range: Uncertain) -> Bool {
+pub fn is_ordered(range: Uncertain) -> Bool {
   range.low.is_finite() and range.low <= range.value <= range.high and range.high.is_finite()
 }
 
-fn is_sound(answer: Answer) -> Bool {
+pub fn is_sound(answer: Answer) -> Bool {
   match answer {
     :single(only) => is_ordered(only)
     :either(lower, higher) =>

@@ -96,7 +96,16 @@ pub fn Recording.of_times(
     }
   }
 
-  claim if succeeds { result.length() == end - start }
+  claim if succeeds {
+    every from: Int {
+      every to: Int {
+        result.count_between(from, to) == (old times).count(time => from <= time < to)
+          and identical(result.seconds_between(from, to), F64(to - from) / ticks_per_second)
+      }
+    }
+  }
+
+  claim if succeeds { result.start() == start and result.length() == end - start }
   claim if succeeds { result.has_gaps() == ((old times).size >= 2) }
   claim if succeeds {
     every length: Int {
@@ -152,6 +161,19 @@ pub fn Recording.of_intervals(take intervals: List<Interval>) -> Recording fails
     }
   }
 
+  claim if succeeds { result.start() == 0 }
+  claim if succeeds {
+    every to in 0..=(old intervals).size {
+      every from in 0..to {
+        result.count_between(from, to) == (old intervals)[from..to].sum(each => each.count)
+          and identical(
+            result.seconds_between(from, to),
+            (old intervals)[from..to].sum(each => each.seconds),
+          )
+      }
+    }
+  }
+
   if intervals.is_empty() { fail :empty_recording }
   var total = 0
   for at, interval in intervals {
@@ -182,6 +204,13 @@ pub fn Recording.of_counts(counts: [Int], seconds_each: F64) -> Recording fails 
         result.seconds_in_last(length),
         counts[counts.size - length..].sum(_ => seconds_each),
       )
+    }
+  }
+
+  claim if succeeds { result.start() == 0 }
+  claim if succeeds {
+    every to in 0..=counts.size {
+      every from in 0..to { result.count_between(from, to) == counts[from..to].sum() }
     }
   }
 
@@ -223,6 +252,7 @@ pub fn Recording.length(self) -> Int {
 // How many events the whole recording holds.
 pub fn Recording.count(self) -> Int {
   claim result == @count_in_last(@length())
+  claim result == @count_between(@start(), @end())
 
   @latest(@length()).count
 }
@@ -257,6 +287,8 @@ pub fn Recording.latest(self, length: Int) -> Window {
 // The ticks or intervals `start..end`.
 internal fn Recording.between(self, start: Int, end: Int) -> Window {
   require @start() <= start < end <= @end()
+  claim @has_part(start, end, result) and result.is_valid()
+  claim if @grain() == 1 { result.least_watched == 1.0 }
 
   length = end - start
   match @events {
@@ -297,6 +329,7 @@ fn Times.watched_before(self, end: Int, length: Int) -> (F64, F64) {
 
   in_last_step = (end - 1 - @ticks[0]).floor_mod(step) + 1
   before_first_step = max(0, length - in_last_step) % step
+  prove if length >= 1 { 1 <= length - before_first_step <= length }
   least = F64(length - before_first_step)
   (least / F64(length), (least + F64(step - in_last_step)) / F64(length))
 }
@@ -409,6 +442,33 @@ pub spec fn Recording.ends_with(self, window: Window) -> Bool {
     and (@grain() > 1 or window.least_watched == 1.0)
 }
 
+// Whether the window is the recording's ticks or intervals `start..end`, with exactly their count
+// and seconds.
+pub spec fn Recording.has_part(self, start: Int, end: Int, window: Window) -> Bool {
+  @start() <= start < end <= @start() + @length()
+    and window.length == end - start
+    and window.count == @count_between(start, end)
+    and identical(window.seconds, @seconds_between(start, end))
+}
+
+pub spec fn Recording.count_between(self, start: Int, end: Int) -> Int {
+  match @events {
+    :timed(times) => times.ticks.count(tick => start <= tick < end)
+    :counted(counts) => part_of(counts.intervals, start, end).sum(each => each.count)
+  }
+}
+
+pub spec fn Recording.seconds_between(self, start: Int, end: Int) -> F64 {
+  match @events {
+    :timed(times) => F64(end - start) / times.ticks_per_second
+    :counted(counts) => part_of(counts.intervals, start, end).sum(each => each.seconds)
+  }
+}
+
+spec fn part_of(intervals: [Interval], start: Int, end: Int) -> [Interval] {
+  if 0 <= start <= end <= intervals.size { intervals[start..end] } else { [] }
+}
+
 pub spec fn Recording.has_gaps(self) -> Bool { @events is :timed(times) and times.ticks.size >= 2 }
 
 pub spec fn Recording.count_in_last(self, length: Int) -> Int {
@@ -439,6 +499,12 @@ pub spec fn seconds_of_last(intervals: [Interval], length: Int) -> F64 {
   } else {
     0.0
   }
+}
+
+pub proof fn counts_add_up(recording: Recording, middle: Int, end: Int) {
+  require recording.start() <= middle <= end <= recording.start() + recording.length()
+  claim recording.count_between(recording.start(), end)
+    == recording.count_between(recording.start(), middle) + recording.count_between(middle, end)
 }
 
 proof fn seconds_are_bounded(intervals: [Interval]) {

@@ -15,7 +15,9 @@ import ./core/correction { Correction }
 import ./core/echoes { plainly_echoes }
 import ./core/problem
 import ./core/recording as recordings
-import ./core/stretches as stretching { divide }
+import ./core/stretches as stretching {
+  cover, divide, fall_short_only_between_changes, is_cautious,
+}
 import ./core/total as totals { add_up }
 import ./core/uncertainty { Confidence }
 
@@ -220,6 +222,42 @@ pub fn history(
   precision: F64,
   options: Options = Options {},
 ) -> History fails Problem {
+  // Every moment and every event is in exactly one stretch.
+  claim if succeeds {
+    result.stretches.size > 0 and cover(result.stretches, recording, recording.end())
+  }
+
+  claim if succeeds {
+    result.stretches.sum(each => each.window.count) == recording.count()
+  }
+
+  // Each stretch is corrected as an estimate's window is, by the caller's figures. So its rate is
+  // never below the observed one, and it has two rates or a lower bound where they're due.
+  claim if succeeds {
+    asked = model_asked_for(counter, options, Confidence(options.confidence), result.blind_time)
+    every each in result.stretches {
+      identical(each.gross_rate, asked.true_rate(each.window)) and is_cautious(each, asked)
+    }
+  }
+
+  // The background comes off each, and precision is reported exactly where it was reached.
+  claim if succeeds {
+    every each in result.stretches {
+      each.is_judged(result.background, precision, result.stretches.size > 1)
+    }
+  }
+
+  claim if succeeds {
+    not result.stretches[0].starts_with_change and fall_short_only_between_changes(result.stretches)
+  }
+
+  // The total never looks exact if any stretch has a lower bound or two rates.
+  claim if succeeds and result.stretches.any(each => each.rate is not :single(_)) {
+    result.total is :at_least(_) and result.gross_total is :at_least(_)
+  }
+
+  claim if succeeds { result.gross_total.value() >= F64(recording.count()) }
+
   setup = set_up(recording, counter, precision, options)
   edges = run_edges(recording, setup.model)
   var stretches = divide(recording, edges, setup.model, setup.background, precision)

@@ -7,11 +7,20 @@ import ./survey { best_change, first_change }
 // The recording's start, each change and its end, in order. The stretch from each to the next is a
 // steady run.
 pub fn run_edges(recording: Recording, model: Correction) -> List<Int> {
+  claim recording.is_spanned_by(result)
+
   var edges: List<Int> = [recording.start()], here = Mark { at: recording.start(), count: 0 }
 
   // The places that are known to be edges, but haven't been reached. The nearest is last.
   var ahead: List<Mark> = [Mark { at: recording.end(), count: recording.count() }]
   while ahead.last() is some(goal) {
+    invariant edges.size >= 1 and edges[0] == recording.start()
+    invariant if ahead.size > 0 {
+      ahead[0].at == recording.end()
+    } else {
+      recording.is_spanned_by(edges)
+    }
+
     found = edges_between(recording, here, goal, model)
     if found.size > 2 {
       ahead.extend(settled(found, recording, model).reversed())

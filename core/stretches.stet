@@ -3,7 +3,7 @@
 import ./answer { Answer }
 import ./averaging { Averaging, seconds_enough }
 import ./correction { Correction }
-import ./recording { Recording, Window }
+import ./recording { Recording, Window, counts_add_up }
 import ./uncertainty { Uncertain }
 
 pub data Stretch {
@@ -22,6 +22,53 @@ pub data Stretch {
   starts_with_change: Bool,
 }
 
+// Whether the stretches follow one another from the recording's start to `end`, and each has
+// exactly the count and the seconds of its part.
+pub spec fn cover(stretches: [Stretch], recording: Recording, end: Int) -> Bool {
+  (if stretches.size == 0 {
+    end == recording.start()
+  } else {
+    stretches[0].start == recording.start() and stretches[stretches.size - 1].end == end
+  })
+    and (every at in 1..stretches.size { stretches[at].start == stretches[at - 1].end })
+    and (every each in stretches {
+      recording.has_part(each.start, each.end, each.window) and each.window.is_valid()
+    })
+}
+
+// Whether each stretch that isn't precise runs from a change or the start to a change or the end.
+pub spec fn fall_short_only_between_changes(stretches: [Stretch]) -> Bool {
+  every at in 1..stretches.size {
+    stretches[at].starts_with_change
+      or (stretches[at - 1].averaging is :precise and stretches[at].averaging is :precise)
+  }
+}
+
+// Whether correcting didn't lower its rate, and it has two rates or a lower bound where they're
+// due.
+pub spec fn is_cautious(stretch: Stretch, model: Correction) -> Bool {
+  can_jam = model.blindness is :prolonged and model.blind_time.high != 0.0
+  peak = if model.blindness is :fixed { 1.0 } else { 0.36787944117144233 }
+  is_saturated =
+    stretch.window.observed_rate() * model.blind_time.high >= model.saturation * peak > 0.0
+  stretch.gross_rate.is_at_or_above(stretch.window.observed_rate())
+    and (not is_saturated or stretch.gross_rate is :at_least(_))
+    and (not can_jam or model.max_rate != F64.infinity() or stretch.gross_rate is not :single(_))
+}
+
+// Whether its rate is net of the background, it's called precise exactly if it is, and otherwise it
+// blames a change exactly if it has a neighbor.
+pub spec fn Stretch.is_judged(
+  self,
+  background: Uncertain,
+  precision: F64,
+  has_neighbor: Bool,
+) -> Bool {
+  @rate.is_difference(@gross_rate, background)
+    and (@averaging is :precise) == @rate.is_within(precision)
+    and (@averaging is :precise or (@averaging is :rate_changed) == has_neighbor)
+}
+
 // `edges` has the recording's start, each change and its end.
 pub fn divide(
   recording: Recording,
@@ -30,14 +77,56 @@ pub fn divide(
   background: Uncertain,
   precision: F64,
 ) -> List<Stretch> {
+  proved require recording.is_spanned_by(edges)
+  claim result.size > 0 and cover(result, recording, recording.end())
+  claim result.sum(each => each.window.count) == recording.count()
+  claim not result[0].starts_with_change and fall_short_only_between_changes(result)
+  claim every each in result {
+    identical(each.gross_rate, model.true_rate(each.window)) and is_cautious(each, model)
+  }
+
+  claim every each in result { each.is_judged(background, precision, result.size > 1) }
+
   var stretches = List<Stretch>(), start_seconds = 0.0
   for run in 1..edges.size {
+    invariant cover(stretches, recording, edges[run - 1]) and stretches.size >= run - 1
+    invariant run > 1 or stretches.size == 0
+    invariant stretches.sum(each => each.window.count)
+      == recording.count_between(recording.start(), edges[run - 1])
+    invariant (stretches.size == 0 or not stretches[0].starts_with_change)
+      and fall_short_only_between_changes(stretches)
+    invariant every each in stretches {
+      identical(each.gross_rate, model.true_rate(each.window)) and is_cautious(each, model)
+    }
+
+    invariant every each in stretches { each.is_judged(background, precision, edges.size > 2) }
+    invariant edges.size > 2
+      or stretches.size <= 1
+      or stretches.all(each => each.averaging is :precise)
+
     cuts = cuts_in_run(recording, edges[run - 1], edges[run], window => {
       model.is_precise(window, background, precision)
     })
 
     for at in 1..cuts.size {
+      invariant cover(stretches, recording, cuts[at - 1]) and stretches.size >= run + at - 2
+      invariant run > 1 or stretches.size == at - 1
+      invariant stretches.sum(each => each.window.count)
+        == recording.count_between(recording.start(), cuts[at - 1])
+      invariant (stretches.size == 0 or not stretches[0].starts_with_change)
+        and fall_short_only_between_changes(stretches)
+      invariant every each in stretches {
+        identical(each.gross_rate, model.true_rate(each.window)) and is_cautious(each, model)
+      }
+
+      invariant every each in stretches { each.is_judged(background, precision, edges.size > 2) }
+      invariant if cuts.size > 2 and at > 1 { stretches[stretches.size - 1].averaging is :precise }
+      invariant edges.size > 2
+        or cuts.size == 2
+        or stretches.all(each => each.averaging is :precise)
+
       window = recording.between(cuts[at - 1], cuts[at])
+      proof counts_add_up(recording, cuts[at - 1], cuts[at])
       gross_rate = model.true_rate(window)
       rate = gross_rate.minus(background)
       shortfall: Averaging = if edges.size > 2 { :rate_changed } else { :out_of_reach }
@@ -68,17 +157,33 @@ fn cuts_in_run(
   end: Int,
   is_precise: pure fn(Window) -> Bool,
 ) -> List<Int> {
+  claim result.size >= 2 and result[0] == start and result[result.size - 1] == end
+  claim every at in 1..result.size {
+    recording.start() <= result[at - 1] < result[at] <= recording.end()
+      and (result.size == 2 or is_precise(recording.between(result[at - 1], result[at])))
+  }
+
   run = recording.between(start, end)
   if run.length == 1 or not is_precise(run) { return [start, end] }
 
   enough = seconds_enough(run, is_precise)
   var cuts: List<Int> = [start]
   while precise_end(recording, cuts[cuts.size - 1], enough, end, is_precise) is some(cut) {
+    invariant cuts.size >= 1 and cuts[0] == start and (every cut in cuts { start <= cut < end })
+    invariant every at in 1..cuts.size {
+      cuts[at - 1] < cuts[at] and is_precise(recording.between(cuts[at - 1], cuts[at]))
+    }
+
     cuts.push(cut)
   }
 
   // A leftover that's too short joins its neighbor, which that can spoil in turn.
   while cuts.size > 1 {
+    invariant cuts.size >= 1 and cuts[0] == start and (every cut in cuts { start <= cut < end })
+    invariant every at in 1..cuts.size {
+      cuts[at - 1] < cuts[at] and is_precise(recording.between(cuts[at - 1], cuts[at]))
+    }
+
     last = recording.between(cuts[cuts.size - 1], end)
     if last.seconds >= enough and is_precise(last) { break }
     _ = cuts.pop()
@@ -95,6 +200,10 @@ fn precise_end(
   limit: Int,
   is_precise: pure fn(Window) -> Bool,
 ) -> Int? {
+  claim if result is some(end) {
+    start < end < limit and is_precise(recording.between(start, end))
+  }
+
   var end = recording.cut_after(start, enough, limit)
   while end < limit {
     window = recording.between(start, end)

@@ -17,6 +17,13 @@ pub type Total =
   // Some stretch has a lower bound or two rates. It's counted at its bound, or at the lower rate.
   | at_least(LowerBound)
 
+pub spec fn Total.value(self) -> F64 {
+  match self {
+    :about(range) => range.value
+    :at_least(bound) => bound.value
+  }
+}
+
 // What one run adds to the raw count. The range of `missed` has the errors that go the same way in
 // all runs. The run's own luck can take `below` more off its low end, or add `above` to its high
 // end.
@@ -24,6 +31,9 @@ data Share { missed: Uncertain, below: F64, above: F64, is_bound: Bool }
 
 // The total before the background. `edges` has the recording's start, each change and its end.
 pub fn add_up(recording: Recording, edges: [Int], model: Correction, has_one_rate: Bool) -> Total {
+  claim has_one_rate or result is :at_least(_)
+  claim result.value() >= F64(recording.count())
+
   shares = List.filled_by(edges.size - 1, at => {
     changes = Int(at > 0) + Int(at + 2 < edges.size)
     share_of(recording.between(edges[at], edges[at + 1]), changes, model)
@@ -31,6 +41,7 @@ pub fn add_up(recording: Recording, edges: [Int], model: Correction, has_one_rat
 
   (below, above) = joint_luck(shares)
   count = F64(recording.count())
+  proof none_is_negative(shares)
   value = count + shares.sum(each => each.missed.value)
   low = count + shares.sum(each => each.missed.low) - below
   if not has_one_rate or shares.any(each => each.is_bound) {
@@ -57,6 +68,8 @@ pub fn Total.minus(self, rate: Uncertain, seconds: F64) -> Total {
 
 // `changes` is how many of the run's two ends are changes.
 fn share_of(run: Window, changes: Int, model: Correction) -> Share {
+  claim if run.is_valid() { result.missed.value >= 0.0 }
+
   match model.true_rate(run) {
     :at_least(bound) => {
       value = missed_at(bound.value, run)
@@ -102,4 +115,11 @@ fn joint_luck(shares: [Share]) -> (F64, F64) {
   }
 
   (below.sqrt(), above.sqrt())
+}
+
+proof fn none_is_negative(shares: [Share]) {
+  require every each in shares { each.missed.value >= 0.0 }
+  claim shares.sum(each => each.missed.value) >= 0.0
+
+  if shares.size > 0 { none_is_negative(shares[..shares.size - 1]) }
 }

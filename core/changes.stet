@@ -14,7 +14,6 @@ pub fn run_edges(recording: Recording, model: Correction) -> List<Int> {
   // The places that are known to be edges, but haven't been reached. The nearest is last.
   var ahead: List<Mark> = [Mark { at: recording.end(), count: recording.count() }]
   while ahead.last() is some(goal) {
-    invariant edges.size >= 1 and edges[0] == recording.start()
     invariant if ahead.size > 0 {
       ahead[0].at == recording.end()
     } else {

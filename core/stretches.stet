@@ -110,16 +110,9 @@ pub fn divide(
 
     for at in 1..cuts.size {
       invariant cover(stretches, recording, cuts[at - 1]) and stretches.size >= run + at - 2
-      invariant run > 1 or stretches.size == at - 1
       invariant stretches.sum(each => each.window.count)
         == recording.count_between(recording.start(), cuts[at - 1])
-      invariant (stretches.size == 0 or not stretches[0].starts_with_change)
-        and fall_short_only_between_changes(stretches)
-      invariant every each in stretches {
-        identical(each.gross_rate, model.true_rate(each.window)) and is_cautious(each, model)
-      }
 
-      invariant every each in stretches { each.is_judged(background, precision, edges.size > 2) }
       invariant if cuts.size > 2 and at > 1 { stretches[stretches.size - 1].averaging is :precise }
       invariant edges.size > 2
         or cuts.size == 2

@@ -43,7 +43,9 @@ pub fn add_up(recording: Recording, edges: [Int], model: Correction, has_one_rat
   count = F64(recording.count())
   proof none_is_negative(shares)
   value = count + shares.sum(each => each.missed.value)
-  low = count + shares.sum(each => each.missed.low) - below
+
+  // With few events, the allowance for changes can be more than there is.
+  low = max(0.0, count + shares.sum(each => each.missed.low) - below)
   if not has_one_rate or shares.any(each => each.is_bound) {
     return :at_least(LowerBound { value, low })
   }
@@ -86,7 +88,7 @@ fn share_of(run: Window, changes: Int, model: Correction) -> Share {
 
       // Each run still gains a little from its luck, and a cut hugs the events on its busier side.
       // That adds up over many changes, by less than what one more event at each would have missed.
-      (slope, _) = slope_and_bend(model.blindness, most, model.blind_time.high)
+      (slope, _) = slope_and_bend(model.blindness, least, model.blind_time.low)
       Share {
         missed: Uncertain {
           value: missed_at(rate.value, run),

@@ -96,3 +96,10 @@ test "the total may be negative after the background, but is never under the cou
   found = history(Recording.of_counts([1], 49.0), ideal, 0.05, options)
   expect range_of(found.gross_total).value == 1.0 and range_of(found.total).value == -244.0
 }
+
+test "before the background, the range never reaches below 0" {
+  // A brief rush, just short of saturation, leaves much in doubt.
+  recording = Recording.of_counts(List.filled(50, 0) + [22] + List.filled(50, 0), 0.025)
+  total = range_of(history(recording, fixed, 0.05).gross_total)
+  expect 0.0 <= total.low < total.value
+}

@@ -25,11 +25,9 @@ pub data Stretch {
 // Whether the stretches follow one another from the recording's start to `end`, and each has
 // exactly the count and the seconds of its part.
 pub spec fn cover(stretches: [Stretch], recording: Recording, end: Int) -> Bool {
-  (if stretches.size == 0 {
-    end == recording.start()
-  } else {
-    stretches[0].start == recording.start() and stretches[stretches.size - 1].end == end
-  })
+  last = stretches.last() else return end == recording.start()
+  stretches[0].start == recording.start()
+    and last.end == end
     and (every at in 1..stretches.size { stretches[at].start == stretches[at - 1].end })
     and (every each in stretches {
       recording.has_part(each.start, each.end, each.window) and each.window.is_valid()

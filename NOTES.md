@@ -1,7 +1,8 @@
 # Notes
 
 ## Open questions about the spec
-- **How much may a history's total allow for changes that it can't place or can't see?** Its range has to hold, but the correction isn't linear, so a cut that's an event off, or a wobble under six standard errors, moves the total the same way every time. Taken as: the value corrects each run from one change to the next in one piece, whatever the precision, and only the range allows for those two. So the value isn't quite the sum over the stretches.
+- **How much may a history's total allow for changes that it can't place or can't see?** Its range has to hold, but the correction isn't linear, so a cut that's an event off, a change inside an interval, or a swing under six standard errors moves the total the same way every time. Taken as: the value corrects each run from one change to the next in one piece, whatever the precision, and only the range allows for those. So the value isn't quite the sum over the stretches.
+- **Should a stretch's own range allow for those too?** Taken as no, so that a stretch has the answer that an estimate gives for the same count and seconds. Then rule 5 bends for an interval that a change falls inside, and for a rate that keeps swinging by barely six standard errors. README.md says how far.
 
 ## Rules that must always hold
 1. The raw count is exactly the number of events that I recorded in the stretch that was averaged.
@@ -47,8 +48,9 @@
 - A step is cut where it fits best, and a drift midway between the cuts on each side. A cut leans toward leaving a silence empty, so that a jammed `:prolonged` counter gets its bound above.
 - Three events or fewer are never a burst, on either side of a cut. The event that a burst ends at is no evidence for it.
 - Between changes, stretches average at most half as long again as an estimate's window at that rate. A leftover that's too short joins a neighbor, but never across a change.
+- A stretch has to be precise both at its own rate and at that of its whole run, from one change to the next.
 - A stretch misses the precision only if it runs from one change, or the start, to the next, or the end. It then says `:rate_changed`, or gives an estimate's reason and forecast if it's the whole recording.
 - On a drift, rule 5 asks only that 90 ranges in 100 hold their stretch's mean, at a confidence of 0.95.
 - The total's range holds as often as the confidence says, at any precision. Errors in the blind time and the background are shared by all stretches, and don't shrink with their number.
-- Before the background, the total's value is never below the raw count. After it, it may be negative.
+- Before the background, the total's value is never below the raw count, and its `low` never below 0. After it, both may be negative.
 - A total that's a lower bound counts each stretch at its bound, or at the lower of its rates.

@@ -1,8 +1,8 @@
 # Notes
 
 ## Open questions about the spec
-- **How much may a history's total allow for changes that it can't place or can't see?** Its range has to hold, but the correction isn't linear, so a cut that's an event off, a change inside an interval, or a swing under six standard errors moves the total the same way every time. Taken as: the value corrects each run from one change to the next in one piece, whatever the precision, and only the range allows for those. So the value isn't quite the sum over the stretches.
-- **Should a stretch's own range allow for those too?** Taken as no, so that a stretch has the answer that an estimate gives for the same count and seconds. Then rule 5 bends for an interval that a change falls inside, and for a rate that keeps swinging by barely six standard errors. README.md says how far.
+- **What is the mean rate of a period in which the rate changes?** Correcting its whole count in one piece reads low and can hide a jam, which would break rules 4 and 5, and the limits that were accepted are only a history's. Taken as: it's the events that arrived in it, added up as for a history's total, over its seconds. So it can be higher than the count alone suggests, and a jam in any part of it makes it a lower bound.
+- **What does a period give if it lies between two steps of a coarse clock?** No event can have a time in it, so a rate of 0 would break rule 5. Taken as: its count is 0, and its rate is a lower bound of 0.
 
 ## Rules that must always hold
 1. The raw count is exactly the number of events that I recorded in the stretch that was averaged.
@@ -15,6 +15,7 @@
 8. Every moment and every event of my recording is in exactly one stretch of its history, so their raw counts add up to the whole count.
 9. Each stretch keeps an estimate's rules: its corrected rate is never below the observed one, it gives both rates or a lower bound where they're due, and it's called precise only if it is.
 10. My total never looks exact if any stretch has a lower bound or two rates.
+11. I get exactly the periods that I asked for, and each one's raw count is exactly the number of my events in it.
 
 ## Other rules that a user would notice
 - Near saturation means 90% of the highest possible reading (an option), or any reading whose range reaches that peak. Both go by the longest that the blind time could be.
@@ -51,6 +52,15 @@
 - A stretch has to be precise both at its own rate and at that of its whole run, from one change to the next.
 - A stretch misses the precision only if it runs from one change, or the start, to the next, or the end. It then says `:rate_changed`, or gives an estimate's reason and forecast if it's the whole recording.
 - On a drift, rule 5 asks only that 90 ranges in 100 hold their stretch's mean, at a confidence of 0.95.
+- A stretch has the answer that an estimate gives for the same count and seconds. So rule 5 bends for an interval that a change falls inside, and for a rate that keeps swinging by barely six standard errors, which is an accepted limit.
+- The total's value corrects each run from one change to the next in one piece, so it isn't quite the sum over the stretches. Only its range allows for a cut that's an event off, a change inside an interval, or a slight swing. That's accepted too.
 - The total's range holds as often as the confidence says, at any precision. Errors in the blind time and the background are shared by all stretches, and don't shrink with their number.
 - Before the background, the total's value is never below the raw count, and its `low` never below 0. After it, both may be negative.
 - A total that's a lower bound counts each stretch at its bound, or at the lower of its rates.
+
+### Of periods
+- There have to be two boundaries or more, each later than the one before, and none outside the recording. That's checked first, and then whatever an estimate refuses is refused with the same problem.
+- Rules 2 to 5 and 7 cover each period. The blind time, the background and the changes come from the whole recording, even where it's in no period.
+- A period with no change in it has the value that an estimate gives for the same count and seconds. Its range may reach higher, to allow for what a total's does.
+- If a period has a change in it and any part has two rates, the higher has only a lower bound, since each part could be at either of its own.
+- A boundary between two steps of a coarse clock widens the range, as the recording's own start or end does.

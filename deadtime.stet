@@ -193,7 +193,8 @@ pub fn estimate(
     result.window.length < recording.length()
   }
 
-  setup = set_up(recording, counter, precision, options)
+  check_precision(precision)
+  setup = set_up(recording, counter, options)
   (window, outcome) = choose_window(recording, setup.model, each => {
     setup.model.is_precise(each, setup.background, precision)
   })
@@ -210,7 +211,11 @@ pub fn estimate(
     background: setup.background,
     blind_time: setup.blind_time,
     window,
-    averaging: if outcome is :out_of_reach { setup.forecast(recording, options) } else { outcome },
+    averaging: if outcome is :out_of_reach {
+      setup.forecast(recording, precision, options)
+    } else {
+      outcome
+    },
   }
 }
 
@@ -258,11 +263,12 @@ pub fn history(
 
   claim if succeeds { result.gross_total.value() >= F64(recording.count()) }
 
-  setup = set_up(recording, counter, precision, options)
+  check_precision(precision)
+  setup = set_up(recording, counter, options)
   edges = run_edges(recording, setup.model)
   var stretches = divide(recording, edges, setup.model, setup.background, precision)
   if stretches[0].averaging is :out_of_reach {
-    stretches[0].averaging = setup.forecast(recording, options)
+    stretches[0].averaging = setup.forecast(recording, precision, options)
   }
 
   has_one_rate = stretches.all(stretch => stretch.gross_rate is :single(_))
@@ -278,18 +284,14 @@ pub fn history(
 
 // What holds for the whole of a recording. `sharpens` is whether more gaps would narrow its blind
 // time.
-data Setup {
-  blind_time: BlindTime,
-  sharpens: Bool,
-  model: Correction,
-  background: Uncertain,
-  precision: F64,
+data Setup { blind_time: BlindTime, sharpens: Bool, model: Correction, background: Uncertain }
+
+fn check_precision(precision: F64) fails Problem {
+  if not (0.0 < precision < 1.0) { fail :bad_precision }
 }
 
-// Makes every refusal.
-fn set_up(recording: Recording, counter: Counter, precision: F64, options: Options) -> Setup
-    fails Problem {
-  if not (0.0 < precision < 1.0) { fail :bad_precision }
+// Makes every refusal of the recording, the counter or the options.
+fn set_up(recording: Recording, counter: Counter, options: Options) -> Setup fails Problem {
   if not (0.001 <= options.saturation <= 0.999) { fail :bad_saturation }
   if not (options.max_rate > 0.0) { fail :bad_max_rate }
   confidence = Confidence(options.confidence)
@@ -303,7 +305,7 @@ fn set_up(recording: Recording, counter: Counter, precision: F64, options: Optio
   }
 
   background = background_rate(options.background, model)
-  Setup { blind_time, sharpens, model, background, precision }
+  Setup { blind_time, sharpens, model, background }
 }
 
 spec fn can_jam(counter: Counter, blind_time: BlindTime) -> Bool {
@@ -327,7 +329,7 @@ spec fn model_asked_for(
 
 // The seconds that a recording would need, allowing for a blind time that sharpens meanwhile, and
 // with it the correction of a counted background.
-fn Setup.forecast(self, recording: Recording, options: Options) -> Averaging {
+fn Setup.forecast(self, recording: Recording, precision: F64, options: Options) -> Averaging {
   claim result is :needs_seconds(_) | :out_of_reach
 
   whole = recording.latest(recording.length())
@@ -342,7 +344,7 @@ fn Setup.forecast(self, recording: Recording, options: Options) -> Averaging {
 
     // A recording that would be refused isn't precise.
     background = background_rate(options.background, model) catch _ { return false }
-    model.is_precise(longer, background, @precision)
+    model.is_precise(longer, background, precision)
   })
 
   if needed is some(seconds) { :needs_seconds(seconds) } else { :out_of_reach }

@@ -1,7 +1,7 @@
 // Estimates the true rate of random events from a counter that goes blind after each one.
 //
 // Make a Recording from event times or interval counts, and pass it to `estimate` for the rate at
-// its end, or to `history` for the rate over time.
+// its end, to `history` for the rate over time, or to `periods` for one in each hour or shift.
 
 pub module
 
@@ -13,6 +13,7 @@ import ./core/blindness
 import ./core/changes { run_edges }
 import ./core/correction { Correction }
 import ./core/echoes { plainly_echoes }
+import ./core/period { check_boundaries, periods_between }
 import ./core/problem
 import ./core/recording as recordings
 import ./core/stretches as stretching {
@@ -30,6 +31,7 @@ pub type Blindness = blindness.Blindness
 pub type Interval = recordings.Interval
 pub type KnownBlindTime = blind_times.KnownBlindTime
 pub type LowerBound = answer.LowerBound
+pub type Period = period.Period
 pub type Problem = problem.Problem
 pub type Recording = recordings.Recording
 pub type Stated = uncertainty.Stated
@@ -76,6 +78,13 @@ pub data History {
   total: Total,
   // The true rate added up over the whole recording, background included.
   gross_total: Total,
+  background: Uncertain,
+  blind_time: BlindTime,
+}
+
+pub data Report {
+  // One from each boundary to the next, oldest first.
+  periods: List<Period>,
   background: Uncertain,
   blind_time: BlindTime,
 }
@@ -277,6 +286,24 @@ pub fn history(
     stretches,
     total: gross_total.minus(setup.background, recording.latest(recording.length()).seconds),
     gross_total,
+    background: setup.background,
+    blind_time: setup.blind_time,
+  }
+}
+
+// Gives the mean rate from each boundary to the next. Boundaries are in ticks of the caller's
+// clock, or in intervals counted from 0, and an event on one belongs to the period that starts
+// there.
+pub fn periods(
+  recording: Recording,
+  counter: Counter,
+  boundaries: [Int],
+  options: Options = Options {},
+) -> Report fails Problem {
+  check_boundaries(boundaries, recording)
+  setup = set_up(recording, counter, options)
+  Report {
+    periods: periods_between(boundaries, recording, setup.model, setup.background),
     background: setup.background,
     blind_time: setup.blind_time,
   }

@@ -19,6 +19,7 @@ pub type Problem =
   | blind_time_contradicted
   // Too many gaps look like echoes, which are those under this many seconds.
   | echoing(F64)
+  | bad_boundaries
 
 pub Problem is Shown {
   fn text(self) -> Text {
@@ -41,6 +42,8 @@ pub Problem is Shown {
       :echoing(seconds) => "too many gaps are under {seconds} s, far below the rest. "
         + "If events echo, drop each one that's closer than that to the last one kept. "
         + "If the clock's step isn't a whole number of ticks, give the times in its own steps"
+      :bad_boundaries => "periods need at least two boundaries, each later than the one before, "
+        + "and none before the recording's start or after its end"
     }
   }
 }

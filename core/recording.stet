@@ -314,6 +314,26 @@ internal fn Recording.between(self, start: Int, end: Int) -> Window {
   }
 }
 
+// The seconds from the recording's start to each of these ticks or intervals, which are in order.
+internal fn Recording.seconds_until(self, places: [Int]) -> List<F64> {
+  match @events {
+    :timed(times) => places.map(place => F64(place - times.start) / times.ticks_per_second)
+    :counted(counts) => {
+      var until = List<F64>(), here = 0, seconds = 0.0
+      for place in places {
+        while here < place {
+          seconds += counts.intervals[here].seconds
+          here += 1
+        }
+
+        until.push(seconds)
+      }
+
+      until
+    }
+  }
+}
+
 fn Times.count_before(self, end: Int) -> Int { @ticks.partition_point(tick => tick < end) }
 
 // The least and the most time that the events in the `length` ticks before `end` stand for, as

@@ -1,0 +1,117 @@
+// Periods of the caller's own, on recordings with no luck in them.
+
+import deadtime {
+  Answer, Counter, Interval, Options, Problem, Recording, Stated, estimate, periods,
+}
+import ./stretches { fixed, runs_of }
+
+const prolonged = Counter { ..fixed, blindness: :prolonged }
+const unknown = Counter { blindness: :fixed }
+
+fn quiet_then_busy() -> Recording { runs_of([(10, 200), (4, 500)]) }
+
+// Whether it's one rate, whose value and ends round to these.
+fn is_about(answer: Answer, value: F64, low: F64, high: F64) -> Bool {
+  answer is :single(rate)
+    and (rate.value.round(), rate.low.round(), rate.high.round()) == (value, low, high)
+}
+
+test "there's a period from each boundary to the next" {
+  found = periods(quiet_then_busy(), fixed, [0, 4, 10, 14]).periods
+  expect found.map(each => (each.start, each.end)) == [(0, 4), (4, 10), (10, 14)]
+  expect found.map(each => each.start_seconds) == [0.0, 4.0, 10.0]
+  expect found.map(each => each.window.count) == [800, 1200, 2000]
+  expect is_about(found[0].rate, 250.0, 233.0, 268.0)
+  expect is_about(found[1].rate, 250.0, 236.0, 265.0)
+  expect is_about(found[2].rate, 1000.0, 956.0, 1045.0)
+}
+
+test "what's outside the boundaries is in no period" {
+  [only] = periods(quiet_then_busy(), fixed, [2, 5]).periods else panic("expected one period")
+  expect (only.start_seconds, only.window.seconds, only.window.count) == (2.0, 3.0, 600)
+  expect is_about(only.rate, 250.0, 230.0, 271.0)
+}
+
+test "intervals of different lengths, over a background" {
+  lengths = [(200, 1.0), (400, 2.0), (100, 0.5), (600, 3.0)]
+  recording = Recording.of_intervals(lengths.map(((count, seconds)) => Interval { count, seconds }))
+  options = Options { background: :rate(Stated { value: 50.0, standard_error: 0.0 }) }
+  found = periods(recording, fixed, [1, 3, 4], options)
+  expect found.background.value == 50.0
+  expect found.periods.map(each => (each.start_seconds, each.window.seconds, each.window.count))
+    == [(1.0, 2.5, 500), (3.5, 3.0, 600)]
+  for period in found.periods {
+    expect period.gross_rate is :single(rate) and rate.value == 250.0
+    expect period.rate is :single(rate) and rate.value == 200.0
+  }
+}
+
+test "an event on a boundary belongs to the period that starts there" {
+  recording = Recording.of_times([1000, 20_999, 21_000, 21_507, 60_999], 1000, 61_000, 1000.0)
+  found = periods(recording, fixed, [1000, 21_000, 41_000, 51_000, 61_000]).periods
+  expect found.map(each => each.start_seconds) == [0.0, 20.0, 40.0, 50.0]
+  expect found.map(each => each.window.count) == [2, 2, 0, 1]
+  expect found[2].rate is :single(rate)
+    and (rate.value, rate.low) == (0.0, 0.0)
+    and rate.high.is_near(0.37, 0.005)
+  expect periods(recording, fixed, [20_999, 21_000]).periods is [only] and only.window.count == 1
+}
+
+test "rounding doesn't build up in the seconds to a period's start" {
+  recording = Recording.of_times([], 0, 2000, 1000.0)
+  found = periods(recording, fixed, List.filled_by(21, at => 100 * at)).periods
+  expect found[10].start_seconds == 1.0
+}
+
+test "a prolonged counter gives two rates, unless a ceiling rules out the higher" {
+  recording = runs_of([(10, 200)])
+  both = periods(recording, prolonged, [0, 5, 10]).periods
+  capped = periods(recording, prolonged, [0, 5, 10], Options { max_rate: 900.0 }).periods
+  expect both.size == 2 and capped.size == 2
+  at = each(0, 1)
+  expect both[at].rate is :either(lower, higher)
+    and lower.value.is_near(259.2, 0.05)
+    and higher.value.is_near(2542.6, 0.05)
+  expect capped[at].rate is :single(rate) and rate.value.is_near(259.2, 0.05)
+}
+
+test "the blind time and the background are an estimate's" {
+  counter = Counter { ..fixed, blind_time: :nominal(Stated { value: 0.001, standard_error: 1e-5 }) }
+  background = Interval { count: 300, seconds: 10.0 }
+  options = Options { background: :counted(background), confidence: 0.9 }
+  wanted = estimate(runs_of([(3, 200)]), counter, 0.01, options)
+  found = periods(quiet_then_busy(), counter, [2, 5], options)
+  expect (found.blind_time, found.background) == (wanted.blind_time, wanted.background)
+  expect found.periods is [only]
+    and (only.window, only.rate, only.gross_rate) == (wanted.window, wanted.rate, wanted.gross_rate)
+}
+
+test "boundaries that are too few, out of order or outside the recording are refused first" {
+  boundaries: List<Int> = each([], [3], [0, 5, 5], [5, 2], [-1, 5], [0, 15], [0, 20, 14])
+  options = each(Options {}, Options { confidence: 2.0, saturation: 1.0 })
+  expect periods(quiet_then_busy(), each(fixed, unknown), boundaries, options) fails :bad_boundaries
+}
+
+test "the refusal says what's needed" {
+  expect "{Problem.bad_boundaries}"
+    == "periods need at least two boundaries, each later than the one before, "
+      + "and none before the recording's start or after its end"
+}
+
+test "event times are bounded by their own start and end" {
+  recording = Recording.of_times([], 1000, 61_000, 1000.0)
+  boundaries: List<Int> = each([999, 2000], [2000, 61_001], [Int.min_value(), Int.max_value()])
+  expect periods(recording, fixed, boundaries) fails :bad_boundaries
+}
+
+test "then it refuses what an estimate does, with the same problem" {
+  jammed = Options { background: :counted(Interval { count: 990, seconds: 1.0 }) }
+  (counter, options, wanted): (Counter, Options, Problem) = each(
+    (unknown, Options {}, :blind_time_unknown),
+    (fixed, Options { confidence: 2.0 }, :bad_confidence),
+    (fixed, Options { saturation: 1.0 }, :bad_saturation),
+    (fixed, Options { max_rate: 0.0 }, :bad_max_rate),
+    (fixed, jammed, :background_near_saturation),
+  )
+  expect periods(quiet_then_busy(), counter, [2, 5], options) fails problem and problem == wanted
+}

@@ -2,6 +2,7 @@
 
 import ./answer { Answer }
 import ./correction { Correction }
+import ./mean { mean_rate }
 import ./problem { Problem }
 import ./recording { Recording, Window }
 import ./uncertainty { Uncertain }
@@ -38,7 +39,7 @@ pub fn periods_between(
   List.filled_by(boundaries.size - 1, at => {
     (start, end) = (boundaries[at], boundaries[at + 1])
     window = recording.between(start, end)
-    gross_rate = model.true_rate(window)
+    gross_rate = mean_rate(recording, start, end, model)
     Period {
       start,
       end,

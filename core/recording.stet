@@ -354,6 +354,12 @@ fn Times.watched_before(self, end: Int, length: Int) -> (F64, F64) {
   (least / F64(length), (least + F64(step - in_last_step)) / F64(length))
 }
 
+// Whether an interval or a step of the clock begins in `start..end`.
+internal fn Recording.has_step_in(self, start: Int, end: Int) -> Bool {
+  :timed(times) = @events else return true
+  times.sure_step() == 1 or times.ticks_to_step(start) < end - start
+}
+
 // The first place to cut that's at least these seconds after `start`, or else `limit`.
 internal fn Recording.cut_after(self, start: Int, seconds: F64, limit: Int) -> Int {
   require @start() <= start < limit <= @end()

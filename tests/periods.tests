@@ -3,9 +3,16 @@
 import deadtime {
   Answer, Counter, Interval, Options, Problem, Recording, Stated, estimate, periods,
 }
+import ./coverage { allows }
 import ./stretches { fixed, runs_of }
 
 const prolonged = Counter { ..fixed, blindness: :prolonged }
+
+const ideal = Counter {
+  ..fixed,
+  blind_time: :calibrated(Stated { value: 0.0, standard_error: 0.0 }),
+}
+
 const unknown = Counter { blindness: :fixed }
 
 fn quiet_then_busy() -> Recording { runs_of([(10, 200), (4, 500)]) }
@@ -114,4 +121,26 @@ test "then it refuses what an estimate does, with the same problem" {
     (fixed, jammed, :background_near_saturation),
   )
   expect periods(quiet_then_busy(), counter, [2, 5], options) fails problem and problem == wanted
+}
+
+// Whole seconds that are written in milliseconds, with this many events in each.
+fn on_coarse_clock(counts: [Size]) -> Recording {
+  times = List.filled_by(counts.size, at => List.filled(counts[at], 1000 * at)).join([])
+  Recording.of_times(times, 0, 1000 * counts.size, 1000.0)
+}
+
+test "a period between two steps of a coarse clock says nothing of the rate" {
+  recording = on_coarse_clock(List.filled(10, 200))
+  [only] = periods(recording, each(fixed, ideal), [3001, 4000]).periods else panic("expected one")
+  expect only.window.count == 0
+  expect only.rate is :at_least(bound) and (bound.value, bound.low) == (0.0, 0.0)
+}
+
+test "a steady rate is in range, wherever boundaries fall among the steps of a coarse clock" {
+  recording = on_coarse_clock(List.filled(10, 200))
+  (counter, truth) = each((fixed, 250.0), (ideal, 200.0))
+  start = each(0, 1, 500, 999)
+  for length in [1, 2, 499, 500, 501, 1000, 1001, 2500, 9000] {
+    expect allows(periods(recording, counter, [start, start + length]).periods[0].rate, truth)
+  }
 }

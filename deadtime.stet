@@ -302,8 +302,9 @@ pub fn periods(
 ) -> Report fails Problem {
   check_boundaries(boundaries, recording)
   setup = set_up(recording, counter, options)
+  edges = run_edges(recording, setup.model)
   Report {
-    periods: periods_between(boundaries, recording, setup.model, setup.background),
+    periods: periods_between(boundaries, recording, edges, setup.model, setup.background),
     background: setup.background,
     blind_time: setup.blind_time,
   }

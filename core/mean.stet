@@ -1,11 +1,87 @@
 // The mean rate over any part of a recording.
+//
+// The correction curves upward, so a count that spans a change would read low if it were corrected
+// in one piece, and a jam would be lost in it. So each side of a change is corrected by itself.
 
 import ./answer { Answer, LowerBound }
 import ./correction { Correction }
-import ./recording { Recording }
+import ./recording { Recording, Window }
+import ./total { Share, share_of, sum_of }
+import ./uncertainty { Uncertain }
 
-pub fn mean_rate(recording: Recording, start: Int, end: Int, model: Correction) -> Answer {
+// What one steady run has of the time that's averaged.
+data Part { seconds: F64, rate: Answer, share: Share }
+
+// `edges` has the recording's start, each change and its end.
+pub fn mean_rate(
+  recording: Recording,
+  edges: [Int],
+  start: Int,
+  end: Int,
+  model: Correction,
+) -> Answer {
+  window = recording.between(start, end)
+  as_one = rate_as_one(recording, start, end, model)
+  first = edges.partition_point(edge => edge <= start) - 1
+  runs = edges.partition_point(edge => edge < end) - first
+  if runs == 1 { return as_one }
+
+  parts = List.filled_by(runs, at => {
+    Part(recording, edges[first + at], edges[first + at + 1], start, end, model)
+  })
+
+  mean_of(parts, window, as_one)
+}
+
+fn rate_as_one(recording: Recording, start: Int, end: Int, model: Correction) -> Answer {
   // No event could have had a time here, so finding none says nothing.
   if not recording.has_step_in(start, end) { return :at_least(LowerBound { value: 0.0, low: 0.0 }) }
   model.true_rate(recording.between(start, end))
+}
+
+// The part of the run that's in `start..end`.
+fn Part.new(
+  recording: Recording,
+  run_start: Int,
+  run_end: Int,
+  start: Int,
+  end: Int,
+  model: Correction,
+) -> Part {
+  (from, to) = (max(run_start, start), min(run_end, end))
+  window = recording.between(from, to)
+  rate = rate_as_one(recording, from, to, model)
+  changes = Int(from > start) + Int(to < end)
+  Part { seconds: window.seconds, rate, share: share_of(window, rate, changes, model) }
+}
+
+// It's never surer of its form than `as_one`, which is the window corrected in one piece.
+fn mean_of(parts: [Part], window: Window, as_one: Answer) -> Answer {
+  seconds = window.seconds
+  match sum_of(parts.map(part => part.share), window.count, as_one is :at_least(_)) {
+    :at_least(total) =>
+      :at_least(LowerBound { value: total.value / seconds, low: total.low / seconds })
+    :about(total) => {
+      lower = Uncertain {
+        value: total.value / seconds,
+        low: total.low / seconds,
+        high: total.high / seconds,
+      }
+
+      // Any one part may have been at its higher rate while the rest weren't.
+      var leaps = parts.filter_map(part => events_if_higher(part.rate, part.seconds))
+      if events_if_higher(as_one, seconds) is some(leap) { leaps.push(leap) }
+      least = leaps.min() else return :single(lower)
+      :either_or_above(lower, max(lower.high, (total.low + least) / seconds))
+    }
+  }
+}
+
+// How many more events arrived, at the least, if the higher of two rates is the true one.
+fn events_if_higher(rate: Answer, seconds: F64) -> F64? {
+  match rate {
+    :either(lower, higher) => (higher.low - lower.value) * seconds
+    :either_or_above(lower, bound) => (bound - lower.value) * seconds
+    :single(_) | :at_least(_) => none
+  }
 }

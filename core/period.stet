@@ -28,10 +28,12 @@ pub fn check_boundaries(boundaries: [Int], recording: Recording) fails Problem {
   }
 }
 
-// One period from each boundary to the next.
+// One period from each boundary to the next. `edges` has the recording's start, each change and its
+// end.
 pub fn periods_between(
   boundaries: [Int],
   recording: Recording,
+  edges: [Int],
   model: Correction,
   background: Uncertain,
 ) -> List<Period> {
@@ -39,7 +41,7 @@ pub fn periods_between(
   List.filled_by(boundaries.size - 1, at => {
     (start, end) = (boundaries[at], boundaries[at + 1])
     window = recording.between(start, end)
-    gross_rate = mean_rate(recording, start, end, model)
+    gross_rate = mean_rate(recording, edges, start, end, model)
     Period {
       start,
       end,

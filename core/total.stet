@@ -4,7 +4,7 @@
 // one. Summing many short stretches would pile that up. So this corrects each steady run in one
 // piece, and the precision has no part in it.
 
-import ./answer { LowerBound }
+import ./answer { Answer, LowerBound }
 import ./blindness { lower_rate, slope_and_bend }
 import ./correction { Correction }
 import ./recording { Recording, Window }
@@ -27,7 +27,7 @@ pub spec fn Total.value(self) -> F64 {
 // What one run adds to the raw count. The range of `missed` has the errors that go the same way in
 // all runs. The run's own luck can take `below` more off its low end, or add `above` to its high
 // end.
-data Share { missed: Uncertain, below: F64, above: F64, is_bound: Bool }
+internal data Share { missed: Uncertain, below: F64, above: F64, is_bound: Bool }
 
 // The total before the background. `edges` has the recording's start, each change and its end.
 pub fn add_up(recording: Recording, edges: [Int], model: Correction, has_one_rate: Bool) -> Total {
@@ -36,22 +36,27 @@ pub fn add_up(recording: Recording, edges: [Int], model: Correction, has_one_rat
 
   shares = List.filled_by(edges.size - 1, at => {
     changes = Int(at > 0) + Int(at + 2 < edges.size)
-    share_of(recording.between(edges[at], edges[at + 1]), changes, model)
+    run = recording.between(edges[at], edges[at + 1])
+    share_of(run, model.true_rate(run), changes, model)
   })
 
+  total = sum_of(shares, recording.count(), not has_one_rate)
+  :about(range) = total else return total
+  :about(Uncertain { ..range, high: range.high + unseen_events(recording, edges, model) })
+}
+
+// The total of runs that have this raw count between them.
+internal fn sum_of(shares: [Share], raw_count: Int, is_bound: Bool) -> Total {
   (below, above) = joint_luck(shares)
-  count = F64(recording.count())
+  count = F64(raw_count)
   proof none_is_negative(shares)
   value = count + shares.sum(each => each.missed.value)
 
   // With few events, the allowance for changes can be more than there is.
   low = max(0.0, count + shares.sum(each => each.missed.low) - below)
-  if not has_one_rate or shares.any(each => each.is_bound) {
-    return :at_least(LowerBound { value, low })
-  }
+  if is_bound or shares.any(each => each.is_bound) { return :at_least(LowerBound { value, low }) }
 
-  high = count + shares.sum(each => each.missed.high) + above
-  :about(Uncertain { value, low, high: high + unseen_events(recording, edges, model) })
+  :about(Uncertain { value, low, high: count + shares.sum(each => each.missed.high) + above })
 }
 
 // Takes off a rate that lasted for these seconds. Its error is the same in all of them.
@@ -69,10 +74,12 @@ pub fn Total.minus(self, rate: Uncertain, seconds: F64) -> Total {
 }
 
 // `changes` is how many of the run's two ends are changes.
-fn share_of(run: Window, changes: Int, model: Correction) -> Share {
-  claim if run.is_valid() { result.missed.value >= 0.0 }
+internal fn share_of(run: Window, answer: Answer, changes: Int, model: Correction) -> Share {
+  claim if run.is_valid() and answer.is_at_or_above(run.observed_rate()) {
+    result.missed.value >= 0.0
+  }
 
-  match model.true_rate(run) {
+  match answer {
     :at_least(bound) => {
       value = missed_at(bound.value, run)
       missed = Uncertain { value, low: missed_at(bound.low, run), high: value }

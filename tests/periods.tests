@@ -1,10 +1,11 @@
 // Periods of the caller's own, on recordings with no luck in them.
 
 import deadtime {
-  Answer, Counter, Interval, Options, Problem, Recording, Stated, estimate, periods,
+  Answer, Counter, Interval, Options, Problem, Recording, Stated, estimate, history, periods,
 }
 import ./coverage { allows }
 import ./stretches { fixed, runs_of }
+import ./totals { range_of }
 
 const prolonged = Counter { ..fixed, blindness: :prolonged }
 
@@ -142,5 +143,53 @@ test "a steady rate is in range, wherever boundaries fall among the steps of a c
   start = each(0, 1, 500, 999)
   for length in [1, 2, 499, 500, 501, 1000, 1001, 2500, 9000] {
     expect allows(periods(recording, counter, [start, start + length]).periods[0].rate, truth)
+  }
+}
+
+test "each side of a change inside a period is corrected at its own rate" {
+  // In one piece it would read 400. The total of 6,500 has a standard error of 105.5.
+  expect periods(quiet_then_busy(), fixed, [0, 14]).periods[0].rate is :single(rate)
+    and rate.value == 6500.0 / 14.0
+    and rate.low.is_near(449.5, 1.0)
+    and rate.high.is_near(479.1, 1.0)
+  expect periods(quiet_then_busy(), fixed, [6, 12]).periods[0].rate is :single(rate)
+    and rate.value == 500.0
+}
+
+test "a period of the whole recording has a history's total, over its seconds" {
+  recording = runs_of([(10, 200), (4, 500), (7, 0), (11, 800)])
+  total = range_of(history(recording, fixed, 0.05).total)
+  expect periods(recording, fixed, [0, 32]).periods[0].rate is :single(rate)
+    and (rate.value * 32.0, rate.low * 32.0, rate.high * 32.0)
+      == (total.value, total.low, total.high)
+}
+
+test "a jam makes a lower bound of each period that it reaches, and of no other" {
+  found = periods(runs_of([(19, 200), (5, 950), (16, 200)]), fixed, [0, 10, 20, 30, 40]).periods
+  expect found.map(each => each.rate is :at_least(_)) == [false, true, true, false]
+
+  // The jam is counted at 9,000 a second, where saturation begins.
+  expect found[1].rate is :at_least(bound)
+    and bound.value.is_near(1125.0, 1e-6)
+    and 1110.0 < bound.low < 1120.0
+}
+
+test "across a change, either side alone may be at its higher rate" {
+  // The lower rates are 111.8 and 489.4, and the higher ones 3,577 and 1,781.
+  recording = runs_of([(100, 100), (100, 300)])
+  options = Options { max_rate: each(2000.0, F64.infinity()) }
+  expect periods(recording, prolonged, [0, 200], options).periods[0].rate
+      is :either_or_above(lower, bound)
+    and lower.value.is_near(300.6, 0.05)
+    and 920.0 < bound < (111.8 + 1781.0) / 2.0
+  expect periods(recording, prolonged, [0, 200], Options { max_rate: 900.0 }).periods[0].rate
+      is :single(rate)
+    and rate.value.is_near(300.6, 0.05)
+}
+
+test "a prolonged counter's silence inside a period may be a jam" {
+  rate = periods(runs_of([(50, 200), (1, 0), (49, 200)]), prolonged, [0, 100]).periods[0].rate
+  for in_silence in [0.0, 9000.0, 1e5, 1e9] {
+    expect allows(rate, 0.99 * 259.2 + 0.01 * in_silence)
   }
 }

@@ -1,10 +1,10 @@
 // Periods of simulated sources.
 
-import deadtime { Options, Period, Recording, estimate, periods }
+import deadtime { Period, Recording, estimate, periods }
 import ./coverage { allows }
-import ./detector { Phase }
+import ./detector { Detector, Phase }
 import ./flaws { Echo }
-import ./sources { Source }
+import ./sources { Source, are_often_true }
 
 const second = 1_000_000_000
 const steady = Source { phases: [Phase { rate: 1000.0, seconds: 60.0 }], learns: true }
@@ -43,4 +43,20 @@ test "echoes are refused with an estimate's figure, even if they're in no period
   boundaries: List<Int> = each(every_second_until(60), [0, 1])
   expect periods(recording, steady.counter(), boundaries) fails :echoing(seconds)
     and seconds == figure
+}
+
+test "a turnstile's shifts hold their means, though a rush falls inside two of them" {
+  set_time_limit(120s)
+  hours = [(0.0, 6.0), (0.05, 3.0), (1.0, 1.0), (0.05, 7.0), (1.0, 1.0), (0.05, 4.0), (0.0, 2.0)]
+  day = Source {
+    phases: hours.map(((rate, length)) => Phase { rate, seconds: 3600.0 * length }),
+    detector: Detector { blind_seconds: 0.8, prolongs: false },
+    interval: 60.0,
+  }
+
+  days = List.filled_by(200, seed => periods(day.record(seed), day.counter(), [0, 480, 960, 1440]))
+  for shift in 0..3 {
+    expect days.all(each => each.periods[shift].rate is :single(rate) and rate.is_within(0.2))
+    expect are_often_true(days.map(each => holds_mean(each.periods[shift], day)))
+  }
 }

@@ -6,7 +6,8 @@
 import ./answer { Answer, LowerBound }
 import ./correction { Correction }
 import ./recording { Recording, Window }
-import ./total { Share, share_of, sum_of }
+import ./steadiness { too_few_for_a_burst }
+import ./total { Share, share_at, share_of, sum_of }
 import ./uncertainty { Uncertain }
 
 // What one steady run has of the time that's averaged.
@@ -50,9 +51,31 @@ fn Part.new(
 ) -> Part {
   (from, to) = (max(run_start, start), min(run_end, end))
   window = recording.between(from, to)
-  rate = rate_as_one(recording, from, to, model)
+  seconds = window.seconds
+  own = rate_as_one(recording, from, to, model)
+
+  // A boundary near a change leaves a part that's too short to rule out saturation by itself.
+  if own is :at_least(_) {
+    rate = model.true_rate(recording.between(run_start, run_end))
+    match rate {
+      :single(lower) | :either(lower, _) | :either_or_above(lower, _) => return Part {
+        seconds,
+        rate,
+        share: share_at(lower, window),
+      }
+
+      // A jam's cut can be a few events off, so these may not be of the jam at all.
+      :at_least(bound) => if (from, to) != (run_start, run_end)
+          and window.count <= too_few_for_a_burst
+          and recording.has_step_in(from, to) {
+        unsure = Uncertain { value: 0.0, low: 0.0, high: bound.value }
+        return Part { seconds, rate: own, share: share_at(unsure, window) }
+      }
+    }
+  }
+
   changes = Int(from > start) + Int(to < end)
-  Part { seconds: window.seconds, rate, share: share_of(window, rate, changes, model) }
+  Part { seconds, rate: own, share: share_of(window, own, changes, model) }
 }
 
 // It's never surer of its form than `as_one`, which is the window corrected in one piece.

@@ -10,7 +10,7 @@ const convincing_evidence = 36.0
 
 // A recording is often stopped just after an event, which may have bounced. So this many events
 // aren't a rise in the rate, however close to the end they come.
-const too_few_for_a_burst = 3
+internal const too_few_for_a_burst = 3
 
 // However regular the events are, a window's edges, jitter or a bounce can add or take one.
 const edge_variance = 1.0

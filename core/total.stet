@@ -110,6 +110,15 @@ internal fn share_of(run: Window, answer: Answer, changes: Int, model: Correctio
   }
 }
 
+// The share of a part whose rate is known from elsewhere. Its count may be more than that rate
+// gives, and those events did arrive.
+internal fn share_at(rate: Uncertain, part: Window) -> Share {
+  value = max(0.0, missed_at(rate.value, part))
+  high = max(value, missed_at(rate.high, part))
+  missed = Uncertain { value, low: missed_at(rate.low, part), high }
+  Share { missed, below: 0.0, above: 0.0, is_bound: false }
+}
+
 fn missed_at(rate: F64, run: Window) -> F64 { (rate - run.observed_rate()) * run.seconds }
 
 // The runs' luck adds in quadrature. A small count's range is short on its low side, but a sum of

@@ -193,3 +193,45 @@ test "a prolonged counter's silence inside a period may be a jam" {
     expect allows(rate, 0.99 * 259.2 + 0.01 * in_silence)
   }
 }
+
+// Event times in microseconds. Each pair is a number of events, and the gap after each of them.
+fn spaced(runs: [(Size, Int)]) -> Recording {
+  var times = List<Int>(), now = 0
+  for (events, gap) in runs {
+    // The odd microsecond keeps the clock from looking coarse.
+    times.extend(List.filled_by(events, at => now + at * gap + at % 2))
+    now += events * gap
+  }
+
+  Recording.of_times(times, 0, now, 1e6)
+}
+
+test "a boundary just past a change doesn't make a lower bound" {
+  recording = spaced([(2000, 5000), (5000, 2000)])
+  end = 10_000_000 + each(-3000, -1, 1, 500, 2500, 4500, 9000)
+  found = periods(recording, fixed, [0, end, 20_000_000]).periods
+  expect found[0].rate is :single(rate) and rate.value.is_near(250.0, 1.0) and rate.is_within(0.06)
+  expect found[1].rate is :single(rate) and rate.value.is_near(1000.0, 1.0) and rate.is_within(0.04)
+}
+
+test "it takes four events of a jam to make a lower bound of the period beside it" {
+  events = each(1, 3, 4, 50)
+  end = 10_000_000 + 1010 * events
+  found = periods(spaced([(2000, 5000), (1000, 1010)]), fixed, [0, end]).periods[0]
+  expect found.window.count == 2000 + events and (found.rate is :at_least(_)) == (events >= 4)
+}
+
+test "a change inside a period holds its mean, wherever boundaries fall on a coarse clock" {
+  recording = on_coarse_clock(List.filled(10, 200) + List.filled(10, 500))
+  (counter, before, after) = each((fixed, 250.0, 1000.0), (ideal, 200.0, 500.0))
+  start = each(0, 500, 9000, 9001, 9999)
+  for end in [10_001, 10_500, 11_000, 11_001, 19_500] {
+    truth = (before * F64(10_000 - start) + after * F64(end - 10_000)) / F64(end - start)
+    expect allows(periods(recording, counter, [start, end]).periods[0].rate, truth)
+  }
+}
+
+test "part of a jammed step of a coarse clock makes a lower bound, though it has no event" {
+  recording = on_coarse_clock(List.filled(10, 990) + List.filled(10, 200))
+  expect periods(recording, fixed, [9500, 20_000]).periods[0].rate is :at_least(_)
+}

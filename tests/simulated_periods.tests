@@ -1,6 +1,6 @@
 // Periods of simulated sources.
 
-import deadtime { Period, Recording, estimate, periods }
+import deadtime { Options, Period, Recording, estimate, periods }
 import ./coverage { allows }
 import ./detector { Detector, Phase }
 import ./flaws { Echo }
@@ -59,4 +59,41 @@ test "a turnstile's shifts hold their means, though a rush falls inside two of t
     expect days.all(each => each.periods[shift].rate is :single(rate) and rate.is_within(0.2))
     expect are_often_true(days.map(each => holds_mean(each.periods[shift], day)))
   }
+}
+
+// It switches between two rates, and each lasts for these seconds.
+fn switching(one: F64, other: F64, seconds: F64, phases: Size) -> Source {
+  Source {
+    phases: List.filled_by(phases, at => Phase {
+      rate: if at % 2 == 0 { one } else { other },
+      seconds,
+    }),
+  }
+}
+
+test "a source that switches on the boundaries, or near them, has one rate that holds in each" {
+  set_time_limit(120s)
+  (low, high, prolongs) = each((0.0, 1000.0, false), (250.0, 5000.0, false), (50.0, 400.0, true))
+  detector = Detector { blind_seconds: 0.001, prolongs }
+  source = Source { ..switching(low, high, each(4.0, 4.003), 10), detector }
+  boundaries = List.filled_by(11, at => 4 * at * second)
+  found = List.filled_by(15, seed => source.record(seed)).flat_map(recording => {
+    periods(recording, source.counter(), boundaries, Options { max_rate: 900.0 }).periods
+  })
+
+  expect found.all(each => each.rate is :single(_))
+  expect are_often_true(found.map(each => holds_mean(each, source)))
+}
+
+test "half a second's jam makes a lower bound of its own minute alone" {
+  set_time_limit(120s)
+  calm = Phase { rate: 250.0, seconds: each(60.0, 80.0) }
+  source = Source {
+    phases: [calm, Phase { rate: 1e5, seconds: 0.5 }, Phase { ..calm, seconds: 120.0 }],
+  }
+
+  boundaries = List.filled_by(4, at => 60 * at * second)
+  found = periods(source.record(each(0..10)), source.counter(), boundaries).periods
+  expect found.map(each => each.rate is :at_least(_)) == [false, true, false]
+  expect holds_mean(found[1], source)
 }

@@ -64,4 +64,5 @@
 - A period with no change in it has the value that an estimate gives for the same count and seconds. Its range may reach higher, to allow for what a total's does.
 - If a period has a change in it and any part has two rates, the higher has only a lower bound, since each part could be at either of its own.
 - Where a boundary near a change leaves a part that's too short to rule out saturation, it's counted at the rate of its whole run. Three events or fewer at the edge of a jam don't make a period a lower bound, since the cut can be that far off.
+- A period's range can miss if the rate switches every three intervals or faster, since the counts don't show the rates that it switches between.
 - A boundary between two steps of a coarse clock widens the range, as the recording's own start or end does.

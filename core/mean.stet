@@ -9,29 +9,28 @@ import ./recording { Recording, Window }
 import ./steadiness { too_few_for_a_burst }
 import ./total { Share, share_at, share_of, sum_of }
 import ./uncertainty { Uncertain }
+import ./unseen { Run, runs_reaching, unseen_events }
 
 // What one steady run has of the time that's averaged.
 data Part { seconds: F64, rate: Answer, share: Share }
 
-// `edges` has the recording's start, each change and its end.
-pub fn mean_rate(
+// `runs` are those of the whole recording.
+internal fn mean_rate(
   recording: Recording,
-  edges: [Int],
+  runs: [Run],
   start: Int,
   end: Int,
   model: Correction,
 ) -> Answer {
   window = recording.between(start, end)
-  as_one = rate_as_one(recording, start, end, model)
-  first = edges.partition_point(edge => edge <= start) - 1
-  runs = edges.partition_point(edge => edge < end) - first
-  if runs == 1 { return as_one }
+  var mean = rate_as_one(recording, start, end, model)
+  (first, past) = runs_reaching(runs, start, end)
+  if past - first > 1 {
+    mean =
+      mean_of(runs[first..past].map(run => Part(recording, run, start, end, model)), window, mean)
+  }
 
-  parts = List.filled_by(runs, at => {
-    Part(recording, edges[first + at], edges[first + at + 1], start, end, model)
-  })
-
-  mean_of(parts, window, as_one)
+  raise_high(mean, unseen_events(recording, runs, start, end, model) / window.seconds)
 }
 
 fn rate_as_one(recording: Recording, start: Int, end: Int, model: Correction) -> Answer {
@@ -41,22 +40,15 @@ fn rate_as_one(recording: Recording, start: Int, end: Int, model: Correction) ->
 }
 
 // The part of the run that's in `start..end`.
-fn Part.new(
-  recording: Recording,
-  run_start: Int,
-  run_end: Int,
-  start: Int,
-  end: Int,
-  model: Correction,
-) -> Part {
-  (from, to) = (max(run_start, start), min(run_end, end))
+fn Part.new(recording: Recording, run: Run, start: Int, end: Int, model: Correction) -> Part {
+  (from, to) = (max(run.start, start), min(run.end, end))
   window = recording.between(from, to)
   seconds = window.seconds
   own = rate_as_one(recording, from, to, model)
 
   // A boundary near a change leaves a part that's too short to rule out saturation by itself.
   if own is :at_least(_) {
-    rate = model.true_rate(recording.between(run_start, run_end))
+    rate = model.true_rate(recording.between(run.start, run.end))
     match rate {
       :single(lower) | :either(lower, _) | :either_or_above(lower, _) => return Part {
         seconds,
@@ -65,7 +57,7 @@ fn Part.new(
       }
 
       // A jam's cut can be a few events off, so these may not be of the jam at all.
-      :at_least(bound) => if (from, to) != (run_start, run_end)
+      :at_least(bound) => if (from, to) != (run.start, run.end)
           and window.count <= too_few_for_a_burst
           and recording.has_step_in(from, to) {
         unsure = Uncertain { value: 0.0, low: 0.0, high: bound.value }
@@ -106,5 +98,16 @@ fn events_if_higher(rate: Answer, seconds: F64) -> F64? {
     :either(lower, higher) => (higher.low - lower.value) * seconds
     :either_or_above(lower, bound) => (bound - lower.value) * seconds
     :single(_) | :at_least(_) => none
+  }
+}
+
+// Raises the high end of the only rate, or of the lower of two.
+fn raise_high(rate: Answer, more: F64) -> Answer {
+  match rate {
+    :single(only) => :single(Uncertain { ..only, high: only.high + more })
+    :either(lower, higher) => :either(Uncertain { ..lower, high: lower.high + more }, higher)
+    :either_or_above(lower, bound) =>
+      :either_or_above(Uncertain { ..lower, high: lower.high + more }, bound)
+    :at_least(_) => rate
   }
 }

@@ -6,6 +6,7 @@ import ./mean { mean_rate }
 import ./problem { Problem }
 import ./recording { Recording, Window }
 import ./uncertainty { Uncertain }
+import ./unseen { runs_from }
 
 pub data Period {
   // In ticks of the caller's clock, or in intervals counted from 0. An event on `end` isn't in it.
@@ -37,11 +38,12 @@ pub fn periods_between(
   model: Correction,
   background: Uncertain,
 ) -> List<Period> {
+  runs = runs_from(recording, edges, model)
   start_seconds = recording.seconds_until(boundaries)
   List.filled_by(boundaries.size - 1, at => {
     (start, end) = (boundaries[at], boundaries[at + 1])
     window = recording.between(start, end)
-    gross_rate = mean_rate(recording, edges, start, end, model)
+    gross_rate = mean_rate(recording, runs, start, end, model)
     Period {
       start,
       end,

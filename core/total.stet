@@ -9,7 +9,7 @@ import ./blindness { lower_rate, slope_and_bend }
 import ./correction { Correction }
 import ./recording { Recording, Window }
 import ./uncertainty { Uncertain }
-import ./unseen { unseen_events }
+import ./unseen { runs_from, unseen_events }
 
 // A number of events.
 pub type Total =
@@ -42,7 +42,9 @@ pub fn add_up(recording: Recording, edges: [Int], model: Correction, has_one_rat
 
   total = sum_of(shares, recording.count(), not has_one_rate)
   :about(range) = total else return total
-  :about(Uncertain { ..range, high: range.high + unseen_events(recording, edges, model) })
+  runs = runs_from(recording, edges, model)
+  unseen = unseen_events(recording, runs, recording.start(), recording.end(), model)
+  :about(Uncertain { ..range, high: range.high + unseen })
 }
 
 // The total of runs that have this raw count between them.

@@ -1,12 +1,13 @@
 // The events that a total may leave out, because a run that's corrected in one piece wasn't quite
 // steady. The correction bends upward, so any unevenness makes the total too low.
 
-import ./blindness { lower_rate, slope_and_bend }
+import ./blindness { lower_rate, peak_load, slope_and_bend }
 import ./correction { Correction }
 import ./recording { Recording, Window }
 
-// A run that isn't near saturation, and the correction at its reading, by the longest blind time.
-data Run { start: Int, end: Int, observed: F64, rate: F64, slope: F64, bend: F64 }
+// A steady run, and the correction at its reading, by the longest blind time. One that's near
+// saturation is taken to read where that begins.
+internal data Run { start: Int, end: Int, observed: F64, rate: F64, slope: F64, bend: F64 }
 
 // How far something is over what chance gives on average, and the variance that chance gives it.
 data Excess { value: F64 = 0.0, variance: F64 = 0.0 }
@@ -17,13 +18,33 @@ const events_in_a_part = 32.0
 // Where a window's edges fall among regular events adds up to this to the variance of its count.
 const variance_of_edges = 1.0 / 6.0
 
-// What the total's high end has to allow for. No run may be near saturation.
-internal fn unseen_events(recording: Recording, edges: [Int], model: Correction) -> F64 {
-  runs = List.filled_by(edges.size - 1, at => Run(recording, edges[at], edges[at + 1], model))
-  uneven = runs.map(run => run.unevenness(recording, model))
-  var unseen = 0.0
-  for at, run in runs {
-    unseen += run.at_edges(runs.get(at - 1) else run, runs.get(at + 1) else run, recording)
+// `edges` has the recording's start, each change and its end.
+internal fn runs_from(recording: Recording, edges: [Int], model: Correction) -> List<Run> {
+  List.filled_by(edges.size - 1, at => Run(recording, edges[at], edges[at + 1], model))
+}
+
+// The position of the first run that has any of `start..end`, and of the one after the last.
+internal fn runs_reaching(runs: [Run], start: Int, end: Int) -> (Int, Int) {
+  (runs.partition_point(run => run.end <= start), runs.partition_point(run => run.start < end))
+}
+
+// What the high end of the total for `start..end` has to allow for.
+internal fn unseen_events(
+  recording: Recording,
+  runs: [Run],
+  start: Int,
+  end: Int,
+  model: Correction,
+) -> F64 {
+  (first, past) = runs_reaching(runs, start, end)
+  var uneven = List<Excess>(), unseen = 0.0
+  for at in first..past {
+    run = runs[at]
+    inside = Run { ..run, start: max(run.start, start), end: min(run.end, end) }
+    before = if run.start < start { run } else { runs.get(at - 1) else run }
+    after = if run.end > end { run } else { runs.get(at + 1) else run }
+    uneven.push(inside.unevenness(recording, model))
+    unseen += inside.at_edges(before, after, recording)
   }
 
   // Steady runs seldom show more than two standard errors. The rest is doubled, since the parts
@@ -33,7 +54,14 @@ internal fn unseen_events(recording: Recording, edges: [Int], model: Correction)
 }
 
 fn Run.new(recording: Recording, start: Int, end: Int, model: Correction) -> Run {
-  observed = recording.between(start, end).observed_rate()
+  reading = recording.between(start, end).observed_rate()
+  onset = model.saturation * peak_load(model.blindness)
+  observed = if reading * model.blind_time.high < onset {
+    reading
+  } else {
+    onset / model.blind_time.high
+  }
+
   rate = lower_rate(model.blindness, observed, model.blind_time.high)
   (slope, bend) = slope_and_bend(model.blindness, rate, model.blind_time.high)
   Run { start, end, observed, rate, slope, bend }

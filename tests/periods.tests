@@ -235,3 +235,11 @@ test "part of a jammed step of a coarse clock makes a lower bound, though it has
   recording = on_coarse_clock(List.filled(10, 990) + List.filled(10, 200))
   expect periods(recording, fixed, [9500, 20_000]).periods[0].rate is :at_least(_)
 }
+
+test "a period's range allows for a change inside its last interval, though the rest is outside" {
+  // The middle second may be half at 250 and half at 1,000, and reads 538 in one piece.
+  found = periods(runs_of([(10, 200), (1, 350), (4, 500)]), fixed, [10, 11]).periods
+  expect found[0].rate is :single(rate)
+    and rate.value.round() == 538.0
+    and 660.0 < rate.high < 700.0
+}

@@ -1,6 +1,7 @@
 // Periods of simulated sources.
 
 import deadtime { Options, Period, Recording, estimate, periods }
+import math { tau }
 import ./coverage { allows }
 import ./detector { Detector, Phase }
 import ./flaws { Echo }
@@ -96,4 +97,37 @@ test "half a second's jam makes a lower bound of its own minute alone" {
   found = periods(source.record(each(0..10)), source.counter(), boundaries).periods
   expect found.map(each => each.rate is :at_least(_)) == [false, true, false]
   expect holds_mean(found[1], source)
+}
+
+test "periods hold their means over swings that are seldom or only roughly cut" {
+  set_time_limit(120s)
+  (depth, cycle) = each((0.2, 1.0), (0.4, 0.3), (0.8, 1.0))
+  source = Source {
+    phases: List.filled_by(1200, at => {
+      Phase { rate: 1000.0 * (1.0 + depth * (tau * F64(at) / 20.0 / cycle).sin()), seconds: 0.05 }
+    }),
+  }
+
+  boundaries = [0, second, 20 * second, 59 * second]
+  found = List
+    .filled_by(25, seed => {
+      periods(source.record(seed), source.counter(), boundaries).periods
+    })
+    .join([])
+  expect found.all(each => each.rate is :single(rate) and rate.is_within(0.5))
+  expect are_often_true(found.map(each => holds_mean(each, source)))
+}
+
+test "periods hold their means when the rate changes inside an interval" {
+  set_time_limit(120s)
+  source = Source { ..switching(100.0, 3000.0, 10.4, 10), interval: 1.0 }
+  length = each(1, 13)
+  boundaries = List.filled_by(104 / length + 1, at => at * length)
+  found = List
+    .filled_by(15, seed => {
+      periods(source.record(seed), source.counter(), boundaries).periods
+    })
+    .join([])
+  expect found.all(each => each.rate is :single(_))
+  expect are_often_true(found.map(each => holds_mean(each, source)))
 }

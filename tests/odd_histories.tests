@@ -36,7 +36,7 @@ fn expect_rules(found: History, recording: Recording, precision: F64) {
   expect (found.total is :about(_)) == stretches.all(each => each.rate is :single(_))
 }
 
-type Runs = List<(u8, u16)> where 1 <= it.size <= 8
+pub type Runs = List<(u8, u16)> where 1 <= it.size <= 8
 
 test "any runs of counts" (runs: Runs, blindness: Blindness, percent: Percent, background: u8) {
   counts = runs.flat_map(((length, count)) => List.filled(1 + length / 8, Int(count) % 1100))
@@ -70,7 +70,7 @@ test "intervals of wildly different lengths" (
 }
 
 // With any more, the times wouldn't fit in an Int.
-type StepBits = Int where 0 <= it <= 36
+pub type StepBits = Int where 0 <= it <= 36
 
 test "bursts and lulls on any clock, with any start and end" (
   runs: Runs,

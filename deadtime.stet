@@ -13,7 +13,8 @@ import ./core/blindness
 import ./core/changes { run_edges }
 import ./core/correction { Correction }
 import ./core/echoes { plainly_echoes }
-import ./core/period { check_boundaries, periods_between }
+import ./core/mean { is_cautious_mean }
+import ./core/period { are_boundaries, check_boundaries, periods_between }
 import ./core/problem
 import ./core/recording as recordings
 import ./core/stretches as stretching {
@@ -300,6 +301,27 @@ pub fn periods(
   boundaries: [Int],
   options: Options = Options {},
 ) -> Report fails Problem {
+  // Bad boundaries are refused before anything else is, and good ones never are.
+  claim (fails :bad_boundaries) == not are_boundaries(boundaries, recording)
+
+  // There are exactly the periods that were asked for, each with exactly its own events.
+  claim if succeeds { result.periods.size == boundaries.size - 1 }
+  claim if succeeds {
+    every at in 0..result.periods.size {
+      result.periods[at].is_part(recording, boundaries[at], boundaries[at + 1])
+    }
+  }
+
+  // No rate is below the observed one, or looks surer than its reading allows. The background comes
+  // off each.
+  claim if succeeds {
+    asked = model_asked_for(counter, options, Confidence(options.confidence), result.blind_time)
+    every each in result.periods {
+      is_cautious_mean(each.gross_rate, each.window, asked)
+        and each.rate.is_difference(each.gross_rate, result.background)
+    }
+  }
+
   check_boundaries(boundaries, recording)
   setup = set_up(recording, counter, options)
   edges = run_edges(recording, setup.model)

@@ -14,6 +14,17 @@ import ./unseen { Run, runs_reaching, unseen_events }
 // What one steady run has of the time that's averaged.
 data Part { seconds: F64, rate: Answer, share: Share }
 
+// Whether correcting didn't lower the window's rate, and it has two rates or a lower bound where
+// the window's reading alone calls for them.
+pub spec fn is_cautious_mean(mean: Answer, window: Window, model: Correction) -> Bool {
+  can_jam = model.blindness is :prolonged and model.blind_time.high != 0.0
+  peak = if model.blindness is :fixed { 1.0 } else { 0.36787944117144233 }
+  is_saturated = window.observed_rate() * model.blind_time.high >= model.saturation * peak > 0.0
+  mean.is_at_or_above(window.observed_rate())
+    and (not is_saturated or mean is :at_least(_))
+    and (not can_jam or model.max_rate != F64.infinity() or mean is not :single(_))
+}
+
 // `runs` are those of the whole recording.
 internal fn mean_rate(
   recording: Recording,
@@ -22,6 +33,8 @@ internal fn mean_rate(
   end: Int,
   model: Correction,
 ) -> Answer {
+  claim is_cautious_mean(result, recording.between(start, end), model)
+
   window = recording.between(start, end)
   var mean = rate_as_one(recording, start, end, model)
   (first, past) = runs_reaching(runs, start, end)
@@ -34,13 +47,19 @@ internal fn mean_rate(
 }
 
 fn rate_as_one(recording: Recording, start: Int, end: Int, model: Correction) -> Answer {
+  claim is_cautious_mean(result, recording.between(start, end), model)
+
+  window = recording.between(start, end)
+  if recording.has_step_in(start, end) { return model.true_rate(window) }
+
   // No event could have had a time here, so finding none says nothing.
-  if not recording.has_step_in(start, end) { return :at_least(LowerBound { value: 0.0, low: 0.0 }) }
-  model.true_rate(recording.between(start, end))
+  :at_least(LowerBound { value: window.observed_rate(), low: 0.0 })
 }
 
 // The part of the run that's in `start..end`.
 fn Part.new(recording: Recording, run: Run, start: Int, end: Int, model: Correction) -> Part {
+  claim result.share.missed.value >= 0.0
+
   (from, to) = (max(run.start, start), min(run.end, end))
   window = recording.between(from, to)
   seconds = window.seconds
@@ -72,6 +91,11 @@ fn Part.new(recording: Recording, run: Run, start: Int, end: Int, model: Correct
 
 // It's never surer of its form than `as_one`, which is the window corrected in one piece.
 fn mean_of(parts: [Part], window: Window, as_one: Answer) -> Answer {
+  proved require window.is_valid() and parts.all(part => part.share.missed.value >= 0.0)
+  claim result.is_at_or_above(window.observed_rate())
+  claim if as_one is :at_least(_) { result is :at_least(_) }
+  claim if result is :single(_) { as_one is :single(_) }
+
   seconds = window.seconds
   match sum_of(parts.map(part => part.share), window.count, as_one is :at_least(_)) {
     :at_least(total) =>
@@ -87,7 +111,8 @@ fn mean_of(parts: [Part], window: Window, as_one: Answer) -> Answer {
       var leaps = parts.filter_map(part => events_if_higher(part.rate, part.seconds))
       if events_if_higher(as_one, seconds) is some(leap) { leaps.push(leap) }
       least = leaps.min() else return :single(lower)
-      :either_or_above(lower, max(lower.high, (total.low + least) / seconds))
+      bound = (total.low + least) / seconds
+      :either_or_above(lower, if bound > lower.value { bound } else { lower.value })
     }
   }
 }

@@ -2,7 +2,7 @@
 
 import ./answer { Answer }
 import ./correction { Correction }
-import ./mean { mean_rate }
+import ./mean { is_cautious_mean, mean_rate }
 import ./problem { Problem }
 import ./recording { Recording, Window }
 import ./uncertainty { Uncertain }
@@ -21,7 +21,26 @@ pub data Period {
   gross_rate: Answer,
 }
 
+// Whether there are two or more, each is later than the one before, and none is outside the
+// recording.
+pub spec fn are_boundaries(boundaries: [Int], recording: Recording) -> Bool {
+  boundaries.size >= 2
+    and (every at in 1..boundaries.size { boundaries[at - 1] < boundaries[at] })
+    and (every each in boundaries { recording.start() <= each <= recording.end() })
+}
+
+// Whether it's the recording's ticks or intervals `start..end`, with exactly their count and
+// seconds.
+pub spec fn Period.is_part(self, recording: Recording, start: Int, end: Int) -> Bool {
+  @start == start
+    and @end == end
+    and recording.has_part(start, end, @window)
+    and identical(@start_seconds, recording.seconds_between(recording.start(), start))
+}
+
 pub fn check_boundaries(boundaries: [Int], recording: Recording) fails Problem {
+  claim if are_boundaries(boundaries, recording) { succeeds } else { fails :bad_boundaries }
+
   [first, .., last] = boundaries else fail :bad_boundaries
   if first < recording.start() or last > recording.end() { fail :bad_boundaries }
   for at in 1..boundaries.size {
@@ -38,6 +57,17 @@ pub fn periods_between(
   model: Correction,
   background: Uncertain,
 ) -> List<Period> {
+  proved require are_boundaries(boundaries, recording)
+  claim result.size == boundaries.size - 1
+  claim every at in 0..result.size {
+    result[at].is_part(recording, boundaries[at], boundaries[at + 1])
+  }
+
+  claim every each in result {
+    is_cautious_mean(each.gross_rate, each.window, model)
+      and each.rate.is_difference(each.gross_rate, background)
+  }
+
   runs = runs_from(recording, edges, model)
   start_seconds = recording.seconds_until(boundaries)
   List.filled_by(boundaries.size - 1, at => {

@@ -316,12 +316,24 @@ internal fn Recording.between(self, start: Int, end: Int) -> Window {
 
 // The seconds from the recording's start to each of these ticks or intervals, which are in order.
 internal fn Recording.seconds_until(self, places: [Int]) -> List<F64> {
+  proved require places.is_sorted() and places.all(place => @start() <= place <= @end())
+  claim result.size == places.size
+  claim every at in 0..places.size {
+    identical(result[at], @seconds_between(@start(), places[at]))
+  }
+
   match @events {
     :timed(times) => places.map(place => F64(place - times.start) / times.ticks_per_second)
     :counted(counts) => {
       var until = List<F64>(), here = 0, seconds = 0.0
-      for place in places {
+      for at, place in places {
+        invariant until.size == at and here == if at == 0 { 0 } else { places[at - 1] }
+        invariant identical(seconds, @seconds_between(0, here))
+        invariant every done in 0..at { identical(until[done], @seconds_between(0, places[done])) }
+
         while here < place {
+          invariant 0 <= here <= place and identical(seconds, @seconds_between(0, here))
+
           seconds += counts.intervals[here].seconds
           here += 1
         }

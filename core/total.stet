@@ -49,6 +49,10 @@ pub fn add_up(recording: Recording, edges: [Int], model: Correction, has_one_rat
 
 // The total of runs that have this raw count between them.
 internal fn sum_of(shares: [Share], raw_count: Int, is_bound: Bool) -> Total {
+  proved require raw_count >= 0 and shares.all(each => each.missed.value >= 0.0)
+  claim if is_bound { result is :at_least(_) }
+  claim result.value() >= F64(raw_count)
+
   (below, above) = joint_luck(shares)
   count = F64(raw_count)
   proof none_is_negative(shares)
@@ -115,6 +119,8 @@ internal fn share_of(run: Window, answer: Answer, changes: Int, model: Correctio
 // The share of a part whose rate is known from elsewhere. Its count may be more than that rate
 // gives, and those events did arrive.
 internal fn share_at(rate: Uncertain, part: Window) -> Share {
+  claim if part.is_valid() and rate.value >= 0.0 { result.missed.value >= 0.0 }
+
   value = max(0.0, missed_at(rate.value, part))
   high = max(value, missed_at(rate.high, part))
   missed = Uncertain { value, low: missed_at(rate.low, part), high }

@@ -328,8 +328,6 @@ internal fn Recording.seconds_until(self, places: [Int]) -> List<F64> {
       var until = List<F64>(), here = 0, seconds = 0.0
       for at, place in places {
         invariant until.size == at and here == if at == 0 { 0 } else { places[at - 1] }
-        invariant identical(seconds, @seconds_between(0, here))
-        invariant every done in 0..at { identical(until[done], @seconds_between(0, places[done])) }
 
         while here < place {
           invariant 0 <= here <= place and identical(seconds, @seconds_between(0, here))

@@ -2,6 +2,7 @@
 
 ## Open questions about the spec
 - **What is the mean rate of a period in which the rate changes?** Correcting its whole count in one piece reads low and can hide a jam, which would break rules 4 and 5, and the limits that were accepted are only a history's. Taken as: it's the events that arrived in it, added up as for a history's total, over its seconds. So it can be higher than the count alone suggests, and a jam in any part of it makes it a lower bound.
+- **Are two limits of rules 4 and 5 acceptable for periods?** Three events or fewer at the edge of a jam don't make a period a lower bound, or a jam that starts on a boundary would often cost the calm period before it its figure. And counts can't show a rate that switches every three intervals or faster, so a period's range can miss then, as a history's total can. Taken as yes.
 - **What does a period give if it lies between two steps of a coarse clock?** No event can have a time in it, so a rate of 0 would break rule 5. Taken as: its count is 0, and its rate is a lower bound of 0.
 
 ## Rules that must always hold
@@ -63,6 +64,5 @@
 - Rules 2 to 5 and 7 cover each period. The blind time, the background and the changes come from the whole recording, even where it's in no period.
 - A period with no change in it has the value that an estimate gives for the same count and seconds. Its range may reach higher, to allow for what a total's does.
 - If a period has a change in it and any part has two rates, the higher has only a lower bound, since each part could be at either of its own.
-- Where a boundary near a change leaves a part that's too short to rule out saturation, it's counted at the rate of its whole run. Three events or fewer at the edge of a jam don't make a period a lower bound, since the cut can be that far off.
-- A period's range can miss if the rate switches every three intervals or faster, since the counts don't show the rates that it switches between.
+- Where a boundary near a change leaves a part that's too short to rule out saturation, it's counted at the rate of its whole run, unless that run is near saturation.
 - A boundary between two steps of a coarse clock widens the range, as the recording's own start or end does.

@@ -3,7 +3,7 @@
 ## 2027-01-08, of commit 421a039
 Five bugs. The first four give a wrong answer with no warning.
 
-**Tried,** through a caller with a simulated counter of its own: 1,000 random sources with up to five rates, 100 runs each, as counts and as event times, on both kinds of counter, with a stated or a learned blind time. Also a turnstile's day on fine and coarse clocks, periods from two blind times to an hour, confidences from 0.5 to 0.9999, changes at many places inside an interval, pulses and swings, and a week of counts in 16 shapes. Nothing panicked. Steady sources, and steps on a `:fixed` counter that fall between intervals, held their rates. The slowest call took 16 s, for 604,800 periods of 80 events each.
+**Tried,** through a caller with a simulated counter of its own: 1,000 random sources with up to five rates, 100 runs each, as counts and as event times, on both kinds of counter, with a stated or a learned blind time. Also a turnstile's day on fine and coarse clocks, periods from two blind times to an hour, confidences from 0.5 to 0.9999, changes at many places inside an interval, pulses and swings, and a week of counts in 16 shapes. Nothing panicked. Steady sources, and steps on a `:fixed` counter that fall between intervals, held their rates, but for one estimate whose window took in a step that it didn't notice (79 runs of 100). The slowest call took 16 s, for 604,800 periods of 80 events each.
 
 Unless it says otherwise, the counter is `:fixed`, its blind time is calibrated at exactly 1 ms, and the options are the defaults. Rates are per second.
 

@@ -1,0 +1,79 @@
+// A slow clock's steps needn't be evenly spaced in its ticks. Its times then get answers that hold,
+// or a refusal that says what to do.
+
+import deadtime { Counter, Recording, Stated, estimate, history, periods }
+import ./coverage { allows }
+import ./detector { Detector }
+import ./flaws { in_frames, jittered }
+import ./sources { are_often_true, changes_in }
+
+const gate = Detector { blind_seconds: 0.001, prolongs: false }
+const tube = Detector { blind_seconds: 200e-6, prolongs: false }
+const turnstile = Detector { blind_seconds: 0.8, prolongs: false }
+
+pub fn calibrated(detector: Detector) -> Counter {
+  exact = Stated { value: detector.blind_seconds, standard_error: 0.0 }
+  Counter { blindness: :fixed, blind_time: :calibrated(exact) }
+}
+
+// A steady source, as a camera with this many frames a second stamps it.
+data Film { detector: Detector, rate: F64, seconds: Int, frames: F64, ticks_per_second: Int = 1000 }
+
+fn Film.record(self, seed: Int) -> Recording {
+  seen = @detector.watch(@rate, F64(@seconds), seed)
+  times = in_frames(seen, @frames, F64(@ticks_per_second))
+  Recording.of_times(times, 0, @seconds * @ticks_per_second, F64(@ticks_per_second))
+}
+
+// Whether the estimate, each of five periods and the total have one range, which holds the truth.
+// The total's history also has to have no change.
+fn steady_answers(recording: Recording, counter: Counter, rate: F64, precision: F64) -> List<Bool> {
+  latest = estimate(recording, counter, precision)
+  whole = history(recording, counter, precision)
+  boundaries = List.filled_by(6, at => recording.start() + recording.length() * at / 5)
+  rates = [latest.rate] + periods(recording, counter, boundaries).periods.map(each => each.rate)
+  arrived = rate * recording.latest(recording.length()).seconds
+  holds_total = whole.total is :about(total) and total.low <= arrived <= total.high
+  rates.map(each => each is :single(_) and allows(each, rate))
+    + [holds_total and changes_in(whole).is_empty()]
+}
+
+test "a clock whose uneven steps each hold several events is refused by all three calls" {
+  film = each(
+    Film { detector: gate, rate: 1000.0, seconds: 60, frames: 30.0 },
+    Film { detector: tube, rate: each(100.0, 300.0, 1000.0), seconds: 60, frames: 64.0 },
+  )
+  (recording, counter) = (film.record(each(0..3)), calibrated(film.detector))
+  expect estimate(recording, counter, 0.05) fails problem and "{problem}".contains("own steps")
+  expect history(recording, counter, 0.05) fails problem and "{problem}".contains("own steps")
+  expect periods(recording, counter, [0, 10_000]) fails problem
+    and "{problem}".contains("own steps")
+}
+
+test "frame numbers, a counter that's slower than the frames, and whole seconds are answered" {
+  set_time_limit(120s)
+  (film, precision) = each(
+    (Film { detector: gate, rate: 1000.0, seconds: 60, frames: 30.0, ticks_per_second: 30 }, 0.05),
+    (Film { detector: tube, rate: 300.0, seconds: 60, frames: 64.0, ticks_per_second: 64 }, 0.05),
+    (Film { detector: turnstile, rate: each(0.05, 0.5), seconds: 3600, frames: 30.0 }, 0.2),
+    (Film { detector: gate, rate: 1000.0, seconds: 5, frames: 1.0 }, 0.05),
+  )
+  held = List.filled_by(60, seed => {
+    steady_answers(film.record(seed), calibrated(film.detector), film.rate, precision)
+  })
+
+  expect are_often_true(held.join([]))
+}
+
+test "times that jitter by two blind times are answered, in fine or coarse ticks" {
+  set_time_limit(120s)
+  tick = each(1, 1_000_000)
+  end = 20_000_000_000
+  held = List.filled_by(30, seed => {
+    times = jittered(gate.watch(4000.0, 20.0, seed), 2e6, end, seed).map(time => time / tick)
+    recording = Recording.of_times(times, 0, end / tick, 1e9 / F64(tick))
+    steady_answers(recording, calibrated(gate), 4000.0, 0.05)
+  })
+
+  expect are_often_true(held.join([]))
+}

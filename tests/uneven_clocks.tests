@@ -2,6 +2,7 @@
 // or a refusal that says what to do.
 
 import deadtime { Counter, Recording, Stated, estimate, history, periods }
+import random
 import ./coverage { allows }
 import ./detector { Detector }
 import ./flaws { in_frames, jittered }
@@ -76,4 +77,65 @@ test "times that jitter by two blind times are answered, in fine or coarse ticks
   })
 
   expect are_often_true(held.join([]))
+}
+
+// How a clock's steps stray from an even beat, apart from being rounded down to its ticks.
+type Unevenness = rounded | jittered | put_forward | put_back | random
+
+// The seconds at which each of its steps begins.
+fn Unevenness.steps(self, step: F64, steps: Size, edit rng: random.Rng) -> List<F64> {
+  var starts: List<F64> = [0.0]
+  for at in 1..=steps {
+    is_reset = at == steps / 2
+    length = match self {
+      :rounded => 1.0
+      :jittered => 0.8 + 0.4 * rng.float()
+      :put_forward => if is_reset { 1.03 } else { 1.0 }
+      :put_back => if is_reset { 0.3 } else { 1.0 }
+      :random => 0.5 + rng.float()
+    }
+
+    starts.push(starts[at - 1] + step * length)
+  }
+
+  starts
+}
+
+// A number that's as likely to be in any one decade as in another.
+pub fn drawn_between(low: F64, high: F64, edit rng: random.Rng) -> F64 {
+  low * (high / low).pow(rng.float())
+}
+
+test "a steady source on any slow clock gets answers that hold, or is told to use its steps" {
+  set_time_limit(120s)
+  unevenness = each(Unevenness.all)
+  var held = List<Bool>(), rng = random.new(1), answered = 0
+  for seed in 0..300 {
+    // The counter reports from one event in 20 steps to 100 in each, and is blind for up to 80%
+    // of the time.
+    ticks_per_step = drawn_between(2.0, 1e6, edit rng)
+    in_step = drawn_between(0.05, 100.0, edit rng)
+    load = drawn_between(0.001, 0.8, edit rng)
+    detector = Detector { blind_seconds: load / in_step, prolongs: false }
+    rate = in_step / (1.0 - load)
+
+    starts = unevenness.steps(1.0, Size(5 * (4 + rng.below(200))), edit rng)
+    ticks =
+      starts.map(start => Detector { ..detector, ticks_per_second: ticks_per_step }.tick_at(start))
+    times = detector.watch(rate, starts[starts.size - 1], seed).map(time => {
+      ticks[starts.partition_point(start => start <= F64(time) / 1e9) - 1]
+    })
+
+    end = max(ticks[ticks.size - 1], ticks[ticks.size - 2] + 1)
+    recording = Recording.of_times(times, 0, end, ticks_per_step)
+    answers = steady_answers(recording, calibrated(detector), rate, 0.2) catch problem {
+      expect "{problem}".contains("own steps")
+      continue
+    }
+
+    held.extend(answers)
+    answered += 1
+  }
+
+  expect are_often_true(held) and answered >= 50
 }

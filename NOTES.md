@@ -1,16 +1,14 @@
 # Notes
 
 ## Open questions about the spec
-- **What is the mean rate of a period in which the rate changes?** Correcting its whole count in one piece reads low and can hide a jam, which would break rules 4 and 5, and the limits that were accepted are only a history's. Taken as: it's the events that arrived in it, added up as for a history's total, over its seconds. So it can be higher than the count alone suggests, and a jam in any part of it makes it a lower bound.
-- **Are two limits of rules 4 and 5 acceptable for periods?** Three events or fewer at the edge of a jam don't make a period a lower bound, or a jam that starts on a boundary would often cost the calm period before it its figure. And counts can't show a rate that switches every three intervals or faster, so a period's range can miss then, as a history's total can. Taken as yes.
-- **What does a period give if it lies between two steps of a coarse clock?** No event can have a time in it, so a rate of 0 would break rule 5. Taken as: its count is 0, and its rate is a lower bound of 0.
+None.
 
 ## Rules that must always hold
 1. The raw count is exactly the number of events that I recorded in the stretch that was averaged.
 2. Before the background is subtracted, the corrected rate is never below the observed one.
 3. When two true rates could explain my reading, I'm given both.
 4. Near saturation I'm given a lower bound, and never a figure that looks exact, also when my times jitter.
-5. The true rate is inside the range that I'm given at least as often as the confidence says, also when my gaps show a blurred edge.
+5. The true rate is inside the range that I'm given at least as often as the confidence says, also when my gaps show a blurred edge, and on a slow clock with uneven steps.
 6. I'm told that my precision was reached only if it was, and scarcer events are averaged for longer.
 7. Gaps that plainly show too many echoes never give me a rate, unless my blind time is calibrated.
 8. Every moment and every event of my recording is in exactly one stretch of its history, so their raw counts add up to the whole count.
@@ -28,6 +26,7 @@
 - A window has to be precise both at its own rate and at that of the whole steady stretch, back to the latest change. So a call searches all of that stretch, even when the window is short.
 - The clock's step is the greatest common divisor of the gaps. A learned blind time is uncertain by at least that. It takes 20 gaps to show that the clock is really so coarse.
 - A step that isn't a whole number of ticks shows as clumps in the gaps. The blind time is then `:blurred`, and uncertain by that step. If it's under about three steps, the clumps are refused as echoes instead.
+- A clock is refused as uneven only if some tick has four events, and only after the checks of the blind time. It shows by an edge in the gaps between ticks that have events, at twice the blind time or more, by piles of eight that keep coming equally far apart, or by most events being in lone piles that the counter needs over two steps for. A source that flashes on such a beat is refused too.
 - A coarse clock is taken to round down. If the recording starts or ends between two of its steps, the range and the test for saturation allow for up to a step of time that wasn't watched, so a precision takes more steps. The value still goes by the window's ticks.
 - A change in the rate stops the averaging at six standard errors of the blinded count, which varies less the busier the counter is, up to the onset of saturation. Three events or fewer are never a rise.
 - Of n gaps, up to √n / 2 may be strays that are shorter than the blind time. Learning skips them, and the count keeps them.
@@ -62,6 +61,9 @@
 ### Of periods
 - There have to be two boundaries or more, each later than the one before, and none outside the recording. That's checked first, and then whatever an estimate refuses is refused with the same problem.
 - Rules 2 to 5 and 7 cover each period. The blind time, the background and the changes come from the whole recording, even where it's in no period.
+- A period's mean rate is the events that arrived in it, added up as for a history's total, over its seconds. So it can be higher than the count alone suggests.
+- Three events or fewer at the edge of a jam don't make a period a lower bound, and counts can't show a rate that switches every three intervals or faster. Both are accepted limits of rules 4 and 5.
+- A period that lies between two steps of a coarse clock has a count of 0, and a lower bound of 0.
 - A period with no change in it has the value that an estimate gives for the same count and seconds. Its range may reach higher, to allow for what a total's does.
 - If a period has a change in it and any part has two rates, the higher has only a lower bound, since each part could be at either of its own.
 - Where a boundary near a change leaves a part that's too short to rule out saturation, it's counted at the rate of its whole run, unless that run is near saturation.

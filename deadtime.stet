@@ -11,6 +11,7 @@ import ./core/background as backgrounds { background_rate }
 import ./core/blind_time as blind_times { choose_blind_time, foreseen_range }
 import ./core/blindness
 import ./core/changes { run_edges }
+import ./core/clock { hides_its_steps }
 import ./core/correction { Correction }
 import ./core/echoes { plainly_echoes }
 import ./core/mean { is_cautious_mean }
@@ -98,7 +99,7 @@ pub fn estimate(
   precision: F64,
   options: Options = Options {},
 ) -> Estimate fails Problem {
-  // A setting out of range is refused. Anything else is accepted, but for four reasons.
+  // A setting out of range is refused. Anything else is accepted, but for five reasons.
   spec is_in_range = 0.0 < precision < 1.0
     and 0.5 <= options.confidence <= 0.9999
     and 0.001 <= options.saturation <= 0.999
@@ -112,6 +113,7 @@ pub fn estimate(
         and counter.blind_time is :nominal(_)
         and recording.has_gaps())
       or (fails :echoing(_) and counter.blind_time is not :calibrated(_) and recording.has_gaps())
+      or (fails :uneven_clock and recording.has_four_on_a_tick())
       or (fails :background_near_saturation and options.background is :counted(_))
   }
 
@@ -346,6 +348,7 @@ fn set_up(recording: Recording, counter: Counter, options: Options) -> Setup fai
   if not (options.max_rate > 0.0) { fail :bad_max_rate }
   confidence = Confidence(options.confidence)
   (blind_time, sharpens) = choose_blind_time(recording, counter.blind_time, confidence)
+  if hides_its_steps(recording, blind_time.seconds.low) { fail :uneven_clock }
   model = Correction {
     blindness: counter.blindness,
     blind_time: blind_time.seconds,

@@ -8,7 +8,7 @@ pub data Crowd { size: Int, spread: F64 }
 
 // How many gaps above a length are used to tell how crowded they are. Using only those, and not the
 // mean gap, keeps a lull in the recording from hiding an edge.
-const crowd_size = 32
+pub const crowd_size = 32
 
 // A stretch is plainly empty if chance would leave one so wide less often than this.
 const false_edge_chance = 1e-6

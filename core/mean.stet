@@ -5,8 +5,7 @@
 
 import ./answer { Answer, LowerBound }
 import ./correction { Correction }
-import ./recording { Recording, Window }
-import ./steadiness { too_few_for_a_burst }
+import ./recording { Recording, Window, too_few_for_a_burst }
 import ./total { Share, share_at, share_of, sum_of }
 import ./uncertainty { Uncertain }
 import ./unseen { Run, runs_reaching, unseen_events }

@@ -20,6 +20,8 @@ pub type Problem =
   // Too many gaps look like echoes, which are those under this many seconds.
   | echoing(F64)
   | bad_boundaries
+  // The times come from a slow clock whose steps aren't evenly spaced, and a step has many events.
+  | uneven_clock
 
 pub Problem is Shown {
   fn text(self) -> Text {
@@ -44,6 +46,8 @@ pub Problem is Shown {
         + "If the clock's step isn't a whole number of ticks, give the times in its own steps"
       :bad_boundaries => "periods need at least two boundaries, each later than the one before, "
         + "and none before the recording's start or after its end"
+      :uneven_clock => "events pile up on the steps of a slow clock, which aren't evenly spaced. "
+        + "Give the times in the clock's own steps, such as frame numbers"
     }
   }
 }

@@ -32,6 +32,14 @@ internal fn Tally.plus(self, other: Tally) -> Tally {
   }
 }
 
+// A recording is often stopped just after an event, which may have bounced. So this many events
+// aren't a rise in the rate, however close to the end they come.
+internal const too_few_for_a_burst = 3
+
+// The events that share one tick, and the steps of the clock from it to the next that has any, or
+// to the recording's end.
+internal data Stamp { count: Int, steps_to_next: Int }
+
 pub type Recording { events: Events }
 
 type Events = timed(Times) | counted(Counts)
@@ -273,6 +281,34 @@ internal fn Recording.gap_resolution(self) -> F64? {
   F64(times.sure_step()) / times.ticks_per_second
 }
 
+// Whether some tick has enough events to be a burst.
+internal fn Recording.has_pile(self) -> Bool {
+  claim if result { @has_four_on_a_tick() }
+
+  :timed(times) = @events else return false
+  for at in too_few_for_a_burst..times.ticks.size {
+    if times.ticks[at] == times.ticks[at - too_few_for_a_burst] { return true }
+  }
+
+  false
+}
+
+// Each tick that has events, oldest first, and the seconds in a step of the clock. Returns none for
+// interval counts.
+internal fn Recording.stamps(self) -> (List<Stamp>, F64)? {
+  :timed(times) = @events else return none
+  var stamps = List<Stamp>(), count = 0
+  for at, tick in times.ticks {
+    count += 1
+    next = times.ticks.get(at + 1) else times.end
+    if next == tick { continue }
+    stamps.push(Stamp { count, steps_to_next: (next - tick).ceil_div(times.clock_step) })
+    count = 0
+  }
+
+  (stamps, F64(times.clock_step) / times.ticks_per_second)
+}
+
 // The last `length` ticks or intervals.
 pub fn Recording.latest(self, length: Int) -> Window {
   require 1 <= length <= @length()
@@ -510,6 +546,11 @@ spec fn part_of(intervals: [Interval], start: Int, end: Int) -> [Interval] {
 }
 
 pub spec fn Recording.has_gaps(self) -> Bool { @events is :timed(times) and times.ticks.size >= 2 }
+
+pub spec fn Recording.has_four_on_a_tick(self) -> Bool {
+  @events is :timed(times)
+    and (any at in 3..times.ticks.size { times.ticks[at] == times.ticks[at - 3] })
+}
 
 pub spec fn Recording.count_in_last(self, length: Int) -> Int {
   match @events {

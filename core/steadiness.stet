@@ -2,15 +2,11 @@
 // look as if it were comfortably in range.
 
 import ./correction { Correction }
-import ./recording { Tally, Window }
+import ./recording { Tally, Window, too_few_for_a_burst }
 
 // Evidence of 36 is six standard errors, which chance almost never gives, even in the thousands of
 // comparisons that one estimate makes.
 const convincing_evidence = 36.0
-
-// A recording is often stopped just after an event, which may have bounced. So this many events
-// aren't a rise in the rate, however close to the end they come.
-internal const too_few_for_a_burst = 3
 
 // However regular the events are, a window's edges, jitter or a bounce can add or take one.
 const edge_variance = 1.0

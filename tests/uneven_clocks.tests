@@ -5,7 +5,7 @@ import deadtime { Counter, Recording, Stated, estimate, history, periods }
 import random
 import ./coverage { allows }
 import ./detector { Detector }
-import ./flaws { in_frames, jittered }
+import ./flaws { Echo, in_frames, jittered }
 import ./sources { are_often_true, changes_in }
 
 const gate = Detector { blind_seconds: 0.001, prolongs: false }
@@ -138,4 +138,48 @@ test "a steady source on any slow clock gets answers that hold, or is told to us
   }
 
   expect are_often_true(held) and answered >= 50
+}
+
+// Times in milliseconds, with this many events on each of these ticks.
+fn piled(count: Size, ticks: [Int]) -> Recording {
+  times = ticks.flat_map(tick => List.filled(count, tick))
+  Recording.of_times(times, 0, ticks[ticks.size - 1] + 1, 1000.0)
+}
+
+const nearly_ideal = Detector { blind_seconds: 1e-9, prolongs: false }
+
+test "a few steps, steps of under two ticks, and steps with no beat are refused too" {
+  (recording, detector) = each(
+    (piled(500, [0, 1000, 2003, 3003]), nearly_ideal),
+    (piled(20, List.filled_by(100, at => at * 100 / 64)), nearly_ideal),
+    (piled(20, [0, 41, 50, 123, 190, 217]), gate),
+  )
+  expect estimate(recording, calibrated(detector), 0.05) fails :uneven_clock
+}
+
+test "it takes four events on a tick to be refused" {
+  frames = List.filled_by(300, at => at * 100 / 3)
+  expect estimate(piled(4, frames), calibrated(gate), 0.05) fails :uneven_clock
+  expect estimate(piled(3, frames), calibrated(gate), 0.05).rate is :single(rate)
+    and rate.low < 98.9 < rate.high
+}
+
+test "flashes at random moments aren't taken for a clock" {
+  var rng = random.new(1)
+  for flashes in 2..200 {
+    seconds = List.filled_by(Size(flashes + 20), _ => rng.below(86_400))
+    times = seconds[..flashes].flat_map(second => List.filled(950, second)) + seconds[flashes..]
+    recording = Recording.of_times(times.sorted(), 0, 86_400, 1.0)
+    expect history(recording, calibrated(gate), 0.05).total is :at_least(_)
+  }
+}
+
+test "nor are events that are logged again on the same tick" {
+  echo = each(
+    Echo { chance: 1.0, soonest: 0, latest: 0 },
+    Echo { chance: 0.05, soonest: 0, latest: 0, repeats: 3 },
+  )
+  times = echo.add_to(gate.watch(300.0, 10.0, 1), 10_000_000_000, 1)
+  recording = Recording.of_times(times, 0, 10_000_000_000, 1e9)
+  expect estimate(recording, calibrated(gate), 0.05).blind_time.source == :stated
 }

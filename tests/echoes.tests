@@ -5,7 +5,7 @@ import deadtime {
 }
 import ./coverage { allows }
 import ./detector { Detector }
-import ./flaws { Echo, jittered }
+import ./flaws { Echo, jittered, without_echoes }
 
 const tube = Detector { blind_seconds: 0.001, prolongs: false }
 const millisecond = Stated { value: 0.001, standard_error: 1e-6 }
@@ -27,16 +27,6 @@ fn echo_limit(times: [Int], blind_time: KnownBlindTime = :unknown) -> F64 {
   panic("expected a refusal")
 }
 
-fn without_echoes(times: [Int], seconds: F64) -> List<Int> {
-  var kept = List<Int>()
-  for time in times {
-    if kept.last() is some(last) and F64(time - last) / 1e9 < seconds { continue }
-    kept.push(time)
-  }
-
-  kept
-}
-
 // At 95%, 100 runs give 95 hits, with a standard error of 2.2. This is three of those fewer.
 const fewest_hits = 89
 
@@ -53,7 +43,7 @@ test "dropping the gaps under the refusal's figure gives a precise rate that hol
     times = logged(echo, seed)
     limit = echo_limit(times)
     expect F64(echo.latest) / 1e9 < limit <= 0.001
-    found = read_minute(without_echoes(times, limit))
+    found = read_minute(without_echoes(times, 1e9 * limit))
     expect found.averaging == :precise
     if allows(found.rate, 1000.0) { hits += 1 }
   }

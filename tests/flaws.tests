@@ -22,6 +22,17 @@ pub fn Echo.add_to(self, times: [Int], end: Int, seed: Int) -> List<Int> {
   logged.sorted()
 }
 
+// What a refusal for echoes says to do.
+pub fn without_echoes(times: [Int], ticks: F64) -> List<Int> {
+  var kept = List<Int>()
+  for time in times {
+    if kept.last() is some(last) and F64(time - last) < ticks { continue }
+    kept.push(time)
+  }
+
+  kept
+}
+
 // Gives each time a normal error with this standard deviation, in ticks.
 pub fn jittered(times: [Int], deviation: F64, end: Int, seed: Int) -> List<Int> {
   var rng = random.stream(u64(seed), 2), stamps = List<Int>()

@@ -1,10 +1,11 @@
 // A nominal blind time shows echoes where events are too scarce for the gaps to show them alone.
 
 import deadtime { Counter, Recording, Stated, estimate, history, periods }
+import random
 import ./coverage { allows }
 import ./detector { Detector }
 import ./flaws { Echo, without_echoes }
-import ./sources { are_often_true }
+import ./sources { are_often_true, drawn_between }
 
 const turnstile = Detector { blind_seconds: 0.8, prolongs: false, ticks_per_second: 1000.0 }
 const hour = 3_600_000
@@ -51,4 +52,58 @@ test "with no bounce, the blind time is as stated if that's right, and otherwise
 
   expect found.all(each => (each.blind_time.source is :stated) == (blind_seconds == 0.8))
   expect are_often_true(found.map(each => allows(each.rate, rate)))
+}
+
+// A steady source, and the counter that watches it.
+data Scarce { detector: Detector, rate: F64, seconds: F64 }
+
+// About this many events arrive, from a millionth of one in each blind time to a half.
+fn Scarce.new(blind_seconds: F64, events: F64, edit rng: random.Rng) -> Scarce {
+  rate = drawn_between(1e-6, 0.5, edit rng) / blind_seconds
+  ticks_per_second = drawn_between(1e5, 1e8, edit rng)
+  Scarce {
+    detector: Detector { blind_seconds, prolongs: rng.chance(0.5), ticks_per_second },
+    rate,
+    seconds: events / rate,
+  }
+}
+
+fn Scarce.record(self, times: [Int]) -> Recording {
+  Recording.of_times(times, 0, @detector.tick_at(@seconds) + 1, @detector.ticks_per_second)
+}
+
+test "echoes far below a nominal blind time are refused and cleared, however scarce the events" {
+  set_time_limit(120s)
+  var rng = random.new(1)
+  for seed in 0..1000 {
+    source = Scarce(0.001, drawn_between(80.0, 3000.0, edit rng), edit rng)
+    repeats = rng.between(1, 4)
+    latest = rng.between(0, source.detector.tick_at(0.0007) / repeats)
+    soonest = if rng.chance(0.5) { latest } else { rng.between(0, latest) }
+    echo = Echo { chance: drawn_between(0.5, 1.0, edit rng), soonest, latest, repeats }
+
+    real = source.detector.watch(source.rate, source.seconds, seed)
+    times = echo.add_to(real, source.detector.tick_at(source.seconds), seed)
+    limit = echo_limit(source.record(times), nominal(0.001))
+    expect limit <= 0.001
+      and without_echoes(times, limit * source.detector.ticks_per_second) == real
+  }
+}
+
+test "a nominal blind time that's just wrong is taken for echoes in under one recording in 100" {
+  set_time_limit(120s)
+  var rng = random.new(2), mistaken = 0
+  for seed in 0..2000 {
+    blind_seconds = drawn_between(1e-5, 0.002, edit rng)
+    usual = Scarce(blind_seconds, drawn_between(3.0, 1000.0, edit rng), edit rng)
+    busier = drawn_between(1.0, 100.0, edit rng)
+    source = Scarce { ..usual, rate: usual.rate * busier, seconds: usual.seconds / busier }
+    times = source.detector.watch(source.rate, source.seconds, seed)
+    _ = estimate(source.record(times), nominal(0.001), 0.2) catch problem {
+      if problem is :echoing(_) { mistaken += 1 }
+      continue
+    }
+  }
+
+  expect mistaken < 20
 }

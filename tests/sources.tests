@@ -1,6 +1,7 @@
 // Simulated sources whose rate is known at every moment, and how often a history holds it.
 
 import deadtime { Counter, History, Options, Recording, Stated, Stretch, history }
+import random
 import ./coverage { allows }
 import ./detector { Detector, Phase }
 
@@ -75,4 +76,9 @@ pub fn are_often_true(outcomes: [Bool], chance: F64 = 0.95) -> Bool {
 
 pub fn changes_in(found: History) -> List<F64> {
   found.stretches.filter(each => each.starts_with_change).map(each => each.start_seconds)
+}
+
+// A number that's as likely to be in any one decade as in another.
+pub fn drawn_between(low: F64, high: F64, edit rng: random.Rng) -> F64 {
+  low * (high / low).pow(rng.float())
 }

@@ -6,7 +6,7 @@ import random
 import ./coverage { allows }
 import ./detector { Detector }
 import ./flaws { Echo, in_frames, jittered }
-import ./sources { are_often_true, changes_in }
+import ./sources { are_often_true, changes_in, drawn_between }
 
 const gate = Detector { blind_seconds: 0.001, prolongs: false }
 const tube = Detector { blind_seconds: 200e-6, prolongs: false }
@@ -99,11 +99,6 @@ fn Unevenness.steps(self, step: F64, steps: Size, edit rng: random.Rng) -> List<
   }
 
   starts
-}
-
-// A number that's as likely to be in any one decade as in another.
-pub fn drawn_between(low: F64, high: F64, edit rng: random.Rng) -> F64 {
-  low * (high / low).pow(rng.float())
 }
 
 test "a steady source on any slow clock gets answers that hold, or is told to use its steps" {

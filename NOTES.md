@@ -10,7 +10,7 @@ None.
 4. Near saturation I'm given a lower bound, and never a figure that looks exact, also when my times jitter.
 5. The true rate is inside the range that I'm given at least as often as the confidence says, also when my gaps show a blurred edge, and on a slow clock with uneven steps.
 6. I'm told that my precision was reached only if it was, and scarcer events are averaged for longer.
-7. Gaps that plainly show too many echoes never give me a rate, unless my blind time is calibrated.
+7. Gaps that plainly show too many echoes never give me a rate, unless my blind time is calibrated. That includes gaps that plainly crowd far below my nominal blind time while the rest agree with it, however scarce my events are.
 8. Every moment and every event of my recording is in exactly one stretch of its history, so their raw counts add up to the whole count.
 9. Each stretch keeps an estimate's rules: its corrected rate is never below the observed one, it gives both rates or a lower bound where they're due, and it's called precise only if it is.
 10. My total never looks exact if any stretch has a lower bound or two rates.
@@ -31,6 +31,7 @@ None.
 - A change in the rate stops the averaging at six standard errors of the blinded count, which varies less the busier the counter is, up to the onset of saturation. Three events or fewer are never a rise.
 - Of n gaps, up to √n / 2 may be strays that are shorter than the blind time. Learning skips them, and the count keeps them.
 - More than that are refused as echoes if they're under three quarters of the length at which the rest begin, which is the refusal's figure. The stretch between has to be emptier than chance would leave it once in a million, but may hold one stray for every 16 echoes.
+- A `:nominal` blind time is checked for echoes first, with a figure of three quarters of the low end of its range, less a step of the clock. The gaps under that have to be more than the strays, and bunched as chance would leave them once in 100. With those events dropped, at most one gap in 16 may undercut the blind time. So with only a few dozen events, a blind time that's just far shorter than stated is now and then refused as echoes.
 - An edge is `:blurred` if the gaps get more crowded above it by 4.5 standard errors, or stay level and then drop by 8. The range runs from the shortest gap that isn't a stray to the top of the blur, and more gaps don't narrow it. The value is only rough, and errs low on a busy counter.
 - A `:nominal` blind time is used if its range overlaps the one from the gaps and is no wider, whether the edge is sharp or blurred.
 - A `:bounded` blind time makes no correction to the value, and widens the range upward.

@@ -4,7 +4,7 @@
 // sorted gaps have an edge there: an empty stretch, far wider than the spaces that follow it.
 
 import ./blur { blur_above, hidden_step }
-import ./echoes { echo_limit, plainly_echoes, show_echoes }
+import ./echoes { echo_limit, echo_limit_under, plainly_echoes, show_echoes }
 import ./gaps { Gaps }
 import ./problem { Problem }
 import ./recording { Recording }
@@ -66,6 +66,10 @@ pub fn choose_blind_time(
     :nominal(stated) => {
       given = as_stated(stated, confidence)
       gaps = recording.gaps() else return (given, true)
+      if echo_limit_under(given.seconds.low, recording, gaps) is some(limit) {
+        fail :echoing(limit)
+      }
+
       found = learn(gaps, stated.value, confidence)
       (better_of(given, found), found.source is not :blurred)
     }

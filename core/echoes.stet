@@ -103,6 +103,42 @@ fn are_bursts(gaps: Gaps, short: Int, has_edge: Bool) -> Bool {
   is_too_coarse_to_trail_off and lull_scatter < gaps.lengths[short] / 10.0
 }
 
+// Echoes have to be more tightly bunched than chance would leave them this often. That can be
+// loose, since a handful of short gaps would otherwise be refused for contradicting the blind time.
+const false_bunch_chance = 0.01
+
+// The same figure, from a nominal blind time that's at least `shortest`. Scarce events leave wide
+// spaces among all their gaps, so no empty stretch is plain. Instead this drops what's far below
+// that blind time, as a caller would, and sees whether the rest agree with it.
+pub fn echo_limit_under(shortest: F64, recording: Recording, gaps: Gaps) -> F64? {
+  limit = far_below * shortest - gaps.clock_step
+  short = gaps.count_under(limit)
+  if short <= gaps.max_strays() { return none }
+
+  var delays = List<F64>(), kept = 0, stragglers = 0, since_kept = 0.0
+  for gap in recording.gaps_as_logged() {
+    since_kept += gap
+    if since_kept < limit {
+      delays.push(since_kept)
+      continue
+    }
+
+    kept += 1
+    if since_kept + gaps.clock_step < shortest { stragglers += 1 }
+    since_kept = 0.0
+  }
+
+  // In a rush, a shorter blind time's gaps can add up to what looks like the stated one. But then
+  // hardly any is long by itself.
+  if 4 * (gaps.lengths.size - short) <= kept { return none }
+  if stragglers * echoes_per_straggler > min(delays.size, kept) { return none }
+
+  // A blind time that's just shorter than stated spreads its gaps all the way up to that.
+  (soonest, latest) = (try delays.min(), try delays.max())
+  share = (latest - soonest + gaps.clock_step) / (shortest - soonest)
+  if share.pow(F64(delays.size - 1)) < false_bunch_chance { limit } else { none }
+}
+
 pub spec fn plainly_echoes(recording: Recording) -> Bool {
   recording.gaps() is some(gaps) and show_echoes(gaps)
 }

@@ -505,6 +505,14 @@ internal fn Recording.gaps(self) -> Gaps? {
   Gaps { lengths, clock_step: F64(times.clock_step) / times.ticks_per_second }
 }
 
+// The seconds from each event to the next, oldest first.
+internal fn Recording.gaps_as_logged(self) -> List<F64> {
+  :timed(times) = @events else return []
+  List.filled_by(max(0, times.ticks.size - 1), at => {
+    F64(times.ticks[at + 1] - times.ticks[at]) / times.ticks_per_second
+  })
+}
+
 // Whether the window is one of the recording's latest stretches, with exactly its count and
 // seconds.
 pub spec fn Recording.ends_with(self, window: Window) -> Bool {

@@ -107,3 +107,14 @@ test "a nominal blind time that's just wrong is taken for echoes in under one re
 
   expect mistaken < 20
 }
+
+test "three bouncing events in an hour are enough" {
+  times = bounce.add_to([400_000, 1_700_001, 3_100_000], hour, 1)
+  expect 0.05 < echo_limit(Recording.of_times(times, 0, hour, 1000.0), nominal(0.8)) <= 0.8
+}
+
+test "a rush at a shorter blind time is learned, though every second event would fit the stated one" {
+  times = Detector { ..turnstile, blind_seconds: 0.45 }.watch(50.0, 3600.0, each(0..3))
+  found = estimate(Recording.of_times(times, 0, hour, 1000.0), nominal(0.8), 0.2).blind_time
+  expect found.source is :learned(_) and found.seconds.value.is_near(0.45, 0.002)
+}

@@ -4,6 +4,7 @@
 // All the events of a step share its first tick. Unless the steps have a common divisor to show
 // them, each such pile would be taken for a jam, and the ticks after it for a silence.
 
+import ./echoes { far_below }
 import ./gaps { Crowd, crowd_size }
 import ./recording { Recording, Stamp, too_few_for_a_burst }
 
@@ -31,8 +32,8 @@ fn keeps_a_beat(stamps: [Stamp], step: F64, blind_time: F64) -> Bool {
   if shared < 2 { return false }
 
   lengths = stamps[..stamps.size - 1].map(each => F64(each.steps_to_next) * step).sorted()
-  for strays in 0..=shared.isqrt() / 2 {
-    if strays >= lengths.size or lengths[strays] < 2.0 * blind_time { continue }
+  for strays in 0..min(shared.isqrt() / 2 + 1, lengths.size) {
+    if far_below * lengths[strays] < blind_time { continue }
 
     space = lengths[strays] - step - if strays == 0 { 0.0 } else { lengths[strays - 1] }
     for size in 1..min(lengths.size - strays, crowd_size + 1) {

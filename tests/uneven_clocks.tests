@@ -152,6 +152,15 @@ test "a few steps, steps of under two ticks, and steps with no beat are refused 
   expect estimate(recording, calibrated(detector), 0.05) fails :uneven_clock
 }
 
+test "so are steps of which the shortest is only half as long again as the blind time" {
+  var rng = random.new(1), ticks: List<Int> = [0]
+  for at in 0..300 { ticks.push(ticks[at] + rng.between(15, 45)) }
+  counter = calibrated(Detector { ..gate, blind_seconds: 0.01 })
+  times = ticks.flat_map(tick => List.filled(if tick % 50 == 0 { 4 } else { 2 }, tick))
+  recording = Recording.of_times(times, 0, ticks[300] + 1, 1000.0)
+  expect estimate(recording, counter, 0.05) fails :uneven_clock
+}
+
 test "it takes four events on a tick to be refused" {
   frames = List.filled_by(300, at => at * 100 / 3)
   expect estimate(piled(4, frames), calibrated(gate), 0.05) fails :uneven_clock

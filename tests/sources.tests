@@ -1,6 +1,6 @@
 // Simulated sources whose rate is known at every moment, and how often a history holds it.
 
-import deadtime { Counter, History, Options, Recording, Stated, Stretch, history }
+import deadtime { Counter, History, Options, Recording, Stated, Stretch, Total, history }
 import random
 import ./coverage { allows }
 import ./detector { Detector, Phase }
@@ -62,6 +62,13 @@ pub fn Source.is_held_by(self, stretch: Stretch) -> Bool {
 }
 
 pub fn end_seconds(stretch: Stretch) -> F64 { stretch.start_seconds + stretch.window.seconds }
+
+pub fn allows_total(total: Total, truth: F64) -> Bool {
+  match total {
+    :about(range) => range.low <= truth <= range.high
+    :at_least(bound) => bound.low <= truth
+  }
+}
 
 // Whether the total has a range, which holds the true one.
 pub fn Source.total_is_held_by(self, found: History) -> Bool {

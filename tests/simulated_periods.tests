@@ -13,7 +13,7 @@ const steady = Source { phases: [Phase { rate: 1000.0, seconds: 60.0 }], learns:
 fn every_second_until(last: Size) -> List<Int> { List.filled_by(last + 1, at => at * second) }
 
 // Whether the period's answer allows the true mean rate over it.
-fn holds_mean(period: Period, source: Source) -> Bool {
+pub fn holds_mean(period: Period, source: Source) -> Bool {
   seconds = period.window.seconds
   events = source.events_by(period.start_seconds + seconds) - source.events_by(period.start_seconds)
   allows(period.gross_rate, events / seconds)

@@ -1,10 +1,12 @@
 // Events that come in waves, each too small to be a change, are undercounted if they're corrected
 // at their mean reading. A period or a total then has to allow for that, or be a lower bound.
 
-import deadtime { Period, Recording, history, periods }
+import deadtime { Period, Recording, estimate, history, periods }
+import random
 import ./coverage { allows }
 import ./detector { Detector, Phase }
-import ./sources { Source, allows_total, are_often_true }
+import ./simulated_periods { holds_mean }
+import ./sources { Source, allows_total, are_often_true, drawn_between }
 import ./stretches { fixed }
 
 const turnstile = Detector { blind_seconds: 0.8, prolongs: false, ticks_per_second: 1000.0 }
@@ -51,4 +53,72 @@ test "as many people at a steady rate keep one rate for each hour, and a total w
   expect hours.all(hour => hour.rate is :single(_))
   expect are_often_true(hours.map(hour => allows(hour.rate, 1.0 / 3.0)))
   expect are_often_true(hours.map(hour => hour.rate is :single(rate) and rate.is_within(0.07)))
+}
+
+// Waves of 6 to 25 events each, which last 15 blind times or more, with lulls that are at least as
+// long. Their crests run from a light load to a jam, and they come regularly or at random.
+fn drawn_waves(edit rng: random.Rng) -> Source {
+  crest = drawn_between(100.0, 30_000.0, edit rng)
+  reading = crest / (1.0 + crest * 0.001)
+  on = max(0.015, drawn_between(6.0, 25.0, edit rng) / reading)
+  off = on * drawn_between(1.0, 10.0, edit rng)
+  trough = if rng.chance(0.5) { 0.0 } else { reading / 20.0 }
+  scatter = if rng.chance(0.5) { 0.0 } else { 1.0 }
+  var phases = List<Phase>()
+  for _ in 0..200 {
+    phases.push(Phase { rate: crest, seconds: on })
+    phases.push(Phase { rate: trough, seconds: off * (1.0 + scatter * (rng.float() - 0.5)) })
+  }
+
+  Source { phases, interval: if rng.chance(0.5) { none } else { on / 8.0 } }
+}
+
+test "totals and periods of any length hold, whatever plain waves the events come in" {
+  set_time_limit(120s)
+  parts = each(2, 10, 50)
+  var rng = random.new(1), totals = List<Bool>(), held = List<Bool>()
+  for seed in 0..150 {
+    source = drawn_waves(edit rng)
+    recording = source.record(seed)
+    total = history(recording, source.counter(), 0.05).total
+    totals.push(allows_total(total, source.events_by(source.seconds())))
+    held.extend(divided(source, recording, parts).map(each => holds_mean(each, source)))
+  }
+
+  expect are_often_true(totals) and are_often_true(held)
+}
+
+test "any steady source keeps the form and the value of its count, with a range that's hardly wider" {
+  set_time_limit(120s)
+  var rng = random.new(2), is_narrow = List<Bool>()
+  for seed in 0..600 {
+    prolongs = rng.chance(0.3)
+    detector = Detector {
+      blind_seconds: 0.001,
+      prolongs,
+      varies_by: if rng.chance(0.2) { 1e-4 } else { 0.0 },
+    }
+
+    rate = drawn_between(1.0, if prolongs { 400.0 } else { 4000.0 }, edit rng)
+
+    // A 512th of a second is a whole number of ticks, so no interval is cut short.
+    intervals = drawn_between(4.0, 4000.0, edit rng).round()
+    length = (512.0 * drawn_between(10.0, 10_000.0, edit rng) / rate / intervals).ceil() / 512.0
+    (seconds, interval) = (intervals * length, if rng.chance(0.5) { none } else { length })
+    source = Source { phases: [Phase { rate, seconds }], detector, interval }
+    for period in divided(source, source.record(seed), 4) {
+      alone = Recording.of_counts([period.window.count], period.window.seconds)
+      match (period.rate, estimate(alone, source.counter(), 0.05).rate) {
+        (:single(found), :single(plain))
+            | (:either(found, _), :either(plain, _))
+            | (:either_or_above(found, _), :either_or_above(plain, _)) => {
+          expect (found.value, found.low) == (plain.value, plain.low)
+          is_narrow.push(found.high - found.low < 1.1 * (plain.high - plain.low))
+        }
+        (found, plain) => expect found is :at_least(_) and found == plain
+      }
+    }
+  }
+
+  expect are_often_true(is_narrow, 0.98)
 }

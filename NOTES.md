@@ -8,13 +8,14 @@ None.
 2. Before the background is subtracted, the corrected rate is never below the observed one.
 3. When two true rates could explain my reading, I'm given both.
 4. Near saturation I'm given a lower bound, and never a figure that looks exact, also when my times jitter.
-5. The true rate is inside the range that I'm given at least as often as the confidence says, also when my gaps show a blurred edge, and on a slow clock with uneven steps.
+5. The true rate is inside the range that I'm given at least as often as the confidence says, also when my gaps show a blurred edge, on a slow clock with uneven steps, and for a period or a total that plainly came in waves.
 6. I'm told that my precision was reached only if it was, and scarcer events are averaged for longer.
 7. Gaps that plainly show too many echoes never give me a rate, unless my blind time is calibrated. That includes gaps that plainly crowd far below my nominal blind time while the rest agree with it, however scarce my events are.
 8. Every moment and every event of my recording is in exactly one stretch of its history, so their raw counts add up to the whole count.
 9. Each stretch keeps an estimate's rules: its corrected rate is never below the observed one, it gives both rates or a lower bound where they're due, and it's called precise only if it is.
 10. My total never looks exact if any stretch has a lower bound or two rates.
 11. I get exactly the periods that I asked for, and each one's raw count is exactly the number of my events in it.
+12. A steady source with sound times has a steady source's value and form of answer, and the allowances for unevenness hardly widen its range.
 
 ## Other rules that a user would notice
 - Near saturation means 90% of the highest possible reading (an option), or any reading whose range reaches that peak. Both go by the longest that the blind time could be.
@@ -59,11 +60,18 @@ None.
 - Before the background, the total's value is never below the raw count, and its `low` never below 0. After it, both may be negative.
 - A total that's a lower bound counts each stretch at its bound, or at the lower of its rates.
 
+### Of waves, in a total or a period
+- Waves show when neighboring cells of time are alike, or the shortest cells vary more than random events can. Cells are compared among about 32 events at a time, and are never shorter than the blind time, or an eighth of the mean gap.
+- From three standard errors, the range's high end rises by twice what the waves seem to hide. From 4.5, the answer is a lower bound if that's over 2% of its value, or a quarter of the range above it. The `value` and the `low` stay as they were.
+- Where plain waves leave two rates, the higher has only a lower bound, which is the lower's value.
+- A period also has its share, by count, of the waves in each run that it reaches, unless it's steadier than that by three standard errors. A run of under 512 events is judged together with its neighbors.
+- Events within half a blind time of the one before are no evidence of a wave, unless a cell is a single interval or step. Later echoes, and those in counts, can look like waves.
+
 ### Of periods
 - There have to be two boundaries or more, each later than the one before, and none outside the recording. That's checked first, and then whatever an estimate refuses is refused with the same problem.
 - Rules 2 to 5 and 7 cover each period. The blind time, the background and the changes come from the whole recording, even where it's in no period.
 - A period's mean rate is the events that arrived in it, added up as for a history's total, over its seconds. So it can be higher than the count alone suggests.
-- Three events or fewer at the edge of a jam don't make a period a lower bound, and counts can't show a rate that switches every three intervals or faster. Both are accepted limits of rules 4 and 5.
+- Three events or fewer at the edge of a jam don't make a period a lower bound, and counts may not show a rate that switches every three intervals or faster. Both are accepted limits of rules 4 and 5.
 - A period that lies between two steps of a coarse clock has a count of 0, and a lower bound of 0.
 - A period with no change in it has the value that an estimate gives for the same count and seconds. Its range may reach higher, to allow for what a total's does.
 - If a period has a change in it and any part has two rates, the higher has only a lower bound, since each part could be at either of its own.

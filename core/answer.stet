@@ -10,13 +10,19 @@ pub type Answer =
   | either(Uncertain, Uncertain)
   // Two rates do, but the higher has only a lower bound. A silent counter may be a jammed one.
   | either_or_above(Uncertain, F64)
-  // The counter is near saturation, or may be, so the rate has only a lower bound.
+  // The counter is near saturation, or may be, so the rate has only a lower bound. So does a period
+  // whose events plainly came in waves.
   | at_least(LowerBound)
 
 // Events arrived at `value` or faster, which is never below the observed rate. The source's
 // long-run rate is at least `low`, which is smaller where a lucky count could have raised the
 // reading.
 pub data LowerBound { value: F64, low: F64 }
+
+// What's left of a range whose high end can't be trusted.
+internal fn LowerBound.new(range: Uncertain) -> LowerBound {
+  LowerBound { value: range.value, low: range.low }
+}
 
 // Subtracts the most that a separate measurement could be.
 internal fn LowerBound.minus(self, other: Uncertain) -> LowerBound {

@@ -8,7 +8,8 @@ import ./correction { Correction }
 import ./recording { Recording, Window, too_few_for_a_burst }
 import ./total { Share, share_at, share_of, sum_of }
 import ./uncertainty { Uncertain }
-import ./unseen { Run, runs_reaching, unseen_events }
+import ./unseen { Run, hidden_by_waves, runs_reaching, unseen_events }
+import ./waves { Hidden }
 
 // What one steady run has of the time that's averaged.
 data Part { seconds: F64, rate: Answer, share: Share }
@@ -42,7 +43,17 @@ internal fn mean_rate(
       mean_of(runs[first..past].map(run => Part(recording, run, start, end, model)), window, mean)
   }
 
-  raise_high(mean, unseen_events(recording, runs, start, end, model) / window.seconds)
+  mean = raise_high(mean, unseen_events(recording, runs, start, end, model) / window.seconds)
+  with_waves(mean, hidden_by_waves(recording, runs, start, end, model).per_second(window.seconds))
+}
+
+fn with_waves(rate: Answer, hidden: Hidden) -> Answer {
+  :single(lower) | :either(lower, _) | :either_or_above(lower, _) = rate else return rate
+  if hidden.outgrows(lower) { return :at_least(LowerBound(lower)) }
+  if rate is :single(_) or hidden.plain == 0.0 { return raise_high(rate, hidden.allowance()) }
+
+  // The crests alone may be past a prolonged counter's peak, which puts the mean anywhere above.
+  raise_high(:either_or_above(lower, lower.value), hidden.allowance())
 }
 
 fn rate_as_one(recording: Recording, start: Int, end: Int, model: Correction) -> Answer {

@@ -428,6 +428,52 @@ internal fn Recording.cut_after(self, start: Int, seconds: F64, limit: Int) -> I
   }
 }
 
+// Cuts `start..end` into cells that are each at least this many seconds long, in whole intervals or
+// steps of the clock. What's left over at either end is in none.
+internal fn Recording.cells(
+  self,
+  start: Int,
+  end: Int,
+  seconds: F64,
+  blind_time: F64,
+) -> List<Interval> {
+  match @events {
+    :timed(times) => times.cells(start, end, seconds, blind_time)
+    :counted(counts) => {
+      var cells = List<Interval>(), cell = Interval { count: 0, seconds: 0.0 }
+      for interval in counts.intervals[start..end] {
+        cell.count += interval.count
+        cell.seconds += interval.seconds
+        if cell.seconds < seconds { continue }
+        cells.push(cell)
+        cell = Interval { count: 0, seconds: 0.0 }
+      }
+
+      cells
+    }
+  }
+}
+
+fn Times.cells(self, start: Int, end: Int, seconds: F64, blind_time: F64) -> List<Interval> {
+  first = start + min(@ticks_to_step(start), end - start)
+  most_steps = (end - first) / @clock_step
+  steps = (seconds * @ticks_per_second / F64(@clock_step)).ceil()
+  if steps > F64(most_steps) { return [] }
+
+  // An echo, or a slow clock's pile, would make one event look like a wave. So unless a cell is a
+  // single step, it leaves out events that are far too close to the one before.
+  too_close = if steps > 1.0 { blind_time / 2.0 * @ticks_per_second } else { -1.0 }
+  length = steps.to_int_clamped(1, most_steps) * @clock_step
+  empty = Interval { count: 0, seconds: F64(length) / @ticks_per_second }
+  var cells = List.filled((end - first) / length, empty)
+  for at in @count_before(first)..@ticks.size {
+    edit cell = cells.get((@ticks[at] - first) / length) else break
+    if at == 0 or F64(@ticks[at] - @ticks[at - 1]) > too_close { cell.count += 1 }
+  }
+
+  cells
+}
+
 internal fn Recording.is_timed(self) -> Bool { @events is :timed(_) }
 
 // Moves from `here` toward `goal` by one interval, by one step of the clock that holds events, or

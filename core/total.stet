@@ -9,12 +9,13 @@ import ./blindness { lower_rate, slope_and_bend }
 import ./correction { Correction }
 import ./recording { Recording, Window }
 import ./uncertainty { Uncertain }
-import ./unseen { runs_from, unseen_events }
+import ./unseen { hidden_by_waves, runs_from, unseen_events }
 
 // A number of events.
 pub type Total =
   | about(Uncertain)
-  // Some stretch has a lower bound or two rates. It's counted at its bound, or at the lower rate.
+  // Some stretch has a lower bound or two rates, and is counted at its bound, or at the lower rate.
+  // Or the events plainly came in waves, which hide more of them.
   | at_least(LowerBound)
 
 pub spec fn Total.value(self) -> F64 {
@@ -44,7 +45,10 @@ pub fn add_up(recording: Recording, edges: [Int], model: Correction, has_one_rat
   :about(range) = total else return total
   runs = runs_from(recording, edges, model)
   unseen = unseen_events(recording, runs, recording.start(), recording.end(), model)
-  :about(Uncertain { ..range, high: range.high + unseen })
+  wider = Uncertain { ..range, high: range.high + unseen }
+  hidden = hidden_by_waves(recording, runs, recording.start(), recording.end(), model)
+  if hidden.outgrows(wider) { return :at_least(LowerBound(wider)) }
+  :about(Uncertain { ..wider, high: wider.high + hidden.allowance() })
 }
 
 // The total of runs that have this raw count between them.

@@ -4,19 +4,25 @@
 import ./blindness { lower_rate, peak_load, slope_and_bend }
 import ./correction { Correction }
 import ./recording { Recording, Window }
+import ./waves { Excess, Hidden, Waves, events_in_a_part }
 
 // A steady run, and the correction at its reading, by the longest blind time. One that's near
 // saturation is taken to read where that begins.
-internal data Run { start: Int, end: Int, observed: F64, rate: F64, slope: F64, bend: F64 }
-
-// How far something is over what chance gives on average, and the variance that chance gives it.
-data Excess { value: F64 = 0.0, variance: F64 = 0.0 }
-
-// A run is looked at in parts of about this many events.
-const events_in_a_part = 32.0
+internal data Run {
+  start: Int,
+  end: Int,
+  observed: F64,
+  rate: F64,
+  slope: F64,
+  bend: F64,
+  waves: Waves,
+}
 
 // Where a window's edges fall among regular events adds up to this to the variance of its count.
 const variance_of_edges = 1.0 / 6.0
+
+// Waves are looked for among at least this many events, if the recording has them.
+const events_to_show_waves = 512
 
 // `edges` has the recording's start, each change and its end.
 internal fn runs_from(recording: Recording, edges: [Int], model: Correction) -> List<Run> {
@@ -53,6 +59,46 @@ internal fn unseen_events(
   unseen + 2.0 * max(0.0, uneven.sum(each => each.value) - 2.0 * error)
 }
 
+// The events that waves hide in `start..end`. It may be too short to show them by itself,
+// so it also has its share of what shows around each run that it reaches.
+internal fn hidden_by_waves(
+  recording: Recording,
+  runs: [Run],
+  start: Int,
+  end: Int,
+  model: Correction,
+) -> Hidden {
+  (first, past) = runs_reaching(runs, start, end)
+  var all = Waves {}, shared = Hidden {}
+  for at in first..past {
+    run = runs[at]
+    (from, to) = (max(run.start, start), min(run.end, end))
+    own = if (from, to) == (run.start, run.end) {
+      run.waves
+    } else {
+      Waves(recording, from, to, run.observed, run.bend, model.blind_time.high)
+    }
+
+    all.add(own)
+    shared = shared.plus(waves_around(runs, at).hidden_in(own))
+  }
+
+  all.hidden_in(all).or_more(shared)
+}
+
+// A short run is judged together with its neighbors, since the changes may be only the few waves
+// that happened to stand out.
+fn waves_around(runs: [Run], at: Int) -> Waves {
+  var around = runs[at].waves, reach = 0
+  while around.count < events_to_show_waves and (reach < at or at + reach + 1 < runs.size) {
+    reach += 1
+    if runs.get(at - reach) is some(earlier) { around.add(earlier.waves) }
+    if runs.get(at + reach) is some(later) { around.add(later.waves) }
+  }
+
+  around
+}
+
 fn Run.new(recording: Recording, start: Int, end: Int, model: Correction) -> Run {
   reading = recording.between(start, end).observed_rate()
   onset = model.saturation * peak_load(model.blindness)
@@ -64,7 +110,8 @@ fn Run.new(recording: Recording, start: Int, end: Int, model: Correction) -> Run
 
   rate = lower_rate(model.blindness, observed, model.blind_time.high)
   (slope, bend) = slope_and_bend(model.blindness, rate, model.blind_time.high)
-  Run { start, end, observed, rate, slope, bend }
+  waves = Waves(recording, start, end, observed, bend, model.blind_time.high)
+  Run { start, end, observed, rate, slope, bend, waves }
 }
 
 // A drift or a swing that's too slight to be a change still hides events: each second, half the

@@ -33,7 +33,14 @@ fn expect_rules(found: History, recording: Recording, precision: F64) {
   expect reached == recording.end()
   expect stretches.sum(each => each.window.count) == recording.count()
   expect is_sound_total(found.total) and is_sound_total(found.gross_total)
-  expect (found.total is :about(_)) == stretches.all(each => each.rate is :single(_))
+  has_one_rate = stretches.all(each => each.rate is :single(_))
+  if found.total is :about(_) {
+    expect has_one_rate
+  } else if has_one_rate {
+    // Only waves can do that, which takes a blind time, and a run with more than one interval.
+    expect found.blind_time.seconds.high > 0.0
+    expect stretches.count(each => each.starts_with_change) + 1 < recording.length()
+  }
 }
 
 pub type Runs = List<(u8, u16)> where 1 <= it.size <= 8

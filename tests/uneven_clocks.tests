@@ -6,7 +6,7 @@ import random
 import ./coverage { allows }
 import ./detector { Detector }
 import ./flaws { Echo, in_frames, jittered }
-import ./sources { are_often_true, changes_in, drawn_between }
+import ./sources { allows_total, are_often_true, changes_in, drawn_between }
 
 const gate = Detector { blind_seconds: 0.001, prolongs: false }
 const tube = Detector { blind_seconds: 200e-6, prolongs: false }
@@ -27,15 +27,21 @@ fn Film.record(self, seed: Int) -> Recording {
 }
 
 // Whether the estimate, each of five periods and the total have one range, which holds the truth.
-// The total's history also has to have no change.
-fn steady_answers(recording: Recording, counter: Counter, rate: F64, precision: F64) -> List<Bool> {
+// The total's history also has to have no change. If `may_bound`, a lower bound that holds will do.
+fn steady_answers(
+  recording: Recording,
+  counter: Counter,
+  rate: F64,
+  precision: F64,
+  may_bound: Bool = false,
+) -> List<Bool> {
   latest = estimate(recording, counter, precision)
   whole = history(recording, counter, precision)
   boundaries = List.filled_by(6, at => recording.start() + recording.length() * at / 5)
   rates = [latest.rate] + periods(recording, counter, boundaries).periods.map(each => each.rate)
   arrived = rate * recording.latest(recording.length()).seconds
-  holds_total = whole.total is :about(total) and total.low <= arrived <= total.high
-  rates.map(each => each is :single(_) and allows(each, rate))
+  holds_total = (may_bound or whole.total is :about(_)) and allows_total(whole.total, arrived)
+  rates.map(each => (may_bound or each is :single(_)) and allows(each, rate))
     + [holds_total and changes_in(whole).is_empty()]
 }
 
@@ -123,7 +129,10 @@ test "a steady source on any slow clock gets answers that hold, or is told to us
 
     end = max(ticks[ticks.size - 1], ticks[ticks.size - 2] + 1)
     recording = Recording.of_times(times, 0, end, ticks_per_step)
-    answers = steady_answers(recording, calibrated(detector), rate, 0.2) catch problem {
+
+    // Random steps that can be a single tick have no beat to be refused by, and look like waves.
+    may_bound = unevenness is :random and ticks_per_step < 4.0
+    answers = steady_answers(recording, calibrated(detector), rate, 0.2, may_bound) catch problem {
       expect "{problem}".contains("own steps")
       continue
     }

@@ -1,10 +1,11 @@
 // Events that come in waves, each too small to be a change, are undercounted if they're corrected
 // at their mean reading. A period or a total then has to allow for that, or be a lower bound.
 
-import deadtime { Period, Recording, estimate, history, periods }
+import deadtime { Counter, Interval, Period, Recording, Stated, estimate, history, periods }
 import random
 import ./coverage { allows }
 import ./detector { Detector, Phase }
+import ./flaws { Echo }
 import ./simulated_periods { holds_mean }
 import ./sources { Source, allows_total, are_often_true, drawn_between }
 import ./stretches { fixed }
@@ -121,4 +122,53 @@ test "any steady source keeps the form and the value of its count, with a range 
   }
 
   expect are_often_true(is_narrow, 0.98)
+}
+
+test "a steady hour keeps its one rate beside waves, even if the two read alike" {
+  calm = Phase { rate: each(0.217, 0.333), seconds: 3600.0 }
+  source = Source { phases: [calm] + traffic_light(60) + [calm], detector: turnstile }
+  found = List.filled_by(100, seed => divided(source, source.record(seed), 3))
+  expect found.all(hours => hours[1].rate is :at_least(_))
+  expect are_often_true(
+    found.map(hours => hours[0].rate is :single(_) and hours[2].rate is :single(_))
+  )
+}
+
+test "waves keep a range if the counter is so seldom blind that they hide little" {
+  source = Source {
+    phases: traffic_light(180),
+    detector: Detector { ..turnstile, blind_seconds: 0.002 },
+  }
+
+  hours = List.filled_by(50, seed => divided(source, source.record(seed), 3)).join([])
+  expect hours.all(hour => hour.rate is :single(rate) and rate.is_within(0.08))
+  expect are_often_true(hours.map(hour => allows(hour.rate, 1.0 / 3.0)))
+}
+
+test "waves past a prolonged counter's peak allow a mean between its two rates" {
+  phases = List.filled_by(2000, at => Phase { rate: 3000.0 * F64(at % 2), seconds: 0.05 })
+  source = Source { phases, detector: Detector { blind_seconds: 0.001, prolongs: true } }
+  expect divided(source, source.record(each(0..5)), 20).all(each => allows(each.rate, 1500.0))
+}
+
+test "echoes that a calibrated blind time leaves in the count aren't taken for waves" {
+  source = Source { phases: [Phase { rate: 0.05, seconds: 36_000.0 }], detector: turnstile }
+  bounce = Echo { chance: 1.0, soonest: 50, latest: 50 }
+  times = bounce.add_to(turnstile.follow(source.phases, 1), 36_000_000, 1)
+  recording = Recording.of_times(times, 0, 36_000_000, 1000.0)
+  expect divided(source, recording, 10).all(hour => hour.rate is :single(_))
+}
+
+test "one interval that's plainly too full is a wave, though it's too slight for a change" {
+  counter = Counter { ..fixed, blind_time: :calibrated(Stated { value: 1.0, standard_error: 0.0 }) }
+  lengths = [(0, 1.0), (0, 100.0), (17, 100.0), (0, 100.0), (0, 100.0), (1, 1.0), (1, 100.0)]
+  recording = Recording.of_intervals(lengths.map(((count, seconds)) => Interval { count, seconds }))
+  found = history(recording, counter, 0.1)
+  expect found.stretches.all(each => each.rate is :single(_)) and found.total is :at_least(_)
+}
+
+test "an estimate still takes the rate as steady, and reads low" {
+  source = Source { phases: traffic_light(180), detector: turnstile }
+  expect estimate(source.record(1), source.counter(), 0.05).rate is :single(rate)
+    and rate.high < 0.25
 }

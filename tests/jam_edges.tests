@@ -2,9 +2,10 @@
 // moderate rate, though any number of events may have arrived in it.
 
 import deadtime { Answer, Recording, periods }
+import random
 import ./coverage { allows }
 import ./detector { Detector, Phase }
-import ./sources { Source }
+import ./sources { Source, are_often_true, drawn_between }
 import ./stretches { fixed, runs_of }
 
 fn two_minutes(recording: Recording) -> List<Answer> {
@@ -52,4 +53,69 @@ test "a turnstile that jams 30 s before the hour has a lower bound for both hour
 test "if it jams on the hour, the hour before nearly always has one rate" {
   expect List.filled_by(200, seed => two_hours(0.0, seed)).count(hours => hours[0] is :single(_))
     >= 197
+}
+
+// A calm source, but for a jam that fills intervals 20 to 29, and these shares of the two beside
+// them. It's recorded as counts, or on a clock that ticks once an interval, or 1,000 times.
+data Jammed { source: Source, ticks_per_interval: Int?, seconds: F64 }
+
+// An interval is from 40 to 2,000 blind times long.
+fn Jammed.new(before: F64, after: F64, edit rng: random.Rng) -> Jammed {
+  seconds = (512.0 * drawn_between(0.04, 2.0, edit rng)).round() / 512.0
+  calm = drawn_between(1.0, 150.0, edit rng)
+  phases: List<Phase> = [
+    Phase { rate: calm, seconds: (20.0 - before) * seconds },
+    Phase {
+      rate: drawn_between(15_000.0, 50_000.0, edit rng),
+      seconds: (before + 10.0 + after) * seconds,
+    },
+    Phase { rate: calm, seconds: (20.0 - after) * seconds },
+  ]
+
+  ticks_per_interval: Int? = [none, some(1), some(1000)][rng.below(3)]
+  Jammed { source: Source { phases }, ticks_per_interval, seconds }
+}
+
+// The periods between these boundaries, which are in intervals.
+fn Jammed.periods(self, boundaries: [Int], seed: Int) -> List<Answer> {
+  detector = Detector { ..@source.detector, ticks_per_second: 1.0 / @seconds }
+  intervals = detector.follow(@source.phases, seed)
+  ticks = @ticks_per_interval else 1
+  recording = if @ticks_per_interval is none {
+    Recording.of_counts(List.filled_by(50, at => intervals.count(each => each == at)), @seconds)
+  } else {
+    Recording.of_times(intervals.map(at => at * ticks), 0, 50 * ticks, F64(ticks) / @seconds)
+  }
+
+  periods(recording, fixed, boundaries.map(at => at * ticks)).periods.map(each => each.rate)
+}
+
+test "any period that has a third of an interval or more of a jam is a lower bound" {
+  set_time_limit(120s)
+  var rng = random.new(1), bounds = List<Bool>()
+  for seed in 0..500 {
+    jammed =
+      Jammed(drawn_between(0.33, 1.0, edit rng), drawn_between(0.33, 1.0, edit rng), edit rng)
+    boundaries: List<Int> = [
+      rng.below(20),
+      rng.between(20, 22),
+      rng.between(28, 30),
+      rng.between(31, 50),
+    ]
+    bounds.extend(jammed.periods(boundaries, seed).map(each => each is :at_least(_)))
+  }
+
+  // In the shortest intervals, a lucky few calm events can blur a third of one.
+  expect are_often_true(bounds, 0.99)
+}
+
+test "a period that has none of it nearly always keeps one rate" {
+  set_time_limit(120s)
+  var rng = random.new(2), singles = List<Bool>()
+  for seed in 0..500 {
+    found = Jammed(0.0, 0.0, edit rng).periods([rng.below(20), 20, 30, rng.between(31, 50)], seed)
+    singles.extend([found[0] is :single(_), found[2] is :single(_)])
+  }
+
+  expect are_often_true(singles, 0.99)
 }

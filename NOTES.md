@@ -16,6 +16,7 @@ None.
 10. My total never looks exact if any stretch has a lower bound or two rates.
 11. I get exactly the periods that I asked for, and each one's raw count is exactly the number of my events in it.
 12. A steady source with sound times has a steady source's value and form of answer, and the allowances for unevenness hardly widen its range.
+13. A jam that plainly reaches into a period or a total makes it a lower bound.
 
 ## Other rules that a user would notice
 - Near saturation means 90% of the highest possible reading (an option), or any reading whose range reaches that peak. Both go by the longest that the blind time could be.
@@ -72,6 +73,7 @@ None.
 - Rules 2 to 5 and 7 cover each period. The blind time, the background and the changes come from the whole recording, even where it's in no period.
 - A period's mean rate is the events that arrived in it, added up as for a history's total, over its seconds. So it can be higher than the count alone suggests.
 - Three events or fewer at the edge of a jam don't make a period a lower bound, and counts may not show a rate that switches every three intervals or faster. Both are accepted limits of rules 4 and 5.
+- An interval or clock step at a jam's edge has part of it if it holds over three events, and reads three standard errors over the rest of the calm run. If it's a run by itself, it's compared with the run on its other side, and between two jams it always counts. A period that has any of it is a lower bound, with the `value` and `low` that it would otherwise have.
 - A period that lies between two steps of a coarse clock has a count of 0, and a lower bound of 0.
 - A period with no change in it has the value that an estimate gives for the same count and seconds. Its range may reach higher, to allow for what a total's does.
 - If a period has a change in it and any part has two rates, the higher has only a lower bound, since each part could be at either of its own.

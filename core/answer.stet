@@ -11,7 +11,7 @@ pub type Answer =
   // Two rates do, but the higher has only a lower bound. A silent counter may be a jammed one.
   | either_or_above(Uncertain, F64)
   // The counter is near saturation, or may be, so the rate has only a lower bound. So does a period
-  // whose events plainly came in waves.
+  // that has part of a jam, or whose events plainly came in waves.
   | at_least(LowerBound)
 
 // Events arrived at `value` or faster, which is never below the observed rate. The source's
@@ -40,6 +40,14 @@ pub spec fn Answer.is_at_or_above(self, rate: F64) -> Bool {
 }
 
 pub spec fn Answer.has_two_rates(self) -> Bool { self is :either(_, _) | :either_or_above(_, _) }
+
+// The answer with no high end, from the only rate or the lower of two.
+internal fn Answer.as_bound(self) -> Answer {
+  match self {
+    :single(rate) | :either(rate, _) | :either_or_above(rate, _) => :at_least(LowerBound(rate))
+    :at_least(_) => self
+  }
+}
 
 // Whether the only rate, or the lower of two, is known to within this fraction of itself.
 pub fn Answer.is_within(self, precision: F64) -> Bool {

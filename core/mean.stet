@@ -5,6 +5,7 @@
 
 import ./answer { Answer, LowerBound }
 import ./correction { Correction }
+import ./jam_edges { Span, reaches_any }
 import ./recording { Recording, Window, too_few_for_a_burst }
 import ./total { Share, share_at, share_of, sum_of }
 import ./uncertainty { Uncertain }
@@ -25,10 +26,11 @@ pub spec fn is_cautious_mean(mean: Answer, window: Window, model: Correction) ->
     and (not can_jam or model.max_rate != F64.infinity() or mean is not :single(_))
 }
 
-// `runs` are those of the whole recording.
+// `runs` and `jam_edges` are those of the whole recording.
 internal fn mean_rate(
   recording: Recording,
   runs: [Run],
+  jam_edges: [Span],
   start: Int,
   end: Int,
   model: Correction,
@@ -43,13 +45,15 @@ internal fn mean_rate(
       mean_of(runs[first..past].map(run => Part(recording, run, start, end, model)), window, mean)
   }
 
+  if reaches_any(jam_edges, start, end) { return mean.as_bound() }
+
   mean = raise_high(mean, unseen_events(recording, runs, start, end, model) / window.seconds)
   with_waves(mean, hidden_by_waves(recording, runs, start, end, model).per_second(window.seconds))
 }
 
 fn with_waves(rate: Answer, hidden: Hidden) -> Answer {
   :single(lower) | :either(lower, _) | :either_or_above(lower, _) = rate else return rate
-  if hidden.outgrows(lower) { return :at_least(LowerBound(lower)) }
+  if hidden.outgrows(lower) { return rate.as_bound() }
   if rate is :single(_) or hidden.plain == 0.0 { return raise_high(rate, hidden.allowance()) }
 
   // The crests alone may be past a prolonged counter's peak, which puts the mean anywhere above.

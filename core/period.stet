@@ -2,6 +2,7 @@
 
 import ./answer { Answer }
 import ./correction { Correction }
+import ./jam_edges { jam_edges }
 import ./mean { is_cautious_mean, mean_rate }
 import ./problem { Problem }
 import ./recording { Recording, Window }
@@ -69,11 +70,12 @@ pub fn periods_between(
   }
 
   runs = runs_from(recording, edges, model)
+  jams = jam_edges(recording, edges, model)
   start_seconds = recording.seconds_until(boundaries)
   List.filled_by(boundaries.size - 1, at => {
     (start, end) = (boundaries[at], boundaries[at + 1])
     window = recording.between(start, end)
-    gross_rate = mean_rate(recording, runs, start, end, model)
+    gross_rate = mean_rate(recording, runs, jams, start, end, model)
     Period {
       start,
       end,

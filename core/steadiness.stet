@@ -37,12 +37,18 @@ fn fit_of_change(whole: Window, recent: Window, model: Correction) -> F64? {
 
   is_rise = F64(recent.count) > F64(whole.count) * recent_share
   if is_rise and recent.count <= too_few_for_a_burst { return none }
-  fit_of_part(whole, recent.count, recent_share, model)
+  fit_of_part(whole, recent.count, recent_share, model, convincing_evidence)
 }
 
 // The same test, of whether `busy` has a higher rate than its neighbor. If one of its events chose
 // where it ends, that one would be there at any rate, so it's no evidence.
-internal fn fit_of_rise(quiet: Tally, busy: Tally, ends_at_event: Bool, model: Correction) -> F64? {
+internal fn fit_of_rise(
+  quiet: Tally,
+  busy: Tally,
+  ends_at_event: Bool,
+  model: Correction,
+  needed: F64 = convincing_evidence,
+) -> F64? {
   if busy.count <= too_few_for_a_burst { return none }
   count = if ends_at_event { busy.count - 1 } else { busy.count }
   seconds = busy.seconds + busy.doubt
@@ -53,18 +59,19 @@ internal fn fit_of_rise(quiet: Tally, busy: Tally, ends_at_event: Bool, model: C
   whole = Window { length: 1, count: quiet.count + count, seconds: quiet.seconds + seconds }
   variance =
     F64(whole.count) * quiet.seconds * seconds * model.most_variance_ratio(whole.observed_rate())
-  if 2.0 * excess * excess < convincing_evidence * variance { return none }
+  if 2.0 * excess * excess < needed * variance { return none }
 
   // It goes by the briefer part, whose share isn't lost in rounding.
   if seconds < quiet.seconds {
-    return fit_of_part(whole, count, seconds / whole.seconds, model)
+    return fit_of_part(whole, count, seconds / whole.seconds, model, needed)
   }
 
-  fit_of_part(whole, quiet.count, quiet.seconds / whole.seconds, model)
+  fit_of_part(whole, quiet.count, quiet.seconds / whole.seconds, model, needed)
 }
 
-// The fit, if a part with this count and this share of the time convincingly differs from the rest.
-fn fit_of_part(whole: Window, count: Int, share: F64, model: Correction) -> F64? {
+// The fit, if a part with this count and this share of the time differs from the rest by the
+// evidence that's needed.
+fn fit_of_part(whole: Window, count: Int, share: F64, model: Correction, needed: F64) -> F64? {
   total = F64(whole.count)
   rest_count = whole.count - count
   rest_share = 1.0 - share
@@ -73,15 +80,13 @@ fn fit_of_part(whole: Window, count: Int, share: F64, model: Correction) -> F64?
   fit = part_fit + rest_fit
 
   // Neither part is taken to vary less than the whole, which settles most splits cheaply.
-  if 2.0 * fit < convincing_evidence * model.most_variance_ratio(whole.observed_rate()) {
-    return none
-  }
+  if 2.0 * fit < needed * model.most_variance_ratio(whole.observed_rate()) { return none }
 
   evidence = 2.0 * (
     part_fit / variance_ratio(count, share, whole, model)
       + rest_fit / variance_ratio(rest_count, rest_share, whole, model)
   )
-  if evidence >= convincing_evidence { fit } else { none }
+  if evidence >= needed { fit } else { none }
 }
 
 // The recent part's share of the time. Where a coarse clock leaves that in doubt, this is whichever

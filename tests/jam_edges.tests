@@ -1,7 +1,7 @@
 // A jam seldom starts or ends just between two intervals. The one that it cuts in two reads like a
 // moderate rate, though any number of events may have arrived in it.
 
-import deadtime { Answer, Recording, periods }
+import deadtime { Answer, Counter, Recording, Stated, periods }
 import random
 import ./coverage { allows }
 import ./detector { Detector, Phase }
@@ -118,4 +118,30 @@ test "a period that has none of it nearly always keeps one rate" {
   }
 
   expect are_often_true(singles, 0.99)
+}
+
+fn is_bound(runs: [(Size, Int)], start: Int, end: Int) -> Bool {
+  periods(runs_of(runs), fixed, [start, end]).periods[0].rate is :at_least(_)
+}
+
+test "the interval beside a jam has part of it from three standard errors over its run" {
+  // A count of 200 has a standard error of 11.3.
+  count = each(150, 230, 240, 260, 880)
+  expect is_bound([(59, 200), (1, count), (60, 990)], 0, 60) == (count >= 240)
+  expect not is_bound([(59, 200), (1, count), (60, 990)], 0, 59)
+}
+
+test "it may be all of the period, or lie between two jams" {
+  expect is_bound([(59, 200), (1, 595), (60, 990)], 59, 60)
+  expect is_bound([(59, 990), (1, 595), (60, 990)], 59, 60)
+}
+
+test "it may read so high that it's taken into the jam's run" {
+  counter = Counter { ..fixed, blind_time: :calibrated(Stated { value: 0.8, standard_error: 0.0 }) }
+  recording = Recording.of_counts(List.filled(359, 0) + [each(7, 8, 9)] + List.filled(60, 12), 10.0)
+  expect periods(recording, counter, [0, 360]).periods[0].rate is :at_least(_)
+}
+
+test "a rise that isn't beside a jam keeps its range" {
+  expect not is_bound([(59, 200), (1, 595), (60, 850)], 0, 60)
 }

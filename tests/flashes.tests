@@ -1,7 +1,10 @@
 // Events on only a few ticks have a common divisor by chance. If that's taken for the clock's step,
 // it spreads a flash over minutes.
 
-import deadtime { Recording, history, periods }
+import deadtime { Recording, Total, history, periods }
+import random
+import ./detector { Detector }
+import ./sources { are_often_true, drawn_between }
 import ./stretches { fixed }
 
 // Ten minutes on a clock of whole seconds, with a flash at 100.
@@ -22,4 +25,51 @@ test "nor from its minute, and the empty minutes keep their rates" {
   for empty in [before, after] {
     expect empty.rate is :single(rate) and rate.value == 0.0 and rate.high.is_near(0.06, 0.005)
   }
+}
+
+fn low_of(total: Total) -> F64 {
+  match total {
+    :about(range) => range.low
+    :at_least(bound) => bound.low
+  }
+}
+
+test "a few flashes and dark counts give the same total from their times as from their counts" {
+  set_time_limit(120s)
+  var rng = random.new(1), agreements = List<Bool>()
+  for _ in 0..2000 {
+    // A flash is anything from a slight rise to a jam.
+    var counts = List.filled(Size(rng.between(100, 1000)), 0)
+    for _ in 0..rng.between(1, 3) { counts[rng.below(counts.size)] = rng.between(50, 990) }
+    for _ in 0..rng.below(5) { counts[rng.below(counts.size)] += 1 }
+
+    times = List.filled_by(counts.size, at => List.filled(Size(counts[at]), at)).join([])
+    timed = history(Recording.of_times(times, 0, counts.size, 1.0), fixed, 0.05).total
+    counted = history(Recording.of_counts(counts, 1.0), fixed, 0.05).total
+    agreements.push(
+      (timed is :at_least(_)) == (counted is :at_least(_))
+        and low_of(timed).is_near(low_of(counted), 0.02 * low_of(counted))
+    )
+  }
+
+  // Flashes that happen to be evenly spaced are a beacon, which can't be told from a slow clock.
+  expect are_often_true(agreements, 0.997)
+}
+
+test "a few steps of a steady source on a coarse clock give the same total as their counts too" {
+  var rng = random.new(2), agreements = List<Bool>()
+  for seed in 0..2000 {
+    (rate, seconds) = (drawn_between(3.0, 3000.0, edit rng), rng.between(2, 20))
+    gate = Detector { blind_seconds: 0.001, prolongs: false, ticks_per_second: 1.0 }
+    stamps = gate.watch(rate, F64(seconds), seed)
+    counts = List.filled_by(Size(seconds), at => stamps.count(stamp => stamp == at))
+    if counts[0] == 0 or counts[1] == 0 { continue }
+
+    recording = Recording.of_times(stamps.map(stamp => 1000 * stamp), 0, 1000 * seconds, 1000.0)
+    timed = history(recording, fixed, 0.05).total
+    counted = history(Recording.of_counts(counts, 1.0), fixed, 0.05).total
+    agreements.push(timed is :about(_) and low_of(timed).is_near(low_of(counted), 1e-6))
+  }
+
+  expect agreements.all(each => each)
 }

@@ -27,6 +27,7 @@ None.
 - A window grows by a sixteenth at a time, in whole intervals or clock steps, so it can be that much longer than needed.
 - A window has to be precise both at its own rate and at that of the whole steady stretch, back to the latest change. So a call searches all of that stretch, even when the window is short.
 - The clock's step is the greatest common divisor of the gaps. A learned blind time is uncertain by at least that. It takes 20 gaps to show that the clock is really so coarse.
+- With events on 20 ticks or fewer, a flash makes the step one tick. That's a tick with over three events, and four standard errors over an even share, or either of only two ticks if the recording doesn't start on the first. There's no flash if three steps in a row each have two events or more, or if two do that are at most a second apart.
 - A step that isn't a whole number of ticks shows as clumps in the gaps. The blind time is then `:blurred`, and uncertain by that step. If it's under about three steps, the clumps are refused as echoes instead.
 - A clock is refused as uneven only if some tick has four events, and only after the checks of the blind time. It shows by an edge in the gaps between ticks that have events, a third above the blind time or more, by piles of eight that keep coming equally far apart, or by most events being in lone piles that the counter needs over two steps for. A source that flashes on such a beat is refused too.
 - A coarse clock is taken to round down. If the recording starts or ends between two of its steps, the range and the test for saturation allow for up to a step of time that wasn't watched, so a precision takes more steps. The value still goes by the window's ticks.

@@ -20,6 +20,12 @@ pub fn hides_its_steps(recording: Recording, blind_time: F64) -> Bool {
 
   if not recording.has_pile() { return false }
   (stamps, step) = recording.stamps() else return false
+
+  // A common divisor is left only where it was too little to go by. Such a clock isn't uneven.
+  var divisor = 0
+  for stamp in stamps[..stamps.size - 1] { divisor = divisor.gcd(stamp.steps_to_next) }
+  if divisor > 1 { return false }
+
   keeps_a_beat(stamps, step, blind_time)
     or skips_steps(stamps)
     or overfills_steps(stamps, step, blind_time)

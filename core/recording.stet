@@ -1,5 +1,6 @@
 // What a counter recorded, and the exact count in each of its stretches.
 
+import ./flash { may_hold_a_flash }
 import ./gaps { Gaps }
 import ./problem { Problem }
 
@@ -129,23 +130,23 @@ pub fn Recording.of_times(
     if at > 0 and time < times[at - 1] { fail :time_out_of_order(at) }
   }
 
-  clock_step = clock_step_of(times)
+  clock_step = clock_step_of(times, start, end, ticks_per_second)
   Recording { events: :timed(Times { ticks: times, start, end, ticks_per_second, clock_step }) }
 }
 
 // A clock may be coarser than its ticks, as when whole milliseconds are written in nanoseconds.
-fn clock_step_of(times: [Int]) -> Int {
+fn clock_step_of(times: [Int], start: Int, end: Int, ticks_per_second: F64) -> Int {
   var step = 0
   for at in 1..times.size {
     step = step.gcd(times[at] - times[at - 1])
     if step == 1 { break }
   }
 
-  max(step, 1)
+  if step <= 1 or may_hold_a_flash(times, start, end, step, ticks_per_second) { 1 } else { step }
 }
 
 // This many gaps have a common factor by chance about once in a million times.
-const gaps_to_show_a_step = 20
+internal const gaps_to_show_a_step = 20
 
 // The step that the clock is known to have. That of a few gaps is only the most that it could be.
 fn Times.sure_step(self) -> Int {

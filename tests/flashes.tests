@@ -1,7 +1,7 @@
 // Events on only a few ticks have a common divisor by chance. If that's taken for the clock's step,
 // it spreads a flash over minutes.
 
-import deadtime { Recording, Total, history, periods }
+import deadtime { Recording, Total, estimate, history, periods }
 import random
 import ./detector { Detector }
 import ./sources { are_often_true, drawn_between }
@@ -25,6 +25,32 @@ test "nor from its minute, and the empty minutes keep their rates" {
   for empty in [before, after] {
     expect empty.rate is :single(rate) and rate.value == 0.0 and rate.high.is_near(0.06, 0.005)
   }
+}
+
+test "nor does a second flash, a flash that's soon after it, or writing the times in finer ticks" {
+  others = each(List.filled(950, 400), List.filled(950, 102) + [400])
+  expect history(flash_and(others), fixed, 0.05).total is :at_least(bound)
+    and bound.low.is_near(18_000.0, 10.0)
+
+  in_milliseconds = Recording.of_times(List.filled(950, 100_000) + [400_000], 0, 600_000, 1000.0)
+  expect history(in_milliseconds, fixed, 0.05).total is :at_least(_)
+}
+
+test "two busy seconds in a row are steps of the clock, wherever the recording starts" {
+  times = List.filled(500, 3000) + List.filled(500, 4000)
+  found = estimate(Recording.of_times(times, each(0, 2300, 3000), 5000, 1000.0), fixed, 0.1)
+  expect found.rate is :single(rate) and rate.value == 1000.0
+}
+
+test "a flash among a few steps of an even clock isn't refused as uneven" {
+  ticks = [(0, 1), (1, 12), (4, 1), (5, 1), (6, 1), (7, 1), (8, 5), (9, 1), (10, 1)]
+  times = ticks.flat_map(((step, count)) => List.filled(Size(count), 128 * step))
+  expect history(Recording.of_times(times, 0, 1281, 1000.0), fixed, 0.05).total is :at_least(_)
+}
+
+test "a beacon that flashes in step with the clock is taken for a slower clock" {
+  times = List.filled_by(60 * 950, at => at / 950 * 10)
+  expect history(Recording.of_times(times, 0, 600, 1.0), fixed, 0.05).total is :about(_)
 }
 
 fn low_of(total: Total) -> F64 {

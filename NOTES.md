@@ -29,7 +29,7 @@ None.
 - The clock's step is the greatest common divisor of the gaps. A learned blind time is uncertain by at least that. It takes 20 gaps to show that the clock is really so coarse.
 - With events on 20 ticks or fewer, a flash makes the step one tick. That's a tick with over three events, and four standard errors over an even share, or either of only two ticks if the recording doesn't start on the first. There's no flash if three steps in a row each have two events or more, or if two do that are at most a second apart.
 - A step that isn't a whole number of ticks shows as clumps in the gaps. The blind time is then `:blurred`, and uncertain by that step. If it's under about three steps, the clumps are refused as echoes instead.
-- A clock is refused as uneven only if some tick has four events, and only after the checks of the blind time. It shows by an edge in the gaps between ticks that have events, a third above the blind time or more, by piles of eight that keep coming equally far apart, or by most events being in lone piles that the counter needs over two steps for. A source that flashes on such a beat is refused too.
+- A clock is refused as uneven only if some tick has four events and three have more than one, and only after the checks of the blind time. It shows by an edge in the gaps between ticks that have events, a third above the blind time or more, by piles of eight that keep coming equally far apart, or by an eighth of the events being in three or more lone piles of eight, which the counter needs over two steps for. A source that flashes on such a beat is refused too.
 - A coarse clock is taken to round down. If the recording starts or ends between two of its steps, the range and the test for saturation allow for up to a step of time that wasn't watched, so a precision takes more steps. The value still goes by the window's ticks.
 - A change in the rate stops the averaging at six standard errors of the blinded count, which varies less the busier the counter is, up to the onset of saturation. Three events or fewer are never a rise.
 - Of n gaps, up to √n / 2 may be strays that are shorter than the blind time. Learning skips them, and the count keeps them.

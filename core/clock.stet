@@ -6,7 +6,7 @@
 
 import ./echoes { far_below }
 import ./gaps { Crowd, crowd_size }
-import ./recording { Recording, Stamp, too_few_for_a_burst }
+import ./recording { Recording, Stamp }
 
 // Flashes at random moments look like the steps of a clock about this often.
 const false_beat_chance = 1e-4
@@ -35,7 +35,7 @@ pub fn hides_its_steps(recording: Recording, blind_time: F64) -> Bool {
 // is well over the counter's.
 fn keeps_a_beat(stamps: [Stamp], step: F64, blind_time: F64) -> Bool {
   shared = stamps.count(each => each.count > 1)
-  if shared < 2 { return false }
+  if shared < 3 { return false }
 
   lengths = stamps[..stamps.size - 1].map(each => F64(each.steps_to_next) * step).sorted()
   for strays in 0..min(shared.isqrt() / 2 + 1, lengths.size) {
@@ -65,14 +65,14 @@ fn skips_steps(stamps: [Stamp]) -> Bool {
   skips >= 3 and 16 * skips >= stamps.size
 }
 
-// Steps of any length show if most events are in piles that the counter needs over two steps for,
-// and that have an empty one after them.
+// Steps with no beat still show if many events are in large piles that the counter needs over two
+// steps for, and that have an empty one after them.
 fn overfills_steps(stamps: [Stamp], step: F64, blind_time: F64) -> Bool {
   overfull = stamps.filter(each => {
-    each.count > too_few_for_a_burst
+    each.count >= large_pile
       and each.steps_to_next > 1
       and F64(each.count - 1) * blind_time > 2.0 * step
   })
 
-  overfull.size >= 2 and 2 * overfull.sum(each => each.count) > stamps.sum(each => each.count)
+  overfull.size >= 3 and 8 * overfull.sum(each => each.count) > stamps.sum(each => each.count)
 }

@@ -1,7 +1,7 @@
 // Events on only a few ticks have a common divisor by chance. If that's taken for the clock's step,
 // it spreads a flash over minutes.
 
-import deadtime { Recording, Total, estimate, history, periods }
+import deadtime { Counter, Recording, Stated, Total, estimate, history, periods }
 import random
 import ./detector { Detector }
 import ./sources { are_often_true, drawn_between }
@@ -34,6 +34,14 @@ test "nor does a second flash, a flash that's soon after it, or writing the time
 
   in_milliseconds = Recording.of_times(List.filled(950, 100_000) + [400_000], 0, 600_000, 1000.0)
   expect history(in_milliseconds, fixed, 0.05).total is :at_least(_)
+}
+
+test "four events on a tick are enough for a flash, which is cut at its own tick" {
+  slow = Counter { ..fixed, blind_time: :calibrated(Stated { value: 0.25, standard_error: 0.0 }) }
+  recording = Recording.of_times([100, 100, 100, 100, 400], 0, 6000, 1.0)
+  expect history(recording, slow, 0.05).stretches is [_, flash, _]
+    and (flash.start, flash.end) == (100, 101)
+    and flash.rate is :at_least(_)
 }
 
 test "two busy seconds in a row are steps of the clock, wherever the recording starts" {

@@ -3,7 +3,7 @@
 import deadtime {
   Blindness, Counter, History, Interval, Options, Recording, Stated, Total, estimate, history,
 }
-import ./odd_input { Exponent, Percent, is_ordered, is_sound }
+import ./odd_input { Exponent, Percent, expect_uneven, has_four_on_a_tick, is_ordered, is_sound }
 import ./stretches { fixed }
 
 fn is_sound_total(total: Total) -> Bool {
@@ -100,11 +100,18 @@ test "bursts and lulls on any clock, with any start and end" (
   recording = Recording.of_times(times, -Int(before), now + 1 + after, F64.powi(10.0, scale))
   stated = Stated { value: each(0.0, 1e-6), standard_error: 0.0 }
   precision = F64(percent) / 100.0
-  found = history(recording, Counter { blindness, blind_time: :calibrated(stated) }, precision)
+  counter = Counter { blindness, blind_time: :calibrated(stated) }
+  found = history(recording, counter, precision) catch problem {
+    return expect_uneven(problem, times)
+  }
+
   expect_rules(found, recording, precision)
+
+  // With a flash among so few ticks, their divisor may not be taken for the clock's step.
+  may_flash = Set.of(times).size <= 20 and has_four_on_a_tick(times)
   for stretch in found.stretches {
     expect stretch.window.count == times.count(time => stretch.start <= time < stretch.end)
-    if times.size > 0 and times[0] < now and stretch.start > recording.start() {
+    if times.size > 0 and times[0] < now and stretch.start > recording.start() and not may_flash {
       expect stretch.start % step == 0
     }
   }

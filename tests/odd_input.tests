@@ -1,7 +1,8 @@
 // Any input that's accepted gives ordered, finite ranges, and never a panic or a NaN.
 
 import deadtime {
-  Answer, Blindness, Counter, Estimate, Interval, Options, Recording, Stated, Uncertain, estimate,
+  Answer, Blindness, Counter, Estimate, Interval, Options, Problem, Recording, Stated, Uncertain,
+  estimate,
 }
 
 pub type Exponent = Int where -29 <= it <= 29
@@ -142,10 +143,37 @@ test "any clock that's coarser than its ticks, with any start and end" (
   recording = Recording.of_times(times, -Int(before), now + 1 + after, F64.powi(10.0, scale))
   stated = Stated { value: 1e-6, standard_error: 0.0 }
   counter = Counter { blindness, blind_time: if learns { :unknown } else { :calibrated(stated) } }
-  found = estimate(recording, counter, 0.05) catch :echoing(limit) {
+  found = estimate(recording, counter, 0.05) catch problem {
+    :echoing(limit) = problem else return expect_uneven(problem, times)
     expect_echoes(times, limit * F64.powi(10.0, scale))
     return
   }
 
   expect_sound(found)
+}
+
+pub fn has_four_on_a_tick(times: [Int]) -> Bool {
+  times.any(time => times.count(other => other == time) >= 4)
+}
+
+// The clock was called uneven, four events share a tick, and some gap isn't a multiple of the
+// shortest.
+pub fn expect_uneven(problem: Problem, times: [Int]) {
+  expect problem is :uneven_clock and has_four_on_a_tick(times)
+  gaps = List.filled_by(times.size - 1, at => times[at + 1] - times[at]).filter(gap => gap > 0)
+  expect gaps.min() is some(shortest) and gaps.any(gap => gap % shortest != 0)
+}
+
+test "a few events can keep an uneven beat" {
+  times = [0, 0, 43, 43, 86, 130, 173, 173, 173, 173]
+  counter = Counter {
+    blindness: :fixed,
+    blind_time: :calibrated(Stated { value: 0.0, standard_error: 0.0 }),
+  }
+
+  _ = estimate(Recording.of_times(times, 0, 174, 1.0), counter, 0.05) catch problem {
+    return expect_uneven(problem, times)
+  }
+
+  panic("expected a refusal")
 }

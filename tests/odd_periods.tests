@@ -4,7 +4,7 @@ import deadtime {
   Answer, Blindness, Counter, Interval, Options, Period, Recording, Stated, periods,
 }
 import ./odd_histories { Runs, StepBits }
-import ./odd_input { Exponent, is_sound }
+import ./odd_input { Exponent, expect_uneven, is_sound }
 import ./stretches { fixed }
 
 // The recording's two ends, and a boundary at each of these 255ths of it.
@@ -86,7 +86,11 @@ test "bursts and lulls on any clock, with any start and end" (
   recording = Recording.of_times(times, -Int(before), now + 1 + after, F64.powi(10.0, scale))
   stated = Stated { value: each(0.0, 1e-6), standard_error: 0.0 }
   counter = Counter { blindness, blind_time: :calibrated(stated) }
-  for period in checked_periods(recording, counter, places) {
+  found = checked_periods(recording, counter, places) catch problem {
+    return expect_uneven(problem, times)
+  }
+
+  for period in found {
     expect period.window.count == times.count(time => period.start <= time < period.end)
   }
 }

@@ -156,6 +156,7 @@ test "a few steps, steps of under two ticks, and steps with no beat are refused 
   (recording, detector) = each(
     (piled(500, [0, 1000, 2003, 3003]), nearly_ideal),
     (piled(20, List.filled_by(100, at => at * 100 / 64)), nearly_ideal),
+    (piled(5, [0, 4, 8, 12, 16, 20, 24, 28, 32, 36, 40, 44, 48, 52, 56, 66, 70]), nearly_ideal),
     (piled(20, [0, 41, 50, 123, 190, 217]), gate),
   )
   expect estimate(recording, calibrated(detector), 0.05) fails :uneven_clock
@@ -185,6 +186,12 @@ test "flashes at random moments aren't taken for a clock" {
     recording = Recording.of_times(times.sorted(), 0, 86_400, 1.0)
     expect history(recording, calibrated(gate), 0.05).total is :at_least(_)
   }
+}
+
+test "nor are two flashes that read higher than the counter can" {
+  times = List.filled(5000, 100) + List.filled(5000, 203) + [400]
+  recording = Recording.of_times(times, 0, 600, 1.0)
+  expect history(recording, calibrated(gate), 0.05).total is :at_least(_)
 }
 
 test "nor are events that are logged again on the same tick" {

@@ -15,7 +15,7 @@ None.
 9. Each stretch keeps an estimate's rules: its corrected rate is never below the observed one, it gives both rates or a lower bound where they're due, and it's called precise only if it is.
 10. My total never looks exact if any stretch has a lower bound or two rates.
 11. I get exactly the periods that I asked for, and each one's raw count is exactly the number of my events in it.
-12. A steady source with sound times has a steady source's value and form of answer, and the allowances for unevenness hardly widen its range.
+12. If my source is steady and my times are sound, I get the value and the form of answer that its count calls for, with a range that's hardly wider.
 13. A jam that plainly reaches into a period or a total makes it a lower bound.
 
 ## Other rules that a user would notice

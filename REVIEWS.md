@@ -1,5 +1,7 @@
 # Reviews
 
+Bugs 1, 3, 6 and 7, and the second review's gap about a slow clock, have since been fixed, within the limits that README.md gives.
+
 ## 2027-01-08, of commit 421a039
 Five bugs. The first four give a wrong answer with no warning.
 

@@ -21,7 +21,7 @@ pub fn hides_its_steps(recording: Recording, blind_time: F64) -> Bool {
   if not recording.has_pile() { return false }
   (stamps, step) = recording.stamps() else return false
 
-  // A common divisor is left only where it was too little to go by. Such a clock isn't uneven.
+  // Stamps that are evenly spaced may have been too few to show a step, but they aren't uneven.
   var divisor = 0
   for stamp in stamps[..stamps.size - 1] { divisor = divisor.gcd(stamp.steps_to_next) }
   if divisor > 1 { return false }

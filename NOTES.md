@@ -4,23 +4,20 @@
 None.
 
 ## Rules that must always hold
-1. The raw count is exactly the number of events that I recorded in the stretch that was averaged.
-2. Before the background is subtracted, the corrected rate is never below the observed one.
+They cover an estimate, each stretch of a history, each period and the total. The known exceptions are the limits in README.md, which the owner has accepted.
+
+1. Each raw count is exactly the number of my events in its window, stretch or period. Every moment and every event is in exactly one stretch of a history, and I get exactly the periods that I asked for.
+2. Before the background is subtracted, no `value` is below the observed rate, and no total's is below the raw count.
 3. When two true rates could explain my reading, I'm given both.
-4. Near saturation I'm given a lower bound, and never a figure that looks exact, also when my times jitter.
-5. The true rate is inside the range that I'm given at least as often as the confidence says, also when my gaps show a blurred edge, on a slow clock with uneven steps, and for a period or a total that plainly came in waves.
+4. Near saturation I'm given a lower bound, and never a figure that looks exact, also when my times jitter. So I am for a period or a total that a jam plainly reaches into, and for a total if any stretch has a lower bound or two rates.
+5. The truth is inside the range that I'm given at least as often as the confidence says, at any precision. That includes a blurred edge in my gaps, a slow clock with uneven steps, and a period or a total that plainly came in waves.
 6. I'm told that my precision was reached only if it was, and scarcer events are averaged for longer.
 7. Gaps that plainly show too many echoes never give me a rate, unless my blind time is calibrated. That includes gaps that plainly crowd far below my nominal blind time while the rest agree with it, however scarce my events are.
-8. Every moment and every event of my recording is in exactly one stretch of its history, so their raw counts add up to the whole count.
-9. Each stretch keeps an estimate's rules: its corrected rate is never below the observed one, it gives both rates or a lower bound where they're due, and it's called precise only if it is.
-10. My total never looks exact if any stretch has a lower bound or two rates.
-11. I get exactly the periods that I asked for, and each one's raw count is exactly the number of my events in it.
-12. If my source is steady and my times are sound, I get the value and the form of answer that its count calls for, with a range that's hardly wider.
-13. A jam that plainly reaches into a period or a total makes it a lower bound.
+8. If my source is steady and my times are sound, I get the value and the form of answer that its count calls for, with a range that's hardly wider.
 
 ## Other rules that a user would notice
 - Near saturation means 90% of the highest possible reading (an option), or any reading whose range reaches that peak. Both go by the longest that the blind time could be.
-- Rule 2 covers each `value`, a lower bound's included. A `low` has to go under a lucky count, or rule 5 would break.
+- A `low` can be under the observed rate, since it has to allow for a lucky count.
 - The precision is the farther end of the range, as a fraction of the rate after the background is subtracted. Of two rates, the lower has to meet it.
 - The latest stretch is averaged, as on a rate meter. A precision that can't be reached uses all of a steady recording.
 - A saturation or any other change that's under six standard errors is averaged with its past, and may be called precise. For a `:fixed` counter with a well-known blind time, 100 events at its peak are enough to show. A `:prolonged` one that was already close to saturation can take 1,500.
@@ -48,7 +45,7 @@ None.
 - A sharp `:nominal` figure gives the same answer as a `:calibrated` one, even when the spells vary, which is another accepted limit of rule 5.
 
 ### Of a history
-- It refuses what an estimate does, with the same problem, and has an estimate's blind time and background for the whole recording. The limits above apply to it too.
+- It refuses what an estimate does, with the same problem, and has an estimate's blind time and background for the whole recording.
 - Cuts fall only between intervals, or between steps of the clock. There's one wherever the rate changes by an estimate's test of six standard errors, and wherever a drift adds up to that.
 - A step is cut where it fits best, and a drift midway between the cuts on each side. A cut leans toward leaving a silence empty, so that a jammed `:prolonged` counter gets its bound above.
 - Three events or fewer are never a burst, on either side of a cut. The event that a burst ends at is no evidence for it.
@@ -57,21 +54,21 @@ None.
 - A stretch misses the precision only if it runs from one change, or the start, to the next, or the end. It then says `:rate_changed`, or gives an estimate's reason and forecast if it's the whole recording.
 - On a drift, rule 5 asks only that 90 ranges in 100 hold their stretch's mean, at a confidence of 0.95.
 - A stretch has the answer that an estimate gives for the same count and seconds. So rule 5 bends for an interval that a change falls inside, and for a rate that keeps swinging by barely six standard errors, which is an accepted limit.
-- The total's value corrects each run from one change to the next in one piece, so it isn't quite the sum over the stretches. Only its range allows for a cut that's an event off, a change inside an interval, or a slight swing. That's accepted too.
-- The total's range holds as often as the confidence says, at any precision. Errors in the blind time and the background are shared by all stretches, and don't shrink with their number.
-- Before the background, the total's value is never below the raw count, and its `low` never below 0. After it, both may be negative.
+- The total's value corrects each run from one change to the next in one piece, so it isn't quite the sum over the stretches. Only its range allows for a cut that's an event off, a change inside an interval, or a slight swing.
+- Errors in the blind time and the background are shared by all stretches, and don't shrink with their number.
+- Before the background, the total's `low` is never below 0. After it, the `low` and the `value` may be negative.
 - A total that's a lower bound counts each stretch at its bound, or at the lower of its rates.
 
 ### Of waves, in a total or a period
 - Waves show when neighboring cells of time are alike, or the shortest cells vary more than random events can. Cells are compared among about 32 events at a time, and are never shorter than the blind time, or an eighth of the mean gap.
-- From three standard errors, the range's high end rises by twice what the waves seem to hide. From 4.5, the answer is a lower bound if that's over 2% of its value, or a quarter of the range above it. The `value` and the `low` stay as they were.
+- Waves never move a `value` or a `low`. From three standard errors, the range's high end rises by twice what the waves seem to hide. From 4.5, the answer is a lower bound if that's over 2% of its value, or a quarter of the range above it.
 - Where plain waves leave two rates, the higher has only a lower bound, which is the lower's value.
 - A period also has its share, by count, of the waves in each run that it reaches, unless it's steadier than that by three standard errors. A run of under 512 events is judged together with its neighbors.
 - Events within half a blind time of the one before are no evidence of a wave, unless a cell is a single interval or step. Later echoes, and those in counts, can look like waves.
 
 ### Of periods
 - There have to be two boundaries or more, each later than the one before, and none outside the recording. That's checked first, and then whatever an estimate refuses is refused with the same problem.
-- Rules 2 to 5 and 7 cover each period. The blind time, the background and the changes come from the whole recording, even where it's in no period.
+- The blind time, the background and the changes come from the whole recording, even where it's in no period.
 - A period's mean rate is the events that arrived in it, added up as for a history's total, over its seconds. So it can be higher than the count alone suggests.
 - Three events or fewer at the edge of a jam don't make a period a lower bound, and counts may not show a rate that switches every three intervals or faster. Both are accepted limits of rules 4 and 5.
 - An interval or clock step at a jam's edge has part of it if it holds over three events, and reads three standard errors over the rest of the calm run. If it's a run by itself, it's compared with the run on its other side, and between two jams it always counts. A period that has any of it is a lower bound, with the `value` and `low` that it would otherwise have.

@@ -10,7 +10,6 @@ import ./core/averaging { choose_window, seconds_needed }
 import ./core/background as backgrounds { background_rate }
 import ./core/blind_time as blind_times { choose_blind_time, foreseen_range }
 import ./core/blindness
-import ./core/changes { run_edges }
 import ./core/clock { hides_its_steps }
 import ./core/correction { Correction }
 import ./core/echoes { plainly_echoes }
@@ -18,6 +17,7 @@ import ./core/mean { is_cautious_mean }
 import ./core/period { are_boundaries, check_boundaries, periods_between }
 import ./core/problem
 import ./core/recording as recordings
+import ./core/runs { steady_runs }
 import ./core/stretches as stretching {
   cover, divide, fall_short_only_between_changes, is_cautious,
 }
@@ -277,14 +277,14 @@ pub fn history(
 
   check_precision(precision)
   setup = set_up(recording, counter, options)
-  edges = run_edges(recording, setup.model)
-  var stretches = divide(recording, edges, setup.model, setup.background, precision)
+  runs = steady_runs(recording, setup.model)
+  var stretches = divide(recording, runs, setup.model, setup.background, precision)
   if stretches[0].averaging is :out_of_reach {
     stretches[0].averaging = setup.forecast(recording, precision, options)
   }
 
   has_one_rate = stretches.all(stretch => stretch.gross_rate is :single(_))
-  gross_total = add_up(recording, edges, setup.model, has_one_rate)
+  gross_total = add_up(recording, runs, setup.model, has_one_rate)
   History {
     stretches,
     total: gross_total.minus(setup.background, recording.latest(recording.length()).seconds),
@@ -326,9 +326,9 @@ pub fn periods(
 
   check_boundaries(boundaries, recording)
   setup = set_up(recording, counter, options)
-  edges = run_edges(recording, setup.model)
+  runs = steady_runs(recording, setup.model)
   Report {
-    periods: periods_between(boundaries, recording, edges, setup.model, setup.background),
+    periods: periods_between(boundaries, recording, runs, setup.model, setup.background),
     background: setup.background,
     blind_time: setup.blind_time,
   }

@@ -1,7 +1,7 @@
 // Turns the count in one window into what can be said about the true rate.
 
 import ./answer { Answer, LowerBound }
-import ./blindness { Blindness, higher_rate, lower_rate, peak_load, variance_ratio }
+import ./blindness { Blindness, higher_rate, lower_rate, peak_load, slope_and_bend, variance_ratio }
 import ./recording { Window }
 import ./search { bisect }
 import ./uncertainty { Confidence, Uncertain, most_plausible_mean }
@@ -80,6 +80,19 @@ pub fn Correction.true_rate(self, window: Window) -> Answer {
 // Whether the window gives the rate above this background to within this fraction.
 pub fn Correction.is_precise(self, window: Window, background: Uncertain, precision: F64) -> Bool {
   @true_rate(window).minus(background).is_within(precision)
+}
+
+// The lower rate at an observed one, and its first and second derivatives there.
+internal data Curve { observed: F64, rate: F64, slope: F64, bend: F64 }
+
+// This goes by the longest blind time. A reading that's near saturation is taken to be where that
+// begins.
+internal fn Correction.curve_at(self, reading: F64) -> Curve {
+  onset = @saturation * peak_load(@blindness)
+  observed = if reading * @blind_time.high < onset { reading } else { onset / @blind_time.high }
+  rate = lower_rate(@blindness, observed, @blind_time.high)
+  (slope, bend) = slope_and_bend(@blindness, rate, @blind_time.high)
+  Curve { observed, rate, slope, bend }
 }
 
 // The most that a long count's variance can be at this observed rate, as a fraction of its mean. It

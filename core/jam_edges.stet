@@ -5,37 +5,36 @@
 
 import ./correction { Correction }
 import ./recording { Recording, Tally, too_few_for_a_burst }
+import ./runs { Run }
+import ./span { Span }
 import ./steadiness { fit_of_rise }
-
-// The ticks or intervals `start..end`.
-internal data Span { start: Int, end: Int }
 
 // Three standard errors. That's less than a change takes, since only the one place is tried.
 const evidence_of_a_part = 9.0
 
-// Those that plainly have part of a jam, in order. `edges` has the recording's start, each change
-// and its end.
-internal fn jam_edges(recording: Recording, edges: [Int], model: Correction) -> List<Span> {
-  runs = List.filled_by(edges.size - 1, at => Span { start: edges[at], end: edges[at + 1] })
-  is_jam = runs.map(run => model.true_rate(recording.between(run.start, run.end)) is :at_least(_))
+// Those that plainly have part of a jam, in order.
+internal fn jam_edges(recording: Recording, runs: [Run], model: Correction) -> List<Span> {
   var found = List<Span>()
   for at, run in runs {
-    if is_jam[at] { continue }
+    if is_jam(run) { continue }
 
     for side in [-1, 1] {
-      if is_jam.get(at + side) is not some(true) { continue }
+      jam = runs.get(at + side) else continue
+      if not is_jam(jam) { continue }
 
-      jams_own = runs[at + side].split_toward(-side, recording).0
-      if jams_own.is_busier_than(run, recording, model) { found.push(jams_own) }
+      jams_own = split_toward(-side, jam.span, recording).0
+      if is_busier(jams_own, run.span, recording, model) { found.push(jams_own) }
 
       // If the run has nothing but this one, it's compared with the run on its other side.
-      (beside, rest) = run.split_toward(side, recording)
+      (beside, rest) = split_toward(side, run.span, recording)
       has_part = if rest.start < rest.end {
-        beside.is_busier_than(rest, recording, model)
-      } else if is_jam.get(at - side) is some(true) {
-        beside.tally(recording).count > too_few_for_a_burst
+        is_busier(beside, rest, recording, model)
       } else {
-        runs.get(at - side) is some(calm) and beside.is_busier_than(calm, recording, model)
+        match runs.get(at - side) {
+          some(other) if is_jam(other) => run.window.count > too_few_for_a_burst
+          some(calm) => is_busier(beside, calm.span, recording, model)
+          none => false
+        }
       }
 
       if has_part { found.push(beside) }
@@ -45,29 +44,32 @@ internal fn jam_edges(recording: Recording, edges: [Int], model: Correction) -> 
   found.sorted_by(each => each.start)
 }
 
-// Whether `start..end` has any of these spans, which are in order.
-internal fn reaches_any(spans: [Span], start: Int, end: Int) -> Bool {
-  spans.get(spans.partition_point(each => each.end <= start)) is some(next) and next.start < end
+// Whether the span has any of these others, which are in order.
+internal fn reaches_any(span: Span, others: [Span]) -> Bool {
+  others.get(others.partition_point(each => each.end <= span.start)) is some(next)
+    and next.start < span.end
 }
 
-// Its first interval or step if `side` is -1, or else its last, and then the rest of it.
-fn Span.split_toward(self, side: Int, recording: Recording) -> (Span, Span) {
+fn is_jam(run: Run) -> Bool { run.rate is :at_least(_) }
+
+// The span's first interval or step if `side` is -1, or else its last, and then the rest of it.
+fn split_toward(side: Int, span: Span, recording: Recording) -> (Span, Span) {
   if side < 0 {
-    cut = recording.cut_after(@start, 0.0, @end)
-    return (Span { ..self, end: cut }, Span { ..self, start: cut })
+    first = span.first_step(recording)
+    return (first, Span { ..span, start: first.end })
   }
 
-  cut = @end - min(recording.grain(), @end - @start)
-  (Span { ..self, start: cut }, Span { ..self, end: cut })
+  last = span.last_step(recording)
+  (last, Span { ..span, end: last.start })
 }
 
-fn Span.is_busier_than(self, calm: Span, recording: Recording, model: Correction) -> Bool {
-  (quiet, busy) = (calm.tally(recording), @tally(recording))
+fn is_busier(step: Span, calm: Span, recording: Recording, model: Correction) -> Bool {
+  (quiet, busy) = (tally_of(calm, recording), tally_of(step, recording))
   fit_of_rise(quiet, busy, false, model, evidence_of_a_part) is not none
 }
 
-fn Span.tally(self, recording: Recording) -> Tally {
-  window = recording.between(@start, @end)
+fn tally_of(span: Span, recording: Recording) -> Tally {
+  window = span.window(recording)
   Tally {
     count: window.count,
     seconds: window.least_seconds(),

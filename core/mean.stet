@@ -5,12 +5,14 @@
 
 import ./answer { Answer, LowerBound }
 import ./correction { Correction }
-import ./jam_edges { Span, reaches_any }
+import ./jam_edges { reaches_any }
 import ./recording { Recording, Window, too_few_for_a_burst }
+import ./runs { Run, runs_reaching }
+import ./span { Span }
 import ./total { Share, share_at, share_of, sum_of }
 import ./uncertainty { Uncertain }
-import ./unseen { Run, hidden_by_waves, runs_reaching, unseen_events }
-import ./waves { Hidden }
+import ./unseen { hidden_by_waves, unseen_events }
+import ./waves { Hidden, Waves }
 
 // What one steady run has of the time that's averaged.
 data Part { seconds: F64, rate: Answer, share: Share }
@@ -26,29 +28,28 @@ pub spec fn is_cautious_mean(mean: Answer, window: Window, model: Correction) ->
     and (not can_jam or model.max_rate != F64.infinity() or mean is not :single(_))
 }
 
-// `runs` and `jam_edges` are those of the whole recording.
+// `runs`, their `waves` and `jam_edges` are those of the whole recording.
 internal fn mean_rate(
   recording: Recording,
   runs: [Run],
+  waves: [Waves],
   jam_edges: [Span],
-  start: Int,
-  end: Int,
+  span: Span,
   model: Correction,
 ) -> Answer {
-  claim is_cautious_mean(result, recording.between(start, end), model)
+  claim is_cautious_mean(result, span.window(recording), model)
 
-  window = recording.between(start, end)
-  var mean = rate_as_one(recording, start, end, model)
-  (first, past) = runs_reaching(runs, start, end)
+  window = span.window(recording)
+  var mean = rate_as_one(recording, span, model)
+  (first, past) = runs_reaching(runs, span)
   if past - first > 1 {
-    mean =
-      mean_of(runs[first..past].map(run => Part(recording, run, start, end, model)), window, mean)
+    mean = mean_of(runs[first..past].map(run => Part(recording, run, span, model)), window, mean)
   }
 
-  if reaches_any(jam_edges, start, end) { return mean.as_bound() }
+  if reaches_any(span, jam_edges) { return mean.as_bound() }
 
-  mean = raise_high(mean, unseen_events(recording, runs, start, end, model) / window.seconds)
-  with_waves(mean, hidden_by_waves(recording, runs, start, end, model).per_second(window.seconds))
+  mean = raise_high(mean, unseen_events(recording, runs, span, model) / window.seconds)
+  with_waves(mean, hidden_by_waves(recording, runs, waves, span, model).per_second(window.seconds))
 }
 
 fn with_waves(rate: Answer, hidden: Hidden) -> Answer {
@@ -60,46 +61,45 @@ fn with_waves(rate: Answer, hidden: Hidden) -> Answer {
   raise_high(:either_or_above(lower, lower.value), hidden.allowance())
 }
 
-fn rate_as_one(recording: Recording, start: Int, end: Int, model: Correction) -> Answer {
-  claim is_cautious_mean(result, recording.between(start, end), model)
+fn rate_as_one(recording: Recording, span: Span, model: Correction) -> Answer {
+  claim is_cautious_mean(result, span.window(recording), model)
 
-  window = recording.between(start, end)
-  if recording.has_step_in(start, end) { return model.true_rate(window) }
+  window = span.window(recording)
+  if recording.has_step_in(span.start, span.end) { return model.true_rate(window) }
 
   // No event could have had a time here, so finding none says nothing.
   :at_least(LowerBound { value: window.observed_rate(), low: 0.0 })
 }
 
-// The part of the run that's in `start..end`.
-fn Part.new(recording: Recording, run: Run, start: Int, end: Int, model: Correction) -> Part {
+// The part of the run that's in the period.
+fn Part.new(recording: Recording, run: Run, period: Span, model: Correction) -> Part {
   claim result.share.missed.value >= 0.0
 
-  (from, to) = (max(run.start, start), min(run.end, end))
-  window = recording.between(from, to)
+  span = run.span.overlap(period)
+  window = span.window(recording)
   seconds = window.seconds
-  own = rate_as_one(recording, from, to, model)
+  own = rate_as_one(recording, span, model)
 
   // A boundary near a change leaves a part that's too short to rule out saturation by itself.
   if own is :at_least(_) {
-    rate = model.true_rate(recording.between(run.start, run.end))
-    match rate {
+    match run.rate {
       :single(lower) | :either(lower, _) | :either_or_above(lower, _) => return Part {
         seconds,
-        rate,
+        rate: run.rate,
         share: share_at(lower, window),
       }
 
       // A jam's cut can be a few events off, so these may not be of the jam at all.
-      :at_least(bound) => if (from, to) != (run.start, run.end)
+      :at_least(bound) => if span != run.span
           and window.count <= too_few_for_a_burst
-          and recording.has_step_in(from, to) {
+          and recording.has_step_in(span.start, span.end) {
         unsure = Uncertain { value: 0.0, low: 0.0, high: bound.value }
         return Part { seconds, rate: own, share: share_at(unsure, window) }
       }
     }
   }
 
-  changes = Int(from > start) + Int(to < end)
+  changes = Int(span.start > period.start) + Int(span.end < period.end)
   Part { seconds, rate: own, share: share_of(window, own, changes, model) }
 }
 

@@ -6,8 +6,10 @@ import ./jam_edges { jam_edges }
 import ./mean { is_cautious_mean, mean_rate }
 import ./problem { Problem }
 import ./recording { Recording, Window }
+import ./runs { Run }
+import ./span { Span }
 import ./uncertainty { Uncertain }
-import ./unseen { runs_from }
+import ./unseen { waves_of }
 
 pub data Period {
   // In ticks of the caller's clock, or in intervals counted from 0. An event on `end` isn't in it.
@@ -49,12 +51,11 @@ pub fn check_boundaries(boundaries: [Int], recording: Recording) fails Problem {
   }
 }
 
-// One period from each boundary to the next. `edges` has the recording's start, each change and its
-// end.
+// One period from each boundary to the next.
 pub fn periods_between(
   boundaries: [Int],
   recording: Recording,
-  edges: [Int],
+  runs: [Run],
   model: Correction,
   background: Uncertain,
 ) -> List<Period> {
@@ -69,13 +70,13 @@ pub fn periods_between(
       and each.rate.is_difference(each.gross_rate, background)
   }
 
-  runs = runs_from(recording, edges, model)
-  jams = jam_edges(recording, edges, model)
+  waves = waves_of(recording, runs, model)
+  jams = jam_edges(recording, runs, model)
   start_seconds = recording.seconds_until(boundaries)
   List.filled_by(boundaries.size - 1, at => {
     (start, end) = (boundaries[at], boundaries[at + 1])
     window = recording.between(start, end)
-    gross_rate = mean_rate(recording, runs, jams, start, end, model)
+    gross_rate = mean_rate(recording, runs, waves, jams, Span { start, end }, model)
     Period {
       start,
       end,

@@ -4,6 +4,7 @@ import ./answer { Answer }
 import ./averaging { Averaging, seconds_enough }
 import ./correction { Correction }
 import ./recording { Recording, Window, counts_add_up }
+import ./runs { Run, fill }
 import ./uncertainty { Uncertain }
 
 pub data Stretch {
@@ -67,15 +68,15 @@ pub spec fn Stretch.is_judged(
     and (@averaging is :precise or (@averaging is :rate_changed) == has_neighbor)
 }
 
-// `edges` has the recording's start, each change and its end.
+// The stretches of all the runs, oldest first.
 pub fn divide(
   recording: Recording,
-  edges: [Int],
+  runs: [Run],
   model: Correction,
   background: Uncertain,
   precision: F64,
 ) -> List<Stretch> {
-  proved require recording.is_spanned_by(edges)
+  proved require fill(runs, recording)
   claim result.size > 0 and cover(result, recording, recording.end())
   claim result.sum(each => each.window.count) == recording.count()
   claim not result[0].starts_with_change and fall_short_only_between_changes(result)
@@ -86,41 +87,38 @@ pub fn divide(
   claim every each in result { each.is_judged(background, precision, result.size > 1) }
 
   var stretches = List<Stretch>(), start_seconds = 0.0
-  for run in 1..edges.size {
-    invariant cover(stretches, recording, edges[run - 1]) and stretches.size >= run - 1
-    invariant run > 1 or stretches.size == 0
+  for done, run in runs {
+    invariant cover(stretches, recording, reached(runs, done, recording)) and stretches.size >= done
+    invariant done > 0 or stretches.size == 0
     invariant stretches.sum(each => each.window.count)
-      == recording.count_between(recording.start(), edges[run - 1])
+      == recording.count_between(recording.start(), reached(runs, done, recording))
     invariant (stretches.size == 0 or not stretches[0].starts_with_change)
       and fall_short_only_between_changes(stretches)
     invariant every each in stretches {
       identical(each.gross_rate, model.true_rate(each.window)) and is_cautious(each, model)
     }
 
-    invariant every each in stretches { each.is_judged(background, precision, edges.size > 2) }
-    invariant edges.size > 2
+    invariant every each in stretches { each.is_judged(background, precision, runs.size > 1) }
+    invariant runs.size > 1
       or stretches.size <= 1
       or stretches.all(each => each.averaging is :precise)
 
-    cuts = cuts_in_run(recording, edges[run - 1], edges[run], window => {
-      model.is_precise(window, background, precision)
-    })
+    cuts =
+      cuts_in_run(recording, run, window => { model.is_precise(window, background, precision) })
 
     for at in 1..cuts.size {
-      invariant cover(stretches, recording, cuts[at - 1]) and stretches.size >= run + at - 2
+      invariant cover(stretches, recording, cuts[at - 1]) and stretches.size >= done + at - 1
       invariant stretches.sum(each => each.window.count)
         == recording.count_between(recording.start(), cuts[at - 1])
 
       invariant if cuts.size > 2 and at > 1 { stretches[stretches.size - 1].averaging is :precise }
-      invariant edges.size > 2
-        or cuts.size == 2
-        or stretches.all(each => each.averaging is :precise)
+      invariant runs.size > 1 or cuts.size == 2 or stretches.all(each => each.averaging is :precise)
 
       window = recording.between(cuts[at - 1], cuts[at])
       proof counts_add_up(recording, cuts[at - 1], cuts[at])
       gross_rate = model.true_rate(window)
       rate = gross_rate.minus(background)
-      shortfall: Averaging = if edges.size > 2 { :rate_changed } else { :out_of_reach }
+      shortfall: Averaging = if runs.size > 1 { :rate_changed } else { :out_of_reach }
       stretches.push(Stretch {
         start: cuts[at - 1],
         end: cuts[at],
@@ -129,7 +127,7 @@ pub fn divide(
         rate,
         gross_rate,
         averaging: if rate.is_within(precision) { :precise } else { shortfall },
-        starts_with_change: run > 1 and at == 1,
+        starts_with_change: done > 0 and at == 1,
       })
 
       start_seconds += window.seconds
@@ -139,25 +137,26 @@ pub fn divide(
   stretches
 }
 
+// Where the first `done` runs end.
+spec fn reached(runs: [Run], done: Int, recording: Recording) -> Int {
+  if 0 < done <= runs.size { runs[done - 1].span.end } else { recording.start() }
+}
+
 // The run's start, and the end of each of its stretches. As with an estimate's window, a stretch
 // has to be long enough at the rate of the whole run too, so that luck alone doesn't make it
 // precise.
-fn cuts_in_run(
-  recording: Recording,
-  start: Int,
-  end: Int,
-  is_precise: pure fn(Window) -> Bool,
-) -> List<Int> {
-  claim result.size >= 2 and result[0] == start and result[result.size - 1] == end
+fn cuts_in_run(recording: Recording, run: Run, is_precise: pure fn(Window) -> Bool) -> List<Int> {
+  proved require recording.start() <= run.span.start < run.span.end <= recording.end()
+  claim result.size >= 2 and result[0] == run.span.start and result[result.size - 1] == run.span.end
   claim every at in 1..result.size {
     recording.start() <= result[at - 1] < result[at] <= recording.end()
       and (result.size == 2 or is_precise(recording.between(result[at - 1], result[at])))
   }
 
-  run = recording.between(start, end)
-  if run.length == 1 or not is_precise(run) { return [start, end] }
+  (start, end) = (run.span.start, run.span.end)
+  if run.window.length == 1 or not is_precise(run.window) { return [start, end] }
 
-  enough = seconds_enough(run, is_precise)
+  enough = seconds_enough(run.window, is_precise)
   var cuts: List<Int> = [start]
   while precise_end(recording, cuts[cuts.size - 1], enough, end, is_precise) is some(cut) {
     invariant cuts.size >= 1 and cuts[0] == start and (every cut in cuts { start <= cut < end })

@@ -8,8 +8,10 @@ import ./answer { Answer, LowerBound }
 import ./blindness { lower_rate, slope_and_bend }
 import ./correction { Correction }
 import ./recording { Recording, Window }
+import ./runs { Run }
+import ./span { Span }
 import ./uncertainty { Uncertain }
-import ./unseen { hidden_by_waves, runs_from, unseen_events }
+import ./unseen { hidden_by_waves, unseen_events, waves_of }
 
 // A number of events.
 pub type Total =
@@ -30,23 +32,21 @@ pub spec fn Total.value(self) -> F64 {
 // end.
 internal data Share { missed: Uncertain, below: F64, above: F64, is_bound: Bool }
 
-// The total before the background. `edges` has the recording's start, each change and its end.
-pub fn add_up(recording: Recording, edges: [Int], model: Correction, has_one_rate: Bool) -> Total {
+// The total before the background.
+pub fn add_up(recording: Recording, runs: [Run], model: Correction, has_one_rate: Bool) -> Total {
   claim has_one_rate or result is :at_least(_)
   claim result.value() >= F64(recording.count())
 
-  shares = List.filled_by(edges.size - 1, at => {
-    changes = Int(at > 0) + Int(at + 2 < edges.size)
-    run = recording.between(edges[at], edges[at + 1])
-    share_of(run, model.true_rate(run), changes, model)
+  shares = List.filled_by(runs.size, at => {
+    changes = Int(at > 0) + Int(at + 1 < runs.size)
+    share_of(runs[at].window, runs[at].rate, changes, model)
   })
 
   total = sum_of(shares, recording.count(), not has_one_rate)
   :about(range) = total else return total
-  runs = runs_from(recording, edges, model)
-  unseen = unseen_events(recording, runs, recording.start(), recording.end(), model)
-  wider = Uncertain { ..range, high: range.high + unseen }
-  hidden = hidden_by_waves(recording, runs, recording.start(), recording.end(), model)
+  whole = Span { start: recording.start(), end: recording.end() }
+  wider = Uncertain { ..range, high: range.high + unseen_events(recording, runs, whole, model) }
+  hidden = hidden_by_waves(recording, runs, waves_of(recording, runs, model), whole, model)
   if hidden.outgrows(wider) { return :at_least(LowerBound(wider)) }
   :about(Uncertain { ..wider, high: wider.high + hidden.allowance() })
 }

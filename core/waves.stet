@@ -4,7 +4,9 @@
 // In a wave, a full cell tends to have full neighbors. Blind spells, jitter and the clock's
 // rounding all work the other way, so they aren't mistaken for one.
 
+import ./correction { Curve }
 import ./recording { Interval, Recording }
+import ./span { Span }
 import ./uncertainty { Uncertain }
 
 // How far something is over what chance gives on average, and the variance that chance gives it.
@@ -44,22 +46,15 @@ const plain_sigmas = 4.5
 // A part is steadier than what's around it if its waves fall short of theirs by this many.
 const steadier_sigmas = 3.0
 
-// The waves in `start..end`, which is in a run with this reading and this bend in its correction.
-internal fn Waves.new(
-  recording: Recording,
-  start: Int,
-  end: Int,
-  observed: F64,
-  bend: F64,
-  blind_time: F64,
-) -> Waves {
-  var waves = Waves { count: recording.between(start, end).count }, here = start
-  if observed == 0.0 or bend == 0.0 { return waves }
+// The waves in a span of the run that has this curve.
+internal fn Waves.new(recording: Recording, span: Span, curve: Curve, blind_time: F64) -> Waves {
+  var waves = Waves { count: span.window(recording).count }, here = span.start
+  if curve.observed == 0.0 or curve.bend == 0.0 { return waves }
 
-  cell_seconds = max(spells_per_cell * blind_time, 1.0 / (cells_per_event * observed))
-  while here < end {
-    next = recording.cut_after(here, events_in_a_part / observed, end)
-    waves.add_part(recording.cells(here, next, cell_seconds, blind_time), bend)
+  cell_seconds = max(spells_per_cell * blind_time, 1.0 / (cells_per_event * curve.observed))
+  while here < span.end {
+    next = recording.cut_after(here, events_in_a_part / curve.observed, span.end)
+    waves.add_part(recording.cells(here, next, cell_seconds, blind_time), curve.bend)
     here = next
   }
 

@@ -11,8 +11,8 @@ import ./runs { Run, runs_reaching }
 import ./span { Span }
 import ./total { Share, share_at, share_of, sum_of }
 import ./uncertainty { Uncertain }
-import ./unseen { hidden_by_waves, unseen_events }
-import ./waves { Hidden, Waves }
+import ./unseen { Unseen }
+import ./waves { Waves }
 
 // What one steady run has of the time that's averaged.
 data Part { seconds: F64, rate: Answer, share: Share }
@@ -48,17 +48,21 @@ internal fn mean_rate(
 
   if reaches_any(span, jam_edges) { return mean.as_bound() }
 
-  mean = raise_high(mean, unseen_events(recording, runs, span, model) / window.seconds)
-  with_waves(mean, hidden_by_waves(recording, runs, waves, span, model).per_second(window.seconds))
+  with_unseen(mean, Unseen(recording, runs, waves, span, model).per_second(window.seconds))
 }
 
-fn with_waves(rate: Answer, hidden: Hidden) -> Answer {
+// Widens the only rate, or the lower of two.
+fn with_unseen(rate: Answer, unseen: Unseen) -> Answer {
   :single(lower) | :either(lower, _) | :either_or_above(lower, _) = rate else return rate
-  if hidden.outgrows(lower) { return rate.as_bound() }
-  if rate is :single(_) or hidden.plain == 0.0 { return raise_high(rate, hidden.allowance()) }
-
-  // The crests alone may be past a prolonged counter's peak, which puts the mean anywhere above.
-  raise_high(:either_or_above(lower, lower.value), hidden.allowance())
+  wider = unseen.widen(lower) else return rate.as_bound()
+  match rate {
+    // The crests alone may be past a prolonged counter's peak, which puts the mean anywhere above.
+    :either(_, _) | :either_or_above(_, _) if unseen.has_plain_waves() =>
+      :either_or_above(wider, wider.value)
+    :either(_, higher) => :either(wider, higher)
+    :either_or_above(_, bound) => :either_or_above(wider, bound)
+    else => :single(wider)
+  }
 }
 
 fn rate_as_one(recording: Recording, span: Span, model: Correction) -> Answer {
@@ -137,16 +141,5 @@ fn events_if_higher(rate: Answer, seconds: F64) -> F64? {
     :either(lower, higher) => (higher.low - lower.value) * seconds
     :either_or_above(lower, bound) => (bound - lower.value) * seconds
     :single(_) | :at_least(_) => none
-  }
-}
-
-// Raises the high end of the only rate, or of the lower of two.
-fn raise_high(rate: Answer, more: F64) -> Answer {
-  match rate {
-    :single(only) => :single(Uncertain { ..only, high: only.high + more })
-    :either(lower, higher) => :either(Uncertain { ..lower, high: lower.high + more }, higher)
-    :either_or_above(lower, bound) =>
-      :either_or_above(Uncertain { ..lower, high: lower.high + more }, bound)
-    :at_least(_) => rate
   }
 }

@@ -1,4 +1,5 @@
-// Adds up the true rate over a whole recording.
+// Adds up the events that arrived in several runs, for the total of a history or the mean of a
+// period.
 //
 // The correction curves upward, so it makes more of a lucky count than it takes from an unlucky
 // one. Summing many short stretches would pile that up. So this corrects each steady run in one
@@ -11,7 +12,7 @@ import ./recording { Recording, Window }
 import ./runs { Run }
 import ./span { Span }
 import ./uncertainty { Uncertain }
-import ./unseen { hidden_by_waves, unseen_events, waves_of }
+import ./unseen { Unseen, waves_of }
 
 // A number of events.
 pub type Total =
@@ -45,10 +46,8 @@ pub fn add_up(recording: Recording, runs: [Run], model: Correction, has_one_rate
   total = sum_of(shares, recording.count(), not has_one_rate)
   :about(range) = total else return total
   whole = Span { start: recording.start(), end: recording.end() }
-  wider = Uncertain { ..range, high: range.high + unseen_events(recording, runs, whole, model) }
-  hidden = hidden_by_waves(recording, runs, waves_of(recording, runs, model), whole, model)
-  if hidden.outgrows(wider) { return :at_least(LowerBound(wider)) }
-  :about(Uncertain { ..wider, high: wider.high + hidden.allowance() })
+  unseen = Unseen(recording, runs, waves_of(recording, runs, model), whole, model)
+  if unseen.widen(range) is some(wider) { :about(wider) } else { :at_least(LowerBound(range)) }
 }
 
 // The total of runs that have this raw count between them.

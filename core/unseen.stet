@@ -1,11 +1,16 @@
-// The events that a total may leave out, because a run that's corrected in one piece wasn't quite
-// steady. The correction bends upward, so any unevenness makes the total too low.
+// The events that a total or a period may leave out, because a run that's corrected in one piece
+// wasn't quite steady. The correction bends upward, so any unevenness makes the sum too low.
 
 import ./correction { Correction, Curve }
 import ./recording { Recording, Window }
 import ./runs { Run, runs_reaching }
 import ./span { Span }
+import ./uncertainty { Uncertain }
 import ./waves { Excess, Hidden, Waves, events_in_a_part }
+
+// What some span may have had beyond what it's counted for. `swings` is for slight swings and for
+// changes inside an interval.
+internal data Unseen { swings: F64, waves: Hidden }
 
 // Where a window's edges fall among regular events adds up to this to the variance of its count.
 const variance_of_edges = 1.0 / 6.0
@@ -19,8 +24,38 @@ internal fn waves_of(recording: Recording, runs: [Run], model: Correction) -> Li
   runs.map(run => Waves(recording, run.span, run.curve, model.blind_time.high))
 }
 
-// What the high end of the span's total has to allow for.
-internal fn unseen_events(recording: Recording, runs: [Run], span: Span, model: Correction) -> F64 {
+// The events that are unseen in the span. `runs` and their `waves` are those of the whole
+// recording.
+internal fn Unseen.new(
+  recording: Recording,
+  runs: [Run],
+  waves: [Waves],
+  span: Span,
+  model: Correction,
+) -> Unseen {
+  Unseen {
+    swings: hidden_by_swings(recording, runs, span, model),
+    waves: hidden_by_waves(recording, runs, waves, span, model),
+  }
+}
+
+internal fn Unseen.per_second(self, seconds: F64) -> Unseen {
+  Unseen { swings: @swings / seconds, waves: @waves.per_second(seconds) }
+}
+
+internal fn Unseen.has_plain_waves(self) -> Bool { @waves.plain != 0.0 }
+
+// Raises the high end of a total or a rate to allow for them. Returns none if no range would hold,
+// so that it has to be a lower bound.
+internal fn Unseen.widen(self, range: Uncertain) -> Uncertain? {
+  claim if result is some(wider) { identical(wider.value, range.value) }
+
+  with_swings = Uncertain { ..range, high: range.high + @swings }
+  if @waves.outgrows(with_swings) { return none }
+  Uncertain { ..with_swings, high: with_swings.high + @waves.allowance() }
+}
+
+fn hidden_by_swings(recording: Recording, runs: [Run], span: Span, model: Correction) -> F64 {
   (first, past) = runs_reaching(runs, span)
   var uneven = List<Excess>(), unseen = 0.0
   for at in first..past {
@@ -40,7 +75,7 @@ internal fn unseen_events(recording: Recording, runs: [Run], span: Span, model: 
 
 // The events that waves hide in the span. It may be too short to show them by itself, so it also
 // has its share of what shows around each run that it reaches.
-internal fn hidden_by_waves(
+fn hidden_by_waves(
   recording: Recording,
   runs: [Run],
   waves: [Waves],

@@ -81,30 +81,38 @@ fn Part.new(recording: Recording, run: Run, period: Span, model: Correction) -> 
 
   span = run.span.overlap(period)
   window = span.window(recording)
-  seconds = window.seconds
   own = rate_as_one(recording, span, model)
-
-  // A boundary near a change leaves a part that's too short to rule out saturation by itself.
   if own is :at_least(_) {
-    match run.rate {
-      :single(lower) | :either(lower, _) | :either_or_above(lower, _) => return Part {
-        seconds,
-        rate: run.rate,
-        share: share_at(lower, window),
-      }
-
-      // A jam's cut can be a few events off, so these may not be of the jam at all.
-      :at_least(bound) => if span != run.span
-          and window.count <= too_few_for_a_burst
-          and recording.has_step_in(span.start, span.end) {
-        unsure = Uncertain { value: 0.0, low: 0.0, high: bound.value }
-        return Part { seconds, rate: own, share: share_at(unsure, window) }
-      }
-    }
+    if Part.of_calm_run(run, window) is some(part) { return part }
+    if Part.at_fringe_of_jam(recording, run, span, window) is some(part) { return part }
   }
 
   changes = Int(span.start > period.start) + Int(span.end < period.end)
-  Part { seconds, rate: own, share: share_of(window, own, changes, model) }
+  Part { seconds: window.seconds, rate: own, share: share_of(window, own, changes, model) }
+}
+
+// A boundary near a change leaves a part that's too short to rule out saturation by itself. It goes
+// by the rate of its whole run, unless that's a jam.
+fn Part.of_calm_run(run: Run, window: Window) -> Part? {
+  claim if window.is_valid() and result is some(part) { part.share.missed.value >= 0.0 }
+
+  :single(lower) | :either(lower, _) | :either_or_above(lower, _) = run.rate else return none
+  Part { seconds: window.seconds, rate: run.rate, share: share_at(lower, window) }
+}
+
+// A jam's cut can be a few events off, so a part that has only those may not be of the jam at all.
+// Its rate is then anything up to the jam's bound.
+fn Part.at_fringe_of_jam(recording: Recording, run: Run, span: Span, window: Window) -> Part? {
+  claim if window.is_valid() and result is some(part) { part.share.missed.value >= 0.0 }
+
+  :at_least(bound) = run.rate else return none
+  is_fringe = span != run.span
+    and window.count <= too_few_for_a_burst
+    and recording.has_step_in(span.start, span.end)
+  if not is_fringe { return none }
+
+  unsure = Uncertain { value: 0.0, low: 0.0, high: bound.value }
+  Part { seconds: window.seconds, rate: run.rate, share: share_at(unsure, window) }
 }
 
 // It's never surer of its form than `as_one`, which is the window corrected in one piece.

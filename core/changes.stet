@@ -4,61 +4,60 @@ import ./correction { Correction }
 import ./recording { Mark, Recording }
 import ./survey { best_change, first_change }
 
-// The recording's start, each change and its end, in order. The stretch from each to the next is a
-// steady run.
-pub fn run_edges(recording: Recording, model: Correction) -> List<Int> {
+// The recording's start, each change and its end, in order. From each to the next is a steady run.
+pub fn cuts_at_changes(recording: Recording, model: Correction) -> List<Int> {
   claim recording.is_spanned_by(result)
 
-  var edges: List<Int> = [recording.start()], here = Mark { at: recording.start(), count: 0 }
+  var cuts: List<Int> = [recording.start()], here = Mark { at: recording.start(), count: 0 }
 
-  // The places that are known to be edges, but haven't been reached. The nearest is last.
+  // The places that are known to be cuts, but haven't been reached. The nearest is last.
   var ahead: List<Mark> = [Mark { at: recording.end(), count: recording.count() }]
   while ahead.last() is some(goal) {
     invariant if ahead.size > 0 {
       ahead[0].at == recording.end()
     } else {
-      recording.is_spanned_by(edges)
+      recording.is_spanned_by(cuts)
     }
 
-    found = edges_between(recording, here, goal, model)
+    found = walk_both_ways(recording, here, goal, model)
     if found.size > 2 {
       ahead.extend(settled(found, recording, model).reversed())
     } else {
       here = goal
-      edges.push(goal.at)
+      cuts.push(goal.at)
       _ = ahead.pop()
     }
   }
 
-  edges
+  cuts
 }
 
 // A walk compares each part with all that it has passed. So what stands out only from a long future
 // takes a walk backward.
-fn edges_between(recording: Recording, start: Mark, end: Mark, model: Correction) -> List<Mark> {
+fn walk_both_ways(recording: Recording, start: Mark, end: Mark, model: Correction) -> List<Mark> {
   forward = walk(recording, start, end, model)
   if forward.size > 2 { forward } else { walk(recording, end, start, model).reversed() }
 }
 
 // The two marks, with each change that shows on the way from one to the other.
 fn walk(recording: Recording, from: Mark, to: Mark, model: Correction) -> List<Mark> {
-  var edges: List<Mark> = [from]
-  while first_change(recording, edges[edges.size - 1], to, model) is some(cut) { edges.push(cut) }
-  edges + [to]
+  var marks: List<Mark> = [from]
+  while first_change(recording, marks[marks.size - 1], to, model) is some(cut) { marks.push(cut) }
+  marks + [to]
 }
 
 // A cut is made as soon as it's convincing, when little is known of what follows. This moves each
 // to its best place between its neighbors, and drops one that only made up for a misplaced other.
-// It leaves out the two outer edges.
-fn settled(edges: [Mark], recording: Recording, model: Correction) -> List<Mark> {
+// It leaves out the two outer marks.
+fn settled(marks: [Mark], recording: Recording, model: Correction) -> List<Mark> {
   var cuts = List<Mark>()
-  for at in 1..edges.size - 1 {
-    before = cuts.last() else edges[0]
-    after = edges[at + 1]
+  for at in 1..marks.size - 1 {
+    before = cuts.last() else marks[0]
+    after = marks[at + 1]
     if best_change(recording, before, after, model) is some(cut) {
       cuts.push(cut)
-    } else if edges_between(recording, before, after, model).size > 2 {
-      cuts.push(edges[at])
+    } else if walk_both_ways(recording, before, after, model).size > 2 {
+      cuts.push(marks[at])
     }
   }
 

@@ -147,7 +147,7 @@ pub fn Correction.observed_range(self, window: Window) -> Uncertain {
 }
 
 // How far a count can stray from its mean at this observed rate, given how far a Poisson count can.
-// Even events as regular as a clock stray by one, by where the window's edges fall among them.
+// Even events as regular as a clock stray by one, by where the window's ends fall among them.
 fn Correction.scatter(self, poisson_scatter: F64, observed: F64) -> F64 {
   randomness = variance_ratio(@blindness, observed * @blind_time.low).sqrt()
   randomness * poisson_scatter + (1.0 - randomness)

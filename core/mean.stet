@@ -5,7 +5,7 @@
 
 import ./answer { Answer, LowerBound }
 import ./correction { Correction }
-import ./jam_edges { reaches_any }
+import ./jams { reaches_any }
 import ./recording { Recording, Window, too_few_for_a_burst }
 import ./runs { Run, runs_reaching }
 import ./span { Span }
@@ -28,12 +28,12 @@ pub spec fn is_cautious_mean(mean: Answer, window: Window, model: Correction) ->
     and (not can_jam or model.max_rate != F64.infinity() or mean is not :single(_))
 }
 
-// `runs`, their `waves` and `jam_edges` are those of the whole recording.
+// `runs`, their `waves` and the `partly_jammed` steps are those of the whole recording.
 internal fn mean_rate(
   recording: Recording,
   runs: [Run],
   waves: [Waves],
-  jam_edges: [Span],
+  partly_jammed: [Span],
   span: Span,
   model: Correction,
 ) -> Answer {
@@ -46,7 +46,7 @@ internal fn mean_rate(
     mean = mean_of(runs[first..past].map(run => Part(recording, run, span, model)), window, mean)
   }
 
-  if reaches_any(span, jam_edges) { return mean.as_bound() }
+  if reaches_any(span, partly_jammed) { return mean.as_bound() }
 
   with_unseen(mean, Unseen(recording, runs, waves, span, model).per_second(window.seconds))
 }

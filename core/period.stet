@@ -2,7 +2,7 @@
 
 import ./answer { Answer }
 import ./correction { Correction }
-import ./jam_edges { jam_edges }
+import ./jams { partly_jammed_steps }
 import ./mean { is_cautious_mean, mean_rate }
 import ./problem { Problem }
 import ./recording { Recording, Window }
@@ -71,12 +71,12 @@ pub fn periods_between(
   }
 
   waves = waves_of(recording, runs, model)
-  jams = jam_edges(recording, runs, model)
+  partly_jammed = partly_jammed_steps(recording, runs, model)
   start_seconds = recording.seconds_until(boundaries)
   List.filled_by(boundaries.size - 1, at => {
     (start, end) = (boundaries[at], boundaries[at + 1])
     window = recording.between(start, end)
-    gross_rate = mean_rate(recording, runs, waves, jams, Span { start, end }, model)
+    gross_rate = mean_rate(recording, runs, waves, partly_jammed, Span { start, end }, model)
     Period {
       start,
       end,

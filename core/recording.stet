@@ -578,8 +578,8 @@ pub spec fn Recording.has_part(self, start: Int, end: Int, window: Window) -> Bo
     and identical(window.seconds, @seconds_between(start, end))
 }
 
-pub spec fn Recording.is_spanned_by(self, edges: [Int]) -> Bool {
-  edges.size >= 2 and edges[0] == @start() and edges[edges.size - 1] == @start() + @length()
+pub spec fn Recording.is_spanned_by(self, cuts: [Int]) -> Bool {
+  cuts.size >= 2 and cuts[0] == @start() and cuts[cuts.size - 1] == @start() + @length()
 }
 
 pub spec fn Recording.count_between(self, start: Int, end: Int) -> Int {

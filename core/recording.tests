@@ -61,7 +61,7 @@ test "intervals are counted from 0, and a long one doesn't blur a short one's se
   expect recording.between(1, 2) == Window { length: 1, count: 2, seconds: 1e-30 }
 }
 
-test "only an edge that's between two steps of the clock leaves the time in doubt" {
+test "only a start or an end that's between two steps of the clock leaves the time in doubt" {
   recording = Recording.of_times(List.filled_by(30, at => 100 + 10 * at), 75, 395, 1.0)
   expect recording.between(80, 90) == Window { length: 10, count: 0, seconds: 10.0 }
   expect recording.between(75, 100).least_seconds() == 20.0

@@ -2,7 +2,7 @@
 // worked out from a recording's runs.
 
 import ./answer { Answer }
-import ./changes { run_edges }
+import ./changes { cuts_at_changes }
 import ./correction { Correction, Curve }
 import ./recording { Recording, Window }
 import ./span { Span }
@@ -30,7 +30,7 @@ internal spec fn fill(runs: [Run], recording: Recording) -> Bool {
 pub fn steady_runs(recording: Recording, model: Correction) -> List<Run> {
   claim fill(result, recording)
 
-  cuts = run_edges(recording, model)
+  cuts = cuts_at_changes(recording, model)
   List.filled_by(cuts.size - 1, at => {
     span = Span { start: cuts[at], end: cuts[at + 1] }
     window = span.window(recording)

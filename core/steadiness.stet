@@ -8,8 +8,8 @@ import ./recording { Tally, Window, too_few_for_a_burst }
 // comparisons that one estimate makes.
 const convincing_evidence = 36.0
 
-// However regular the events are, a window's edges, jitter or a bounce can add or take one.
-const edge_variance = 1.0
+// However regular the events are, a window's ends, jitter or a bounce can add or take one.
+const most_variance_of_ends = 1.0
 
 // `shorter` has the windows that were tried before this one, shortest first. If the rate changed
 // inside `window`, this returns the position of the last of them that stops short of the change.
@@ -103,7 +103,7 @@ fn share_of_time(whole: Window, recent: Window) -> F64 {
 fn variance_ratio(count: Int, share: F64, whole: Window, model: Correction) -> F64 {
   expected = F64(whole.count) * share
   in_long_run = model.most_variance_ratio(min(F64(count), expected) / (whole.seconds * share))
-  min(1.0, in_long_run + edge_variance / expected)
+  min(1.0, in_long_run + most_variance_of_ends / expected)
 }
 
 // The two parts' excesses cancel. Taking each off here keeps rounding small for a huge count.

@@ -59,7 +59,7 @@ pub type Confidence { pub readonly tail: F64, pub readonly sigmas: F64 }
 // The highest confidence, 0.9999, takes 3.89.
 const max_sigmas = 4.0
 
-// Outside these limits, `approximate_mean` and the allowance for a window's edges lose accuracy.
+// Outside these limits, `approximate_mean` and the allowance for a window's ends lose accuracy.
 pub fn Confidence.new(level: F64) -> Confidence fails Problem {
   claim succeeds == (0.5 <= level <= 0.9999)
 

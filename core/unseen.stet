@@ -12,8 +12,8 @@ import ./waves { Excess, Hidden, Waves, events_in_a_part }
 // changes inside an interval.
 internal data Unseen { swings: F64, waves: Hidden }
 
-// Where a window's edges fall among regular events adds up to this to the variance of its count.
-const variance_of_edges = 1.0 / 6.0
+// Where a window's ends fall among regular events adds up to this to the variance of its count.
+const variance_of_ends = 1.0 / 6.0
 
 // Waves are looked for among at least this many events, if the recording has them.
 const events_to_show_waves = 512
@@ -129,7 +129,7 @@ fn unevenness(recording: Recording, span: Span, curve: Curve, model: Correction)
     if part.seconds < seconds / 2.0 or is_partial { continue }
 
     expected = curve.observed * part.seconds
-    by_chance = model.most_variance_ratio(curve.observed) * expected + variance_of_edges
+    by_chance = model.most_variance_ratio(curve.observed) * expected + variance_of_ends
     weight = curve.bend / 2.0 / part.seconds
     excess.value += weight * ((F64(part.count) - expected).powi(2) - by_chance)
     excess.variance += 2.0 * (weight * by_chance).powi(2)

@@ -13,7 +13,11 @@ import ./steadiness { fit_of_rise }
 const evidence_of_a_part = 9.0
 
 // Those that plainly have part of a jam, in order.
-internal fn jam_edges(recording: Recording, runs: [Run], model: Correction) -> List<Span> {
+internal fn partly_jammed_steps(
+  recording: Recording,
+  runs: [Run],
+  model: Correction,
+) -> List<Span> {
   var found = List<Span>()
   for at, run in runs {
     if is_jam(run) { continue }

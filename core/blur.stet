@@ -5,8 +5,8 @@
 // rates. If they plainly get more crowded further up, or end in a drop, the edge is blurred.
 
 import ./echoes { far_below }
+import ./evidence { evidence_of_shortfall }
 import ./gaps { Gaps }
-import ./steadiness { surprise }
 
 // `middle` is the best value for the mean blind time, and `top` is the most that it could be.
 pub data Blur { middle: F64, top: F64 }
@@ -110,14 +110,6 @@ fn Split.sharp_equivalent(self, gap_count: Int) -> F64 {
   waited_below = -(-F64(@below) / F64(gap_count)).log1p()
   waited_above = -(-F64(@above) / F64(gap_count - @below)).log1p()
   @length - @reach * (waited_below / waited_above)
-}
-
-// The G-test that `few` is under this share of the two counts. It's the square of the standard
-// errors by which it falls short.
-fn evidence_of_shortfall(few: Int, many: Int, share: F64) -> F64 {
-  expected = F64(few + many) * share
-  if F64(few) >= expected { return 0.0 }
-  2.0 * (surprise(few, expected) + surprise(many, F64(few + many) - expected))
 }
 
 // One or two gaps with a space above them may just be strays.

@@ -3,8 +3,8 @@
 // The gaps between a few ticks have a common divisor by chance. Taking it for the clock's step does
 // no harm to a few lone events, but it would spread a flash over the whole of that step.
 
-import ./recording { gaps_to_show_a_step, too_few_for_a_burst }
-import ./steadiness { surprise }
+import ./evidence { surprise, too_few_for_a_burst }
+import ./recording { gaps_to_show_a_step }
 
 data Pile { tick: Int, count: Int }
 

@@ -4,7 +4,8 @@
 // jam's part of it. The cut for the change can fall on either side of it, or on both.
 
 import ./correction { Correction }
-import ./recording { Recording, Tally, too_few_for_a_burst }
+import ./evidence { too_few_for_a_burst }
+import ./recording { Recording, Tally }
 import ./runs { Run }
 import ./span { Span }
 import ./steadiness { fit_of_rise }

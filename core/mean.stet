@@ -5,8 +5,9 @@
 
 import ./answer { Answer, LowerBound }
 import ./correction { Correction }
+import ./evidence { too_few_for_a_burst }
 import ./jams { reaches_any }
-import ./recording { Recording, Window, too_few_for_a_burst }
+import ./recording { Recording, Window }
 import ./runs { Run, runs_reaching }
 import ./span { Span }
 import ./total { Share, share_at, share_of, sum_of }

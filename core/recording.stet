@@ -1,5 +1,6 @@
 // What a counter recorded, and the exact count in each of its stretches.
 
+import ./evidence { too_few_for_a_burst }
 import ./flash { may_hold_a_flash }
 import ./gaps { Gaps }
 import ./problem { Problem }
@@ -32,10 +33,6 @@ internal fn Tally.plus(self, other: Tally) -> Tally {
     doubt: @doubt + other.doubt,
   }
 }
-
-// A recording is often stopped just after an event, which may have bounced. So this many events
-// aren't a rise in the rate, however close to the end they come.
-internal const too_few_for_a_burst = 3
 
 // The events that share one tick, and the steps of the clock from it to the next that has any, or
 // to the recording's end.

@@ -2,7 +2,8 @@
 // look as if it were comfortably in range.
 
 import ./correction { Correction }
-import ./recording { Tally, Window, too_few_for_a_burst }
+import ./evidence { surprise, too_few_for_a_burst }
+import ./recording { Tally, Window }
 
 // Evidence of 36 is six standard errors, which chance almost never gives, even in the thousands of
 // comparisons that one estimate makes.
@@ -104,10 +105,4 @@ fn variance_ratio(count: Int, share: F64, whole: Window, model: Correction) -> F
   expected = F64(whole.count) * share
   in_long_run = model.most_variance_ratio(min(F64(count), expected) / (whole.seconds * share))
   min(1.0, in_long_run + most_variance_of_ends / expected)
-}
-
-// The two parts' excesses cancel. Taking each off here keeps rounding small for a huge count.
-pub fn surprise(count: Int, expected: F64) -> F64 {
-  excess = F64(count) - expected
-  if count == 0 { expected } else { -F64(count) * (-excess / F64(count)).log1p() - excess }
 }

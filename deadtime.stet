@@ -23,6 +23,7 @@ import ./core/stretches as stretching {
 }
 import ./core/total as totals { add_up }
 import ./core/uncertainty { Confidence }
+import ./core/window as windows
 
 pub type Answer = answer.Answer
 pub type Averaging = averaging.Averaging
@@ -30,7 +31,7 @@ pub type Background = backgrounds.Background
 pub type BlindTime = blind_times.BlindTime
 pub type BlindTimeSource = blind_times.BlindTimeSource
 pub type Blindness = blindness.Blindness
-pub type Interval = recordings.Interval
+pub type Interval = windows.Interval
 pub type KnownBlindTime = blind_times.KnownBlindTime
 pub type LowerBound = answer.LowerBound
 pub type Period = period.Period
@@ -40,7 +41,7 @@ pub type Stated = uncertainty.Stated
 pub type Stretch = stretching.Stretch
 pub type Total = totals.Total
 pub type Uncertain = uncertainty.Uncertain
-pub type Window = recordings.Window
+pub type Window = windows.Window
 
 pub data Counter {
   // Whether a missed event prolongs the blind spell.

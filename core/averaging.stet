@@ -1,9 +1,10 @@
 // Chooses how much of a recording to average.
 
 import ./correction { Correction }
-import ./recording { Recording, Window }
+import ./recording { Recording }
 import ./search { bisect }
 import ./steadiness { last_since_change }
+import ./window { Window }
 
 // Why the window is as long as it is.
 pub type Averaging =

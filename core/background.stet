@@ -2,8 +2,8 @@
 
 import ./correction { Correction }
 import ./problem { Problem }
-import ./recording { Interval, Window }
 import ./uncertainty { Stated, Uncertain }
+import ./window { Interval, Window }
 
 pub type Background =
   | absent

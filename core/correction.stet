@@ -2,9 +2,9 @@
 
 import ./answer { Answer, LowerBound }
 import ./blindness { Blindness, higher_rate, lower_rate, peak_load, slope_and_bend, variance_ratio }
-import ./recording { Window }
 import ./search { bisect }
 import ./uncertainty { Confidence, Uncertain, most_plausible_mean }
+import ./window { Window }
 
 // `saturation` is the fraction of the peak load from which a reading is only a lower bound.
 pub data Correction {

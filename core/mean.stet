@@ -7,13 +7,14 @@ import ./answer { Answer, LowerBound }
 import ./correction { Correction }
 import ./evidence { too_few_for_a_burst }
 import ./jams { reaches_any }
-import ./recording { Recording, Window }
+import ./recording { Recording }
 import ./runs { Run, runs_reaching }
 import ./span { Span }
 import ./total { Share, share_at, share_of, sum_of }
 import ./uncertainty { Uncertain }
 import ./unseen { Unseen }
 import ./waves { Waves }
+import ./window { Window }
 
 // What one steady run has of the time that's averaged.
 data Part { seconds: F64, rate: Answer, share: Share }

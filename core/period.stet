@@ -5,11 +5,12 @@ import ./correction { Correction }
 import ./jams { partly_jammed_steps }
 import ./mean { is_cautious_mean, mean_rate }
 import ./problem { Problem }
-import ./recording { Recording, Window }
+import ./recording { Recording }
 import ./runs { Run }
 import ./span { Span }
 import ./uncertainty { Uncertain }
 import ./unseen { waves_of }
+import ./window { Window }
 
 pub data Period {
   // In ticks of the caller's clock, or in intervals counted from 0. An event on `end` isn't in it.

@@ -4,8 +4,9 @@
 import ./answer { Answer }
 import ./changes { cuts_at_changes }
 import ./correction { Correction, Curve }
-import ./recording { Recording, Window }
+import ./recording { Recording }
 import ./span { Span }
+import ./window { Window }
 
 // `rate` corrects the run in one piece, and `curve` is the correction near its reading.
 internal type Run {

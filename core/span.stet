@@ -1,6 +1,7 @@
 // Any part of a recording, by its place and not by what's in it.
 
-import ./recording { Recording, Window }
+import ./recording { Recording }
+import ./window { Window }
 
 // The ticks or intervals `start..end`.
 internal data Span { start: Int, end: Int }

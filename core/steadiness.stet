@@ -3,7 +3,8 @@
 
 import ./correction { Correction }
 import ./evidence { surprise, too_few_for_a_burst }
-import ./recording { Tally, Window }
+import ./recording { Tally }
+import ./window { Window }
 
 // Evidence of 36 is six standard errors, which chance almost never gives, even in the thousands of
 // comparisons that one estimate makes.

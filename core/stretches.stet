@@ -3,9 +3,10 @@
 import ./answer { Answer }
 import ./averaging { Averaging, seconds_enough }
 import ./correction { Correction }
-import ./recording { Recording, Window, counts_add_up }
+import ./recording { Recording, counts_add_up }
 import ./runs { Run, fill }
 import ./uncertainty { Uncertain }
+import ./window { Window }
 
 pub data Stretch {
   // In ticks of the caller's clock, or in intervals counted from 0. `end` is the next one's start,

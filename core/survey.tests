@@ -1,5 +1,5 @@
-import ./recording { Interval }
 import ./uncertainty { Confidence, Uncertain }
+import ./window { Interval }
 
 pub fn fixed_model(blind_time: F64) -> Correction {
   Correction {

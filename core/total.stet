@@ -8,11 +8,12 @@
 import ./answer { Answer, LowerBound }
 import ./blindness { lower_rate, slope_and_bend }
 import ./correction { Correction }
-import ./recording { Recording, Window }
+import ./recording { Recording }
 import ./runs { Run }
 import ./span { Span }
 import ./uncertainty { Uncertain }
 import ./unseen { Unseen, waves_of }
+import ./window { Window }
 
 // A number of events.
 pub type Total =

@@ -1,8 +1,8 @@
 // Numbers that are known only to within a range, and the range that a count of random events has.
 
 import ./problem { Problem }
-import ./recording { is_usable_scale }
 import ./search { bisect }
+import ./window { is_usable_scale }
 
 // The best value of a quantity, and the range that holds its true value at the requested
 // confidence. The range is seldom symmetric.

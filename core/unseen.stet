@@ -2,11 +2,12 @@
 // wasn't quite steady. The correction bends upward, so any unevenness makes the sum too low.
 
 import ./correction { Correction, Curve }
-import ./recording { Recording, Window }
+import ./recording { Recording }
 import ./runs { Run, runs_reaching }
 import ./span { Span }
 import ./uncertainty { Uncertain }
 import ./waves { Excess, Hidden, Waves, events_in_a_part }
+import ./window { Window }
 
 // What some span may have had beyond what it's counted for. `swings` is for slight swings and for
 // changes inside an interval.

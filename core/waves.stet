@@ -5,9 +5,10 @@
 // rounding all work the other way, so they aren't mistaken for one.
 
 import ./correction { Curve }
-import ./recording { Interval, Recording }
+import ./recording { Recording }
 import ./span { Span }
 import ./uncertainty { Uncertain }
+import ./window { Interval }
 
 // How far something is over what chance gives on average, and the variance that chance gives it.
 internal data Excess { value: F64 = 0.0, variance: F64 = 0.0 }

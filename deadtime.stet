@@ -10,7 +10,7 @@ import ./core/averaging { choose_window, seconds_needed }
 import ./core/background as backgrounds { background_rate }
 import ./core/blind_time as blind_times { choose_blind_time, foreseen_range }
 import ./core/blindness
-import ./core/clock { hides_its_steps }
+import ./core/clock/uneven { hides_its_steps }
 import ./core/correction { Correction }
 import ./core/echoes { plainly_echoes }
 import ./core/mean { is_cautious_mean }

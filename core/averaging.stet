@@ -54,7 +54,7 @@ fn steady_windows(recording: Recording, model: Correction) -> List<Window> {
     invariant every each in windows { recording.ends_with(each) and each.is_valid() }
     decreases recording.length() - length
 
-    length += min(growth(length, recording.grain()), recording.length() - length)
+    length += min(growth(length, recording.step()), recording.length() - length)
     window = recording.latest(length)
     if last_since_change(window, windows, model) is some(last) { return windows[..=last] }
     windows.push(window)
@@ -72,7 +72,7 @@ fn at_rate_of(whole: Window, part: Window) -> Window {
 }
 
 // Growing by a sixteenth overshoots little, and covers any recording in under 700 steps.
-fn growth(length: Int, grain: Int) -> Int { max(1, length / grain / 16) * grain }
+fn growth(length: Int, step: Int) -> Int { max(1, length / step / 16) * step }
 
 // How long a window would have to be to become precise, if the counter went on reading the same.
 // Returns none if even a count near the largest Int wouldn't do.

@@ -85,8 +85,8 @@ pub fn foreseen_range(
   times_as_long: F64,
 ) -> Uncertain {
   now = blind_time.seconds
-  clock_step = recording.gap_resolution() else return now
-  margin = max(clock_step, now.uncertainty() / times_as_long.sqrt())
+  :timed(times) = recording.events else return now
+  margin = max(times.clock.seconds(times.clock.sure_step), now.uncertainty() / times_as_long.sqrt())
   Uncertain {
     ..now,
     low: max(now.low, now.value - margin),
@@ -119,8 +119,9 @@ fn learn(gaps: Gaps, nominal: F64, confidence: Confidence) -> BlindTime fails Pr
   sharp = as_if_sharp(gaps, confidence)
   if echo_limit(gaps, sharp.source is :learned(_), nominal) is some(limit) { fail :echoing(limit) }
 
-  clock_step = hidden_step(gaps, first_trusted(gaps, sharp)) else return allow_for_blur(gaps, sharp)
-  coarse = Gaps { ..gaps, clock_step }
+  step_seconds =
+    hidden_step(gaps, first_trusted(gaps, sharp)) else return allow_for_blur(gaps, sharp)
+  coarse = Gaps { ..gaps, step_seconds }
   BlindTime { ..allow_for_blur(coarse, as_if_sharp(coarse, confidence)), source: :blurred }
 }
 
@@ -147,7 +148,7 @@ fn as_if_sharp(gaps: Gaps, confidence: Confidence) -> BlindTime {
     }
   }
 
-  longest = gaps.lengths[most_strays] + gaps.clock_step
+  longest = gaps.lengths[most_strays] + gaps.step_seconds
   BlindTime { seconds: Uncertain { value: 0.0, low: 0.0, high: longest }, source: :bounded }
 }
 
@@ -157,12 +158,12 @@ fn edge_at(gaps: Gaps, at: Int, confidence: Confidence) -> Uncertain? {
   crowd = try gaps.crowd_after(at)
   gap = gaps.lengths[at]
   previous = if at == 0 { 0.0 } else { gaps.lengths[at - 1] }
-  if gap - gaps.clock_step - previous <= crowd.widest_space() { return none }
+  if gap - gaps.step_seconds - previous <= crowd.widest_space() { return none }
 
   // Even the shortest gap had to wait for an event, by about one space.
   Uncertain {
     value: gap - crowd.spread / F64(crowd.size),
-    low: gap - gaps.clock_step - crowd.chance_space(confidence.tail),
-    high: gap + gaps.clock_step,
+    low: gap - gaps.step_seconds - crowd.chance_space(confidence.tail),
+    high: gap + gaps.step_seconds,
   }
 }

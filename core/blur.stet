@@ -63,7 +63,7 @@ pub fn blur_above(gaps: Gaps, first: Int) -> Blur? {
 // Splits the gaps after the one at position `last`. Returns none if they've thinned out by then.
 fn level_or_rising(gaps: Gaps, first: Int, last: Int) -> Split? {
   // Rounding lets a sharp edge be up to a step above the first gap. Stretches end between steps.
-  step = gaps.clock_step
+  step = gaps.step_seconds
   edge = gaps.lengths[first] + step
   length = gaps.lengths[last] + step / 2.0
   width = length - edge
@@ -121,7 +121,7 @@ const clump_sizes = [4, 8, 20]
 // The step of a clock that has no common divisor to show it, such as video frames that are written
 // in milliseconds. Its gaps come in narrow clumps, from the one at position `first` on.
 pub fn hidden_step(gaps: Gaps, first: Int) -> F64? {
-  tick = gaps.clock_step
+  tick = gaps.step_seconds
   for at in first + fewest_in_clump..gaps.lengths.size {
     (previous, gap) = (gaps.lengths[at - 1], gaps.lengths[at])
     space = gap - tick - previous

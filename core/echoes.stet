@@ -68,7 +68,7 @@ fn is_empty_between(gaps: Gaps, short: Int, at: Int) -> Bool {
   if stragglers * echoes_per_straggler > short { return false }
 
   crowd = gaps.crowd_after(at) else return false
-  width = gaps.lengths[at] - gaps.clock_step - gaps.lengths[short - 1]
+  width = gaps.lengths[at] - gaps.step_seconds - gaps.lengths[short - 1]
   proof once_is_itself(crowd.widest_space(), stragglers + 1, width)
   width > crowd.widest_space() * F64(stragglers + 1)
 }
@@ -95,11 +95,11 @@ fn are_bursts(gaps: Gaps, short: Int, has_edge: Bool) -> Bool {
 
   // One step of the clock is no tail, and the extra quarter keeps a float's error from making it
   // one.
-  if above > 1.5 * below + 1.25 * gaps.clock_step {
-    return has_edge or lull_scatter <= 3.0 * (typical + gaps.clock_step)
+  if above > 1.5 * below + 1.25 * gaps.step_seconds {
+    return has_edge or lull_scatter <= 3.0 * (typical + gaps.step_seconds)
   }
 
-  is_too_coarse_to_trail_off = typical < 16.0 * gaps.clock_step
+  is_too_coarse_to_trail_off = typical < 16.0 * gaps.step_seconds
   is_too_coarse_to_trail_off and lull_scatter < gaps.lengths[short] / 10.0
 }
 
@@ -111,7 +111,7 @@ const false_bunch_chance = 0.01
 // spaces among all their gaps, so no empty stretch is plain. Instead this drops what's far below
 // that blind time, as a caller would, and sees whether the rest agree with it.
 pub fn echo_limit_under(shortest: F64, recording: Recording, gaps: Gaps) -> F64? {
-  limit = far_below * shortest - gaps.clock_step
+  limit = far_below * shortest - gaps.step_seconds
   short = gaps.count_under(limit)
   if short <= gaps.max_strays() { return none }
 
@@ -124,7 +124,7 @@ pub fn echo_limit_under(shortest: F64, recording: Recording, gaps: Gaps) -> F64?
     }
 
     kept += 1
-    if since_kept + gaps.clock_step < shortest { stragglers += 1 }
+    if since_kept + gaps.step_seconds < shortest { stragglers += 1 }
     since_kept = 0.0
   }
 
@@ -135,7 +135,7 @@ pub fn echo_limit_under(shortest: F64, recording: Recording, gaps: Gaps) -> F64?
 
   // A blind time that's just shorter than stated spreads its gaps all the way up to that.
   (soonest, latest) = (try delays.min(), try delays.max())
-  share = (latest - soonest + gaps.clock_step) / (shortest - soonest)
+  share = (latest - soonest + gaps.step_seconds) / (shortest - soonest)
   if share.pow(F64(delays.size - 1)) < false_bunch_chance { limit } else { none }
 }
 
@@ -153,7 +153,7 @@ spec fn gaps_echo_before(gaps: Gaps, start: Int) -> Bool {
   gaps.lengths.size.isqrt() / 2 < start <= gaps.lengths.size / 2
     and gaps.lengths[start - 1] < gaps.lengths[start] / 2.0
     and gaps.crowd_after(start) is some(crowd)
-    and gaps.lengths[start] - gaps.clock_step - gaps.lengths[start - 1] > crowd.widest_space()
+    and gaps.lengths[start] - gaps.step_seconds - gaps.lengths[start - 1] > crowd.widest_space()
 }
 
 proof fn half_is_far_below(echo: F64, first: F64, gap: F64) {

@@ -1,7 +1,7 @@
 // The gaps between one event and the next, and the spaces that chance leaves among their lengths.
 
-// Every gap, shortest first. The clock rounds each to its `clock_step`. Both are in seconds.
-pub data Gaps { lengths: List<F64>, clock_step: F64 }
+// Every gap in seconds, shortest first. The clock may have rounded each to its possible step.
+pub data Gaps { lengths: List<F64>, step_seconds: F64 }
 
 // Some gaps that follow one another in length, and the seconds that they're spread over.
 pub data Crowd { size: Int, spread: F64 }
@@ -24,7 +24,7 @@ pub fn Gaps.count_under(self, seconds: F64) -> Int {
 pub fn Gaps.crowd_after(self, at: Int, most: Int = crowd_size) -> Crowd? {
   size = min(most, (@lengths.size - at) / 2)
   if size == 0 { return none }
-  Crowd { size, spread: @lengths[at + size] - @lengths[at] + @clock_step }
+  Crowd { size, spread: @lengths[at + size] - @lengths[at] + @step_seconds }
 }
 
 // With this chance, one random space among gaps that are so crowded is wider than this.

@@ -1,7 +1,6 @@
 // What a counter recorded, and the exact count in each of its stretches.
 
-import ./evidence { too_few_for_a_burst }
-import ./flash { may_hold_a_flash }
+import ./clock/steps { Clock }
 import ./gaps { Gaps }
 import ./problem { Problem }
 import ./window { Interval, Window, is_usable_scale }
@@ -21,22 +20,21 @@ internal fn Tally.plus(self, other: Tally) -> Tally {
   }
 }
 
-// The events that share one tick, and the steps of the clock from it to the next that has any, or
-// to the recording's end.
-internal data Stamp { count: Int, steps_to_next: Int }
+pub type Recording { internal readonly events: Events }
 
-pub type Recording { events: Events }
+internal type Events = timed(Times) | counted(Counts)
 
-type Events = timed(Times) | counted(Counts)
-
-type Times { ticks: List<Int>, start: Int, end: Int, ticks_per_second: F64, clock_step: Int }
-  claim @clock_step >= 1
-  claim is_usable_scale(@ticks_per_second)
+internal type Times {
+  internal readonly ticks: List<Int>,
+  internal readonly start: Int,
+  internal readonly end: Int,
+  internal readonly clock: Clock,
+}
   claim 0 < @end - @start <= Int.max_value()
   claim @ticks.is_sorted()
   claim every tick in @ticks { @start <= tick < @end }
 
-type Counts { intervals: List<Interval> }
+internal type Counts { internal readonly intervals: List<Interval> }
   claim @intervals.size > 0
   claim every interval in @intervals { interval.is_valid() }
 
@@ -85,27 +83,8 @@ pub fn Recording.of_times(
     if at > 0 and time < times[at - 1] { fail :time_out_of_order(at) }
   }
 
-  clock_step = clock_step_of(times, start, end, ticks_per_second)
-  Recording { events: :timed(Times { ticks: times, start, end, ticks_per_second, clock_step }) }
-}
-
-// A clock may be coarser than its ticks, as when whole milliseconds are written in nanoseconds.
-fn clock_step_of(times: [Int], start: Int, end: Int, ticks_per_second: F64) -> Int {
-  var step = 0
-  for at in 1..times.size {
-    step = step.gcd(times[at] - times[at - 1])
-    if step == 1 { break }
-  }
-
-  if step <= 1 or may_hold_a_flash(times, start, end, step, ticks_per_second) { 1 } else { step }
-}
-
-// This many gaps have a common factor by chance about once in a million times.
-internal const gaps_to_show_a_step = 20
-
-// The step that the clock is known to have. That of a few gaps is only the most that it could be.
-fn Times.sure_step(self) -> Int {
-  if @ticks.size > gaps_to_show_a_step { @clock_step } else { 1 }
+  clock = Clock(times, start, end, ticks_per_second)
+  Recording { events: :timed(Times { ticks: times, start, end, clock }) }
 }
 
 // Takes intervals that follow one another, oldest first. Their lengths may differ.
@@ -221,48 +200,14 @@ pub fn Recording.count(self) -> Int {
   @latest(@length()).count
 }
 
-// The shortest length that the recording resolves.
-internal fn Recording.grain(self) -> Int {
+// The shortest length that the recording resolves: one interval, or the clock's possible step.
+internal fn Recording.step(self) -> Int {
   claim result >= 1
 
   match @events {
-    :timed(times) => times.clock_step
+    :timed(times) => times.clock.possible_step
     :counted(_) => 1
   }
-}
-
-// The seconds to which any more gaps could be measured, or none for interval counts.
-internal fn Recording.gap_resolution(self) -> F64? {
-  :timed(times) = @events else return none
-  F64(times.sure_step()) / times.ticks_per_second
-}
-
-// Whether some tick has enough events to be a burst.
-internal fn Recording.has_pile(self) -> Bool {
-  claim if result { @has_four_on_a_tick() }
-
-  :timed(times) = @events else return false
-  for at in too_few_for_a_burst..times.ticks.size {
-    if times.ticks[at] == times.ticks[at - too_few_for_a_burst] { return true }
-  }
-
-  false
-}
-
-// Each tick that has events, oldest first, and the seconds in a step of the clock. Returns none for
-// interval counts.
-internal fn Recording.stamps(self) -> (List<Stamp>, F64)? {
-  :timed(times) = @events else return none
-  var stamps = List<Stamp>(), count = 0
-  for at, tick in times.ticks {
-    count += 1
-    next = times.ticks.get(at + 1) else times.end
-    if next == tick { continue }
-    stamps.push(Stamp { count, steps_to_next: (next - tick).ceil_div(times.clock_step) })
-    count = 0
-  }
-
-  (stamps, F64(times.clock_step) / times.ticks_per_second)
 }
 
 // The last `length` ticks or intervals.
@@ -271,7 +216,7 @@ pub fn Recording.latest(self, length: Int) -> Window {
   claim result.length == length and result.count == @count_in_last(length)
   claim identical(result.seconds, @seconds_in_last(length))
   claim result.is_valid()
-  claim if @grain() == 1 { result.least_watched == 1.0 }
+  claim if @step() == 1 { result.least_watched == 1.0 }
 
   @between(@end() - length, @end())
 }
@@ -280,16 +225,16 @@ pub fn Recording.latest(self, length: Int) -> Window {
 internal fn Recording.between(self, start: Int, end: Int) -> Window {
   require @start() <= start < end <= @end()
   claim @has_part(start, end, result) and result.is_valid()
-  claim if @grain() == 1 { result.least_watched == 1.0 }
+  claim if @step() == 1 { result.least_watched == 1.0 }
 
   length = end - start
   match @events {
     :timed(times) => {
-      (least_watched, most_watched) = times.watched_before(end, length)
+      (least_watched, most_watched) = times.clock.watched_before(end, length)
       Window {
         length,
         count: times.count_before(end) - times.count_before(start),
-        seconds: F64(length) / times.ticks_per_second,
+        seconds: times.clock.seconds(length),
         least_watched,
         most_watched,
       }
@@ -315,7 +260,7 @@ internal fn Recording.seconds_until(self, places: [Int]) -> List<F64> {
   }
 
   match @events {
-    :timed(times) => places.map(place => F64(place - times.start) / times.ticks_per_second)
+    :timed(times) => places.map(place => times.clock.seconds(place - times.start))
     :counted(counts) => {
       var until = List<F64>(), here = 0, seconds = 0.0
       for at, place in places {
@@ -338,28 +283,10 @@ internal fn Recording.seconds_until(self, places: [Int]) -> List<F64> {
 
 fn Times.count_before(self, end: Int) -> Int { @ticks.partition_point(tick => tick < end) }
 
-// The least and the most time that the events in the `length` ticks before `end` stand for, as
-// fractions of that length. An event has the first tick of its step. So the ticks before the
-// window's first step can hold none, and its last step may have been watched only until `end`, or
-// for all of it.
-fn Times.watched_before(self, end: Int, length: Int) -> (F64, F64) {
-  claim if length >= 1 { 1e-20 <= result.0 <= 1.0 }
-  claim if length >= 1 and @clock_step == 1 { result.0 == 1.0 }
-
-  step = @sure_step()
-  if step == 1 { return (1.0, 1.0) }
-
-  in_last_step = (end - 1 - @ticks[0]).floor_mod(step) + 1
-  before_first_step = max(0, length - in_last_step) % step
-  prove if length >= 1 { 1 <= length - before_first_step <= length }
-  least = F64(length - before_first_step)
-  (least / F64(length), (least + F64(step - in_last_step)) / F64(length))
-}
-
 // Whether an interval or a step of the clock begins in `start..end`.
 internal fn Recording.has_step_in(self, start: Int, end: Int) -> Bool {
   :timed(times) = @events else return true
-  times.sure_step() == 1 or times.ticks_to_step(start) < end - start
+  times.clock.has_step_in(start, end)
 }
 
 // The first place to cut that's at least these seconds after `start`, or else `limit`.
@@ -369,8 +296,9 @@ internal fn Recording.cut_after(self, start: Int, seconds: F64, limit: Int) -> I
 
   match @events {
     :timed(times) => {
-      tick = start + (seconds * times.ticks_per_second).ceil().to_int_clamped(1, limit - start)
-      tick + min(times.ticks_to_step(tick), limit - tick)
+      tick =
+        start + (seconds * times.clock.ticks_per_second).ceil().to_int_clamped(1, limit - start)
+      tick + min(times.clock.ticks_to_step(tick), limit - tick)
     }
     :counted(counts) => {
       var end = start + 1, passed = counts.intervals[start].seconds
@@ -411,16 +339,16 @@ internal fn Recording.cells(
 }
 
 fn Times.cells(self, start: Int, end: Int, seconds: F64, blind_time: F64) -> List<Interval> {
-  first = start + min(@ticks_to_step(start), end - start)
-  most_steps = (end - first) / @clock_step
-  steps = (seconds * @ticks_per_second / F64(@clock_step)).ceil()
+  first = start + min(@clock.ticks_to_step(start), end - start)
+  most_steps = (end - first) / @clock.possible_step
+  steps = (seconds * @clock.ticks_per_second / F64(@clock.possible_step)).ceil()
   if steps > F64(most_steps) { return [] }
 
   // An echo, or a slow clock's pile, would make one event look like a wave. So unless a cell is a
   // single step, it leaves out events that are far too close to the one before.
-  too_close = if steps > 1.0 { blind_time / 2.0 * @ticks_per_second } else { -1.0 }
-  length = steps.to_int_clamped(1, most_steps) * @clock_step
-  empty = Interval { count: 0, seconds: F64(length) / @ticks_per_second }
+  too_close = if steps > 1.0 { blind_time / 2.0 * @clock.ticks_per_second } else { -1.0 }
+  length = steps.to_int_clamped(1, most_steps) * @clock.possible_step
+  empty = Interval { count: 0, seconds: @clock.seconds(length) }
   var cells = List.filled((end - first) / length, empty)
   for at in @count_before(first)..@ticks.size {
     edit cell = cells.get((@ticks[at] - first) / length) else break
@@ -457,12 +385,14 @@ fn Times.mark_after(self, here: Mark) -> Mark {
 
   var count = here.count
   while count < @ticks.size and @ticks[count] == tick { count += 1 }
-  Mark { at: tick + min(@clock_step, @end - tick), count }
+  Mark { at: tick + min(@clock.possible_step, @end - tick), count }
 }
 
 fn Times.mark_before(self, here: Mark) -> Mark {
   tick = @ticks.get(here.count - 1) else return Mark { at: @start, count: 0 }
-  if here.at - tick > @clock_step { return Mark { ..here, at: tick + @clock_step } }
+  if here.at - tick > @clock.possible_step {
+    return Mark { ..here, at: tick + @clock.possible_step }
+  }
 
   var count = here.count
   while count > 0 and @ticks[count - 1] == tick { count -= 1 }
@@ -472,18 +402,13 @@ fn Times.mark_before(self, here: Mark) -> Mark {
 // As in `watched_before`, but for any step that the clock may have, so that a partial one is never
 // taken for a change.
 fn Times.tally(self, start: Mark, end: Mark) -> Tally {
-  unused = if start.at == @start { @ticks_to_step(@start) } else { 0 }
-  doubt = if end.at == @end { @ticks_to_step(@end) } else { 0 }
+  unused = if start.at == @start { @clock.ticks_to_step(@start) } else { 0 }
+  doubt = if end.at == @end { @clock.ticks_to_step(@end) } else { 0 }
   Tally {
     count: end.count - start.count,
-    seconds: F64(end.at - start.at - unused) / @ticks_per_second,
-    doubt: F64(doubt) / @ticks_per_second,
+    seconds: @clock.seconds(end.at - start.at - unused),
+    doubt: @clock.seconds(doubt),
   }
-}
-
-// How far it is from this tick to the start of a step, which is 0 if it's on one.
-fn Times.ticks_to_step(self, tick: Int) -> Int {
-  if @clock_step == 1 { 0 } else { (@ticks[0] - tick).floor_mod(@clock_step) }
 }
 
 // Returns none without two event times.
@@ -497,21 +422,21 @@ internal fn Recording.gaps(self) -> Gaps? {
   var gaps = List.filled_by(times.ticks.size - 1, at => times.ticks[at + 1] - times.ticks[at])
   gaps.sort()
   prove every gap in gaps { gap >= 0 }
-  lengths = gaps.map(gap => F64(gap) / times.ticks_per_second)
+  lengths = gaps.map(gap => times.clock.seconds(gap))
   prove every last in 0..gaps.size {
     every at in 0..=last { lengths[at] <= lengths[last] }
   } by {
-    seconds_keep_order(gaps[at], gaps[last], times.ticks_per_second)
+    seconds_keep_order(gaps[at], gaps[last], times.clock.ticks_per_second)
   }
 
-  Gaps { lengths, clock_step: F64(times.clock_step) / times.ticks_per_second }
+  Gaps { lengths, step_seconds: times.clock.seconds(times.clock.possible_step) }
 }
 
 // The seconds from each event to the next, oldest first.
 internal fn Recording.gaps_as_logged(self) -> List<F64> {
   :timed(times) = @events else return []
   List.filled_by(max(0, times.ticks.size - 1), at => {
-    F64(times.ticks[at + 1] - times.ticks[at]) / times.ticks_per_second
+    times.clock.seconds(times.ticks[at + 1] - times.ticks[at])
   })
 }
 
@@ -521,7 +446,7 @@ pub spec fn Recording.ends_with(self, window: Window) -> Bool {
   1 <= window.length <= @length()
     and window.count == @count_in_last(window.length)
     and identical(window.seconds, @seconds_in_last(window.length))
-    and (@grain() > 1 or window.least_watched == 1.0)
+    and (@step() > 1 or window.least_watched == 1.0)
 }
 
 // Whether the window is the recording's ticks or intervals `start..end`, with exactly their count
@@ -546,7 +471,7 @@ pub spec fn Recording.count_between(self, start: Int, end: Int) -> Int {
 
 pub spec fn Recording.seconds_between(self, start: Int, end: Int) -> F64 {
   match @events {
-    :timed(times) => F64(end - start) / times.ticks_per_second
+    :timed(times) => F64(end - start) / times.clock.ticks_per_second
     :counted(counts) => part_of(counts.intervals, start, end).sum(each => each.seconds)
   }
 }
@@ -579,7 +504,7 @@ pub spec fn total_of_last(intervals: [Interval], length: Int) -> Int {
 
 pub spec fn Recording.seconds_in_last(self, length: Int) -> F64 {
   match @events {
-    :timed(times) => F64(length) / times.ticks_per_second
+    :timed(times) => F64(length) / times.clock.ticks_per_second
     :counted(counts) => seconds_of_last(counts.intervals, length)
   }
 }

@@ -20,5 +20,5 @@ internal fn Span.first_step(self, recording: Recording) -> Span {
 
 // Its last interval, or step of the clock.
 internal fn Span.last_step(self, recording: Recording) -> Span {
-  Span { ..self, start: @end - min(recording.grain(), @end - @start) }
+  Span { ..self, start: @end - min(recording.step(), @end - @start) }
 }

@@ -10,7 +10,7 @@ import ./core/averaging { choose_window, seconds_needed }
 import ./core/background as backgrounds { background_rate }
 import ./core/blind_time as blind_times { choose_blind_time, foreseen_range }
 import ./core/blindness
-import ./core/clock/uneven { hides_its_steps }
+import ./core/clock/uneven { has_uneven_steps }
 import ./core/correction { Correction }
 import ./core/echoes { plainly_echoes }
 import ./core/mean { is_cautious_mean }
@@ -349,7 +349,7 @@ fn set_up(recording: Recording, counter: Counter, options: Options) -> Setup fai
   if not (options.max_rate > 0.0) { fail :bad_max_rate }
   confidence = Confidence(options.confidence)
   (blind_time, sharpens) = choose_blind_time(recording, counter.blind_time, confidence)
-  if hides_its_steps(recording, blind_time.seconds.low) { fail :uneven_clock }
+  if has_uneven_steps(recording, blind_time.seconds.low) { fail :uneven_clock }
   model = Correction {
     blindness: counter.blindness,
     blind_time: blind_time.seconds,

@@ -3,7 +3,8 @@
 // No gap is shorter than the blind time, and random events crowd the lengths just above it. So the
 // sorted gaps have an edge there: an empty stretch, far wider than the spaces that follow it.
 
-import ./blur { blur_above, hidden_step }
+import ./blur { blur_above }
+import ./clock/clumps { hidden_step }
 import ./echoes { echo_limit, echo_limit_under, plainly_echoes, show_echoes }
 import ./gaps { Gaps }
 import ./problem { Problem }

@@ -4,7 +4,6 @@
 // Gaps are most crowded just above a sharp edge, and thin out gradually, at any rate or mix of
 // rates. If they plainly get more crowded further up, or end in a drop, the edge is blurred.
 
-import ./echoes { far_below }
 import ./evidence { evidence_of_shortfall }
 import ./gaps { Gaps }
 
@@ -110,31 +109,4 @@ fn Split.sharp_equivalent(self, gap_count: Int) -> F64 {
   waited_below = -(-F64(@below) / F64(gap_count)).log1p()
   waited_above = -(-F64(@above) / F64(gap_count - @below)).log1p()
   @length - @reach * (waited_below / waited_above)
-}
-
-// One or two gaps with a space above them may just be strays.
-const fewest_in_clump = 3
-
-// A clump may be smaller than the usual crowd, which would then reach into the next one.
-const clump_sizes = [4, 8, 20]
-
-// The step of a clock that has no common divisor to show it, such as video frames that are written
-// in milliseconds. Its gaps come in narrow clumps, from the one at position `first` on.
-pub fn hidden_step(gaps: Gaps, first: Int) -> F64? {
-  tick = gaps.step_seconds
-  for at in first + fewest_in_clump..gaps.lengths.size {
-    (previous, gap) = (gaps.lengths[at - 1], gaps.lengths[at])
-    space = gap - tick - previous
-
-    // Only the spaces after the first two clumps are so wide, and a lull is wider.
-    if 2.0 * space <= previous - gaps.lengths[first] or previous < far_below * gap { continue }
-    for size in clump_sizes {
-      if gaps.crowd_after(at, size) is some(clump) and space > clump.widest_space() {
-        // Rounding to ticks can move each clump's end by one.
-        return gap - previous + 2.0 * tick
-      }
-    }
-  }
-
-  none
 }

@@ -16,8 +16,19 @@ const false_beat_chance = 1e-4
 // A sound clock leaves a step empty between two piles of this many about once in 5,000 steps.
 const large_pile = 8
 
+// Two piles may just be two flashes, so each sign of an uneven clock has to show this many times.
+const fewest_signs = 3
+
+// A sound clock skips a step now and then, at a lull. One whose step is a sixteenth over a tick
+// skips after one pile in this many, and longer steps skip more often.
+const piles_per_skip = 16
+
+// A clock piles up all of its events, and flashes only their own. So overfull piles are taken for
+// flashes unless they hold more than one event in this many.
+const events_per_overfull = 8
+
 // `blind_time` is the shortest that it could be.
-pub fn hides_its_steps(recording: Recording, blind_time: F64) -> Bool {
+pub fn has_uneven_steps(recording: Recording, blind_time: F64) -> Bool {
   claim if result { recording.has_four_on_a_tick() }
 
   :timed(times) = recording.events else return false
@@ -52,7 +63,7 @@ fn has_burst_on_a_tick(times: [Int]) -> Bool {
 // is well over the counter's.
 fn keeps_a_beat(piles: [Pile], step: F64, blind_time: F64) -> Bool {
   shared = piles.count(each => each.count > 1)
-  if shared < 3 { return false }
+  if shared < fewest_signs { return false }
 
   lengths = piles[..piles.size - 1].map(each => F64(each.steps_to_next) * step).sorted()
   for strays in 0..min(shared.isqrt() / 2 + 1, lengths.size) {
@@ -79,7 +90,7 @@ fn skips_steps(piles: [Pile]) -> Bool {
     if is_skip and min(before.count, piles[at].count) >= large_pile { skips += 1 }
   }
 
-  skips >= 3 and 16 * skips >= piles.size
+  skips >= fewest_signs and piles_per_skip * skips >= piles.size
 }
 
 // Steps with no beat still show if many events are in large piles that the counter needs over two
@@ -91,5 +102,6 @@ fn overfills_steps(piles: [Pile], step: F64, blind_time: F64) -> Bool {
       and F64(each.count - 1) * blind_time > 2.0 * step
   })
 
-  overfull.size >= 3 and 8 * overfull.sum(each => each.count) > piles.sum(each => each.count)
+  overfull.size >= fewest_signs
+    and events_per_overfull * overfull.sum(each => each.count) > piles.sum(each => each.count)
 }

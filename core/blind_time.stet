@@ -6,7 +6,7 @@
 import ./blur { blur_above }
 import ./clock/clumps { hidden_step }
 import ./echoes { echo_limit, echo_limit_under, plainly_echoes, show_echoes }
-import ./gaps { Gaps }
+import ./gaps { Gaps, gaps_of }
 import ./problem { Problem }
 import ./recording { Recording }
 import ./uncertainty { Confidence, Stated, Uncertain }
@@ -60,13 +60,13 @@ pub fn choose_blind_time(
 
   match known {
     :unknown => {
-      gaps = recording.gaps() else fail :blind_time_unknown
+      gaps = gaps_of(recording) else fail :blind_time_unknown
       found = learn(gaps, 0.0, confidence)
       (found, found.source is not :blurred)
     }
     :nominal(stated) => {
       given = as_stated(stated, confidence)
-      gaps = recording.gaps() else return (given, true)
+      gaps = gaps_of(recording) else return (given, true)
       if echo_limit_under(given.seconds.low, recording, gaps) is some(limit) {
         fail :echoing(limit)
       }

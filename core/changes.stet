@@ -1,8 +1,9 @@
 // Finds every change in a recording's rate.
 
 import ./correction { Correction }
-import ./recording { Mark, Recording }
+import ./recording { Recording }
 import ./survey { best_change, first_change }
+import ./walk { Mark }
 
 // The recording's start, each change and its end, in order. From each to the next is a steady run.
 pub fn cuts_at_changes(recording: Recording, model: Correction) -> List<Int> {

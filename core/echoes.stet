@@ -3,7 +3,7 @@
 // Above a blind time, gaps only thin out as they get longer. So if many lie far below where the
 // rest begin, with nothing between, they aren't gaps between one arrival and the next.
 
-import ./gaps { Gaps }
+import ./gaps { Gaps, gaps_as_logged, gaps_of }
 import ./recording { Recording }
 
 // A gap is far below another if it's under this fraction of it. A half would be too little, since
@@ -116,7 +116,7 @@ pub fn echo_limit_under(shortest: F64, recording: Recording, gaps: Gaps) -> F64?
   if short <= gaps.max_strays() { return none }
 
   var delays = List<F64>(), kept = 0, stragglers = 0, since_kept = 0.0
-  for gap in recording.gaps_as_logged() {
+  for gap in gaps_as_logged(recording) {
     since_kept += gap
     if since_kept < limit {
       delays.push(since_kept)
@@ -140,7 +140,7 @@ pub fn echo_limit_under(shortest: F64, recording: Recording, gaps: Gaps) -> F64?
 }
 
 pub spec fn plainly_echoes(recording: Recording) -> Bool {
-  recording.gaps() is some(gaps) and show_echoes(gaps)
+  gaps_of(recording) is some(gaps) and show_echoes(gaps)
 }
 
 pub spec fn show_echoes(gaps: Gaps) -> Bool {

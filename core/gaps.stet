@@ -1,5 +1,7 @@
 // The gaps between one event and the next, and the spaces that chance leaves among their lengths.
 
+import ./recording { Recording }
+
 // Every gap in seconds, shortest first. The clock may have rounded each to its possible step.
 pub data Gaps { lengths: List<F64>, step_seconds: F64 }
 
@@ -12,6 +14,35 @@ pub const crowd_size = 32
 
 // A stretch is plainly empty if chance would leave one so wide less often than this.
 const false_edge_chance = 1e-6
+
+// Returns none without two event times.
+pub fn gaps_of(recording: Recording) -> Gaps? {
+  claim (result is not none) == recording.has_gaps()
+  claim if result is some(gaps) { gaps.is_in_order() }
+
+  :timed(times) = recording.events else return none
+  if times.ticks.size < 2 { return none }
+
+  var gaps = List.filled_by(times.ticks.size - 1, at => times.ticks[at + 1] - times.ticks[at])
+  gaps.sort()
+  prove every gap in gaps { gap >= 0 }
+  lengths = gaps.map(gap => times.clock.seconds(gap))
+  prove every last in 0..gaps.size {
+    every at in 0..=last { lengths[at] <= lengths[last] }
+  } by {
+    seconds_keep_order(gaps[at], gaps[last], times.clock.ticks_per_second)
+  }
+
+  Gaps { lengths, step_seconds: times.clock.seconds(times.clock.possible_step) }
+}
+
+// The seconds from each event to the next, oldest first.
+pub fn gaps_as_logged(recording: Recording) -> List<F64> {
+  :timed(times) = recording.events else return []
+  List.filled_by(max(0, times.ticks.size - 1), at => {
+    times.clock.seconds(times.ticks[at + 1] - times.ticks[at])
+  })
+}
 
 // This many false events are lost in the count's own noise. With more, the count itself is spoiled.
 pub fn Gaps.max_strays(self) -> Int { @lengths.size.isqrt() / 2 }
@@ -40,4 +71,9 @@ pub spec fn Gaps.is_in_order(self) -> Bool {
     and (every last in 0..@lengths.size {
       every at in 0..=last { @lengths[at] <= @lengths[last] }
     })
+}
+
+proof fn seconds_keep_order(less: Int, more: Int, ticks_per_second: F64) {
+  require 0 <= less <= more <= Int.max_value(), 1e-30 <= ticks_per_second <= 1e30
+  claim F64(less) / ticks_per_second <= F64(more) / ticks_per_second
 }

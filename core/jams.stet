@@ -5,10 +5,11 @@
 
 import ./correction { Correction }
 import ./evidence { too_few_for_a_burst }
-import ./recording { Recording, Tally }
+import ./recording { Recording }
 import ./runs { Run }
 import ./span { Span }
 import ./steadiness { fit_of_rise }
+import ./walk { Tally }
 
 // Three standard errors. That's less than a change takes, since only the one place is tried.
 const evidence_of_a_part = 9.0

@@ -1,24 +1,8 @@
 // What a counter recorded, and the exact count in each of its stretches.
 
 import ./clock/steps { Clock }
-import ./gaps { Gaps }
 import ./problem { Problem }
 import ./window { Interval, Window, is_usable_scale }
-
-// A place where a recording can be cut, and the number of events before it.
-internal data Mark { at: Int, count: Int }
-
-// The events between two marks. They arrived in at least `seconds`, and in up to `doubt` more if
-// the recording ends between two steps of its clock.
-internal data Tally { count: Int = 0, seconds: F64 = 0.0, doubt: F64 = 0.0 }
-
-internal fn Tally.plus(self, other: Tally) -> Tally {
-  Tally {
-    count: @count + other.count,
-    seconds: @seconds + other.seconds,
-    doubt: @doubt + other.doubt,
-  }
-}
 
 pub type Recording { internal readonly events: Events }
 
@@ -281,7 +265,9 @@ internal fn Recording.seconds_until(self, places: [Int]) -> List<F64> {
   }
 }
 
-fn Times.count_before(self, end: Int) -> Int { @ticks.partition_point(tick => tick < end) }
+internal fn Times.count_before(self, end: Int) -> Int { @ticks.partition_point(tick => tick < end) }
+
+internal fn Recording.is_timed(self) -> Bool { @events is :timed(_) }
 
 // Whether an interval or a step of the clock begins in `start..end`.
 internal fn Recording.has_step_in(self, start: Int, end: Int) -> Bool {
@@ -310,134 +296,6 @@ internal fn Recording.cut_after(self, start: Int, seconds: F64, limit: Int) -> I
       end
     }
   }
-}
-
-// Cuts `start..end` into cells that are each at least this many seconds long, in whole intervals or
-// steps of the clock. What's left over at either end is in none.
-internal fn Recording.cells(
-  self,
-  start: Int,
-  end: Int,
-  seconds: F64,
-  blind_time: F64,
-) -> List<Interval> {
-  match @events {
-    :timed(times) => times.cells(start, end, seconds, blind_time)
-    :counted(counts) => {
-      var cells = List<Interval>(), cell = Interval { count: 0, seconds: 0.0 }
-      for interval in counts.intervals[start..end] {
-        cell.count += interval.count
-        cell.seconds += interval.seconds
-        if cell.seconds < seconds { continue }
-        cells.push(cell)
-        cell = Interval { count: 0, seconds: 0.0 }
-      }
-
-      cells
-    }
-  }
-}
-
-fn Times.cells(self, start: Int, end: Int, seconds: F64, blind_time: F64) -> List<Interval> {
-  first = start + min(@clock.ticks_to_step(start), end - start)
-  most_steps = (end - first) / @clock.possible_step
-  steps = (seconds * @clock.ticks_per_second / F64(@clock.possible_step)).ceil()
-  if steps > F64(most_steps) { return [] }
-
-  // An echo, or a slow clock's pile, would make one event look like a wave. So unless a cell is a
-  // single step, it leaves out events that are far too close to the one before.
-  too_close = if steps > 1.0 { blind_time / 2.0 * @clock.ticks_per_second } else { -1.0 }
-  length = steps.to_int_clamped(1, most_steps) * @clock.possible_step
-  empty = Interval { count: 0, seconds: @clock.seconds(length) }
-  var cells = List.filled((end - first) / length, empty)
-  for at in @count_before(first)..@ticks.size {
-    edit cell = cells.get((@ticks[at] - first) / length) else break
-    if at == 0 or F64(@ticks[at] - @ticks[at - 1]) > too_close { cell.count += 1 }
-  }
-
-  cells
-}
-
-internal fn Recording.is_timed(self) -> Bool { @events is :timed(_) }
-
-// Moves from `here` toward `goal` by one interval, by one step of the clock that holds events, or
-// by all of the empty steps up to the next such, or to the goal. Also returns what it passed.
-internal fn Recording.advance(self, here: Mark, goal: Mark) -> (Mark, Tally) {
-  is_forward = here.at < goal.at
-  match @events {
-    :timed(times) => {
-      stop = if is_forward { times.mark_after(here) } else { times.mark_before(here) }
-      next = if (stop.at < goal.at) == is_forward { stop } else { goal }
-      (next, if is_forward { times.tally(here, next) } else { times.tally(next, here) })
-    }
-    :counted(counts) => {
-      passed = counts.intervals[if is_forward { here.at } else { here.at - 1 }]
-      sign = if is_forward { 1 } else { -1 }
-      next = Mark { at: here.at + sign, count: here.count + sign * passed.count }
-      (next, Tally { count: passed.count, seconds: passed.seconds })
-    }
-  }
-}
-
-fn Times.mark_after(self, here: Mark) -> Mark {
-  tick = @ticks.get(here.count) else @end
-  if tick > here.at { return Mark { ..here, at: tick } }
-
-  var count = here.count
-  while count < @ticks.size and @ticks[count] == tick { count += 1 }
-  Mark { at: tick + min(@clock.possible_step, @end - tick), count }
-}
-
-fn Times.mark_before(self, here: Mark) -> Mark {
-  tick = @ticks.get(here.count - 1) else return Mark { at: @start, count: 0 }
-  if here.at - tick > @clock.possible_step {
-    return Mark { ..here, at: tick + @clock.possible_step }
-  }
-
-  var count = here.count
-  while count > 0 and @ticks[count - 1] == tick { count -= 1 }
-  Mark { at: tick, count }
-}
-
-// As in `watched_before`, but for any step that the clock may have, so that a partial one is never
-// taken for a change.
-fn Times.tally(self, start: Mark, end: Mark) -> Tally {
-  unused = if start.at == @start { @clock.ticks_to_step(@start) } else { 0 }
-  doubt = if end.at == @end { @clock.ticks_to_step(@end) } else { 0 }
-  Tally {
-    count: end.count - start.count,
-    seconds: @clock.seconds(end.at - start.at - unused),
-    doubt: @clock.seconds(doubt),
-  }
-}
-
-// Returns none without two event times.
-internal fn Recording.gaps(self) -> Gaps? {
-  claim (result is not none) == @has_gaps()
-  claim if result is some(gaps) { gaps.is_in_order() }
-
-  :timed(times) = @events else return none
-  if times.ticks.size < 2 { return none }
-
-  var gaps = List.filled_by(times.ticks.size - 1, at => times.ticks[at + 1] - times.ticks[at])
-  gaps.sort()
-  prove every gap in gaps { gap >= 0 }
-  lengths = gaps.map(gap => times.clock.seconds(gap))
-  prove every last in 0..gaps.size {
-    every at in 0..=last { lengths[at] <= lengths[last] }
-  } by {
-    seconds_keep_order(gaps[at], gaps[last], times.clock.ticks_per_second)
-  }
-
-  Gaps { lengths, step_seconds: times.clock.seconds(times.clock.possible_step) }
-}
-
-// The seconds from each event to the next, oldest first.
-internal fn Recording.gaps_as_logged(self) -> List<F64> {
-  :timed(times) = @events else return []
-  List.filled_by(max(0, times.ticks.size - 1), at => {
-    times.clock.seconds(times.ticks[at + 1] - times.ticks[at])
-  })
 }
 
 // Whether the window is one of the recording's latest stretches, with exactly its count and
@@ -540,9 +398,4 @@ proof fn equal_seconds_add_up(intervals: [Interval], counts: [Int], seconds_each
   if last >= 0 {
     equal_seconds_add_up(intervals[..last], counts[..last], seconds_each)
   }
-}
-
-proof fn seconds_keep_order(less: Int, more: Int, ticks_per_second: F64) {
-  require 0 <= less <= more <= Int.max_value(), 1e-30 <= ticks_per_second <= 1e30
-  claim F64(less) / ticks_per_second <= F64(more) / ticks_per_second
 }

@@ -3,7 +3,7 @@
 
 import ./correction { Correction }
 import ./evidence { surprise, too_few_for_a_burst }
-import ./recording { Tally }
+import ./walk { Tally }
 import ./window { Window }
 
 // Evidence of 36 is six standard errors, which chance almost never gives, even in the thousands of

@@ -5,8 +5,9 @@
 // again at every step, as if the recording ended there.
 
 import ./correction { Correction }
-import ./recording { Mark, Recording, Tally }
+import ./recording { Recording }
 import ./steadiness { fit_of_rise }
+import ./walk { Mark, Tally, step_toward }
 
 // One side of a hull. `behind` is all that was passed before its `start`, in `steps_behind` steps.
 data Side { start: Mark, behind: Tally, steps_behind: Int, own: Tally }
@@ -87,7 +88,7 @@ fn Survey.is_drift(self, behind: Tally, model: Correction) -> Bool {
 
 // Takes one step, and returns what it passed.
 fn Survey.advance(edit self, recording: Recording, goal: Mark) -> Tally {
-  (next, own) = recording.advance(@here, goal)
+  (next, own) = step_toward(recording, @here, goal)
   side = Side { start: @here, behind: @passed, steps_behind: @steps, own }
   extend_hull(edit @rising, side, (last, new) => is_slower(last, new))
   extend_hull(edit @falling, side, (last, new) => is_slower(new, last))

@@ -4,6 +4,7 @@
 // In a wave, a full cell tends to have full neighbors. Blind spells, jitter and the clock's
 // rounding all work the other way, so they aren't mistaken for one.
 
+import ./cells { cells_of }
 import ./correction { Curve }
 import ./recording { Recording }
 import ./span { Span }
@@ -34,6 +35,10 @@ const cells_per_event = 8.0
 // a busy counter's nearly regular events.
 const spells_per_cell = 1.07
 
+// An echo, or a slow clock's pile, would make one event look like a wave. So an event is no
+// evidence of one if it's within this many blind times of the one before.
+const closest_in_a_wave = 0.5
+
 // Each measure's variance is taken from its own terms. With few events those can all be tiny, so a
 // part starts with this much.
 const least_variance = 0.1
@@ -53,9 +58,11 @@ internal fn Waves.new(recording: Recording, span: Span, curve: Curve, blind_time
   if curve.observed == 0.0 or curve.bend == 0.0 { return waves }
 
   cell_seconds = max(spells_per_cell * blind_time, 1.0 / (cells_per_event * curve.observed))
+  too_close = blind_time * closest_in_a_wave
   while here < span.end {
     next = recording.cut_after(here, events_in_a_part / curve.observed, span.end)
-    waves.add_part(recording.cells(here, next, cell_seconds, blind_time), curve.bend)
+    cells = cells_of(recording, Span { start: here, end: next }, cell_seconds, too_close)
+    waves.add_part(cells, curve.bend)
     here = next
   }
 

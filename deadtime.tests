@@ -1,4 +1,4 @@
-import ./tests/detector { Detector }
+import ./tests/helpers/detector { Detector }
 
 const millisecond = Stated { value: 0.001, standard_error: 0.0 }
 const fixed = Counter { blindness: :fixed, blind_time: :nominal(millisecond) }

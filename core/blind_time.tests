@@ -1,4 +1,4 @@
-import ../tests/detector { Detector }
+import ../tests/helpers/detector { Detector }
 
 const geiger = Detector { blind_seconds: 0.001, prolongs: false }
 

@@ -1,5 +1,5 @@
-import ../tests/detector { Detector, Phase }
-import ./survey { fixed_model }
+import ../tests/helpers/detector { Detector, Phase }
+import ../tests/helpers/model { fixed_model }
 
 fn cuts_of(runs: [(Size, Int)]) -> List<Int> {
   counts = runs.flat_map(((length, count)) => List.filled(length, count))

@@ -1,15 +1,5 @@
-import ./uncertainty { Confidence, Uncertain }
+import ../tests/helpers/model { fixed_model }
 import ./window { Interval }
-
-pub fn fixed_model(blind_time: F64) -> Correction {
-  Correction {
-    blindness: :fixed,
-    blind_time: Uncertain { value: blind_time, low: blind_time, high: blind_time },
-    confidence: Confidence(0.95),
-    saturation: 0.9,
-    max_rate: F64.infinity(),
-  }
-}
 
 // Where the first change shows from the start, and from the end.
 fn from_each_end(recording: Recording, blind_time: F64 = 0.0) -> (Int?, Int?) {

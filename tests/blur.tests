@@ -4,9 +4,9 @@
 import deadtime {
   Counter, Estimate, Interval, KnownBlindTime, Options, Recording, Stated, estimate,
 }
-import ./coverage { allows }
-import ./detector { Detector }
-import ./flaws { jittered }
+import ./helpers/checks { allows }
+import ./helpers/detector { Detector }
+import ./helpers/flaws { jittered }
 
 const tube = Detector { blind_seconds: 0.001, prolongs: false }
 

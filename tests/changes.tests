@@ -1,7 +1,7 @@
 // Whatever came before, the answer is about the counter as it is now.
 
 import deadtime { Counter, Estimate, Interval, Options, Recording, Stated, Window, estimate }
-import ./detector { Detector }
+import ./helpers/detector { Detector }
 
 const millisecond = Stated { value: 0.001, standard_error: 0.0 }
 const fixed = Counter { blindness: :fixed, blind_time: :calibrated(millisecond) }

@@ -1,8 +1,9 @@
 // Counts how often the answer holds the rate that a simulated counter was really given.
 
-import deadtime { Answer, Counter, Interval, Options, Recording, Stated, Uncertain, estimate }
+import deadtime { Counter, Interval, Options, Recording, Stated, estimate }
 import random
-import ./detector { Detector }
+import ./helpers/checks { allows }
+import ./helpers/detector { Detector }
 
 const runs = 400
 const blind_seconds = 0.001
@@ -57,17 +58,6 @@ fn Experiment.counter(self, edit rng: random.Rng) -> Counter {
     blind_time: if @learns { :unknown } else { :calibrated(stated) },
   }
 }
-
-pub fn allows(answer: Answer, truth: F64) -> Bool {
-  match answer {
-    :single(only) => holds(only, truth)
-    :either(lower, higher) => holds(lower, truth) or holds(higher, truth)
-    :either_or_above(lower, bound) => holds(lower, truth) or truth >= bound
-    :at_least(bound) => truth >= bound.low
-  }
-}
-
-fn holds(range: Uncertain, truth: F64) -> Bool { range.low <= truth <= range.high }
 
 // At 95%, 400 runs give 380 hits, with a standard error of 4.4. These are three of those either
 // way.

@@ -3,9 +3,9 @@
 import deadtime {
   Blindness, Counter, Estimate, KnownBlindTime, Problem, Recording, Stated, estimate,
 }
-import ./coverage { allows }
-import ./detector { Detector }
-import ./flaws { Echo, jittered, without_echoes }
+import ./helpers/checks { allows }
+import ./helpers/detector { Detector }
+import ./helpers/flaws { Echo, jittered, without_echoes }
 
 const tube = Detector { blind_seconds: 0.001, prolongs: false }
 const millisecond = Stated { value: 0.001, standard_error: 1e-6 }

@@ -4,8 +4,8 @@
 import deadtime {
   Answer, Counter, Interval, Recording, Stated, Uncertain, estimate, history, periods,
 }
-import ./stretches { fixed, runs_of }
-import ./totals { range_of }
+import ./helpers/checks { range_of }
+import ./helpers/counters { fixed, runs_of }
 
 const prolonged = Counter { ..fixed, blindness: :prolonged }
 

@@ -1,7 +1,7 @@
 // No true rate that could explain a reading is left out of the answer.
 
 import deadtime { Blindness, Counter, Options, Recording, Stated, estimate }
-import ./coverage { allows }
+import ./helpers/checks { allows }
 
 const stated = Stated { value: 0.001, standard_error: 5e-5 }
 const seconds = 1e6

@@ -3,9 +3,10 @@
 
 import deadtime { Counter, Recording, Stated, Total, estimate, history, periods }
 import random
-import ./detector { Detector }
-import ./sources { are_often_true, drawn_between }
-import ./stretches { fixed }
+import ./helpers/checks { are_often_true }
+import ./helpers/counters { fixed }
+import ./helpers/detector { Detector }
+import ./helpers/sources { drawn_between }
 
 // Ten minutes on a clock of whole seconds, with a flash at 100.
 fn flash_and(dark_counts: [Int]) -> Recording {

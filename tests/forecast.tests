@@ -1,8 +1,8 @@
 // Nobody is told that waiting won't help when it would, or to wait for what won't come.
 
 import deadtime { Counter, Estimate, Interval, Options, Recording, Stated, estimate }
-import ./detector { Detector }
-import ./flaws { in_frames, jittered }
+import ./helpers/detector { Detector }
+import ./helpers/flaws { in_frames, jittered }
 
 const tube = Detector { blind_seconds: 0.001, prolongs: false, ticks_per_second: 1e6 }
 const rough = Stated { value: 0.001, standard_error: 0.0003 }

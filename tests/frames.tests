@@ -2,9 +2,9 @@
 // milliseconds.
 
 import deadtime { Counter, Estimate, Recording, estimate }
-import ./coverage { allows }
-import ./detector { Detector }
-import ./flaws { in_frames }
+import ./helpers/checks { allows }
+import ./helpers/detector { Detector }
+import ./helpers/flaws { in_frames }
 
 const gate = Detector { blind_seconds: 0.25, prolongs: false }
 

@@ -1,10 +1,10 @@
 // Histories of simulated sources.
 
-import deadtime { Counter, Options, Recording, Stated, estimate, history }
-import ./detector { Detector, Phase }
-import ./flaws { Echo, jittered }
-import ./sources { Source, are_often_true, changes_in, end_seconds }
-import ./totals { range_of }
+import deadtime { Options, Recording, Stated, estimate, history }
+import ./helpers/checks { are_often_true, changes_in, range_of }
+import ./helpers/detector { Detector, Phase }
+import ./helpers/flaws { Echo, jittered }
+import ./helpers/sources { Source, end_seconds }
 
 const steady = Source { phases: [Phase { rate: 1000.0, seconds: 60.0 }], learns: true }
 const minute = 60_000_000_000

@@ -3,8 +3,10 @@
 import deadtime {
   Blindness, Counter, History, Interval, Options, Recording, Stated, Total, estimate, history,
 }
-import ./odd_input { Exponent, Percent, expect_uneven, has_four_on_a_tick, is_ordered, is_sound }
-import ./stretches { fixed }
+import ./helpers/counters { fixed }
+import ./helpers/odd {
+  Exponent, Percent, Runs, StepBits, expect_uneven, has_four_on_a_tick, is_ordered, is_sound,
+}
 
 fn is_sound_total(total: Total) -> Bool {
   match total {
@@ -43,8 +45,6 @@ fn expect_rules(found: History, recording: Recording, precision: F64) {
   }
 }
 
-pub type Runs = List<(u8, u16)> where 1 <= it.size <= 8
-
 test "any runs of counts" (runs: Runs, blindness: Blindness, percent: Percent, background: u8) {
   counts = runs.flat_map(((length, count)) => List.filled(1 + length / 8, Int(count) % 1100))
   recording = Recording.of_counts(counts, 1.0)
@@ -75,9 +75,6 @@ test "intervals of wildly different lengths" (
   counter = Counter { blindness, blind_time: :calibrated(stated) }
   expect_rules(history(recording, counter, 0.1), recording, 0.1)
 }
-
-// With any more, the times wouldn't fit in an Int.
-pub type StepBits = Int where 0 <= it <= 36
 
 test "bursts and lulls on any clock, with any start and end" (
   runs: Runs,

@@ -1,27 +1,7 @@
 // Any input that's accepted gives ordered, finite ranges, and never a panic or a NaN.
 
-import deadtime {
-  Answer, Blindness, Counter, Estimate, Interval, Options, Problem, Recording, Stated, Uncertain,
-  estimate,
-}
-
-pub type Exponent = Int where -29 <= it <= 29
-pub type Percent = Int where 1 <= it <= 99
-
-pub fn is_ordered(range: Uncertain) -> Bool {
-  range.low.is_finite() and range.low <= range.value <= range.high and range.high.is_finite()
-}
-
-pub fn is_sound(answer: Answer) -> Bool {
-  match answer {
-    :single(only) => is_ordered(only)
-    :either(lower, higher) =>
-      is_ordered(lower) and is_ordered(higher) and lower.value <= higher.value
-    :either_or_above(lower, bound) => is_ordered(lower) and bound.is_finite()
-    :at_least(bound) =>
-      bound.low.is_finite() and bound.low <= bound.value and bound.value.is_finite()
-  }
-}
+import deadtime { Blindness, Counter, Estimate, Interval, Options, Recording, Stated, estimate }
+import ./helpers/odd { Exponent, Percent, expect_uneven, is_ordered, is_sound }
 
 fn expect_sound(found: Estimate) {
   expect is_sound(found.rate) and is_sound(found.gross_rate)
@@ -123,10 +103,10 @@ test "intervals of wildly different lengths" (first: u16, rest: List<(u16, Expon
   expect_sound(estimate(recording, counter, 0.001))
 }
 
-type StepBits = Int where 1 <= it <= 48
+type CoarseBits = Int where 1 <= it <= 48
 
 test "any clock that's coarser than its ticks, with any start and end" (
-  bits: StepBits,
+  bits: CoarseBits,
   waits: [u8; 24],
   before: u32,
   after: u32,
@@ -150,18 +130,6 @@ test "any clock that's coarser than its ticks, with any start and end" (
   }
 
   expect_sound(found)
-}
-
-pub fn has_four_on_a_tick(times: [Int]) -> Bool {
-  times.any(time => times.count(other => other == time) >= 4)
-}
-
-// The clock was called uneven, four events share a tick, and some gap isn't a multiple of the
-// shortest.
-pub fn expect_uneven(problem: Problem, times: [Int]) {
-  expect problem is :uneven_clock and has_four_on_a_tick(times)
-  gaps = List.filled_by(times.size - 1, at => times[at + 1] - times[at]).filter(gap => gap > 0)
-  expect gaps.min() is some(shortest) and gaps.any(gap => gap % shortest != 0)
 }
 
 test "a few events can keep an uneven beat" {

@@ -3,9 +3,8 @@
 import deadtime {
   Answer, Blindness, Counter, Interval, Options, Period, Recording, Stated, periods,
 }
-import ./odd_histories { Runs, StepBits }
-import ./odd_input { Exponent, expect_uneven, is_sound }
-import ./stretches { fixed }
+import ./helpers/counters { fixed }
+import ./helpers/odd { Exponent, Runs, StepBits, expect_uneven, is_sound }
 
 // The recording's two ends, and a boundary at each of these 255ths of it.
 fn boundaries_in(recording: Recording, places: [u8]) -> List<Int> {

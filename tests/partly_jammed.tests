@@ -3,10 +3,10 @@
 
 import deadtime { Answer, Counter, Recording, Stated, periods }
 import random
-import ./coverage { allows }
-import ./detector { Detector, Phase }
-import ./sources { Source, are_often_true, drawn_between }
-import ./stretches { fixed, runs_of }
+import ./helpers/checks { allows, are_often_true }
+import ./helpers/counters { fixed, runs_of }
+import ./helpers/detector { Detector, Phase }
+import ./helpers/sources { Source, drawn_between }
 
 fn two_minutes(recording: Recording) -> List<Answer> {
   periods(recording, fixed, [0, 60, 120]).periods.map(each => each.rate)

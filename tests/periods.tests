@@ -3,9 +3,8 @@
 import deadtime {
   Answer, Counter, Interval, Options, Problem, Recording, Stated, estimate, history, periods,
 }
-import ./coverage { allows }
-import ./stretches { fixed, runs_of }
-import ./totals { range_of }
+import ./helpers/checks { allows, range_of }
+import ./helpers/counters { fixed, runs_of }
 
 const prolonged = Counter { ..fixed, blindness: :prolonged }
 

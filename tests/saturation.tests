@@ -1,7 +1,7 @@
 // Near saturation the answer is a lower bound, however little is known of the blind time.
 
 import deadtime { Blindness, Counter, KnownBlindTime, Options, Recording, Stated, estimate }
-import ./detector { Detector }
+import ./helpers/detector { Detector }
 
 test "a clock that rounds the blind time down doesn't hide saturation" {
   // The counter is blind for 92% of the time, and for 3.9 ticks after each event.

@@ -2,10 +2,10 @@
 
 import deadtime { Counter, Recording, Stated, estimate, history, periods }
 import random
-import ./coverage { allows }
-import ./detector { Detector }
-import ./flaws { Echo, without_echoes }
-import ./sources { are_often_true, drawn_between }
+import ./helpers/checks { allows, are_often_true }
+import ./helpers/detector { Detector }
+import ./helpers/flaws { Echo, without_echoes }
+import ./helpers/sources { drawn_between }
 
 const turnstile = Detector { blind_seconds: 0.8, prolongs: false, ticks_per_second: 1000.0 }
 const hour = 3_600_000

@@ -2,7 +2,7 @@
 
 import deadtime { Blindness, Counter, Recording, estimate }
 import random
-import ./detector { Detector }
+import ./helpers/detector { Detector }
 
 // A source that's on for some seconds of every period, and then dim.
 data Source { rate: F64, on: F64 = 1.0, period: F64 = 1.0, dim_rate: F64 = 0.0, seconds: F64 }

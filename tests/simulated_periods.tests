@@ -1,23 +1,16 @@
 // Periods of simulated sources.
 
-import deadtime { Options, Period, Recording, estimate, periods }
+import deadtime { Options, Recording, estimate, periods }
 import math { tau }
-import ./coverage { allows }
-import ./detector { Detector, Phase }
-import ./flaws { Echo }
-import ./sources { Source, are_often_true }
+import ./helpers/checks { are_often_true }
+import ./helpers/detector { Detector, Phase }
+import ./helpers/flaws { Echo }
+import ./helpers/sources { Source }
 
 const second = 1_000_000_000
 const steady = Source { phases: [Phase { rate: 1000.0, seconds: 60.0 }], learns: true }
 
 fn every_second_until(last: Size) -> List<Int> { List.filled_by(last + 1, at => at * second) }
-
-// Whether the period's answer allows the true mean rate over it.
-pub fn holds_mean(period: Period, source: Source) -> Bool {
-  seconds = period.window.seconds
-  events = source.events_by(period.start_seconds + seconds) - source.events_by(period.start_seconds)
-  allows(period.gross_rate, events / seconds)
-}
 
 test "the seconds of a steady source hold its rate 95 times in 100, and aren't needlessly wide" {
   set_time_limit(120s)
@@ -28,7 +21,7 @@ test "the seconds of a steady source hold its rate 95 times in 100, and aren't n
     expect found.periods.size == 60 and found.periods.all(each => each.rate is :single(_))
     expect found.periods.sum(each => each.window.count) == recording.count()
     expect found.blind_time == estimate(recording, steady.counter(), 0.05).blind_time
-    hits += found.periods.count(each => holds_mean(each, steady))
+    hits += found.periods.count(each => steady.is_held_by_period(each))
   }
 
   // Of 2,400, that's 2,280, with a standard error of 10.7. These are three of those either way.
@@ -58,7 +51,7 @@ test "a turnstile's shifts hold their means, though a rush falls inside two of t
   days = List.filled_by(200, seed => periods(day.record(seed), day.counter(), [0, 480, 960, 1440]))
   for shift in 0..3 {
     expect days.all(each => each.periods[shift].rate is :single(rate) and rate.is_within(0.2))
-    expect are_often_true(days.map(each => holds_mean(each.periods[shift], day)))
+    expect are_often_true(days.map(each => day.is_held_by_period(each.periods[shift])))
   }
 }
 
@@ -83,7 +76,7 @@ test "a source that switches on the boundaries, or near them, has one rate that 
   })
 
   expect found.all(each => each.rate is :single(_))
-  expect are_often_true(found.map(each => holds_mean(each, source)))
+  expect are_often_true(found.map(each => source.is_held_by_period(each)))
 }
 
 test "half a second's jam makes a lower bound of its own minute alone" {
@@ -96,7 +89,7 @@ test "half a second's jam makes a lower bound of its own minute alone" {
   boundaries = List.filled_by(4, at => 60 * at * second)
   found = periods(source.record(each(0..10)), source.counter(), boundaries).periods
   expect found.map(each => each.rate is :at_least(_)) == [false, true, false]
-  expect holds_mean(found[1], source)
+  expect source.is_held_by_period(found[1])
 }
 
 test "periods hold their means over swings that are seldom or only roughly cut" {
@@ -115,7 +108,7 @@ test "periods hold their means over swings that are seldom or only roughly cut" 
     })
     .join([])
   expect found.all(each => each.rate is :single(rate) and rate.is_within(0.5))
-  expect are_often_true(found.map(each => holds_mean(each, source)))
+  expect are_often_true(found.map(each => source.is_held_by_period(each)))
 }
 
 test "periods hold their means when the rate changes inside an interval" {
@@ -129,5 +122,5 @@ test "periods hold their means when the rate changes inside an interval" {
     })
     .join([])
   expect found.all(each => each.rate is :single(_))
-  expect are_often_true(found.map(each => holds_mean(each, source)))
+  expect are_often_true(found.map(each => source.is_held_by_period(each)))
 }

@@ -1,12 +1,8 @@
 // The total of a history, on recordings with no luck in them.
 
-import deadtime { Counter, Options, Recording, Stated, Total, Uncertain, history }
-import ./stretches { fixed, runs_of }
-
-pub fn range_of(total: Total) -> Uncertain {
-  :about(range) = total else panic("expected a total with a range")
-  range
-}
+import deadtime { Counter, Options, Recording, Stated, Uncertain, history }
+import ./helpers/checks { range_of }
+import ./helpers/counters { fixed, runs_of }
 
 fn reaches(range: Uncertain, least: F64, most: F64) -> Bool {
   least <= range.value - range.low <= most and least <= range.high - range.value <= most

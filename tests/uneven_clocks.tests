@@ -3,10 +3,10 @@
 
 import deadtime { Counter, Recording, Stated, estimate, history, periods }
 import random
-import ./coverage { allows }
-import ./detector { Detector }
-import ./flaws { Echo, in_frames, jittered }
-import ./sources { allows_total, are_often_true, changes_in, drawn_between }
+import ./helpers/checks { allows, allows_total, are_often_true, changes_in }
+import ./helpers/detector { Detector }
+import ./helpers/flaws { Echo, in_frames, jittered }
+import ./helpers/sources { drawn_between }
 
 const gate = Detector { blind_seconds: 0.001, prolongs: false }
 const tube = Detector { blind_seconds: 200e-6, prolongs: false }

@@ -2,8 +2,9 @@
 
 import deadtime { Options }
 import math { tau }
-import ./detector { Detector, Phase }
-import ./sources { Source, are_often_true }
+import ./helpers/checks { are_often_true }
+import ./helpers/detector { Detector, Phase }
+import ./helpers/sources { Source }
 
 fn repeated(times: Size, one: (F64, F64), other: (F64, F64)) -> List<Phase> {
   List.filled_by(2 * times, at => {

@@ -3,12 +3,11 @@
 
 import deadtime { Counter, Interval, Period, Recording, Stated, estimate, history, periods }
 import random
-import ./coverage { allows }
-import ./detector { Detector, Phase }
-import ./flaws { Echo }
-import ./simulated_periods { holds_mean }
-import ./sources { Source, allows_total, are_often_true, drawn_between }
-import ./stretches { fixed }
+import ./helpers/checks { allows, allows_total, are_often_true }
+import ./helpers/counters { fixed }
+import ./helpers/detector { Detector, Phase }
+import ./helpers/flaws { Echo }
+import ./helpers/sources { Source, drawn_between }
 
 const turnstile = Detector { blind_seconds: 0.8, prolongs: false, ticks_per_second: 1000.0 }
 
@@ -83,7 +82,7 @@ test "totals and periods of any length hold, whatever plain waves the events com
     recording = source.record(seed)
     total = history(recording, source.counter(), 0.05).total
     totals.push(allows_total(total, source.events_by(source.seconds())))
-    held.extend(divided(source, recording, parts).map(each => holds_mean(each, source)))
+    held.extend(divided(source, recording, parts).map(each => source.is_held_by_period(each)))
   }
 
   expect are_often_true(totals) and are_often_true(held)

@@ -1,8 +1,8 @@
 // Simulated sources whose rate is known at every moment, and how often a history holds it.
 
-import deadtime { Counter, History, Options, Recording, Stated, Stretch, Total, history }
+import deadtime { Answer, Counter, History, Options, Period, Recording, Stated, Stretch, history }
 import random
-import ./coverage { allows }
+import ./checks { allows }
 import ./detector { Detector, Phase }
 
 pub data Source {
@@ -55,34 +55,24 @@ pub fn Source.events_by(self, seconds: F64) -> F64 {
   events
 }
 
-// Whether the stretch's answer allows the true mean rate over it.
+// Whether the answer allows the true mean rate over these seconds.
+fn Source.mean_is_in(self, answer: Answer, start_seconds: F64, seconds: F64) -> Bool {
+  allows(answer, (@events_by(start_seconds + seconds) - @events_by(start_seconds)) / seconds)
+}
+
 pub fn Source.is_held_by(self, stretch: Stretch) -> Bool {
-  events = @events_by(end_seconds(stretch)) - @events_by(stretch.start_seconds)
-  allows(stretch.gross_rate, events / stretch.window.seconds)
+  @mean_is_in(stretch.gross_rate, stretch.start_seconds, stretch.window.seconds)
+}
+
+pub fn Source.is_held_by_period(self, period: Period) -> Bool {
+  @mean_is_in(period.gross_rate, period.start_seconds, period.window.seconds)
 }
 
 pub fn end_seconds(stretch: Stretch) -> F64 { stretch.start_seconds + stretch.window.seconds }
 
-pub fn allows_total(total: Total, truth: F64) -> Bool {
-  match total {
-    :about(range) => range.low <= truth <= range.high
-    :at_least(bound) => bound.low <= truth
-  }
-}
-
 // Whether the total has a range, which holds the true one.
 pub fn Source.total_is_held_by(self, found: History) -> Bool {
   found.gross_total is :about(total) and total.low <= @events_by(@seconds()) <= total.high
-}
-
-// Whether they're true as often as this chance says, less three standard errors.
-pub fn are_often_true(outcomes: [Bool], chance: F64 = 0.95) -> Bool {
-  expected = chance * F64(outcomes.size)
-  F64(outcomes.count(each => each)) >= expected - 3.0 * (expected * (1.0 - chance)).sqrt()
-}
-
-pub fn changes_in(found: History) -> List<F64> {
-  found.stretches.filter(each => each.starts_with_change).map(each => each.start_seconds)
 }
 
 // A number that's as likely to be in any one decade as in another.

@@ -1,6 +1,4 @@
-import ../tests/helpers/detector { Detector }
-
-const geiger = Detector { blind_seconds: 0.001, prolongs: false }
+import ../tests/helpers/detector { Detector, sensor }
 
 // The times are in nanoseconds.
 fn blind_time_of(times: [Int], known: KnownBlindTime = :unknown) -> BlindTime {
@@ -16,32 +14,32 @@ fn holds_a_millisecond(found: BlindTime, tolerance: F64) -> Bool {
 }
 
 test "the blind time is learned for either kind of counter" {
-  times = Detector { ..geiger, prolongs: each(false, true) }.watch(500.0, 30.0, each(1..6))
+  times = Detector { ..sensor, prolongs: each(false, true) }.watch(500.0, 30.0, each(1..6))
   found = blind_time_of(times)
   expect found.source == :learned(0) and holds_a_millisecond(found, 0.01)
 }
 
 test "a few doubled or bouncing events don't shorten it" {
-  times = geiger.watch(500.0, 30.0, 1)
+  times = sensor.watch(500.0, 30.0, 1)
   found = blind_time_of((times + [times[7], times[900] + 40_000, times[2000] + 300]).sorted())
   expect found.source == :learned(3) and holds_a_millisecond(found, 0.01)
 }
 
 test "a long lull doesn't hide it" {
-  found = blind_time_of(geiger.watch(500.0, 3.0, 1) + [geiger.tick_at(86_400.0)])
+  found = blind_time_of(sensor.watch(500.0, 3.0, 1) + [sensor.tick_at(86_400.0)])
   expect found.source == :learned(0) and holds_a_millisecond(found, 0.05)
 }
 
 test "its range allows for a clock that's coarser than its ticks" {
   step = each(30_000, 70_000, 100_000)
-  found = blind_time_of(geiger.watch(500.0, 30.0, 1).map(time => time / step * step))
+  found = blind_time_of(sensor.watch(500.0, 30.0, 1).map(time => time / step * step))
   expect found.source is :learned(_) and holds_a_millisecond(found, 0.15)
 }
 
 test "scarce events, or a clock slower than the blind time, only bound it" {
   times = each(
-    geiger.watch(0.5, 200.0, 1),
-    geiger.watch(500.0, 30.0, 1).map(time => time / 4_000_000 * 4_000_000),
+    sensor.watch(0.5, 200.0, 1),
+    sensor.watch(500.0, 30.0, 1).map(time => time / 4_000_000 * 4_000_000),
     [0, 2_000_000],
   )
   found = blind_time_of(times)
@@ -50,14 +48,14 @@ test "scarce events, or a clock slower than the blind time, only bound it" {
 }
 
 test "none is invented for a counter that's never blind" {
-  ideal = Detector { ..geiger, blind_seconds: 0.0 }
+  ideal = Detector { ..sensor, blind_seconds: 0.0 }
   for seed in 0..300 {
     expect blind_time_of(ideal.watch(F64(20 + seed), 1.0, seed)).source == :bounded
   }
 }
 
 test "a stated blind time gives way to the gaps, unless it agrees and is sharper" {
-  times = geiger.watch(500.0, 30.0, 1)
+  times = sensor.watch(500.0, 30.0, 1)
   expect blind_time_of(times, nominal(0.001))
     == BlindTime { seconds: Uncertain { value: 0.001, low: 0.001, high: 0.001 }, source: :stated }
   stated = each(nominal(0.0008), nominal(0.0012), nominal(0.001, 0.0001))
@@ -65,7 +63,7 @@ test "a stated blind time gives way to the gaps, unless it agrees and is sharper
 }
 
 test "a stated blind time that many gaps undercut is refused, if they show no other" {
-  times = Detector { ..geiger, blind_seconds: 0.0 }.watch(500.0, 3.0, 1)
+  times = Detector { ..sensor, blind_seconds: 0.0 }.watch(500.0, 3.0, 1)
   expect blind_time_of(times, nominal(0.001)) fails :blind_time_contradicted
 }
 
@@ -76,7 +74,7 @@ test "with no gaps, the blind time has to be stated" {
 }
 
 test "a calibrated blind time stands, whatever the gaps say" {
-  times = Detector { ..geiger, blind_seconds: each(0.0, 0.0009) }.watch(500.0, 3.0, 1)
+  times = Detector { ..sensor, blind_seconds: each(0.0, 0.0009) }.watch(500.0, 3.0, 1)
   found = blind_time_of(times, :calibrated(Stated { value: 0.001, standard_error: 0.0 }))
   expect found.source == :stated and found.seconds.value == 0.001
 }

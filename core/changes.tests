@@ -1,4 +1,4 @@
-import ../tests/helpers/detector { Detector, Phase }
+import ../tests/helpers/detector { Phase, sensor }
 import ../tests/helpers/model { fixed_model }
 
 fn cuts_of(runs: [(Size, Int)]) -> List<Int> {
@@ -19,10 +19,9 @@ test "a brief rise that stands out only from a long past, or a long future, is f
 
 test "a sudden rise is one change, even if a lucky few events came just before it" {
   set_time_limit(120s)
-  detector = Detector { blind_seconds: 0.001, prolongs: false }
   phases = [Phase { rate: 250.0, seconds: 2.0 }, Phase { rate: 100_000.0, seconds: 0.5 }]
   for seed in 0..300 {
-    recording = Recording.of_times(detector.follow(phases, seed), 0, 2_500_000_000, 1e9)
+    recording = Recording.of_times(sensor.follow(phases, seed), 0, 2_500_000_000, 1e9)
     expect cuts_at_changes(recording, fixed_model(0.001)) is [_, cut, _]
       and 1_950_000_000 < cut < 2_010_000_000
   }
@@ -39,7 +38,7 @@ test "a silence is cut clear of an event that lingers beside it" {
 // A minute in which the true rate climbs evenly from 100 a second to 3,100.
 fn ramp(seed: Int) -> Recording {
   phases = List.filled_by(600, at => Phase { rate: 102.5 + 5.0 * F64(at), seconds: 0.1 })
-  times = Detector { blind_seconds: 0.001, prolongs: false }.follow(phases, seed)
+  times = sensor.follow(phases, seed)
   Recording.of_times(times, 0, 60_000_000_001, 1e9)
 }
 

@@ -1,11 +1,8 @@
 // Whatever came before, the answer is about the counter as it is now.
 
 import deadtime { Counter, Estimate, Interval, Options, Recording, Stated, Window, estimate }
-import ./helpers/detector { Detector }
-
-const millisecond = Stated { value: 0.001, standard_error: 0.0 }
-const fixed = Counter { blindness: :fixed, blind_time: :calibrated(millisecond) }
-const prolonged = Counter { ..fixed, blindness: :prolonged }
+import ./helpers/counters { fixed, prolonged, unknown }
+import ./helpers/detector { Detector, sensor }
 
 // Ten seconds at one count for each tenth of a second, and then some tenths at another. The most
 // that `fixed` can read in a tenth is 100, and `prolonged` averages 36.8 at most.
@@ -110,7 +107,7 @@ test "one long wait on a busy counter isn't a fall" {
 }
 
 test "a last event that bounces on a busy counter isn't a change" {
-  times = Detector { blind_seconds: 0.001, prolongs: false }.watch(7000.0, 3.0, each(1..6))
+  times = sensor.watch(7000.0, 3.0, each(1..6))
   last = times[times.size - 1]
   bounced = times + [last + 1000, last + 2000]
   expect estimate(Recording.of_times(bounced, 0, last + 2001, 1e9), fixed, 0.1).averaging
@@ -118,12 +115,12 @@ test "a last event that bounces on a busy counter isn't a change" {
 }
 
 test "event times that turn saturated give a lower bound, with a learned blind time too" {
-  detector = Detector { blind_seconds: 0.001, prolongs: false, ticks_per_second: 1e6 }
+  detector = Detector { ..sensor, ticks_per_second: 1e6 }
   seed = each(1..6)
   busy = detector.watch(4000.0, 10.0, seed)
   surge_start = busy[busy.size - 1] + detector.tick_at(0.001)
   surge = detector.watch(50_000.0, 0.3, seed).map(time => surge_start + time)
   recording = Recording.of_times(busy + surge, 0, surge_start + detector.tick_at(0.3), 1e6)
-  found = estimate(recording, each(fixed, Counter { blindness: :fixed }), 0.05)
+  found = estimate(recording, each(fixed, unknown), 0.05)
   expect found.rate is :at_least(bound) and 8000.0 < bound.low < 50_000.0 and has_changed(found)
 }

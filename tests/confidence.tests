@@ -1,6 +1,7 @@
 // Every range in an estimate is at the confidence that was asked for.
 
 import deadtime { Counter, Estimate, Interval, Options, Recording, Stated, Uncertain, estimate }
+import ./helpers/counters { never_blind, unknown }
 
 // The normal curve's limit, and the Poisson limits of ten events, are from mpmath.
 table Level | confidence: F64 | sigmas: F64 | ten_low: F64 | ten_high: F64 {
@@ -8,11 +9,6 @@ table Level | confidence: F64 | sigmas: F64 | ten_low: F64 | ten_high: F64 {
   one_sigma | 0.6827          | 1.000022    | 6.891252     | 14.26704
   usual     | 0.95            | 1.959964    | 4.795389     | 18.39036
   highest   | 0.9999          | 3.890592    | 2.017777     | 28.80744
-}
-
-const never_blind = Counter {
-  blindness: :fixed,
-  blind_time: :calibrated(Stated { value: 0.0, standard_error: 0.0 }),
 }
 
 fn ten_events(counter: Counter, options: Options) -> Estimate {
@@ -60,7 +56,7 @@ test "a learned blind time's range" {
   times = List.filled_by(100, at => 1000 * at + at * (at - 1) / 2)
   recording = Recording.of_times(times, 0, 200_000, 1.0)
   options = Options { confidence: level.confidence }
-  seconds = estimate(recording, Counter { blindness: :fixed }, 0.05, options).blind_time.seconds
+  seconds = estimate(recording, unknown, 0.05, options).blind_time.seconds
   chance_of_shorter = (1.0 + (999.0 - seconds.low) / 33.0).powi(-32)
   expect chance_of_shorter.is_near((1.0 - level.confidence) / 2.0, 1e-9)
   expect seconds.value == 1000.0 - 33.0 / 32.0 and seconds.high == 1001.0

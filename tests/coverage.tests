@@ -3,6 +3,7 @@
 import deadtime { Counter, Interval, Options, Recording, Stated, estimate }
 import random
 import ./helpers/checks { allows }
+import ./helpers/counters { exactly }
 import ./helpers/detector { Detector }
 
 const runs = 400
@@ -31,7 +32,7 @@ fn Experiment.repeat(self) -> Tally {
   for seed in 0..runs {
     var options = Options { confidence: @confidence }
     if @knows_background {
-      options.background = :rate(Stated { value: @background, standard_error: 0.0 })
+      options.background = :rate(exactly(@background))
     } else if @background > 0.0 {
       count = detector.watch(@background, @seconds, runs + seed).size
       options.background = :counted(Interval { count, seconds: @seconds })

@@ -3,35 +3,31 @@
 import deadtime {
   Blindness, Counter, Estimate, KnownBlindTime, Problem, Recording, Stated, estimate,
 }
-import ./helpers/checks { allows }
-import ./helpers/detector { Detector }
+import ./helpers/checks { allows, echo_figure }
+import ./helpers/counters { unknown }
+import ./helpers/detector { Detector, sensor }
 import ./helpers/flaws { Echo, jittered, without_echoes }
 
-const tube = Detector { blind_seconds: 0.001, prolongs: false }
-const millisecond = Stated { value: 0.001, standard_error: 1e-6 }
+const about_a_millisecond = Stated { value: 0.001, standard_error: 1e-6 }
 const minute = 60_000_000_000
 const bounce = Echo { chance: 0.01, soonest: 50_000, latest: 50_000 }
 
 // A minute at a true 1,000 a second, in nanoseconds.
 fn logged(echo: Echo, seed: Int) -> List<Int> {
-  echo.add_to(tube.watch(1000.0, 60.0, seed), minute, seed)
+  echo.add_to(sensor.watch(1000.0, 60.0, seed), minute, seed)
 }
+
+fn minute_of(times: [Int]) -> Recording { Recording.of_times(times, 0, minute, 1e9) }
 
 fn read_minute(times: [Int], blind_time: KnownBlindTime = :unknown) -> Estimate {
-  recording = Recording.of_times(times, 0, minute, 1e9)
-  estimate(recording, Counter { blindness: :fixed, blind_time }, 0.05)
-}
-
-fn echo_limit(times: [Int], blind_time: KnownBlindTime = :unknown) -> F64 {
-  _ = read_minute(times, blind_time) catch :echoing(seconds) { return seconds }
-  panic("expected a refusal")
+  estimate(minute_of(times), Counter { blindness: :fixed, blind_time }, 0.05)
 }
 
 // At 95%, 100 runs give 95 hits, with a standard error of 2.2. This is three of those fewer.
 const fewest_hits = 89
 
 test "an echo after one event in 100 is refused, and doesn't halve the rate" {
-  known = each(KnownBlindTime.unknown, :nominal(millisecond))
+  known = each(KnownBlindTime.unknown, :nominal(about_a_millisecond))
   expect read_minute(logged(bounce, 1), known) fails :echoing(_)
 }
 
@@ -41,7 +37,7 @@ test "dropping the gaps under the refusal's figure gives a precise rate that hol
   var hits = 0
   for seed in 0..100 {
     times = logged(echo, seed)
-    limit = echo_limit(times)
+    limit = echo_figure(minute_of(times), unknown)
     expect F64(echo.latest) / 1e9 < limit <= 0.001
     found = read_minute(without_echoes(times, 1e9 * limit))
     expect found.averaging == :precise
@@ -53,10 +49,11 @@ test "dropping the gaps under the refusal's figure gives a precise rate that hol
 
 test "the figure is above every echo, when they come at two delays or late in the blind spell" {
   late = Echo { ..bounce, soonest: 400_000, latest: 400_000 }
-  expect 0.0004 < echo_limit(logged(late, 1)) <= 0.001
+  expect 0.0004 < echo_figure(minute_of(logged(late, 1)), unknown) <= 0.001
 
   doubled = Echo { ..bounce, soonest: 0, latest: 0 }
-  expect 50e-6 < echo_limit(doubled.add_to(logged(bounce, 1), minute, 2)) <= 0.001
+  times = doubled.add_to(logged(bounce, 1), minute, 2)
+  expect 50e-6 < echo_figure(minute_of(times), unknown) <= 0.001
 }
 
 test "a few strays in the empty stretch don't hide the echoes" {
@@ -67,7 +64,7 @@ test "a few strays in the empty stretch don't hide the echoes" {
 
 test "a nominal blind time tells a long train of echoes from a burst" {
   ringing = Echo { chance: 1.0, soonest: 20_000, latest: 20_000, repeats: 12 }
-  expect read_minute(logged(ringing, 1), :nominal(millisecond)) fails :echoing(_)
+  expect read_minute(logged(ringing, 1), :nominal(about_a_millisecond)) fails :echoing(_)
 }
 
 test "the message gives the figure, and both causes" {
@@ -99,8 +96,8 @@ test "an echo after one event in 500 is skipped" {
 }
 
 test "a calibrated blind time leaves the echoes in the count" {
-  recording = Recording.of_times(logged(bounce, 1), 0, minute, 1e9)
-  counter = Counter { blindness: :fixed, blind_time: :calibrated(millisecond) }
+  recording = minute_of(logged(bounce, 1))
+  counter = Counter { blindness: :fixed, blind_time: :calibrated(about_a_millisecond) }
   expect estimate(recording, counter, 0.001).rate is :single(rate)
     and rate.value.is_near(1020.0, 15.0)
 }
@@ -126,12 +123,12 @@ test "too many echoes never give a rate, whatever their pattern, the counter or 
   (soonest, latest) = (min(delays.0, delays.1), max(delays.0, delays.1))
   echo = Echo { chance: F64(percent) / 100.0, soonest, latest, repeats }
   end = minute / 6
-  seen = Detector { ..tube, prolongs: blindness is :prolonged }.watch(F64(rate), 10.0, seed)
+  seen = Detector { ..sensor, prolongs: blindness is :prolonged }.watch(F64(rate), 10.0, seed)
   times = jittered(echo.add_to(seen, end, seed), F64(jitter), end, seed)
   recording = Recording.of_times(times.map(time => time / step * step), 0, end, 1e9)
   counter = Counter {
     blindness,
-    blind_time: if is_nominal { :nominal(millisecond) } else { :unknown },
+    blind_time: if is_nominal { :nominal(about_a_millisecond) } else { :unknown },
   }
 
   expect estimate(recording, counter, 0.05) fails :echoing(_)

@@ -5,9 +5,7 @@ import deadtime {
   Answer, Counter, Interval, Recording, Stated, Uncertain, estimate, history, periods,
 }
 import ./helpers/checks { range_of }
-import ./helpers/counters { fixed, runs_of }
-
-const prolonged = Counter { ..fixed, blindness: :prolonged }
+import ./helpers/counters { calibrated, fixed, prolonged, runs_of }
 
 // Sixteen counts, of 5 ms each.
 const wave: List<Int> = [2, 3, 2, 3, 2, 3, 2, 3, 0, 0, 0, 0, 0, 0, 0, 0]
@@ -60,10 +58,8 @@ test "three events of a jam count at its bound in a period's high end, and six m
   expect rate_until(12, recording) is :at_least(_)
 }
 
-const brief = Stated { value: 20e-6, standard_error: 0.0 }
-
 test "waves that hide little raise only the high end of a period and of the total" {
-  counter = Counter { blindness: :fixed, blind_time: :calibrated(brief) }
+  counter = calibrated(20e-6)
   in_waves = Recording.of_counts(waves(750), 0.005)
   expect describe(rate_until(12_000, in_waves, counter)) == "251.3, from 247.3 to 257.0"
   expect rounded(range_of(history(in_waves, counter, 0.05).total), 0)
@@ -75,7 +71,7 @@ test "waves that hide little raise only the high end of a period and of the tota
 }
 
 test "on a prolonged counter, they leave the higher rate anywhere above the lower" {
-  counter = Counter { blindness: :prolonged, blind_time: :calibrated(brief) }
+  counter = Counter { ..calibrated(20e-6), blindness: :prolonged }
   expect rate_until(12_000, Recording.of_counts(waves(750), 0.005), counter)
       is :either_or_above(lower, bound)
     and lower.value.to_fixed(1) == "251.3"

@@ -1,11 +1,11 @@
 // Events on only a few ticks have a common divisor by chance. If that's taken for the clock's step,
 // it spreads a flash over minutes.
 
-import deadtime { Counter, Recording, Stated, Total, estimate, history, periods }
+import deadtime { Recording, Total, estimate, history, periods }
 import random
 import ./helpers/checks { are_often_true }
-import ./helpers/counters { fixed }
-import ./helpers/detector { Detector }
+import ./helpers/counters { calibrated, fixed }
+import ./helpers/detector { Detector, sensor }
 import ./helpers/sources { drawn_between }
 
 // Ten minutes on a clock of whole seconds, with a flash at 100.
@@ -38,7 +38,7 @@ test "nor does a second flash, a flash that's soon after it, or writing the time
 }
 
 test "four events on a tick are enough for a flash, which is cut at its own tick" {
-  slow = Counter { ..fixed, blind_time: :calibrated(Stated { value: 0.25, standard_error: 0.0 }) }
+  slow = calibrated(0.25)
   recording = Recording.of_times([100, 100, 100, 100, 400], 0, 6000, 1.0)
   expect history(recording, slow, 0.05).stretches is [_, flash, _]
     and (flash.start, flash.end) == (100, 101)
@@ -95,8 +95,7 @@ test "a few steps of a steady source on a coarse clock give the same total as th
   var rng = random.new(2), agreements = List<Bool>()
   for seed in 0..2000 {
     (rate, seconds) = (drawn_between(3.0, 3000.0, edit rng), rng.between(2, 20))
-    gate = Detector { blind_seconds: 0.001, prolongs: false, ticks_per_second: 1.0 }
-    stamps = gate.watch(rate, F64(seconds), seed)
+    stamps = Detector { ..sensor, ticks_per_second: 1.0 }.watch(rate, F64(seconds), seed)
     counts = List.filled_by(Size(seconds), at => stamps.count(stamp => stamp == at))
     if counts[0] == 0 or counts[1] == 0 { continue }
 

@@ -1,18 +1,19 @@
 // Nobody is told that waiting won't help when it would, or to wait for what won't come.
 
 import deadtime { Counter, Estimate, Interval, Options, Recording, Stated, estimate }
-import ./helpers/detector { Detector }
+import ./helpers/counters { unknown }
+import ./helpers/detector { Detector, sensor }
 import ./helpers/flaws { in_frames, jittered }
 
-const tube = Detector { blind_seconds: 0.001, prolongs: false, ticks_per_second: 1e6 }
+const sensor_in_micros = Detector { ..sensor, ticks_per_second: 1e6 }
 const rough = Stated { value: 0.001, standard_error: 0.0003 }
-const unknown = Counter { blindness: :fixed }
 
 // A long run at a true 40 a second.
 const background = Options { background: :counted(Interval { count: 38_461_538, seconds: 1e6 }) }
 
 fn watched(rate: F64, seconds: F64, seed: Int = 1) -> Recording {
-  Recording.of_times(tube.watch(rate, seconds, seed), 0, tube.tick_at(seconds), 1e6)
+  times = sensor_in_micros.watch(rate, seconds, seed)
+  Recording.of_times(times, 0, sensor_in_micros.tick_at(seconds), 1e6)
 }
 
 fn has_forecast(found: Estimate) -> Bool { found.averaging is :needs_seconds(_) }
@@ -36,7 +37,7 @@ test "a precision that a run reaches was never out of reach while the source sho
   counter = each(unknown, Counter { ..unknown, blind_time: :nominal(rough) })
   options = each(Options {}, background)
   for seed in 0..10 {
-    times = tube.watch(100.0, 300.0, seed)
+    times = sensor_in_micros.watch(100.0, 300.0, seed)
     expect estimate(watched(100.0, 300.0, seed), counter, 0.03, options).averaging == :precise
     for events in [2, 3, 4, 6, 10, 30, 100, 300, 1000] {
       so_far = Recording.of_times(times[..events], 0, times[events], 1e6)
@@ -53,7 +54,7 @@ test "more gaps don't improve on a calibrated blind time, or on a clock that's t
   calibrated = Counter { ..unknown, blind_time: :calibrated(rough) }
   expect estimate(watched(100.0, 3.0), calibrated, 0.01).averaging == :out_of_reach
 
-  times = tube.watch(100.0, 3.0, 1).map(time => time / 500 * 500)
+  times = sensor_in_micros.watch(100.0, 3.0, 1).map(time => time / 500 * 500)
   counter = each(unknown, Counter { ..unknown, blind_time: :nominal(rough) })
   expect estimate(Recording.of_times(times, 0, 3_000_000, 1e6), counter, 0.01).averaging
     == :out_of_reach
@@ -61,11 +62,12 @@ test "more gaps don't improve on a calibrated blind time, or on a clock that's t
 
 // Five seconds at a true 1,000 a second, with 50 µs of jitter.
 fn blurred() -> Recording {
-  Recording.of_times(jittered(tube.watch(1000.0, 5.0, 1), 50.0, 5_000_000, 1), 0, 5_000_000, 1e6)
+  times = jittered(sensor_in_micros.watch(1000.0, 5.0, 1), 50.0, 5_000_000, 1)
+  Recording.of_times(times, 0, 5_000_000, 1e6)
 }
 
 test "more gaps don't narrow a blur, or a clock's hidden step" {
-  nanoseconds = Detector { ..tube, ticks_per_second: 1e9 }.watch(1000.0, 5.0, 1)
+  nanoseconds = sensor.watch(1000.0, 5.0, 1)
   frames = Recording.of_times(in_frames(nanoseconds, 7000.0, 1e6), 0, 5_000_000, 1e6)
   found = estimate(each(blurred(), frames), unknown, 0.05)
   expect found.blind_time.source == :blurred and found.averaging == :out_of_reach

@@ -1,18 +1,17 @@
 // A clock's step needn't be a whole number of ticks, as when video frames are written in
 // milliseconds.
 
-import deadtime { Counter, Estimate, Recording, estimate }
+import deadtime { Estimate, Recording, estimate }
 import ./helpers/checks { allows }
-import ./helpers/detector { Detector }
+import ./helpers/counters { unknown }
+import ./helpers/detector { Detector, gate, sensor }
 import ./helpers/flaws { in_frames }
-
-const gate = Detector { blind_seconds: 0.25, prolongs: false }
 
 // An hour at a true 4 a second, filmed at 30 frames a second.
 fn filmed(ticks_per_second: Int, seed: Int) -> Estimate {
   times = in_frames(gate.watch(4.0, 3600.0, seed), 30.0, F64(ticks_per_second))
   recording = Recording.of_times(times, 0, 3600 * ticks_per_second, F64(ticks_per_second))
-  estimate(recording, Counter { blindness: :fixed }, 0.05)
+  estimate(recording, unknown, 0.05)
 }
 
 test "video frames hold the true rate, in milliseconds or as frame numbers" {
@@ -32,9 +31,9 @@ test "frames that are written in milliseconds blur the edge, by about a frame" {
 }
 
 test "frames that each hold many events are refused" {
-  times = in_frames(Detector { ..gate, blind_seconds: 0.001 }.watch(1000.0, 10.0, 1), 30.0, 1e6)
+  times = in_frames(sensor.watch(1000.0, 10.0, 1), 30.0, 1e6)
   recording = Recording.of_times(times, 0, 10_000_000, 1e6)
-  expect estimate(recording, Counter { blindness: :fixed }, 0.05) fails :echoing(_)
+  expect estimate(recording, unknown, 0.05) fails :echoing(_)
 }
 
 test "any frame rate, in any ticks, is refused or gives ranges that hold" {
@@ -52,7 +51,7 @@ test "any frame rate, in any ticks, is refused or gives ranges that hold" {
     times = in_frames(detector.watch(rate, seconds, seed), frames_per_second, ticks_per_second)
     end = Detector { ..detector, ticks_per_second }.tick_at(seconds) + 1
     recording = Recording.of_times(times, 0, end, ticks_per_second)
-    found = estimate(recording, Counter { blindness: :fixed }, 0.05) catch :echoing(_) {
+    found = estimate(recording, unknown, 0.05) catch :echoing(_) {
       // Only gaps of up to three frames can be far below the next.
       expect blind_seconds * frames_per_second < 4.0
       continue

@@ -1,8 +1,9 @@
 // Histories of simulated sources.
 
-import deadtime { Options, Recording, Stated, estimate, history }
-import ./helpers/checks { are_often_true, changes_in, range_of }
-import ./helpers/detector { Detector, Phase }
+import deadtime { Options, Recording, estimate, history }
+import ./helpers/checks { are_often_true, changes_in, echo_figure, range_of }
+import ./helpers/counters { exactly }
+import ./helpers/detector { Phase, prolonged_sensor, tube, turnstile }
 import ./helpers/flaws { Echo, jittered }
 import ./helpers/sources { Source, end_seconds }
 
@@ -43,7 +44,7 @@ test "a turnstile's day has six changes, and its total isn't short" {
   hours = [(0.0, 6.0), (0.05, 2.0), (1.0, 1.0), (0.05, 8.0), (1.0, 1.0), (0.05, 4.0), (0.0, 2.0)]
   day = Source {
     phases: hours.map(((rate, length)) => Phase { rate, seconds: 3600.0 * length }),
-    detector: Detector { blind_seconds: 0.8, prolongs: false },
+    detector: turnstile,
     interval: 60.0,
   }
 
@@ -70,16 +71,16 @@ test "a turnstile's day has six changes, and its total isn't short" {
 
 test "a decaying source has ever longer stretches, which hold its mean" {
   set_time_limit(120s)
-  tube = Source {
+  decay = Source {
     phases: List.filled_by(3600, at => {
       Phase { rate: 0.5 + 2000.0 * (-(F64(at) + 0.5) / 4.0 / 153.0).exp2(), seconds: 0.25 }
     }),
-    detector: Detector { blind_seconds: 200e-6, prolongs: false },
+    detector: tube,
   }
 
-  expect tube.events_by(900.0).is_near(434_431.0, 1.0)
-  options = Options { background: :rate(Stated { value: 0.5, standard_error: 0.0 }) }
-  runs = List.filled_by(8, seed => tube.history(seed, 0.05, options))
+  expect decay.events_by(900.0).is_near(434_431.0, 1.0)
+  options = Options { background: :rate(exactly(0.5)) }
+  runs = List.filled_by(8, seed => decay.history(seed, 0.05, options))
   for found in runs {
     in_third = [0.0, 300.0, 600.0].map(start => {
       found.stretches.count(each => start <= each.start_seconds < start + 300.0)
@@ -89,9 +90,9 @@ test "a decaying source has ever longer stretches, which hold its mean" {
     expect (range_of(found.gross_total).value - range_of(found.total).value).is_near(450.0, 1e-6)
   }
 
-  held = runs.flat_map(found => found.stretches.map(each => tube.is_held_by(each)))
+  held = runs.flat_map(found => found.stretches.map(each => decay.is_held_by(each)))
   expect 100 * held.count(each => each) >= 90 * held.size
-  expect are_often_true(runs.map(found => tube.total_is_held_by(found)))
+  expect are_often_true(runs.map(found => decay.total_is_held_by(found)))
 }
 
 test "ranges hold on a drift where nearly every stretch is beside a change" {
@@ -113,8 +114,6 @@ const jammed = Source {
   learns: true,
 }
 
-const prolonged = Detector { blind_seconds: 0.001, prolongs: true }
-
 test "half a second's jam in ten minutes has a lower bound, and so has the total" {
   found = jammed.history(each(0..4))
   expect found.stretches.filter(each => each.rate is not :single(_)) is [jam]
@@ -124,7 +123,7 @@ test "half a second's jam in ten minutes has a lower bound, and so has the total
 }
 
 test "a prolonged counter falls silent there, which may be a low rate or a jam" {
-  found = Source { ..jammed, detector: prolonged }.history(each(0..4))
+  found = Source { ..jammed, detector: prolonged_sensor }.history(each(0..4))
   expect found.stretches.filter(each => each.rate is not :either(_, _)) is [jam]
     and jam.rate is :either_or_above(_, bound)
     and bound < 100_000.0
@@ -134,7 +133,7 @@ test "a prolonged counter falls silent there, which may be a low rate or a jam" 
 
 test "with no jam and a ceiling, a prolonged counter has one rate, and a total that holds" {
   set_time_limit(120s)
-  source = Source { phases: [calm, calm], detector: prolonged, learns: true }
+  source = Source { phases: [calm, calm], detector: prolonged_sensor, learns: true }
   runs = List.filled_by(20, seed => source.history(seed, 0.05, Options { max_rate: 900.0 }))
   expect runs.all(found => found.stretches.all(each => each.rate is :single(_)))
   expect runs.all(found => found.total is :about(_))
@@ -145,8 +144,7 @@ test "echoes are refused, with an estimate's figure" {
   times = steady.detector.follow(steady.phases, 1)
   echoed = Echo { chance: 0.01, soonest: 50_000, latest: 50_000 }.add_to(times, minute, 1)
   recording = Recording.of_times(echoed, 0, minute, 1e9)
-  var figure = 0.0
-  _ = estimate(recording, steady.counter(), 0.05) catch :echoing(seconds) { figure = seconds }
+  figure = echo_figure(recording, steady.counter())
   expect history(recording, steady.counter(), 0.05) fails :echoing(seconds) and seconds == figure
 }
 

@@ -3,7 +3,7 @@
 import deadtime {
   Blindness, Counter, History, Interval, Options, Recording, Stated, Total, estimate, history,
 }
-import ./helpers/counters { fixed }
+import ./helpers/counters { exactly, fixed }
 import ./helpers/odd {
   Exponent, Percent, Runs, StepBits, expect_uneven, has_four_on_a_tick, is_ordered, is_sound,
 }
@@ -71,7 +71,7 @@ test "intervals of wildly different lengths" (
 ) {
   intervals = rest.map(((count, scale)) => Interval { count, seconds: F64.powi(10.0, scale) })
   recording = Recording.of_intervals([Interval { count: first, seconds: 1.0 }] + intervals)
-  stated = Stated { value: each(0.0, F64.powi(10.0, blind)), standard_error: 0.0 }
+  stated = exactly(each(0.0, F64.powi(10.0, blind)))
   counter = Counter { blindness, blind_time: :calibrated(stated) }
   expect_rules(history(recording, counter, 0.1), recording, 0.1)
 }
@@ -95,7 +95,7 @@ test "bursts and lulls on any clock, with any start and end" (
   }
 
   recording = Recording.of_times(times, -Int(before), now + 1 + after, F64.powi(10.0, scale))
-  stated = Stated { value: each(0.0, 1e-6), standard_error: 0.0 }
+  stated = exactly(each(0.0, 1e-6))
   precision = F64(percent) / 100.0
   counter = Counter { blindness, blind_time: :calibrated(stated) }
   found = history(recording, counter, precision) catch problem {

@@ -1,6 +1,7 @@
 // Any input that's accepted gives ordered, finite ranges, and never a panic or a NaN.
 
 import deadtime { Blindness, Counter, Estimate, Interval, Options, Recording, Stated, estimate }
+import ./helpers/counters { exactly, never_blind }
 import ./helpers/odd { Exponent, Percent, expect_uneven, is_ordered, is_sound }
 
 fn expect_sound(found: Estimate) {
@@ -95,10 +96,7 @@ test "the ends of every range, together" {
 test "intervals of wildly different lengths" (first: u16, rest: List<(u16, Exponent)>) {
   intervals = rest.map(((count, scale)) => Interval { count, seconds: F64.powi(10.0, scale) })
   recording = Recording.of_intervals([Interval { count: first, seconds: 1.0 }] + intervals)
-  counter = Counter {
-    blindness: :prolonged,
-    blind_time: :nominal(Stated { value: 1e-6, standard_error: 0.0 }),
-  }
+  counter = Counter { blindness: :prolonged, blind_time: :nominal(exactly(1e-6)) }
 
   expect_sound(estimate(recording, counter, 0.001))
 }
@@ -121,7 +119,7 @@ test "any clock that's coarser than its ticks, with any start and end" (
   }
 
   recording = Recording.of_times(times, -Int(before), now + 1 + after, F64.powi(10.0, scale))
-  stated = Stated { value: 1e-6, standard_error: 0.0 }
+  stated = exactly(1e-6)
   counter = Counter { blindness, blind_time: if learns { :unknown } else { :calibrated(stated) } }
   found = estimate(recording, counter, 0.05) catch problem {
     :echoing(limit) = problem else return expect_uneven(problem, times)
@@ -134,12 +132,7 @@ test "any clock that's coarser than its ticks, with any start and end" (
 
 test "a few events can keep an uneven beat" {
   times = [0, 0, 43, 43, 86, 130, 173, 173, 173, 173]
-  counter = Counter {
-    blindness: :fixed,
-    blind_time: :calibrated(Stated { value: 0.0, standard_error: 0.0 }),
-  }
-
-  _ = estimate(Recording.of_times(times, 0, 174, 1.0), counter, 0.05) catch problem {
+  _ = estimate(Recording.of_times(times, 0, 174, 1.0), never_blind, 0.05) catch problem {
     return expect_uneven(problem, times)
   }
 

@@ -3,7 +3,7 @@
 import deadtime {
   Answer, Blindness, Counter, Interval, Options, Period, Recording, Stated, periods,
 }
-import ./helpers/counters { fixed }
+import ./helpers/counters { exactly, fixed }
 import ./helpers/odd { Exponent, Runs, StepBits, expect_uneven, is_sound }
 
 // The recording's two ends, and a boundary at each of these 255ths of it.
@@ -61,7 +61,7 @@ test "intervals of wildly different lengths" (
 ) {
   intervals = rest.map(((count, scale)) => Interval { count, seconds: F64.powi(10.0, scale) })
   recording = Recording.of_intervals([Interval { count: first, seconds: 1.0 }] + intervals)
-  stated = Stated { value: each(0.0, F64.powi(10.0, blind)), standard_error: 0.0 }
+  stated = exactly(each(0.0, F64.powi(10.0, blind)))
   _ = checked_periods(recording, Counter { blindness, blind_time: :calibrated(stated) }, places)
 }
 
@@ -83,7 +83,7 @@ test "bursts and lulls on any clock, with any start and end" (
   }
 
   recording = Recording.of_times(times, -Int(before), now + 1 + after, F64.powi(10.0, scale))
-  stated = Stated { value: each(0.0, 1e-6), standard_error: 0.0 }
+  stated = exactly(each(0.0, 1e-6))
   counter = Counter { blindness, blind_time: :calibrated(stated) }
   found = checked_periods(recording, counter, places) catch problem {
     return expect_uneven(problem, times)

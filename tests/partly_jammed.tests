@@ -1,11 +1,11 @@
 // A jam seldom starts or ends just between two intervals. The one that it cuts in two reads like a
 // moderate rate, though any number of events may have arrived in it.
 
-import deadtime { Answer, Counter, Recording, Stated, periods }
+import deadtime { Answer, Recording, periods }
 import random
 import ./helpers/checks { allows, are_often_true }
-import ./helpers/counters { fixed, runs_of }
-import ./helpers/detector { Detector, Phase }
+import ./helpers/counters { calibrated, fixed, runs_of }
+import ./helpers/detector { Detector, Phase, turnstile }
 import ./helpers/sources { Source, drawn_between }
 
 fn two_minutes(recording: Recording) -> List<Answer> {
@@ -36,7 +36,7 @@ fn two_hours(early: F64, seed: Int) -> List<Answer> {
       Phase { rate: 30.0, seconds: 600.0 + early },
       Phase { rate: 0.05, seconds: 3000.0 },
     ],
-    detector: Detector { blind_seconds: 0.8, prolongs: false },
+    detector: turnstile,
     interval: 60.0,
   }
 
@@ -137,7 +137,7 @@ test "it may be all of the period, or lie between two jams" {
 }
 
 test "it may read so high that it's taken into the jam's run" {
-  counter = Counter { ..fixed, blind_time: :calibrated(Stated { value: 0.8, standard_error: 0.0 }) }
+  counter = calibrated(0.8)
   recording = Recording.of_counts(List.filled(359, 0) + [each(7, 8, 9)] + List.filled(60, 12), 10.0)
   expect periods(recording, counter, [0, 360]).periods[0].rate is :at_least(_)
 }

@@ -4,16 +4,7 @@ import deadtime {
   Answer, Counter, Interval, Options, Problem, Recording, Stated, estimate, history, periods,
 }
 import ./helpers/checks { allows, range_of }
-import ./helpers/counters { fixed, runs_of }
-
-const prolonged = Counter { ..fixed, blindness: :prolonged }
-
-const ideal = Counter {
-  ..fixed,
-  blind_time: :calibrated(Stated { value: 0.0, standard_error: 0.0 }),
-}
-
-const unknown = Counter { blindness: :fixed }
+import ./helpers/counters { exactly, fixed, never_blind, prolonged, runs_of, unknown }
 
 fn quiet_then_busy() -> Recording { runs_of([(10, 200), (4, 500)]) }
 
@@ -42,7 +33,7 @@ test "what's outside the boundaries is in no period" {
 test "intervals of different lengths, over a background" {
   lengths = [(200, 1.0), (400, 2.0), (100, 0.5), (600, 3.0)]
   recording = Recording.of_intervals(lengths.map(((count, seconds)) => Interval { count, seconds }))
-  options = Options { background: :rate(Stated { value: 50.0, standard_error: 0.0 }) }
+  options = Options { background: :rate(exactly(50.0)) }
   found = periods(recording, fixed, [1, 3, 4], options)
   expect found.background.value == 50.0
   expect found.periods.map(each => (each.start_seconds, each.window.seconds, each.window.count))
@@ -131,14 +122,15 @@ fn on_coarse_clock(counts: [Size]) -> Recording {
 
 test "a period between two steps of a coarse clock says nothing of the rate" {
   recording = on_coarse_clock(List.filled(10, 200))
-  [only] = periods(recording, each(fixed, ideal), [3001, 4000]).periods else panic("expected one")
+  [only] =
+    periods(recording, each(fixed, never_blind), [3001, 4000]).periods else panic("expected one")
   expect only.window.count == 0
   expect only.rate is :at_least(bound) and (bound.value, bound.low) == (0.0, 0.0)
 }
 
 test "a steady rate is in range, wherever boundaries fall among the steps of a coarse clock" {
   recording = on_coarse_clock(List.filled(10, 200))
-  (counter, truth) = each((fixed, 250.0), (ideal, 200.0))
+  (counter, truth) = each((fixed, 250.0), (never_blind, 200.0))
   start = each(0, 1, 500, 999)
   for length in [1, 2, 499, 500, 501, 1000, 1001, 2500, 9000] {
     expect allows(periods(recording, counter, [start, start + length]).periods[0].rate, truth)
@@ -222,7 +214,7 @@ test "it takes four events of a jam to make a lower bound of the period beside i
 
 test "a change inside a period holds its mean, wherever boundaries fall on a coarse clock" {
   recording = on_coarse_clock(List.filled(10, 200) + List.filled(10, 500))
-  (counter, before, after) = each((fixed, 250.0, 1000.0), (ideal, 200.0, 500.0))
+  (counter, before, after) = each((fixed, 250.0, 1000.0), (never_blind, 200.0, 500.0))
   start = each(0, 500, 9000, 9001, 9999)
   for end in [10_001, 10_500, 11_000, 11_001, 19_500] {
     truth = (before * F64(10_000 - start) + after * F64(end - 10_000)) / F64(end - start)

@@ -1,13 +1,14 @@
 // Near saturation the answer is a lower bound, however little is known of the blind time.
 
 import deadtime { Blindness, Counter, KnownBlindTime, Options, Recording, Stated, estimate }
-import ./helpers/detector { Detector }
+import ./helpers/counters { fixed, unknown }
+import ./helpers/detector { Detector, sensor }
 
 test "a clock that rounds the blind time down doesn't hide saturation" {
   // The counter is blind for 92% of the time, and for 3.9 ticks after each event.
-  detector = Detector { blind_seconds: 0.001, prolongs: false, ticks_per_second: 3900.0 }
+  detector = Detector { ..sensor, ticks_per_second: 3900.0 }
   recording = Recording.of_times(detector.watch(12_000.0, 5.0, 1), 0, 19_500, 3900.0)
-  found = estimate(recording, Counter { blindness: :fixed }, 0.05)
+  found = estimate(recording, unknown, 0.05)
   expect found.rate is :at_least(bound) and bound.value <= 12_000.0
 }
 
@@ -17,11 +18,7 @@ test "a saturated counter gives a lower bound on any clock, whatever is said of 
   blind_time = each(KnownBlindTime.unknown, :nominal(too_short), :calibrated(too_short))
   for ticks in 250..12_000 by 235 {
     ticks_per_second = F64(ticks)
-    detector = Detector {
-      blind_seconds: 0.001,
-      prolongs: blindness is :prolonged,
-      ticks_per_second,
-    }
+    detector = Detector { ..sensor, prolongs: blindness is :prolonged, ticks_per_second }
 
     recording = Recording.of_times(detector.watch(rate, 3.0, ticks), 0, 3 * ticks, ticks_per_second)
     expect estimate(recording, Counter { blindness, blind_time }, 0.05).rate is :at_least(_)
@@ -31,9 +28,8 @@ test "a saturated counter gives a lower bound on any clock, whatever is said of 
 test "a counter that's steadily saturated gives a lower bound, however loose the precision" {
   (blindness, rate) = each((Blindness.fixed, 12_000.0), (Blindness.prolonged, 1000.0))
   confidence = each(0.5, 0.95)
-  exact = Stated { value: 0.001, standard_error: 0.0 }
-  counter = Counter { blindness, blind_time: :calibrated(exact) }
-  detector = Detector { blind_seconds: 0.001, prolongs: blindness is :prolonged }
+  counter = Counter { ..fixed, blindness }
+  detector = Detector { ..sensor, prolongs: blindness is :prolonged }
   for seed in 0..50 {
     recording = Recording.of_times(detector.watch(rate, 3.0, seed), 0, 3_000_000_000, 1e9)
     expect estimate(recording, counter, 0.9, Options { confidence }).rate is :at_least(_)

@@ -2,12 +2,11 @@
 
 import deadtime { Counter, Recording, Stated, estimate, history, periods }
 import random
-import ./helpers/checks { allows, are_often_true }
-import ./helpers/detector { Detector }
+import ./helpers/checks { allows, are_often_true, echo_figure }
+import ./helpers/detector { Detector, tube, turnstile_in_ms }
 import ./helpers/flaws { Echo, without_echoes }
 import ./helpers/sources { drawn_between }
 
-const turnstile = Detector { blind_seconds: 0.8, prolongs: false, ticks_per_second: 1000.0 }
 const hour = 3_600_000
 const bounce = Echo { chance: 1.0, soonest: 50, latest: 50 }
 
@@ -19,17 +18,12 @@ fn nominal(value: F64) -> Counter {
   }
 }
 
-fn echo_limit(recording: Recording, counter: Counter) -> F64 {
-  _ = estimate(recording, counter, 0.2) catch :echoing(seconds) { return seconds }
-  panic("expected a refusal")
-}
-
 test "a bouncing turnstile is refused by all three calls, with a figure that clears it" {
   for seed in 0..200 {
-    real = turnstile.watch(0.05, 3600.0, seed)
+    real = turnstile_in_ms.watch(0.05, 3600.0, seed)
     times = bounce.add_to(real, hour, seed)
     recording = Recording.of_times(times, 0, hour, 1000.0)
-    limit = echo_limit(recording, nominal(0.8))
+    limit = echo_figure(recording, nominal(0.8))
     expect 0.05 < limit <= 0.8 and without_echoes(times, 1000.0 * limit) == real
     expect history(recording, nominal(0.8), 0.2) fails :echoing(same) and same == limit
     expect periods(recording, nominal(0.8), [0, hour]) fails :echoing(same) and same == limit
@@ -38,15 +32,15 @@ test "a bouncing turnstile is refused by all three calls, with a figure that cle
 
 test "so are ten hours of a tube that echoes one event in five" {
   (seed, end) = (each(0..10), 36_000_000_000_000)
-  real = Detector { blind_seconds: 200e-6, prolongs: false }.watch(0.5, 36_000.0, seed)
+  real = tube.watch(0.5, 36_000.0, seed)
   times = Echo { chance: 0.2, soonest: 20_000, latest: 20_000 }.add_to(real, end, seed)
-  expect 20e-6 < echo_limit(Recording.of_times(times, 0, end, 1e9), nominal(200e-6)) <= 200e-6
+  expect 20e-6 < echo_figure(Recording.of_times(times, 0, end, 1e9), nominal(200e-6)) <= 200e-6
 }
 
 test "with no bounce, the blind time is as stated if that's right, and otherwise learned" {
   (blind_seconds, rate) = each((0.8, 0.05), (0.4, 0.5))
   found = List.filled_by(200, seed => {
-    times = Detector { ..turnstile, blind_seconds }.watch(rate, 3600.0, seed)
+    times = Detector { ..turnstile_in_ms, blind_seconds }.watch(rate, 3600.0, seed)
     estimate(Recording.of_times(times, 0, hour, 1000.0), nominal(0.8), 0.2)
   })
 
@@ -84,7 +78,7 @@ test "echoes far below a nominal blind time are refused and cleared, however sca
 
     real = source.detector.watch(source.rate, source.seconds, seed)
     times = echo.add_to(real, source.detector.tick_at(source.seconds), seed)
-    limit = echo_limit(source.record(times), nominal(0.001))
+    limit = echo_figure(source.record(times), nominal(0.001))
     expect limit <= 0.001
       and without_echoes(times, limit * source.detector.ticks_per_second) == real
   }
@@ -110,11 +104,11 @@ test "a nominal blind time that's just wrong is taken for echoes in under one re
 
 test "three bouncing events in an hour are enough" {
   times = bounce.add_to([400_000, 1_700_001, 3_100_000], hour, 1)
-  expect 0.05 < echo_limit(Recording.of_times(times, 0, hour, 1000.0), nominal(0.8)) <= 0.8
+  expect 0.05 < echo_figure(Recording.of_times(times, 0, hour, 1000.0), nominal(0.8)) <= 0.8
 }
 
 test "a rush at a shorter blind time is learned, though every second event would fit the stated one" {
-  times = Detector { ..turnstile, blind_seconds: 0.45 }.watch(50.0, 3600.0, each(0..3))
+  times = Detector { ..turnstile_in_ms, blind_seconds: 0.45 }.watch(50.0, 3600.0, each(0..3))
   found = estimate(Recording.of_times(times, 0, hour, 1000.0), nominal(0.8), 0.2).blind_time
   expect found.source is :learned(_) and found.seconds.value.is_near(0.45, 0.002)
 }

@@ -2,12 +2,12 @@
 
 import deadtime { Blindness, Counter, Recording, estimate }
 import random
-import ./helpers/detector { Detector }
+import ./helpers/detector { Detector, sensor }
 
 // A source that's on for some seconds of every period, and then dim.
-data Source { rate: F64, on: F64 = 1.0, period: F64 = 1.0, dim_rate: F64 = 0.0, seconds: F64 }
+data Flicker { rate: F64, on: F64 = 1.0, period: F64 = 1.0, dim_rate: F64 = 0.0, seconds: F64 }
 
-fn Source.times(self, detector: Detector, seed: Int) -> List<Int> {
+fn Flicker.times(self, detector: Detector, seed: Int) -> List<Int> {
   var times = List<Int>(), start = 0.0, draws = random.new(u64(seed))
   while start < @seconds {
     for (rate, from, seconds) in [(@rate, start, @on), (@dim_rate, start + @on, @period - @on)] {
@@ -33,17 +33,17 @@ fn looks_sharp(times: [Int], ticks_per_second: F64, blindness: Blindness) -> Boo
 test "a sharp edge looks otherwise in under one recording in 1,000" {
   set_time_limit(120s)
   source = each(
-    Source { rate: 1000.0, seconds: 2.0 },
-    Source { rate: 40.0, seconds: 10.0 },
-    Source { rate: 2000.0, on: 0.5, period: 50.0, dim_rate: 2.0, seconds: 100.0 },
-    Source { rate: 300.0, on: 0.2, period: 10.0, seconds: 200.0 },
-    Source { rate: 1000.0, on: 0.01, period: 0.1, seconds: 10.0 },
-    Source { rate: 20.0, on: 0.5, period: 1.0, seconds: 60.0 },
-    Source { rate: 2.0, on: 0.5, period: 1.0, dim_rate: 0.2, seconds: 2000.0 },
+    Flicker { rate: 1000.0, seconds: 2.0 },
+    Flicker { rate: 40.0, seconds: 10.0 },
+    Flicker { rate: 2000.0, on: 0.5, period: 50.0, dim_rate: 2.0, seconds: 100.0 },
+    Flicker { rate: 300.0, on: 0.2, period: 10.0, seconds: 200.0 },
+    Flicker { rate: 1000.0, on: 0.01, period: 0.1, seconds: 10.0 },
+    Flicker { rate: 20.0, on: 0.5, period: 1.0, seconds: 60.0 },
+    Flicker { rate: 2.0, on: 0.5, period: 1.0, dim_rate: 0.2, seconds: 2000.0 },
   )
   var runs = 0, flawed = 0
   for blindness in Blindness.all {
-    detector = Detector { blind_seconds: 0.001, prolongs: blindness is :prolonged }
+    detector = Detector { ..sensor, prolongs: blindness is :prolonged }
     for seed in 0..90 {
       times = source.times(detector, seed)
       for step in [1, 1000, 95_000, 260_000, 1_100_000, 3_000_000] {
@@ -57,11 +57,10 @@ test "a sharp edge looks otherwise in under one recording in 1,000" {
 }
 
 test "bursts between lulls of any length aren't echoes" {
-  detector = Detector { blind_seconds: 0.001, prolongs: false }
   var times = List<Int>(), rng = random.new(1)
   for burst in 0..200 {
-    start = detector.tick_at(10.0 * F64(burst) + 5.0 * rng.float())
-    times.extend(detector.watch(1000.0, 0.01, burst).map(time => start + time))
+    start = sensor.tick_at(10.0 * F64(burst) + 5.0 * rng.float())
+    times.extend(sensor.watch(1000.0, 0.01, burst).map(time => start + time))
   }
 
   expect looks_sharp(times, 1e9, :fixed)

@@ -2,8 +2,8 @@
 
 import deadtime { Options, Recording, estimate, periods }
 import math { tau }
-import ./helpers/checks { are_often_true }
-import ./helpers/detector { Detector, Phase }
+import ./helpers/checks { are_often_true, echo_figure }
+import ./helpers/detector { Detector, Phase, sensor, turnstile }
 import ./helpers/flaws { Echo }
 import ./helpers/sources { Source }
 
@@ -32,8 +32,7 @@ test "echoes are refused with an estimate's figure, even if they're in no period
   times = steady.detector.follow(steady.phases, 1)
   echoed = Echo { chance: 0.01, soonest: 50_000, latest: 50_000 }.add_to(times, 60 * second, 1)
   recording = Recording.of_times(echoed, 0, 60 * second, 1e9)
-  var figure = 0.0
-  _ = estimate(recording, steady.counter(), 0.05) catch :echoing(seconds) { figure = seconds }
+  figure = echo_figure(recording, steady.counter())
   boundaries: List<Int> = each(every_second_until(60), [0, 1])
   expect periods(recording, steady.counter(), boundaries) fails :echoing(seconds)
     and seconds == figure
@@ -44,7 +43,7 @@ test "a turnstile's shifts hold their means, though a rush falls inside two of t
   hours = [(0.0, 6.0), (0.05, 3.0), (1.0, 1.0), (0.05, 7.0), (1.0, 1.0), (0.05, 4.0), (0.0, 2.0)]
   day = Source {
     phases: hours.map(((rate, length)) => Phase { rate, seconds: 3600.0 * length }),
-    detector: Detector { blind_seconds: 0.8, prolongs: false },
+    detector: turnstile,
     interval: 60.0,
   }
 
@@ -68,7 +67,7 @@ fn switching(one: F64, other: F64, seconds: F64, phases: Size) -> Source {
 test "a source that switches on the boundaries, or near them, has one rate that holds in each" {
   set_time_limit(120s)
   (low, high, prolongs) = each((0.0, 1000.0, false), (250.0, 5000.0, false), (50.0, 400.0, true))
-  detector = Detector { blind_seconds: 0.001, prolongs }
+  detector = Detector { ..sensor, prolongs }
   source = Source { ..switching(low, high, each(4.0, 4.003), 10), detector }
   boundaries = List.filled_by(11, at => 4 * at * second)
   found = List.filled_by(15, seed => source.record(seed)).flat_map(recording => {

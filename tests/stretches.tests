@@ -3,7 +3,7 @@
 import deadtime {
   Counter, History, Interval, Options, Problem, Recording, Stated, estimate, history,
 }
-import ./helpers/counters { fixed, runs_of }
+import ./helpers/counters { exactly, fixed, never_blind, runs_of, unknown }
 
 fn ends(found: History) -> List<Int> { found.stretches.map(stretch => stretch.end) }
 
@@ -36,11 +36,10 @@ test "a leftover never joins a neighbor across a change" {
 
 test "a leftover that spoils its neighbor joins the next one too" {
   // The last eight seconds have only background, which isn't quite a change.
-  ideal = Counter { ..fixed, blind_time: :calibrated(Stated { value: 0.0, standard_error: 0.0 }) }
-  options = Options { background: :rate(Stated { value: 100.0, standard_error: 0.0 }) }
+  options = Options { background: :rate(exactly(100.0)) }
   var longest = 0
   for seconds in 300..340 {
-    stretches = history(runs_of([(seconds, 120), (8, 100)]), ideal, 0.2, options).stretches
+    stretches = history(runs_of([(seconds, 120), (8, 100)]), never_blind, 0.2, options).stretches
     expect stretches.all(each => each.averaging is :precise) and stretches[0].end <= 32
     longest = max(longest, stretches[stretches.size - 1].window.length)
   }
@@ -79,7 +78,7 @@ test "so is any steady recording that misses the precision" {
 }
 
 test "a lucky second of background isn't a precise stretch" {
-  background = Stated { value: 20.4, standard_error: 0.0 }
+  background = exactly(20.4)
   options = Options { background: :rate(background), confidence: 0.6827 }
   found = history(runs_of([(1, 32), (999, 20)]), fixed, 0.6, options)
   expect found.stretches is [only] and only.averaging is not :precise
@@ -108,7 +107,7 @@ test "it refuses what an estimate does, with the same problem" {
     (fixed, 0.1, Options { saturation: 1.0 }, :bad_saturation),
     (fixed, 0.1, Options { max_rate: 0.0 }, :bad_max_rate),
     (fixed, 0.1, jammed, :background_near_saturation),
-    (Counter { blindness: :fixed }, 0.1, jammed, :blind_time_unknown),
+    (unknown, 0.1, jammed, :blind_time_unknown),
   )
   expect history(runs_of([(5, 5)]), counter, precision, options) fails problem and problem == wanted
 }

@@ -2,7 +2,7 @@
 
 import deadtime { Counter, Options, Recording, Stated, Uncertain, history }
 import ./helpers/checks { range_of }
-import ./helpers/counters { fixed, runs_of }
+import ./helpers/counters { exactly, fixed, never_blind, prolonged, runs_of }
 
 fn reaches(range: Uncertain, least: F64, most: F64) -> Bool {
   least <= range.value - range.low <= most and least <= range.high - range.value <= most
@@ -26,7 +26,6 @@ test "a jam makes the total a lower bound, and is counted at its own" {
 
 test "two rates make it a lower bound too, unless a ceiling rules out every higher one" {
   // The lower rates are 111.83 and 489.4, and the higher ones 3,577 and 1,781.
-  prolonged = Counter { ..fixed, blindness: :prolonged }
   recording = runs_of([(100, 100), (100, 300)])
   expect history(recording, prolonged, 0.05, Options { max_rate: each(2000.0, 9000.0) }).total
       is :at_least(bound)
@@ -37,7 +36,6 @@ test "two rates make it a lower bound too, unless a ceiling rules out every high
 }
 
 test "so does one short stretch with two rates, in a run that's long enough to have one" {
-  prolonged = Counter { ..fixed, blindness: :prolonged }
   options = Options { max_rate: 3550.0 }
   recording = runs_of([(1000, 100)])
   expect history(recording, prolonged, 0.001, options).total is :about(_)
@@ -85,11 +83,10 @@ test "a bound loses the most that the background could be" {
 }
 
 test "the total may be negative after the background, but is never under the count before it" {
-  ideal = Counter { ..fixed, blind_time: :calibrated(Stated { value: 0.0, standard_error: 0.0 }) }
-  options = Options { background: :rate(Stated { value: 5.0, standard_error: 0.0 }) }
+  options = Options { background: :rate(exactly(5.0)) }
 
   // As floats, 1 / 49 * 49 is under 1.
-  found = history(Recording.of_counts([1], 49.0), ideal, 0.05, options)
+  found = history(Recording.of_counts([1], 49.0), never_blind, 0.05, options)
   expect range_of(found.gross_total).value == 1.0 and range_of(found.total).value == -244.0
 }
 

@@ -1,21 +1,13 @@
 // A slow clock's steps needn't be evenly spaced in its ticks. Its times then get answers that hold,
 // or a refusal that says what to do.
 
-import deadtime { Counter, Recording, Stated, estimate, history, periods }
+import deadtime { Counter, Recording, estimate, history, periods }
 import random
 import ./helpers/checks { allows, allows_total, are_often_true, changes_in }
-import ./helpers/detector { Detector }
+import ./helpers/counters { calibrated, fixed }
+import ./helpers/detector { Detector, sensor, tube, turnstile }
 import ./helpers/flaws { Echo, in_frames, jittered }
 import ./helpers/sources { drawn_between }
-
-const gate = Detector { blind_seconds: 0.001, prolongs: false }
-const tube = Detector { blind_seconds: 200e-6, prolongs: false }
-const turnstile = Detector { blind_seconds: 0.8, prolongs: false }
-
-pub fn calibrated(detector: Detector) -> Counter {
-  exact = Stated { value: detector.blind_seconds, standard_error: 0.0 }
-  Counter { blindness: :fixed, blind_time: :calibrated(exact) }
-}
 
 // A steady source, as a camera with this many frames a second stamps it.
 data Film { detector: Detector, rate: F64, seconds: Int, frames: F64, ticks_per_second: Int = 1000 }
@@ -47,10 +39,10 @@ fn steady_answers(
 
 test "a clock whose uneven steps each hold several events is refused by all three calls" {
   film = each(
-    Film { detector: gate, rate: 1000.0, seconds: 60, frames: 30.0 },
+    Film { detector: sensor, rate: 1000.0, seconds: 60, frames: 30.0 },
     Film { detector: tube, rate: each(100.0, 300.0, 1000.0), seconds: 60, frames: 64.0 },
   )
-  (recording, counter) = (film.record(each(0..3)), calibrated(film.detector))
+  (recording, counter) = (film.record(each(0..3)), calibrated(film.detector.blind_seconds))
   expect estimate(recording, counter, 0.05) fails problem and "{problem}".contains("own steps")
   expect history(recording, counter, 0.05) fails problem and "{problem}".contains("own steps")
   expect periods(recording, counter, [0, 10_000]) fails problem
@@ -60,13 +52,16 @@ test "a clock whose uneven steps each hold several events is refused by all thre
 test "frame numbers, a counter that's slower than the frames, and whole seconds are answered" {
   set_time_limit(120s)
   (film, precision) = each(
-    (Film { detector: gate, rate: 1000.0, seconds: 60, frames: 30.0, ticks_per_second: 30 }, 0.05),
+    (
+      Film { detector: sensor, rate: 1000.0, seconds: 60, frames: 30.0, ticks_per_second: 30 },
+      0.05,
+    ),
     (Film { detector: tube, rate: 300.0, seconds: 60, frames: 64.0, ticks_per_second: 64 }, 0.05),
     (Film { detector: turnstile, rate: each(0.05, 0.5), seconds: 3600, frames: 30.0 }, 0.2),
-    (Film { detector: gate, rate: 1000.0, seconds: 5, frames: 1.0 }, 0.05),
+    (Film { detector: sensor, rate: 1000.0, seconds: 5, frames: 1.0 }, 0.05),
   )
   held = List.filled_by(60, seed => {
-    steady_answers(film.record(seed), calibrated(film.detector), film.rate, precision)
+    steady_answers(film.record(seed), calibrated(film.detector.blind_seconds), film.rate, precision)
   })
 
   expect are_often_true(held.join([]))
@@ -77,9 +72,9 @@ test "times that jitter by two blind times are answered, in fine or coarse ticks
   tick = each(1, 1_000_000)
   end = 20_000_000_000
   held = List.filled_by(30, seed => {
-    times = jittered(gate.watch(4000.0, 20.0, seed), 2e6, end, seed).map(time => time / tick)
+    times = jittered(sensor.watch(4000.0, 20.0, seed), 2e6, end, seed).map(time => time / tick)
     recording = Recording.of_times(times, 0, end / tick, 1e9 / F64(tick))
-    steady_answers(recording, calibrated(gate), 4000.0, 0.05)
+    steady_answers(recording, fixed, 4000.0, 0.05)
   })
 
   expect are_often_true(held.join([]))
@@ -132,7 +127,8 @@ test "a steady source on any slow clock gets answers that hold, or is told to us
 
     // Random steps that can be a single tick have no beat to be refused by, and look like waves.
     may_bound = unevenness is :random and ticks_per_step < 4.0
-    answers = steady_answers(recording, calibrated(detector), rate, 0.2, may_bound) catch problem {
+    counter = calibrated(detector.blind_seconds)
+    answers = steady_answers(recording, counter, rate, 0.2, may_bound) catch problem {
       expect "{problem}".contains("own steps")
       continue
     }
@@ -150,22 +146,22 @@ fn piled(count: Size, ticks: [Int]) -> Recording {
   Recording.of_times(times, 0, ticks[ticks.size - 1] + 1, 1000.0)
 }
 
-const nearly_ideal = Detector { blind_seconds: 1e-9, prolongs: false }
+const hardly_blind = calibrated(1e-9)
 
 test "a few steps, steps of under two ticks, and steps with no beat are refused too" {
-  (recording, detector) = each(
-    (piled(500, [0, 1000, 2003, 3003]), nearly_ideal),
-    (piled(20, List.filled_by(100, at => at * 100 / 64)), nearly_ideal),
-    (piled(5, [0, 4, 8, 12, 16, 20, 24, 28, 32, 36, 40, 44, 48, 52, 56, 66, 70]), nearly_ideal),
-    (piled(20, [0, 41, 50, 123, 190, 217]), gate),
+  (recording, counter) = each(
+    (piled(500, [0, 1000, 2003, 3003]), hardly_blind),
+    (piled(20, List.filled_by(100, at => at * 100 / 64)), hardly_blind),
+    (piled(5, [0, 4, 8, 12, 16, 20, 24, 28, 32, 36, 40, 44, 48, 52, 56, 66, 70]), hardly_blind),
+    (piled(20, [0, 41, 50, 123, 190, 217]), fixed),
   )
-  expect estimate(recording, calibrated(detector), 0.05) fails :uneven_clock
+  expect estimate(recording, counter, 0.05) fails :uneven_clock
 }
 
 test "so are steps of which the shortest is only half as long again as the blind time" {
   var rng = random.new(1), ticks: List<Int> = [0]
   for at in 0..300 { ticks.push(ticks[at] + rng.between(15, 45)) }
-  counter = calibrated(Detector { ..gate, blind_seconds: 0.01 })
+  counter = calibrated(0.01)
   times = ticks.flat_map(tick => List.filled(if tick % 50 == 0 { 4 } else { 2 }, tick))
   recording = Recording.of_times(times, 0, ticks[300] + 1, 1000.0)
   expect estimate(recording, counter, 0.05) fails :uneven_clock
@@ -173,8 +169,8 @@ test "so are steps of which the shortest is only half as long again as the blind
 
 test "it takes four events on a tick to be refused" {
   frames = List.filled_by(300, at => at * 100 / 3)
-  expect estimate(piled(4, frames), calibrated(gate), 0.05) fails :uneven_clock
-  expect estimate(piled(3, frames), calibrated(gate), 0.05).rate is :single(rate)
+  expect estimate(piled(4, frames), fixed, 0.05) fails :uneven_clock
+  expect estimate(piled(3, frames), fixed, 0.05).rate is :single(rate)
     and rate.low < 98.9 < rate.high
 }
 
@@ -184,14 +180,14 @@ test "flashes at random moments aren't taken for a clock" {
     seconds = List.filled_by(Size(flashes + 20), _ => rng.below(86_400))
     times = seconds[..flashes].flat_map(second => List.filled(950, second)) + seconds[flashes..]
     recording = Recording.of_times(times.sorted(), 0, 86_400, 1.0)
-    expect history(recording, calibrated(gate), 0.05).total is :at_least(_)
+    expect history(recording, fixed, 0.05).total is :at_least(_)
   }
 }
 
 test "nor are two flashes that read higher than the counter can" {
   times = List.filled(5000, 100) + List.filled(5000, 203) + [400]
   recording = Recording.of_times(times, 0, 600, 1.0)
-  expect history(recording, calibrated(gate), 0.05).total is :at_least(_)
+  expect history(recording, fixed, 0.05).total is :at_least(_)
 }
 
 test "nor are events that are logged again on the same tick" {
@@ -199,7 +195,7 @@ test "nor are events that are logged again on the same tick" {
     Echo { chance: 1.0, soonest: 0, latest: 0 },
     Echo { chance: 0.05, soonest: 0, latest: 0, repeats: 3 },
   )
-  times = echo.add_to(gate.watch(300.0, 10.0, 1), 10_000_000_000, 1)
+  times = echo.add_to(sensor.watch(300.0, 10.0, 1), 10_000_000_000, 1)
   recording = Recording.of_times(times, 0, 10_000_000_000, 1e9)
-  expect estimate(recording, calibrated(gate), 0.05).blind_time.source == :stated
+  expect estimate(recording, fixed, 0.05).blind_time.source == :stated
 }

@@ -3,7 +3,7 @@
 import deadtime { Options }
 import math { tau }
 import ./helpers/checks { are_often_true }
-import ./helpers/detector { Detector, Phase }
+import ./helpers/detector { Phase, prolonged_sensor, turnstile }
 import ./helpers/sources { Source }
 
 fn repeated(times: Size, one: (F64, F64), other: (F64, F64)) -> List<Phase> {
@@ -20,8 +20,6 @@ fn expect_total_holds(source: Source, within: F64) {
   expect runs.all(found => found.total is :about(total) and total.is_within(within))
 }
 
-const turnstile = Detector { blind_seconds: 0.8, prolongs: false }
-
 test "the total holds over hundreds of changes" {
   set_time_limit(120s)
   source = each(
@@ -31,10 +29,7 @@ test "the total holds over hundreds of changes" {
       detector: turnstile,
       interval: 60.0,
     },
-    Source {
-      phases: repeated(100, (20.0, 1.0), (400.0, 1.0)),
-      detector: Detector { blind_seconds: 0.001, prolongs: true },
-    },
+    Source { phases: repeated(100, (20.0, 1.0), (400.0, 1.0)), detector: prolonged_sensor },
   )
   expect_total_holds(source, 0.1)
 }

@@ -1,15 +1,13 @@
 // Events that come in waves, each too small to be a change, are undercounted if they're corrected
 // at their mean reading. A period or a total then has to allow for that, or be a lower bound.
 
-import deadtime { Counter, Interval, Period, Recording, Stated, estimate, history, periods }
+import deadtime { Interval, Period, Recording, estimate, history, periods }
 import random
 import ./helpers/checks { allows, allows_total, are_often_true }
-import ./helpers/counters { fixed }
-import ./helpers/detector { Detector, Phase }
+import ./helpers/counters { calibrated, fixed }
+import ./helpers/detector { Detector, Phase, prolonged_sensor, sensor, turnstile_in_ms }
 import ./helpers/flaws { Echo }
 import ./helpers/sources { Source, drawn_between }
-
-const turnstile = Detector { blind_seconds: 0.8, prolongs: false, ticks_per_second: 1000.0 }
 
 fn traffic_light(minutes: Size) -> List<Phase> {
   List.filled(minutes, [Phase { rate: 1.0, seconds: 20.0 }, Phase { rate: 0.0, seconds: 40.0 }])
@@ -23,7 +21,12 @@ fn divided(source: Source, recording: Recording, parts: Size) -> List<Period> {
 }
 
 test "the hours and the total of a turnstile behind a traffic light hold" {
-  source = Source { phases: traffic_light(180), detector: turnstile, interval: each(none, 2.0) }
+  source = Source {
+    phases: traffic_light(180),
+    detector: turnstile_in_ms,
+    interval: each(none, 2.0),
+  }
+
   for seed in 0..100 {
     recording = source.record(seed)
     expect divided(source, recording, 3).all(hour => allows(hour.rate, 1.0 / 3.0))
@@ -40,7 +43,7 @@ test "so do counts that switch every eight intervals" {
 
 test "as many people at a steady rate keep one rate for each hour, and a total with a range" {
   phases: List<Phase> = [Phase { rate: 1.0 / 3.0, seconds: 10_800.0 }]
-  source = Source { phases, detector: turnstile, interval: each(none, 2.0) }
+  source = Source { phases, detector: turnstile_in_ms, interval: each(none, 2.0) }
   hours = List
     .filled_by(200, seed => {
       recording = source.record(seed)
@@ -93,11 +96,7 @@ test "any steady source keeps the form and the value of its count, with a range 
   var rng = random.new(2), is_narrow = List<Bool>()
   for seed in 0..600 {
     prolongs = rng.chance(0.3)
-    detector = Detector {
-      blind_seconds: 0.001,
-      prolongs,
-      varies_by: if rng.chance(0.2) { 1e-4 } else { 0.0 },
-    }
+    detector = Detector { ..sensor, prolongs, varies_by: if rng.chance(0.2) { 1e-4 } else { 0.0 } }
 
     rate = drawn_between(1.0, if prolongs { 400.0 } else { 4000.0 }, edit rng)
 
@@ -125,7 +124,7 @@ test "any steady source keeps the form and the value of its count, with a range 
 
 test "a steady hour keeps its one rate beside waves, even if the two read alike" {
   calm = Phase { rate: each(0.217, 0.333), seconds: 3600.0 }
-  source = Source { phases: [calm] + traffic_light(60) + [calm], detector: turnstile }
+  source = Source { phases: [calm] + traffic_light(60) + [calm], detector: turnstile_in_ms }
   found = List.filled_by(100, seed => divided(source, source.record(seed), 3))
   expect found.all(hours => hours[1].rate is :at_least(_))
   expect are_often_true(
@@ -136,7 +135,7 @@ test "a steady hour keeps its one rate beside waves, even if the two read alike"
 test "waves keep a range if the counter is so seldom blind that they hide little" {
   source = Source {
     phases: traffic_light(180),
-    detector: Detector { ..turnstile, blind_seconds: 0.002 },
+    detector: Detector { ..turnstile_in_ms, blind_seconds: 0.002 },
   }
 
   hours = List.filled_by(50, seed => divided(source, source.record(seed), 3)).join([])
@@ -146,20 +145,20 @@ test "waves keep a range if the counter is so seldom blind that they hide little
 
 test "waves past a prolonged counter's peak allow a mean between its two rates" {
   phases = List.filled_by(2000, at => Phase { rate: 3000.0 * F64(at % 2), seconds: 0.05 })
-  source = Source { phases, detector: Detector { blind_seconds: 0.001, prolongs: true } }
+  source = Source { phases, detector: prolonged_sensor }
   expect divided(source, source.record(each(0..5)), 20).all(each => allows(each.rate, 1500.0))
 }
 
 test "echoes that a calibrated blind time leaves in the count aren't taken for waves" {
-  source = Source { phases: [Phase { rate: 0.05, seconds: 36_000.0 }], detector: turnstile }
+  source = Source { phases: [Phase { rate: 0.05, seconds: 36_000.0 }], detector: turnstile_in_ms }
   bounce = Echo { chance: 1.0, soonest: 50, latest: 50 }
-  times = bounce.add_to(turnstile.follow(source.phases, 1), 36_000_000, 1)
+  times = bounce.add_to(turnstile_in_ms.follow(source.phases, 1), 36_000_000, 1)
   recording = Recording.of_times(times, 0, 36_000_000, 1000.0)
   expect divided(source, recording, 10).all(hour => hour.rate is :single(_))
 }
 
 test "one interval that's plainly too full is a wave, though it's too slight for a change" {
-  counter = Counter { ..fixed, blind_time: :calibrated(Stated { value: 1.0, standard_error: 0.0 }) }
+  counter = calibrated(1.0)
   lengths = [(0, 1.0), (0, 100.0), (17, 100.0), (0, 100.0), (0, 100.0), (1, 1.0), (1, 100.0)]
   recording = Recording.of_intervals(lengths.map(((count, seconds)) => Interval { count, seconds }))
   found = history(recording, counter, 0.1)
@@ -167,7 +166,7 @@ test "one interval that's plainly too full is a wave, though it's too slight for
 }
 
 test "an estimate still takes the rate as steady, and reads low" {
-  source = Source { phases: traffic_light(180), detector: turnstile }
+  source = Source { phases: traffic_light(180), detector: turnstile_in_ms }
   expect estimate(source.record(1), source.counter(), 0.05).rate is :single(rate)
     and rate.high < 0.25
 }

@@ -1,6 +1,6 @@
 // What tests ask of an answer.
 
-import deadtime { Answer, History, Total, Uncertain }
+import deadtime { Answer, Counter, History, Recording, Total, Uncertain, estimate }
 
 pub fn allows(answer: Answer, truth: F64) -> Bool {
   match answer {
@@ -27,6 +27,12 @@ pub fn range_of(total: Total) -> Uncertain {
 
 pub fn changes_in(found: History) -> List<F64> {
   found.stretches.filter(each => each.starts_with_change).map(each => each.start_seconds)
+}
+
+// The figure in an estimate's refusal for echoes.
+pub fn echo_figure(recording: Recording, counter: Counter) -> F64 {
+  _ = estimate(recording, counter, 0.05) catch :echoing(seconds) { return seconds }
+  panic("expected a refusal")
 }
 
 // Whether they're true as often as this chance says, less three standard errors.

@@ -11,6 +11,14 @@ pub data Detector {
   varies_by: F64 = 0.0,
 }
 
+// Each name stands for one blind time in all the tests.
+pub const tube = Detector { blind_seconds: 200e-6, prolongs: false }
+pub const sensor = Detector { blind_seconds: 0.001, prolongs: false }
+pub const prolonged_sensor = Detector { ..sensor, prolongs: true }
+pub const gate = Detector { blind_seconds: 0.25, prolongs: false }
+pub const turnstile = Detector { blind_seconds: 0.8, prolongs: false }
+pub const turnstile_in_ms = Detector { ..turnstile, ticks_per_second: 1000.0 }
+
 // The ticks of the events that it reports, out of random arrivals at the true rate.
 pub fn Detector.watch(self, rate: F64, seconds: F64, seed: Int) -> List<Int> {
   @follow([Phase { rate, seconds }], seed)

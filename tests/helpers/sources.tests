@@ -1,13 +1,14 @@
 // Simulated sources whose rate is known at every moment, and how often a history holds it.
 
-import deadtime { Answer, Counter, History, Options, Period, Recording, Stated, Stretch, history }
+import deadtime { Answer, Counter, History, Options, Period, Recording, Stretch, history }
 import random
 import ./checks { allows }
-import ./detector { Detector, Phase }
+import ./counters { exactly }
+import ./detector { Detector, Phase, sensor }
 
 pub data Source {
   phases: List<Phase>,
-  detector: Detector = Detector { blind_seconds: 0.001, prolongs: false },
+  detector: Detector = sensor,
   // It's recorded as counts of this many seconds each, or else as event times.
   interval: F64? = none,
   learns: Bool = false,
@@ -27,7 +28,7 @@ pub fn Source.record(self, seed: Int) -> Recording {
 }
 
 pub fn Source.counter(self) -> Counter {
-  exact = Stated { value: @detector.blind_seconds, standard_error: 0.0 }
+  exact = exactly(@detector.blind_seconds)
   Counter {
     blindness: if @detector.prolongs { :prolonged } else { :fixed },
     blind_time: if @learns { :unknown } else { :calibrated(exact) },

@@ -4,7 +4,7 @@
 import deadtime {
   Counter, Estimate, Interval, KnownBlindTime, Options, Recording, Stated, estimate,
 }
-import ./helpers/checks { allows }
+import ./helpers/checks { allows, are_often_true, reach_percent }
 import ./helpers/counters { unknown }
 import ./helpers/detector { Detector, gate, prolonged_sensor, sensor, turnstile_in_ms }
 import ./helpers/flaws { jittered }
@@ -48,17 +48,14 @@ test "a blurred edge gives ranges that hold the mean blind time and the true rat
       options: Options { max_rate: 900.0 },
     },
   )
-  var hits = 0
+  var held = List<Bool>()
   for seed in 0..100 {
     found = trial.read(seed)
-    if found.blind_time.source is :blurred
-        and trial.holds_blind_time(found)
-        and allows(found.rate, trial.rate) {
-      hits += 1
-    }
+    is_blurred = found.blind_time.source is :blurred
+    held.push(is_blurred and trial.holds_blind_time(found) and allows(found.rate, trial.rate))
   }
 
-  expect hits >= 95
+  expect reach_percent(held, 95)
 }
 
 test "jitter doesn't hide saturation" {
@@ -71,45 +68,44 @@ test "jitter doesn't hide saturation" {
 test "slight jitter costs little" {
   set_time_limit(120s)
   (jitter, precision) = each((1e-6, 0.05), (10e-6, 0.1))
-  var hits = 0
+  var held = List<Bool>()
   for seed in 0..100 {
     found = Trial { jitter, precision }.read(seed)
     expect found.averaging == :precise
-    if allows(found.rate, 1000.0) { hits += 1 }
+    held.push(allows(found.rate, 1000.0))
   }
 
-  // At 95%, this is three standard errors short.
-  expect hits >= 89
+  expect are_often_true(held)
 }
 
 test "a nominal figure is used if it agrees with the blur and is sharper, and otherwise loses" {
   set_time_limit(120s)
   trial = Trial { jitter: 50e-6, precision: 0.02 }
   right = Stated { value: 0.001, standard_error: 1e-6 }
-  var hits = 0
+  var held = List<Bool>()
   for seed in 0..100 {
     found = trial.read(seed, :nominal(right))
     expect found == trial.read(seed, :calibrated(right))
     expect found.blind_time.source == :stated and found.averaging == :precise
-    if allows(found.rate, 1000.0) { hits += 1 }
+    held.push(allows(found.rate, 1000.0))
   }
 
-  expect hits >= 89
+  expect are_often_true(held)
   for loser in [Stated { ..right, value: 0.0005 }, Stated { ..right, standard_error: 0.0005 }] {
     for seed in 0..10 { expect trial.read(seed, :nominal(loser)) == trial.read(seed) }
   }
 }
 
 test "a sharp edge still overrules a wrong nominal figure" {
-  var hits = 0
+  var held = List<Bool>()
   for seed in 0..100 {
     found = Trial {}.read(seed, :nominal(Stated { value: 0.0012, standard_error: 5e-6 }))
     expect found.blind_time.source == :learned(0) and found.averaging == :precise
     expect found.blind_time.seconds.value.is_near(0.001, 1e-6)
-    if allows(found.rate, 1000.0) { hits += 1 }
+    held.push(allows(found.rate, 1000.0))
   }
 
-  expect hits >= 89
+  expect are_often_true(held)
 }
 
 test "a long recording doesn't widen the range much" {

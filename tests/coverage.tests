@@ -2,7 +2,7 @@
 
 import deadtime { Counter, Interval, Options, Recording, Stated, estimate }
 import random
-import ./helpers/checks { allows }
+import ./helpers/checks { allows, are_often_true, match_chance }
 import ./helpers/counters { exactly }
 import ./helpers/detector { Detector }
 
@@ -24,11 +24,11 @@ data Experiment {
   ticks_per_second: F64 = 1e6,
 }
 
-data Tally { hits: Int = 0, false_changes: Int = 0 }
+data Outcome { held: List<Bool> = [], false_changes: Int = 0 }
 
-fn Experiment.repeat(self) -> Tally {
+fn Experiment.repeat(self) -> Outcome {
   detector = Detector { blind_seconds, prolongs: @prolongs, ticks_per_second: @ticks_per_second }
-  var tally = Tally {}, rng = random.new(u64(2 * runs))
+  var outcome = Outcome {}, rng = random.new(u64(2 * runs))
   for seed in 0..runs {
     var options = Options { confidence: @confidence }
     if @knows_background {
@@ -41,11 +41,11 @@ fn Experiment.repeat(self) -> Tally {
     times = detector.watch(@rate + @background, @seconds, seed)
     recording = Recording.of_times(times, 0, detector.tick_at(@seconds), @ticks_per_second)
     found = estimate(recording, @counter(edit rng), @precision, options)
-    if allows(found.rate, @rate) { tally.hits += 1 }
-    if found.averaging is :rate_changed { tally.false_changes += 1 }
+    outcome.held.push(allows(found.rate, @rate))
+    if found.averaging is :rate_changed { outcome.false_changes += 1 }
   }
 
-  tally
+  outcome
 }
 
 fn Experiment.counter(self, edit rng: random.Rng) -> Counter {
@@ -60,11 +60,6 @@ fn Experiment.counter(self, edit rng: random.Rng) -> Counter {
   }
 }
 
-// At 95%, 400 runs give 380 hits, with a standard error of 4.4. These are three of those either
-// way.
-const fewest_hits = 367
-const most_hits = 393
-
 test "ranges hold the true rate 95 times in 100, and aren't needlessly wide" {
   set_time_limit(120s)
   experiment = each(
@@ -75,20 +70,18 @@ test "ranges hold the true rate 95 times in 100, and aren't needlessly wide" {
     Experiment { rate: 300.0, seconds: 10.0, prolongs: true, learns: true },
     Experiment { rate: 50.0, seconds: 20.0, background: 100.0, precision: 0.3 },
   )
-  tally = experiment.repeat()
-  expect fewest_hits <= tally.hits <= most_hits and tally.false_changes == 0
+  outcome = experiment.repeat()
+  expect match_chance(outcome.held) and outcome.false_changes == 0
 }
 
 test "ranges hold the true rate as often as another confidence says" {
   set_time_limit(120s)
-
-  // As above, the limits are three standard errors either way.
-  (confidence, fewest, most) = each((0.6827, 245, 301), (0.999, 398, runs))
+  confidence = each(0.6827, 0.999)
   experiment = each(
     Experiment { rate: 100.0, seconds: 10.0, confidence },
     Experiment { rate: 3000.0, seconds: 3.0, prolongs: true, confidence },
   )
-  expect fewest <= experiment.repeat().hits <= most
+  expect match_chance(experiment.repeat().held, confidence)
 }
 
 test "answers hold with few events, no source, a coarse clock, saturation or a jam" {
@@ -104,8 +97,8 @@ test "answers hold with few events, no source, a coarse clock, saturation or a j
     Experiment { rate: 600.0, seconds: 3.0, prolongs: true },
     Experiment { rate: 8000.0, seconds: 0.3, prolongs: true },
   )
-  tally = experiment.repeat()
-  expect tally.hits >= fewest_hits and tally.false_changes == 0
+  outcome = experiment.repeat()
+  expect are_often_true(outcome.held) and outcome.false_changes == 0
 }
 
 test "answers hold when the stated blind time is off by its error" {
@@ -116,19 +109,19 @@ test "answers hold when the stated blind time is off by its error" {
     Experiment { rate: 500.0, seconds: 3.0, prolongs: true },
     Experiment { rate: 3000.0, seconds: 3.0, prolongs: true },
   )
-  tally = Experiment { ..experiment, blind_error: 8e-5 }.repeat()
-  expect tally.hits >= fewest_hits and tally.false_changes == 0
+  outcome = Experiment { ..experiment, blind_error: 8e-5 }.repeat()
+  expect are_often_true(outcome.held) and outcome.false_changes == 0
 }
 
 test "a loose precision doesn't let the averaging pick out a lucky window" {
   set_time_limit(120s)
-  (confidence, fewest) = each((0.6827, 245), (0.95, fewest_hits))
+  confidence = each(0.6827, 0.95)
   experiment = each(
     Experiment { rate: 0.0, seconds: 200.0, background: 20.0, knows_background: true },
     Experiment { rate: 0.5, seconds: 200.0, background: 20.0, knows_background: true },
     Experiment { rate: 3.0, seconds: 200.0, background: 20.0, knows_background: true },
     Experiment { rate: 1000.0, seconds: 5.0, prolongs: true },
   )
-  tally = Experiment { ..experiment, confidence, precision: 0.9 }.repeat()
-  expect tally.hits >= fewest and tally.false_changes == 0
+  outcome = Experiment { ..experiment, confidence, precision: 0.9 }.repeat()
+  expect are_often_true(outcome.held, confidence) and outcome.false_changes == 0
 }

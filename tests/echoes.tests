@@ -3,7 +3,7 @@
 import deadtime {
   Blindness, Counter, Estimate, KnownBlindTime, Problem, Recording, Stated, estimate,
 }
-import ./helpers/checks { allows, echo_figure }
+import ./helpers/checks { allows, are_often_true, echo_figure }
 import ./helpers/counters { unknown }
 import ./helpers/detector { Detector, sensor }
 import ./helpers/flaws { Echo, jittered, without_echoes }
@@ -23,9 +23,6 @@ fn read_minute(times: [Int], blind_time: KnownBlindTime = :unknown) -> Estimate 
   estimate(minute_of(times), Counter { blindness: :fixed, blind_time }, 0.05)
 }
 
-// At 95%, 100 runs give 95 hits, with a standard error of 2.2. This is three of those fewer.
-const fewest_hits = 89
-
 test "an echo after one event in 100 is refused, and doesn't halve the rate" {
   known = each(KnownBlindTime.unknown, :nominal(about_a_millisecond))
   expect read_minute(logged(bounce, 1), known) fails :echoing(_)
@@ -34,17 +31,17 @@ test "an echo after one event in 100 is refused, and doesn't halve the rate" {
 test "dropping the gaps under the refusal's figure gives a precise rate that holds" {
   set_time_limit(120s)
   echo = each(bounce, Echo { ..bounce, soonest: 0, latest: 100_000 })
-  var hits = 0
+  var held = List<Bool>()
   for seed in 0..100 {
     times = logged(echo, seed)
     limit = echo_figure(minute_of(times), unknown)
     expect F64(echo.latest) / 1e9 < limit <= 0.001
     found = read_minute(without_echoes(times, 1e9 * limit))
     expect found.averaging == :precise
-    if allows(found.rate, 1000.0) { hits += 1 }
+    held.push(allows(found.rate, 1000.0))
   }
 
-  expect hits >= fewest_hits
+  expect are_often_true(held)
 }
 
 test "the figure is above every echo, when they come at two delays or late in the blind spell" {
@@ -75,7 +72,7 @@ test "the message gives the figure, and both causes" {
 
 test "an echo after one event in 500 is skipped" {
   set_time_limit(120s)
-  var hits = 0
+  var held = List<Bool>()
   for seed in 0..100 {
     times = logged(Echo { ..bounce, chance: 0.002 }, seed)
     found = read_minute(times)
@@ -89,10 +86,10 @@ test "an echo after one event in 500 is skipped" {
       expect found.blind_time.seconds.value.is_near(0.001, 1e-6)
     }
 
-    if allows(found.rate, 1000.0) { hits += 1 }
+    held.push(allows(found.rate, 1000.0))
   }
 
-  expect hits >= fewest_hits
+  expect are_often_true(held)
 }
 
 test "a calibrated blind time leaves the echoes in the count" {

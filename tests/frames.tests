@@ -2,7 +2,7 @@
 // milliseconds.
 
 import deadtime { Estimate, Recording, estimate }
-import ./helpers/checks { allows }
+import ./helpers/checks { allows, reach_percent }
 import ./helpers/counters { unknown }
 import ./helpers/detector { Detector, gate, sensor }
 import ./helpers/flaws { in_frames }
@@ -16,12 +16,8 @@ fn filmed(ticks_per_second: Int, seed: Int) -> Estimate {
 
 test "video frames hold the true rate, in milliseconds or as frame numbers" {
   ticks_per_second = each(30, 1000)
-  var hits = 0
-  for seed in 0..100 {
-    if allows(filmed(ticks_per_second, seed).rate, 4.0) { hits += 1 }
-  }
-
-  expect hits >= 95
+  held = List.filled_by(100, seed => allows(filmed(ticks_per_second, seed).rate, 4.0))
+  expect reach_percent(held, 95)
 }
 
 test "frames that are written in milliseconds blur the edge, by about a frame" {
@@ -40,7 +36,7 @@ test "any frame rate, in any ticks, is refused or gives ranges that hold" {
   set_time_limit(120s)
   frames_per_second = each(7.0, 24.0, 29.97, 60.0, 144.0)
   ticks_per_second = each(1e3, 1e6)
-  var answers = 0, hits = 0
+  var held = List<Bool>()
 
   // The blind time runs from a fifth of a frame to 20 frames, and meets each part of a frame.
   for seed in 0..54 {
@@ -58,9 +54,8 @@ test "any frame rate, in any ticks, is refused or gives ranges that hold" {
     }
 
     expect found.blind_time.seconds.low <= blind_seconds <= found.blind_time.seconds.high
-    answers += 1
-    if allows(found.rate, rate) { hits += 1 }
+    held.push(allows(found.rate, rate))
   }
 
-  expect hits * 100 >= answers * 95
+  expect reach_percent(held, 95)
 }

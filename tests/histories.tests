@@ -1,7 +1,7 @@
 // Histories of simulated sources.
 
 import deadtime { Options, Recording, estimate, history }
-import ./helpers/checks { are_often_true, changes_in, echo_figure, range_of }
+import ./helpers/checks { are_often_true, changes_in, echo_figure, range_of, reach_percent }
 import ./helpers/counters { exactly }
 import ./helpers/detector { Phase, prolonged_sensor, tube, turnstile }
 import ./helpers/flaws { Echo, jittered }
@@ -91,7 +91,7 @@ test "a decaying source has ever longer stretches, which hold its mean" {
   }
 
   held = runs.flat_map(found => found.stretches.map(each => decay.is_held_by(each)))
-  expect 100 * held.count(each => each) >= 90 * held.size
+  expect reach_percent(held, 90)
   expect are_often_true(runs.map(found => decay.total_is_held_by(found)))
 }
 
@@ -104,7 +104,7 @@ test "ranges hold on a drift where nearly every stretch is beside a change" {
   held = List
     .filled_by(80, seed => ramp.history(seed).stretches)
     .flat_map(stretches => stretches.map(each => ramp.is_held_by(each)))
-  expect 100 * held.count(each => each) >= 90 * held.size
+  expect reach_percent(held, 90)
 }
 
 const calm = Phase { rate: 250.0, seconds: 300.0 }

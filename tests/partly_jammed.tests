@@ -51,8 +51,7 @@ test "a turnstile that jams 30 s before the hour has a lower bound for both hour
 }
 
 test "if it jams on the hour, the hour before nearly always has one rate" {
-  expect List.filled_by(200, seed => two_hours(0.0, seed)).count(hours => hours[0] is :single(_))
-    >= 197
+  expect are_often_true(List.filled_by(200, seed => two_hours(0.0, seed)[0] is :single(_)), 0.996)
 }
 
 // A calm source, but for a jam that fills intervals 20 to 29, and these shares of the two beside

@@ -2,7 +2,7 @@
 
 import deadtime { Options, Recording, estimate, periods }
 import math { tau }
-import ./helpers/checks { are_often_true, echo_figure }
+import ./helpers/checks { are_often_true, echo_figure, match_chance }
 import ./helpers/detector { Detector, Phase, sensor, turnstile }
 import ./helpers/flaws { Echo }
 import ./helpers/sources { Source }
@@ -14,18 +14,17 @@ fn every_second_until(last: Size) -> List<Int> { List.filled_by(last + 1, at => 
 
 test "the seconds of a steady source hold its rate 95 times in 100, and aren't needlessly wide" {
   set_time_limit(120s)
-  var hits = 0
+  var held = List<Bool>()
   for seed in 0..40 {
     recording = steady.record(seed)
     found = periods(recording, steady.counter(), every_second_until(60))
     expect found.periods.size == 60 and found.periods.all(each => each.rate is :single(_))
     expect found.periods.sum(each => each.window.count) == recording.count()
     expect found.blind_time == estimate(recording, steady.counter(), 0.05).blind_time
-    hits += found.periods.count(each => steady.is_held_by_period(each))
+    held.extend(found.periods.map(each => steady.is_held_by_period(each)))
   }
 
-  // Of 2,400, that's 2,280, with a standard error of 10.7. These are three of those either way.
-  expect 2248 <= hits <= 2312
+  expect match_chance(held)
 }
 
 test "echoes are refused with an estimate's figure, even if they're in no period" {

@@ -35,8 +35,32 @@ pub fn echo_figure(recording: Recording, counter: Counter) -> F64 {
   panic("expected a refusal")
 }
 
-// Whether they're true as often as this chance says, less three standard errors.
-pub fn are_often_true(outcomes: [Bool], chance: F64 = 0.95) -> Bool {
+// How many standard errors more of the outcomes are true than this chance would make.
+fn sigmas_over(outcomes: [Bool], chance: F64) -> F64 {
   expected = chance * F64(outcomes.size)
-  F64(outcomes.count(each => each)) >= expected - 3.0 * (expected * (1.0 - chance)).sqrt()
+  (F64(outcomes.count(each => each)) - expected) / (expected * (1.0 - chance)).sqrt()
 }
+
+// Whether they're true as often as this chance says, less three standard errors. At 95%, that's 89
+// in 100, or 367 in 400.
+pub fn are_often_true(outcomes: [Bool], chance: F64 = 0.95) -> Bool {
+  sigmas_over(outcomes, chance) >= -3.0
+}
+
+// The same, but no more than three standard errors more often either, as they would be if a range
+// were needlessly wide.
+pub fn match_chance(outcomes: [Bool], chance: F64 = 0.95) -> Bool {
+  sigmas_over(outcomes, chance).abs() <= 3.0
+}
+
+// Whether at least this many in 100 are true, with no allowance for luck.
+pub fn reach_percent(outcomes: [Bool], percent: Int) -> Bool {
+  100 * outcomes.count(each => each) >= percent * outcomes.size
+}
+
+// Of 100 outcomes, this many are true.
+fn of_a_hundred(hits: Int) -> List<Bool> { List.filled_by(100, at => at < hits) }
+
+expect are_often_true(of_a_hundred(89)) and not are_often_true(of_a_hundred(88))
+expect match_chance(of_a_hundred(65), 0.5) and not match_chance(of_a_hundred(66), 0.5)
+expect reach_percent(of_a_hundred(95), 95) and not reach_percent(of_a_hundred(94), 95)

@@ -1,11 +1,10 @@
 // Any input that's accepted gives a history that keeps its rules, and never a panic or a NaN.
 
-import deadtime {
-  Blindness, Counter, History, Interval, Options, Recording, Stated, Total, estimate, history,
-}
+import deadtime { Blindness, Counter, History, Recording, Total, estimate, history }
 import ./helpers/counters { exactly, fixed }
 import ./helpers/odd {
-  Exponent, Percent, Runs, StepBits, expect_uneven, has_four_on_a_tick, is_ordered, is_sound,
+  Exponent, Percent, Runs, StepBits, bursts_and_lulls, counts_in, each_extreme, expect_uneven,
+  has_four_on_a_tick, is_ordered, is_sound, options_over, wild_intervals, with_margins,
 }
 
 fn is_sound_total(total: Total) -> Bool {
@@ -46,12 +45,11 @@ fn expect_rules(found: History, recording: Recording, precision: F64) {
 }
 
 test "any runs of counts" (runs: Runs, blindness: Blindness, percent: Percent, background: u8) {
-  counts = runs.flat_map(((length, count)) => List.filled(1 + length / 8, Int(count) % 1100))
+  counts = counts_in(runs)
   recording = Recording.of_counts(counts, 1.0)
   counter = Counter { ..fixed, blindness }
   precision = F64(percent) / 100.0
-  stated = Stated { value: F64(background), standard_error: 1.0 }
-  options = Options { background: :rate(stated), max_rate: 1500.0 }
+  options = options_over(background)
   found = history(recording, counter, precision, options)
   expect_rules(found, recording, precision)
 
@@ -69,8 +67,7 @@ test "intervals of wildly different lengths" (
   blind: Exponent,
   blindness: Blindness,
 ) {
-  intervals = rest.map(((count, scale)) => Interval { count, seconds: F64.powi(10.0, scale) })
-  recording = Recording.of_intervals([Interval { count: first, seconds: 1.0 }] + intervals)
+  recording = wild_intervals(first, rest)
   stated = exactly(each(0.0, F64.powi(10.0, blind)))
   counter = Counter { blindness, blind_time: :calibrated(stated) }
   expect_rules(history(recording, counter, 0.1), recording, 0.1)
@@ -86,15 +83,8 @@ test "bursts and lulls on any clock, with any start and end" (
   percent: Percent,
 ) {
   step = 1 << bits
-  var times = List<Int>(), now = 0
-  for (events, wait) in runs {
-    for at in 0..Int(events) {
-      now += (Int(wait) + at % 3) / 2 * step
-      times.push(now)
-    }
-  }
-
-  recording = Recording.of_times(times, -Int(before), now + 1 + after, F64.powi(10.0, scale))
+  times = bursts_and_lulls(runs, step)
+  recording = with_margins(times, before, after, scale)
   stated = exactly(each(0.0, 1e-6))
   precision = F64(percent) / 100.0
   counter = Counter { blindness, blind_time: :calibrated(stated) }
@@ -108,7 +98,7 @@ test "bursts and lulls on any clock, with any start and end" (
   may_flash = Set.of(times).size <= 20 and has_four_on_a_tick(times)
   for stretch in found.stretches {
     expect stretch.window.count == times.count(time => stretch.start <= time < stretch.end)
-    if times.size > 0 and times[0] < now and stretch.start > recording.start() and not may_flash {
+    if times.first() != times.last() and stretch.start > recording.start() and not may_flash {
       expect stretch.start % step == 0
     }
   }
@@ -116,22 +106,7 @@ test "bursts and lulls on any clock, with any start and end" (
 
 test "the ends of every range, together" {
   set_time_limit(120s)
-  most = Int.max_value()
-  scale = each(1e-30, 1.0, 1e30)
-  recording = each(
-    Recording.of_counts([0], scale),
-    Recording.of_counts([most / 2, 0, 1, most / 2], scale),
-    Recording.of_counts(List.filled(4, most / 4), scale),
-    Recording.of_times([], -most, 0, scale),
-    Recording.of_times(List.filled(30, 0) + List.filled(30, most - 1), 0, most, scale),
-    Recording.of_times(List.filled_by(60, at => Int.min_value() + at), Int.min_value(), -1, scale),
-  )
-  stated = Stated { value: each(0.0, 1e-30, 3.6e-20, 1e30), standard_error: each(0.0, 1e30) }
-  options = each(
-    Options { confidence: 0.5, saturation: 0.999, max_rate: 1.0 },
-    Options { confidence: 0.9999, saturation: 0.001, background: :rate(stated) },
-  )
-  counter = Counter { blindness: each(Blindness.all), blind_time: :calibrated(stated) }
+  (recording, counter, options) = each_extreme()
   precision = each(1e-300, 0.999)
   expect_rules(history(recording, counter, precision, options), recording, precision)
 }

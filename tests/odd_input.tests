@@ -1,8 +1,10 @@
 // Any input that's accepted gives ordered, finite ranges, and never a panic or a NaN.
 
-import deadtime { Blindness, Counter, Estimate, Interval, Options, Recording, Stated, estimate }
+import deadtime { Blindness, Counter, Estimate, Options, Recording, Stated, estimate }
 import ./helpers/counters { exactly, never_blind }
-import ./helpers/odd { Exponent, Percent, expect_uneven, is_ordered, is_sound }
+import ./helpers/odd {
+  Exponent, Percent, expect_uneven, is_ordered, is_sound, wild_intervals, with_margins,
+}
 
 fn expect_sound(found: Estimate) {
   expect is_sound(found.rate) and is_sound(found.gross_rate)
@@ -94,8 +96,7 @@ test "the ends of every range, together" {
 }
 
 test "intervals of wildly different lengths" (first: u16, rest: List<(u16, Exponent)>) {
-  intervals = rest.map(((count, scale)) => Interval { count, seconds: F64.powi(10.0, scale) })
-  recording = Recording.of_intervals([Interval { count: first, seconds: 1.0 }] + intervals)
+  recording = wild_intervals(first, rest)
   counter = Counter { blindness: :prolonged, blind_time: :nominal(exactly(1e-6)) }
 
   expect_sound(estimate(recording, counter, 0.001))
@@ -118,7 +119,7 @@ test "any clock that's coarser than its ticks, with any start and end" (
     times.push(now)
   }
 
-  recording = Recording.of_times(times, -Int(before), now + 1 + after, F64.powi(10.0, scale))
+  recording = with_margins(times, before, after, scale)
   stated = exactly(1e-6)
   counter = Counter { blindness, blind_time: if learns { :unknown } else { :calibrated(stated) } }
   found = estimate(recording, counter, 0.05) catch problem {

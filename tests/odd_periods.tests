@@ -1,10 +1,11 @@
 // Any input that's accepted gives periods that keep their rules, and never a panic or a NaN.
 
-import deadtime {
-  Answer, Blindness, Counter, Interval, Options, Period, Recording, Stated, periods,
-}
+import deadtime { Answer, Blindness, Counter, Options, Period, Recording, periods }
 import ./helpers/counters { exactly, fixed }
-import ./helpers/odd { Exponent, Runs, StepBits, expect_uneven, is_sound }
+import ./helpers/odd {
+  Exponent, Runs, StepBits, bursts_and_lulls, counts_in, each_extreme, expect_uneven, is_sound,
+  options_over, wild_intervals, with_margins,
+}
 
 // The recording's two ends, and a boundary at each of these 255ths of it.
 fn boundaries_in(recording: Recording, places: [u8]) -> List<Int> {
@@ -42,9 +43,8 @@ fn checked_periods(
 }
 
 test "any runs of counts" (runs: Runs, places: List<u8>, blindness: Blindness, background: u8) {
-  counts = runs.flat_map(((length, count)) => List.filled(1 + length / 8, Int(count) % 1100))
-  stated = Stated { value: F64(background), standard_error: 1.0 }
-  options = Options { background: :rate(stated), max_rate: 1500.0 }
+  counts = counts_in(runs)
+  options = options_over(background)
   counter = Counter { ..fixed, blindness }
   for period in checked_periods(Recording.of_counts(counts, 1.0), counter, places, options) {
     expect period.window.count == counts[period.start..period.end].sum()
@@ -59,8 +59,7 @@ test "intervals of wildly different lengths" (
   blind: Exponent,
   blindness: Blindness,
 ) {
-  intervals = rest.map(((count, scale)) => Interval { count, seconds: F64.powi(10.0, scale) })
-  recording = Recording.of_intervals([Interval { count: first, seconds: 1.0 }] + intervals)
+  recording = wild_intervals(first, rest)
   stated = exactly(each(0.0, F64.powi(10.0, blind)))
   _ = checked_periods(recording, Counter { blindness, blind_time: :calibrated(stated) }, places)
 }
@@ -74,15 +73,8 @@ test "bursts and lulls on any clock, with any start and end" (
   scale: Exponent,
   blindness: Blindness,
 ) {
-  var times = List<Int>(), now = 0
-  for (events, wait) in runs {
-    for at in 0..Int(events) {
-      now += (Int(wait) + at % 3) / 2 * (1 << bits)
-      times.push(now)
-    }
-  }
-
-  recording = Recording.of_times(times, -Int(before), now + 1 + after, F64.powi(10.0, scale))
+  times = bursts_and_lulls(runs, 1 << bits)
+  recording = with_margins(times, before, after, scale)
   stated = exactly(each(0.0, 1e-6))
   counter = Counter { blindness, blind_time: :calibrated(stated) }
   found = checked_periods(recording, counter, places) catch problem {
@@ -96,22 +88,7 @@ test "bursts and lulls on any clock, with any start and end" (
 
 test "the ends of every range, together" {
   set_time_limit(120s)
-  most = Int.max_value()
-  scale = each(1e-30, 1.0, 1e30)
-  recording = each(
-    Recording.of_counts([0], scale),
-    Recording.of_counts([most / 2, 0, 1, most / 2], scale),
-    Recording.of_counts(List.filled(4, most / 4), scale),
-    Recording.of_times([], -most, 0, scale),
-    Recording.of_times(List.filled(30, 0) + List.filled(30, most - 1), 0, most, scale),
-    Recording.of_times(List.filled_by(60, at => Int.min_value() + at), Int.min_value(), -1, scale),
-  )
-  stated = Stated { value: each(0.0, 1e-30, 3.6e-20, 1e30), standard_error: each(0.0, 1e30) }
-  options = each(
-    Options { confidence: 0.5, saturation: 0.999, max_rate: 1.0 },
-    Options { confidence: 0.9999, saturation: 0.001, background: :rate(stated) },
-  )
-  counter = Counter { blindness: each(Blindness.all), blind_time: :calibrated(stated) }
+  (recording, counter, options) = each_extreme()
   _ = checked_periods(recording, counter, [], options)
   _ = checked_periods(recording, counter, [1, 128, 254], options)
 }

@@ -348,7 +348,8 @@ fn set_up(recording: Recording, counter: Counter, options: Options) -> Setup fai
   if not (0.001 <= options.saturation <= 0.999) { fail :bad_saturation }
   if not (options.max_rate > 0.0) { fail :bad_max_rate }
   confidence = Confidence(options.confidence)
-  (blind_time, sharpens) = choose_blind_time(recording, counter.blind_time, confidence)
+  choice = choose_blind_time(recording, counter.blind_time, confidence)
+  blind_time = choice.blind_time
   if has_uneven_steps(recording, blind_time.seconds.low) { fail :uneven_clock }
   model = Correction {
     blindness: counter.blindness,
@@ -359,7 +360,7 @@ fn set_up(recording: Recording, counter: Counter, options: Options) -> Setup fai
   }
 
   background = background_rate(options.background, model)
-  Setup { blind_time, sharpens, model, background }
+  Setup { blind_time, sharpens: choice.sharpens, model, background }
 }
 
 spec fn can_jam(counter: Counter, blind_time: BlindTime) -> Bool {

@@ -5,7 +5,7 @@
 
 import ./blur { blur_above }
 import ./clock/clumps { hidden_step }
-import ./echoes { echo_limit, echo_limit_under, plainly_echoes, show_echoes }
+import ./echoes { echo_limit, plainly_echoes, show_echoes }
 import ./gaps { Gaps, gaps_of }
 import ./problem { Problem }
 import ./recording { Recording }
@@ -43,13 +43,15 @@ pub type BlindTimeSource =
   // step isn't a whole number of ticks. The range allows for that, and is for the mean blind time.
   | blurred
 
-// Also returns whether more gaps would sharpen it. They'd sharpen a nominal figure too, by taking
-// over once they're better, but they don't narrow a blur.
+// `sharpens` is whether more gaps would narrow the blind time's range. They'd sharpen a nominal
+// figure too, by taking over once they're better, but they don't narrow a blur.
+pub data Choice { blind_time: BlindTime, sharpens: Bool }
+
 pub fn choose_blind_time(
   recording: Recording,
   known: KnownBlindTime,
   confidence: Confidence,
-) -> (BlindTime, Bool) fails Problem {
+) -> Choice fails Problem {
   claim (fails :bad_blind_time) == not known.is_in_range()
   claim (fails :blind_time_unknown) == (known is :unknown and not recording.has_gaps())
   claim if fails :blind_time_contradicted { known is :nominal(_) and recording.has_gaps() }
@@ -61,20 +63,16 @@ pub fn choose_blind_time(
   match known {
     :unknown => {
       gaps = gaps_of(recording) else fail :blind_time_unknown
-      found = learn(gaps, 0.0, confidence)
-      (found, found.source is not :blurred)
+      found = learn(recording, gaps, none, confidence)
+      Choice { blind_time: found, sharpens: found.source is not :blurred }
     }
     :nominal(stated) => {
       given = as_stated(stated, confidence)
-      gaps = gaps_of(recording) else return (given, true)
-      if echo_limit_under(given.seconds.low, recording, gaps) is some(limit) {
-        fail :echoing(limit)
-      }
-
-      found = learn(gaps, stated.value, confidence)
-      (better_of(given, found), found.source is not :blurred)
+      gaps = gaps_of(recording) else return Choice { blind_time: given, sharpens: true }
+      found = learn(recording, gaps, given.seconds, confidence)
+      Choice { blind_time: better_of(given, found), sharpens: found.source is not :blurred }
     }
-    :calibrated(stated) => (as_stated(stated, confidence), false)
+    :calibrated(stated) => Choice { blind_time: as_stated(stated, confidence), sharpens: false }
   }
 }
 
@@ -112,13 +110,15 @@ fn better_of(given: BlindTime, found: BlindTime) -> BlindTime fails Problem {
   if agrees and seconds.uncertainty() <= found.seconds.uncertainty() { given } else { found }
 }
 
-// `nominal` is the caller's figure, or 0.
-fn learn(gaps: Gaps, nominal: F64, confidence: Confidence) -> BlindTime fails Problem {
+// What the gaps show. The caller's `nominal` figure only helps to tell echoes.
+fn learn(recording: Recording, gaps: Gaps, nominal: Uncertain?, confidence: Confidence) -> BlindTime
+    fails Problem {
   claim succeeds or fails :echoing(_)
   claim if gaps.is_in_order() and show_echoes(gaps) { fails }
 
   sharp = as_if_sharp(gaps, confidence)
-  if echo_limit(gaps, sharp.source is :learned(_), nominal) is some(limit) { fail :echoing(limit) }
+  has_edge = sharp.source is :learned(_)
+  if echo_limit(recording, gaps, has_edge, nominal) is some(limit) { fail :echoing(limit) }
 
   step_seconds =
     hidden_step(gaps, first_trusted(gaps, sharp)) else return allow_for_blur(gaps, sharp)

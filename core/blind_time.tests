@@ -2,7 +2,8 @@ import ../tests/helpers/detector { Detector, sensor }
 
 // The times are in nanoseconds.
 fn blind_time_of(times: [Int], known: KnownBlindTime = :unknown) -> BlindTime {
-  choose_blind_time(Recording.of_times(times, 0, Int.max_value(), 1e9), known, Confidence(0.9999)).0
+  recording = Recording.of_times(times, 0, Int.max_value(), 1e9)
+  choose_blind_time(recording, known, Confidence(0.9999)).blind_time
 }
 
 fn nominal(value: F64, standard_error: F64 = 0.0) -> KnownBlindTime {

@@ -3,21 +3,28 @@
 // Above a blind time, gaps only thin out as they get longer. So if many lie far below where the
 // rest begin, with nothing between, they aren't gaps between one arrival and the next.
 
-import ./gaps { Gaps, gaps_as_logged, gaps_of }
+import ./gaps { Gaps, far_below, gaps_as_logged, gaps_of }
 import ./recording { Recording }
-
-// A gap is far below another if it's under this fraction of it. A half would be too little, since
-// the gap after an echo is shortened by as much as the echo was late.
-pub const far_below = 0.75
+import ./uncertainty { Uncertain }
 
 // The stretch above the echoes may hold one gap for this many of them, or a single stray would hide
 // them all.
 const echoes_per_straggler = 16
 
 // The seconds under which a gap looks like an echo, or none unless there are plainly too many.
-// `has_edge` says whether the shortest gaps have one, and `nominal` is the caller's blind time
-// or 0.
-pub fn echo_limit(gaps: Gaps, has_edge: Bool, nominal: F64) -> F64? {
+// `has_edge` says whether the shortest gaps have one, and `nominal` is the caller's blind time.
+pub fn echo_limit(recording: Recording, gaps: Gaps, has_edge: Bool, nominal: Uncertain?) -> F64? {
+  claim if gaps.is_in_order() and show_echoes(gaps) { result is not none }
+
+  if nominal is some(stated) and limit_below_nominal(recording, gaps, stated.low) is some(limit) {
+    return limit
+  }
+
+  limit_below_other_gaps(gaps, has_edge, nominal)
+}
+
+// Finds echoes by the empty stretch between them and the rest of the gaps.
+fn limit_below_other_gaps(gaps: Gaps, has_edge: Bool, nominal: Uncertain?) -> F64? {
   claim if gaps.is_in_order() and show_echoes(gaps) { result is not none }
 
   most_strays = gaps.max_strays()
@@ -31,7 +38,7 @@ pub fn echo_limit(gaps: Gaps, has_edge: Bool, nominal: F64) -> F64? {
     }
 
     limit = far_below * gap
-    short = count_under(gaps.lengths[..short], limit)
+    short = still_under(gaps.lengths[..short], limit)
     prove every start: Int {
       if gaps.is_in_order() and gaps_echo_before(gaps, start) {
         start <= short and (at > start or short == start)
@@ -42,14 +49,18 @@ pub fn echo_limit(gaps: Gaps, has_edge: Bool, nominal: F64) -> F64? {
 
     if short <= most_strays { return none }
     if not is_empty_between(gaps, short, at) { continue }
-    if nominal >= limit or not are_bursts(gaps, short, has_edge) { return limit }
+
+    // Even in a burst, no gap is far below the blind time.
+    is_under_nominal = nominal is some(stated) and stated.value >= limit
+    if is_under_nominal or not are_bursts(gaps, short, has_edge) { return limit }
   }
 
   none
 }
 
-// This counts back from the end, since the limit falls only a little each time.
-fn count_under(lengths: [F64], limit: F64) -> Int {
+// How many of these are still under a limit that has fallen. It falls only a little each time, so
+// counting back from the end is far quicker than searching again.
+fn still_under(lengths: [F64], limit: F64) -> Int {
   claim 0 <= result <= lengths.size
   claim result == 0 or not (lengths[result - 1] >= limit)
   claim every at in result..lengths.size { lengths[at] >= limit }
@@ -107,10 +118,10 @@ fn are_bursts(gaps: Gaps, short: Int, has_edge: Bool) -> Bool {
 // loose, since a handful of short gaps would otherwise be refused for contradicting the blind time.
 const false_bunch_chance = 0.01
 
-// The same figure, from a nominal blind time that's at least `shortest`. Scarce events leave wide
+// Finds echoes by a nominal blind time that's at least `shortest`. Scarce events leave wide
 // spaces among all their gaps, so no empty stretch is plain. Instead this drops what's far below
 // that blind time, as a caller would, and sees whether the rest agree with it.
-pub fn echo_limit_under(shortest: F64, recording: Recording, gaps: Gaps) -> F64? {
+fn limit_below_nominal(recording: Recording, gaps: Gaps, shortest: F64) -> F64? {
   limit = far_below * shortest - gaps.step_seconds
   short = gaps.count_under(limit)
   if short <= gaps.max_strays() { return none }

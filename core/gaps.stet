@@ -12,6 +12,10 @@ pub data Crowd { size: Int, spread: F64 }
 // mean gap, keeps a lull in the recording from hiding an edge.
 pub const crowd_size = 32
 
+// A length is far below another if it's under this fraction of it. A half would be too little,
+// since the gap after an echo is shortened by as much as the echo was late.
+pub const far_below = 0.75
+
 // A stretch is plainly empty if chance would leave one so wide less often than this.
 const false_edge_chance = 1e-6
 

@@ -1,8 +1,7 @@
 // Finds the step of a clock that has no common divisor to show it, such as video frames that are
 // written in milliseconds. Its gaps come in narrow clumps, a step apart.
 
-import ../echoes { far_below }
-import ../gaps { Gaps }
+import ../gaps { Gaps, far_below }
 
 // One or two gaps with a space above them may just be strays.
 const fewest_in_clump = 3

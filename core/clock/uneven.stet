@@ -4,9 +4,8 @@
 // All the events of a step share its first tick. Unless the steps have a common divisor to show
 // them, each such pile would be taken for a jam, and the ticks after it for a silence.
 
-import ../echoes { far_below }
 import ../evidence { too_few_for_a_burst }
-import ../gaps { Crowd, crowd_size }
+import ../gaps { Crowd, crowd_size, far_below }
 import ../recording { Recording }
 import ./piles { Pile, piles_of }
 

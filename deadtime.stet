@@ -11,16 +11,13 @@ import ./core/background as backgrounds { background_rate }
 import ./core/blind_time as blind_times { choose_blind_time, foreseen_range }
 import ./core/blindness
 import ./core/clock/uneven { has_uneven_steps }
-import ./core/correction { Correction }
+import ./core/correction { Correction, is_cautious }
 import ./core/echoes { plainly_echoes }
-import ./core/mean { is_cautious_mean }
 import ./core/period { are_boundaries, check_boundaries, periods_between }
 import ./core/problem
 import ./core/recording as recordings
 import ./core/runs { steady_runs }
-import ./core/stretches as stretching {
-  cover, divide, fall_short_only_between_changes, is_cautious,
-}
+import ./core/stretches as stretching { cover, divide, fall_short_only_between_changes }
 import ./core/total as totals { add_up }
 import ./core/uncertainty { Confidence }
 import ./core/window as windows
@@ -254,7 +251,8 @@ pub fn history(
   claim if succeeds {
     asked = model_asked_for(counter, options, Confidence(options.confidence), result.blind_time)
     every each in result.stretches {
-      identical(each.gross_rate, asked.true_rate(each.window)) and is_cautious(each, asked)
+      identical(each.gross_rate, asked.true_rate(each.window))
+        and is_cautious(each.gross_rate, each.window, asked)
     }
   }
 
@@ -320,7 +318,7 @@ pub fn periods(
   claim if succeeds {
     asked = model_asked_for(counter, options, Confidence(options.confidence), result.blind_time)
     every each in result.periods {
-      is_cautious_mean(each.gross_rate, each.window, asked)
+      is_cautious(each.gross_rate, each.window, asked)
         and each.rate.is_difference(each.gross_rate, result.background)
     }
   }

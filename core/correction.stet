@@ -101,6 +101,17 @@ pub fn Correction.most_variance_ratio(self, observed: F64) -> F64 {
   variance_ratio(@blindness, min(observed * @blind_time.low, @saturation * peak_load(@blindness)))
 }
 
+// Whether correcting didn't lower the window's rate, and the answer has two rates or a lower bound
+// where the window's reading alone calls for them.
+pub spec fn is_cautious(answer: Answer, window: Window, model: Correction) -> Bool {
+  can_jam = model.blindness is :prolonged and model.blind_time.high != 0.0
+  peak = if model.blindness is :fixed { 1.0 } else { 0.36787944117144233 }
+  is_saturated = window.observed_rate() * model.blind_time.high >= model.saturation * peak > 0.0
+  answer.is_at_or_above(window.observed_rate())
+    and (not is_saturated or answer is :at_least(_))
+    and (not can_jam or model.max_rate != F64.infinity() or answer is not :single(_))
+}
+
 // Whether, with the longest blind time, the reading is at the onset of saturation, or the highest
 // plausible count would be at the peak.
 pub spec fn Correction.may_be_saturated(self, count: Int, seconds: F64) -> Bool {

@@ -4,7 +4,7 @@
 // in one piece, and a jam would be lost in it. So each side of a change is corrected by itself.
 
 import ./answer { Answer, LowerBound }
-import ./correction { Correction }
+import ./correction { Correction, is_cautious }
 import ./evidence { too_few_for_a_burst }
 import ./jams { reaches_any }
 import ./recording { Recording }
@@ -19,17 +19,6 @@ import ./window { Window }
 // What one steady run has of the time that's averaged.
 data Part { seconds: F64, rate: Answer, share: Share }
 
-// Whether correcting didn't lower the window's rate, and it has two rates or a lower bound where
-// the window's reading alone calls for them.
-pub spec fn is_cautious_mean(mean: Answer, window: Window, model: Correction) -> Bool {
-  can_jam = model.blindness is :prolonged and model.blind_time.high != 0.0
-  peak = if model.blindness is :fixed { 1.0 } else { 0.36787944117144233 }
-  is_saturated = window.observed_rate() * model.blind_time.high >= model.saturation * peak > 0.0
-  mean.is_at_or_above(window.observed_rate())
-    and (not is_saturated or mean is :at_least(_))
-    and (not can_jam or model.max_rate != F64.infinity() or mean is not :single(_))
-}
-
 // `runs`, their `waves` and the `partly_jammed` steps are those of the whole recording.
 internal fn mean_rate(
   recording: Recording,
@@ -39,7 +28,7 @@ internal fn mean_rate(
   span: Span,
   model: Correction,
 ) -> Answer {
-  claim is_cautious_mean(result, span.window(recording), model)
+  claim is_cautious(result, span.window(recording), model)
 
   window = span.window(recording)
   var mean = rate_as_one(recording, span, model)
@@ -68,7 +57,7 @@ fn with_unseen(rate: Answer, unseen: Unseen) -> Answer {
 }
 
 fn rate_as_one(recording: Recording, span: Span, model: Correction) -> Answer {
-  claim is_cautious_mean(result, span.window(recording), model)
+  claim is_cautious(result, span.window(recording), model)
 
   window = span.window(recording)
   if recording.has_step_in(span.start, span.end) { return model.true_rate(window) }

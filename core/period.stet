@@ -1,9 +1,9 @@
 // Divides a recording at the caller's own boundaries.
 
 import ./answer { Answer }
-import ./correction { Correction }
+import ./correction { Correction, is_cautious }
 import ./jams { partly_jammed_steps }
-import ./mean { is_cautious_mean, mean_rate }
+import ./mean { mean_rate }
 import ./problem { Problem }
 import ./recording { Recording }
 import ./runs { Run }
@@ -67,7 +67,7 @@ pub fn periods_between(
   }
 
   claim every each in result {
-    is_cautious_mean(each.gross_rate, each.window, model)
+    is_cautious(each.gross_rate, each.window, model)
       and each.rate.is_difference(each.gross_rate, background)
   }
 

@@ -2,7 +2,7 @@
 
 import ./answer { Answer }
 import ./averaging { Averaging, seconds_enough }
-import ./correction { Correction }
+import ./correction { Correction, is_cautious }
 import ./recording { Recording, counts_add_up }
 import ./runs { Run, fill }
 import ./uncertainty { Uncertain }
@@ -44,18 +44,6 @@ pub spec fn fall_short_only_between_changes(stretches: [Stretch]) -> Bool {
   }
 }
 
-// Whether correcting didn't lower its rate, and it has two rates or a lower bound where they're
-// due.
-pub spec fn is_cautious(stretch: Stretch, model: Correction) -> Bool {
-  can_jam = model.blindness is :prolonged and model.blind_time.high != 0.0
-  peak = if model.blindness is :fixed { 1.0 } else { 0.36787944117144233 }
-  is_saturated =
-    stretch.window.observed_rate() * model.blind_time.high >= model.saturation * peak > 0.0
-  stretch.gross_rate.is_at_or_above(stretch.window.observed_rate())
-    and (not is_saturated or stretch.gross_rate is :at_least(_))
-    and (not can_jam or model.max_rate != F64.infinity() or stretch.gross_rate is not :single(_))
-}
-
 // Whether its rate is net of the background, it's called precise exactly if it is, and otherwise it
 // blames a change exactly if it has a neighbor.
 pub spec fn Stretch.is_judged(
@@ -82,7 +70,8 @@ pub fn divide(
   claim result.sum(each => each.window.count) == recording.count()
   claim not result[0].starts_with_change and fall_short_only_between_changes(result)
   claim every each in result {
-    identical(each.gross_rate, model.true_rate(each.window)) and is_cautious(each, model)
+    identical(each.gross_rate, model.true_rate(each.window))
+      and is_cautious(each.gross_rate, each.window, model)
   }
 
   claim every each in result { each.is_judged(background, precision, result.size > 1) }
@@ -96,7 +85,8 @@ pub fn divide(
     invariant (stretches.size == 0 or not stretches[0].starts_with_change)
       and fall_short_only_between_changes(stretches)
     invariant every each in stretches {
-      identical(each.gross_rate, model.true_rate(each.window)) and is_cautious(each, model)
+      identical(each.gross_rate, model.true_rate(each.window))
+        and is_cautious(each.gross_rate, each.window, model)
     }
 
     invariant every each in stretches { each.is_judged(background, precision, runs.size > 1) }

@@ -41,12 +41,19 @@ pub spec fn Answer.is_at_or_above(self, rate: F64) -> Bool {
 
 pub spec fn Answer.has_two_rates(self) -> Bool { self is :either(_, _) | :either_or_above(_, _) }
 
-// The answer with no high end, from the only rate or the lower of two.
-internal fn Answer.as_bound(self) -> Answer {
+// The least that an answer says: the only rate or the lower of two, or else its bound.
+internal type Lowest = range(Uncertain) | bound(LowerBound)
+
+internal fn Answer.lowest(self) -> Lowest {
   match self {
-    :single(rate) | :either(rate, _) | :either_or_above(rate, _) => :at_least(LowerBound(rate))
-    :at_least(_) => self
+    :single(rate) | :either(rate, _) | :either_or_above(rate, _) => :range(rate)
+    :at_least(bound) => :bound(bound)
   }
+}
+
+// The answer with no high end.
+internal fn Answer.as_bound(self) -> Answer {
+  if @lowest() is :range(rate) { :at_least(LowerBound(rate)) } else { self }
 }
 
 // Whether the only rate, or the lower of two, is known to within this fraction of itself.
@@ -55,10 +62,7 @@ pub fn Answer.is_within(self, precision: F64) -> Bool {
     == (self is :single(first) | :either(first, _) | :either_or_above(first, _)
       and first.is_within(precision))
 
-  match self {
-    :single(rate) | :either(rate, _) | :either_or_above(rate, _) => rate.is_within(precision)
-    :at_least(_) => false
-  }
+  @lowest() is :range(rate) and rate.is_within(precision)
 }
 
 // Whether this is the same kind of answer as `gross`, with the background taken off each rate, and

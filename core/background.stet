@@ -50,8 +50,6 @@ pub fn background_rate(background: Background, correction: Correction) -> Uncert
 fn corrected_run(run: Interval, correction: Correction) -> Uncertain fails Problem {
   if not run.is_valid() { fail :bad_background }
   window = Window { length: 1, count: run.count, seconds: run.seconds }
-  match correction.true_rate(window) {
-    :single(rate) | :either(rate, _) | :either_or_above(rate, _) => rate
-    :at_least(_) => fail :background_near_saturation
-  }
+  :range(rate) = correction.true_rate(window).lowest() else fail :background_near_saturation
+  rate
 }

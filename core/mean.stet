@@ -44,7 +44,7 @@ internal fn mean_rate(
 
 // Widens the only rate, or the lower of two.
 fn with_unseen(rate: Answer, unseen: Unseen) -> Answer {
-  :single(lower) | :either(lower, _) | :either_or_above(lower, _) = rate else return rate
+  :range(lower) = rate.lowest() else return rate
   wider = unseen.widen(lower) else return rate.as_bound()
   match rate {
     // The crests alone may be past a prolonged counter's peak, which puts the mean anywhere above.
@@ -87,7 +87,7 @@ fn Part.new(recording: Recording, run: Run, period: Span, model: Correction) -> 
 fn Part.of_calm_run(run: Run, window: Window) -> Part? {
   claim if window.is_valid() and result is some(part) { part.share.missed.value >= 0.0 }
 
-  :single(lower) | :either(lower, _) | :either_or_above(lower, _) = run.rate else return none
+  :range(lower) = run.rate.lowest() else return none
   Part { seconds: window.seconds, rate: run.rate, share: share_at(lower, window) }
 }
 

@@ -89,13 +89,13 @@ internal fn share_of(run: Window, answer: Answer, changes: Int, model: Correctio
     result.missed.value >= 0.0
   }
 
-  match answer {
-    :at_least(bound) => {
+  match answer.lowest() {
+    :bound(bound) => {
       value = missed_at(bound.value, run)
       missed = Uncertain { value, low: missed_at(bound.low, run), high: value }
       Share { missed, below: 0.0, above: 0.0, is_bound: true }
     }
-    :single(rate) | :either(rate, _) | :either_or_above(rate, _) => {
+    :range(rate) => {
       // These are the rates at the very count that was seen, for each end of the blind time, and of
       // the time that a coarse clock leaves in doubt.
       count = F64(run.count)

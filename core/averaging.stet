@@ -4,7 +4,7 @@ import ./correction { Correction }
 import ./recording { Recording }
 import ./search { bisect }
 import ./steadiness { last_since_change }
-import ./window { Window }
+import ./window { Interval, Window }
 
 // Why the window is as long as it is.
 pub type Averaging =
@@ -85,7 +85,8 @@ pub fn seconds_needed(window: Window, is_precise: pure fn(Window) -> Bool) -> F6
 
 // About how short a part of a precise run can be, and still be precise at the run's own rate.
 internal fn seconds_enough(run: Window, is_precise: pure fn(Window) -> Bool) -> F64 {
-  plain = Window { length: 1, count: run.count, seconds: run.seconds }
+  // Its parts are cut on steps of the clock, which leaves none of their time in doubt.
+  plain = Window { ..run, least_watched: 1.0, most_watched: 1.0 }
   most_bits = min(F64(run.count).log2(), max_count_bits)
 
   // Twelve halvings come within 1%. A history may need this for every one of many changes.
@@ -95,16 +96,15 @@ internal fn seconds_enough(run: Window, is_precise: pure fn(Window) -> Bool) -> 
 
 const max_count_bits = 62.0
 
-// The window, drawn out at the same observed rate until it holds 2 to this power events.
+// The window, drawn out at the same observed rate into one interval that holds 2 to this power
+// events.
 fn extended(window: Window, count_bits: F64) -> Window {
   count = count_bits.exp2().to_int() else panic("62 bits fit in an Int")
 
   // The time that's in doubt doesn't grow with it.
   shrink = F64(window.count) / F64(count)
   Window {
-    length: 1,
-    count,
-    seconds: F64(count) / window.observed_rate(),
+    ..Interval { count, seconds: F64(count) / window.observed_rate() }.as_window(),
     least_watched: 1.0 + (window.least_watched - 1.0) * shrink,
     most_watched: 1.0 + (window.most_watched - 1.0) * shrink,
   }

@@ -3,7 +3,7 @@
 import ./correction { Correction }
 import ./problem { Problem }
 import ./uncertainty { Stated, Uncertain }
-import ./window { Interval, Window }
+import ./window { Interval }
 
 pub type Background =
   | absent
@@ -49,7 +49,7 @@ pub fn background_rate(background: Background, correction: Correction) -> Uncert
 // counter by itself.
 fn corrected_run(run: Interval, correction: Correction) -> Uncertain fails Problem {
   if not run.is_valid() { fail :bad_background }
-  window = Window { length: 1, count: run.count, seconds: run.seconds }
-  :range(rate) = correction.true_rate(window).lowest() else fail :background_near_saturation
+  :range(rate) =
+    correction.true_rate(run.as_window()).lowest() else fail :background_near_saturation
   rate
 }

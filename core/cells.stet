@@ -2,7 +2,7 @@
 
 import ./recording { Recording, Times }
 import ./span { Span }
-import ./window { Interval }
+import ./window { Interval, no_time }
 
 // Each cell is at least these seconds long, in whole intervals or steps of the clock. What's left
 // over at either end is in none. Unless a cell is a single interval or step, it leaves out events
@@ -20,13 +20,12 @@ internal fn cells_of(
 }
 
 fn cells_of_intervals(intervals: [Interval], seconds: F64) -> List<Interval> {
-  var cells = List<Interval>(), cell = Interval { count: 0, seconds: 0.0 }
+  var cells = List<Interval>(), cell = no_time
   for interval in intervals {
-    cell.count += interval.count
-    cell.seconds += interval.seconds
+    cell = cell.plus(interval)
     if cell.seconds < seconds { continue }
     cells.push(cell)
-    cell = Interval { count: 0, seconds: 0.0 }
+    cell = no_time
   }
 
   cells

@@ -9,7 +9,7 @@ import ./recording { Recording }
 import ./runs { Run }
 import ./span { Span }
 import ./steadiness { fit_of_rise }
-import ./walk { Tally }
+import ./window { Interval }
 
 // Three standard errors. That's less than a change takes, since only the one place is tried.
 const evidence_of_a_part = 9.0
@@ -70,15 +70,8 @@ fn split_toward(side: Int, span: Span, recording: Recording) -> (Span, Span) {
 }
 
 fn is_busier(step: Span, calm: Span, recording: Recording, model: Correction) -> Bool {
-  (quiet, busy) = (tally_of(calm, recording), tally_of(step, recording))
+  (slow, fast) = (calm.window(recording), step.window(recording))
+  quiet = Interval { count: slow.count, seconds: slow.least_seconds() }
+  busy = Interval { count: fast.count, seconds: fast.most_seconds() }
   fit_of_rise(quiet, busy, false, model, evidence_of_a_part) is not none
-}
-
-fn tally_of(span: Span, recording: Recording) -> Tally {
-  window = span.window(recording)
-  Tally {
-    count: window.count,
-    seconds: window.least_seconds(),
-    doubt: window.most_seconds() - window.least_seconds(),
-  }
 }

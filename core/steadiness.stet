@@ -3,8 +3,7 @@
 
 import ./correction { Correction }
 import ./evidence { surprise, too_few_for_a_burst }
-import ./walk { Tally }
-import ./window { Window }
+import ./window { Interval, Window }
 
 // Evidence of 36 is six standard errors, which chance almost never gives, even in the thousands of
 // comparisons that one estimate makes.
@@ -39,26 +38,27 @@ fn fit_of_change(whole: Window, recent: Window, model: Correction) -> F64? {
 
   is_rise = F64(recent.count) > F64(whole.count) * recent_share
   if is_rise and recent.count <= too_few_for_a_burst { return none }
-  fit_of_part(whole, recent.count, recent_share, model, convincing_evidence)
+  fit_of_part(whole.as_interval(), recent.count, recent_share, model, convincing_evidence)
 }
 
 // The same test, of whether `busy` has a higher rate than its neighbor. If one of its events chose
-// where it ends, that one would be there at any rate, so it's no evidence.
+// where it ends, that one would be there at any rate, so it's no evidence. Where a coarse clock
+// leaves their seconds in doubt, `quiet` has the least and `busy` the most.
 internal fn fit_of_rise(
-  quiet: Tally,
-  busy: Tally,
+  quiet: Interval,
+  busy: Interval,
   ends_at_event: Bool,
   model: Correction,
   needed: F64 = convincing_evidence,
 ) -> F64? {
   if busy.count <= too_few_for_a_burst { return none }
   count = if ends_at_event { busy.count - 1 } else { busy.count }
-  seconds = busy.seconds + busy.doubt
+  seconds = busy.seconds
   excess = F64(count) * quiet.seconds - F64(quiet.count) * seconds
   if excess <= 0.0 { return none }
 
   // The fit is never more than Pearson's statistic, which settles most splits with no logarithm.
-  whole = Window { length: 1, count: quiet.count + count, seconds: quiet.seconds + seconds }
+  whole = Interval { count: quiet.count + count, seconds: quiet.seconds + seconds }
   variance =
     F64(whole.count) * quiet.seconds * seconds * model.most_variance_ratio(whole.observed_rate())
   if 2.0 * excess * excess < needed * variance { return none }
@@ -73,7 +73,7 @@ internal fn fit_of_rise(
 
 // The fit, if a part with this count and this share of the time differs from the rest by the
 // evidence that's needed.
-fn fit_of_part(whole: Window, count: Int, share: F64, model: Correction, needed: F64) -> F64? {
+fn fit_of_part(whole: Interval, count: Int, share: F64, model: Correction, needed: F64) -> F64? {
   total = F64(whole.count)
   rest_count = whole.count - count
   rest_share = 1.0 - share
@@ -102,7 +102,7 @@ fn share_of_time(whole: Window, recent: Window) -> F64 {
 // A part's variance, as a fraction of a Poisson count's. A busy counter reads almost as regularly
 // as a clock, so a slight rise in its count can be a large one in the true rate. This goes by the
 // lower of the two counts, which varies more, so that one long wait isn't taken for a fall.
-fn variance_ratio(count: Int, share: F64, whole: Window, model: Correction) -> F64 {
+fn variance_ratio(count: Int, share: F64, whole: Interval, model: Correction) -> F64 {
   expected = F64(whole.count) * share
   in_long_run = model.most_variance_ratio(min(F64(count), expected) / (whole.seconds * share))
   min(1.0, in_long_run + most_variance_of_ends / expected)

@@ -7,15 +7,20 @@
 import ./correction { Correction }
 import ./recording { Recording }
 import ./steadiness { fit_of_rise }
-import ./walk { Mark, Tally, step_toward }
+import ./walk { Mark, seconds_in_doubt, step_toward }
+import ./window { Interval, no_time }
 
 // One side of a hull. `behind` is all that was passed before its `start`, in `steps_behind` steps.
-data Side { start: Mark, behind: Tally, steps_behind: Int, own: Tally }
+data Side { start: Mark, behind: Interval, steps_behind: Int, own: Interval }
 
 type Survey {
   here: Mark,
-  passed: Tally = Tally {},
+  passed: Interval = no_time,
   steps: Int = 0,
+  // How much longer its first step and its latest may have been watched. A side that's tested for
+  // being the busier is given that time.
+  first_doubt: F64,
+  latest_doubt: F64 = 0.0,
   // The area under the running count, in events times seconds.
   area: F64 = 0.0,
   // Each side has a higher rate than the one before it.
@@ -24,7 +29,7 @@ type Survey {
   falling: List<Side> = [],
 }
 
-data Candidate { cut: Mark, behind: Tally, fit: F64 }
+data Candidate { cut: Mark, behind: Interval, fit: F64 }
 
 // A corner that's this many steps back is in every test, one that's twice as far is in every second
 // test, and so on. So a change shows only a little late, and a smooth drift, which leaves many
@@ -40,7 +45,7 @@ const luck_of_a_step = 4.0
 
 // The first change that shows on the way from one mark to another.
 internal fn first_change(recording: Recording, from: Mark, to: Mark, model: Correction) -> Mark? {
-  var survey = Survey { here: from }, fast_steps = 0
+  var survey = Survey(recording, from), fast_steps = 0
   loop {
     step = survey.advance(recording, to)
     if survey.here == to { return survey.best_cut(model)?.cut }
@@ -65,7 +70,7 @@ fn reach(test_number: Int) -> Int { steps_always_tested << test_number.trailing_
 // fits best has a lucky count on one side and an unlucky one on the other, so ranges beside it
 // would miss too often. There it's the middle instead.
 internal fn best_change(recording: Recording, start: Mark, end: Mark, model: Correction) -> Mark? {
-  var survey = Survey { here: start }
+  var survey = Survey(recording, start)
   while survey.here != end { _ = survey.advance(recording, end) }
   best = try survey.best_cut(model)
   if not survey.is_drift(best.behind, model) { return best.cut }
@@ -75,9 +80,13 @@ internal fn best_change(recording: Recording, start: Mark, end: Mark, model: Cor
   Mark { at, count: start.count + recording.between(start.at, at).count }
 }
 
+fn Survey.new(recording: Recording, from: Mark) -> Survey {
+  Survey { here: from, first_doubt: seconds_in_doubt(recording, from) }
+}
+
 // Whether an even slope explains the counts better than a step after `behind` does, by Pearson's
 // statistic. If either is true, the other explains at most three quarters as much.
-fn Survey.is_drift(self, behind: Tally, model: Correction) -> Bool {
+fn Survey.is_drift(self, behind: Interval, model: Correction) -> Bool {
   count = F64(@passed.count)
   share = behind.seconds / @passed.seconds
   slope = 12.0 * (@area / @passed.seconds - count / 2.0).powi(2)
@@ -87,7 +96,7 @@ fn Survey.is_drift(self, behind: Tally, model: Correction) -> Bool {
 }
 
 // Takes one step, and returns what it passed.
-fn Survey.advance(edit self, recording: Recording, goal: Mark) -> Tally {
+fn Survey.advance(edit self, recording: Recording, goal: Mark) -> Interval {
   (next, own) = step_toward(recording, @here, goal)
   side = Side { start: @here, behind: @passed, steps_behind: @steps, own }
   extend_hull(edit @rising, side, (last, new) => is_slower(last, new))
@@ -96,10 +105,11 @@ fn Survey.advance(edit self, recording: Recording, goal: Mark) -> Tally {
   @here = next
   @passed = @passed.plus(own)
   @steps += 1
+  @latest_doubt = seconds_in_doubt(recording, next)
   own
 }
 
-fn extend_hull(edit hull: List<Side>, side: Side, is_corner: pure fn(Tally, Tally) -> Bool) {
+fn extend_hull(edit hull: List<Side>, side: Side, is_corner: pure fn(Interval, Interval) -> Bool) {
   var new = side
   while hull.last() is some(last) and not is_corner(last.own, new.own) {
     new = Side { ..last, own: last.own.plus(new.own) }
@@ -109,7 +119,7 @@ fn extend_hull(edit hull: List<Side>, side: Side, is_corner: pure fn(Tally, Tall
   hull.push(new)
 }
 
-fn is_slower(one: Tally, other: Tally) -> Bool {
+fn is_slower(one: Interval, other: Interval) -> Bool {
   F64(one.count) * other.seconds < F64(other.count) * one.seconds
 }
 
@@ -120,18 +130,24 @@ fn Survey.best_cut(self, model: Correction) -> Candidate? {
 
 fn Survey.best_rise(self, steps_back: Int, ends_at_event: Bool, model: Correction) -> Candidate? {
   best_corner(@rising, @steps - steps_back, (behind, since) => {
-    fit_of_rise(behind, since, ends_at_event, model)
+    busy = Interval { ..since, seconds: since.seconds + @latest_doubt }
+    fit_of_rise(behind, busy, ends_at_event, model)
   })
 }
 
 fn Survey.best_fall(self, steps_back: Int, model: Correction) -> Candidate? {
   best_corner(@falling, @steps - steps_back, (behind, since) => {
-    fit_of_rise(since, behind, false, model)
+    busy = Interval { ..behind, seconds: behind.seconds + @first_doubt }
+    fit_of_rise(since, busy, false, model)
   })
 }
 
-fn best_corner(hull: [Side], first_step: Int, fit_of: pure fn(Tally, Tally) -> F64?) -> Candidate? {
-  var best: Candidate? = none, since = Tally {}
+fn best_corner(
+  hull: [Side],
+  first_step: Int,
+  fit_of: pure fn(Interval, Interval) -> F64?,
+) -> Candidate? {
+  var best: Candidate? = none, since = no_time
   for side in reverse hull[1..] {
     if side.steps_behind < first_step { break }
 

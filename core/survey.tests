@@ -1,5 +1,4 @@
 import ../tests/helpers/model { fixed_model }
-import ./window { Interval }
 
 // Where the first change shows from the start, and from the end.
 fn from_each_end(recording: Recording, blind_time: F64 = 0.0) -> (Int?, Int?) {
@@ -63,8 +62,8 @@ test "the corners show a change wherever trying every split would" (counts: FewC
   var has_change = false
   for end in 2..counts.size + 1 {
     for cut in 1..end {
-      before = Tally { count: part[cut], seconds: F64(cut) }
-      after = Tally { count: part[end] - part[cut], seconds: F64(end - cut) }
+      before = Interval { count: part[cut], seconds: F64(cut) }
+      after = Interval { count: part[end] - part[cut], seconds: F64(end - cut) }
       fit = fit_of_rise(before, after, false, model) else fit_of_rise(after, before, false, model)
       if fit is not none { has_change = true }
     }

@@ -1,37 +1,33 @@
 // Steps through a recording in either direction, stopping at each place where it could be cut.
 
 import ./recording { Recording, Times }
+import ./window { Interval }
 
 // A place where a recording can be cut, and the number of events before it.
 internal data Mark { at: Int, count: Int }
 
-// The events between two marks. They arrived in at least `seconds`, and in up to `doubt` more if
-// the recording ends between two steps of its clock.
-internal data Tally { count: Int = 0, seconds: F64 = 0.0, doubt: F64 = 0.0 }
-
-internal fn Tally.plus(self, other: Tally) -> Tally {
-  Tally {
-    count: @count + other.count,
-    seconds: @seconds + other.seconds,
-    doubt: @doubt + other.doubt,
-  }
-}
-
 // Moves from `here` toward `goal` by one interval, by one step of the clock that holds events, or
 // by all of the empty steps up to the next such, or to the goal. Also returns what it passed.
-internal fn step_toward(recording: Recording, here: Mark, goal: Mark) -> (Mark, Tally) {
+internal fn step_toward(recording: Recording, here: Mark, goal: Mark) -> (Mark, Interval) {
   is_forward = here.at < goal.at
   match recording.events {
     :timed(times) => {
       stop = if is_forward { mark_after(times, here) } else { mark_before(times, here) }
       next = if (stop.at < goal.at) == is_forward { stop } else { goal }
-      (next, if is_forward { tally(times, here, next) } else { tally(times, next, here) })
+      (
+        next,
+        if is_forward {
+          passed_between(times, here, next)
+        } else {
+          passed_between(times, next, here)
+        },
+      )
     }
     :counted(counts) => {
       passed = counts.intervals[if is_forward { here.at } else { here.at - 1 }]
       sign = if is_forward { 1 } else { -1 }
       next = Mark { at: here.at + sign, count: here.count + sign * passed.count }
-      (next, Tally { count: passed.count, seconds: passed.seconds })
+      (next, passed)
     }
   }
 }
@@ -55,14 +51,20 @@ fn mark_before(times: Times, here: Mark) -> Mark {
   Mark { at: tick, count }
 }
 
-// As in `Clock.watched_before`, but for any step that the clock may have, so that a partial one is
-// never taken for a change.
-fn tally(times: Times, start: Mark, end: Mark) -> Tally {
+// The events between two marks, and the least time in which they may have arrived. As in
+// `Clock.watched_before`, the ticks before the first step can hold none. But this goes by any step
+// that the clock may have, so that a partial one is never taken for a change.
+fn passed_between(times: Times, start: Mark, end: Mark) -> Interval {
   unused = if start.at == times.start { times.clock.ticks_to_step(start.at) } else { 0 }
-  doubt = if end.at == times.end { times.clock.ticks_to_step(end.at) } else { 0 }
-  Tally {
+  Interval {
     count: end.count - start.count,
     seconds: times.clock.seconds(end.at - start.at - unused),
-    doubt: times.clock.seconds(doubt),
   }
+}
+
+// How much longer the step that ends at this mark may have been watched. That's 0 unless the
+// recording ends there, between two steps of its clock.
+internal fn seconds_in_doubt(recording: Recording, mark: Mark) -> F64 {
+  :timed(times) = recording.events else return 0.0
+  if mark.at == times.end { times.clock.seconds(times.clock.ticks_to_step(mark.at)) } else { 0.0 }
 }

@@ -104,7 +104,7 @@ fn excess_scatter(cells: [Interval]) -> Excess {
 // The covariance of each cell with the next, added up.
 fn likeness(cells: [Interval]) -> Excess {
   whole = sum_of(cells)
-  observed = F64(whole.count) / whole.seconds
+  observed = whole.observed_rate()
   unlikeness = chance_unlikeness(cells)
   var excess = Excess { variance: least_variance }, previous = 0.0
   for cell in cells {

@@ -8,6 +8,19 @@ pub data Interval { count: Int, seconds: F64 }
 
 internal fn Interval.is_valid(self) -> Bool { @count >= 0 and is_usable_scale(@seconds) }
 
+internal const no_time = Interval { count: 0, seconds: 0.0 }
+
+internal fn Interval.plus(self, other: Interval) -> Interval {
+  Interval { count: @count + other.count, seconds: @seconds + other.seconds }
+}
+
+internal fn Interval.observed_rate(self) -> F64 { F64(@count) / @seconds }
+
+// The window of a recording that has only this interval.
+internal fn Interval.as_window(self) -> Window {
+  Window { length: 1, count: @count, seconds: @seconds }
+}
+
 // A part of a recording. Its length is in ticks for event times, and otherwise in intervals.
 pub data Window {
   length: Int,
@@ -23,6 +36,8 @@ pub data Window {
 pub spec fn Window.is_valid(self) -> Bool {
   @count >= 0 and 1e-31 <= @seconds <= 1e50 and 1e-20 <= @least_watched <= 1.0
 }
+
+internal fn Window.as_interval(self) -> Interval { Interval { count: @count, seconds: @seconds } }
 
 // The shortest time in which its events may have arrived.
 pub fn Window.least_seconds(self) -> F64 {

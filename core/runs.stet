@@ -3,7 +3,7 @@
 
 import ./answer { Answer }
 import ./changes { cuts_at_changes }
-import ./correction { Correction, Curve }
+import ./correction { Correction, Curve, is_cautious }
 import ./recording { Recording }
 import ./span { Span }
 import ./window { Window }
@@ -17,19 +17,22 @@ internal type Run {
 }
   claim @window.is_valid() and @rate.is_at_or_above(@window.observed_rate())
 
-// Whether the runs follow one another from the recording's start to its end, and each has exactly
-// the count and the seconds of its part.
-internal spec fn fill(runs: [Run], recording: Recording) -> Bool {
+// Whether they follow one another from the recording's start to its end, and each has exactly the
+// count and the seconds of its part, and the rate that those give.
+internal spec fn are_runs_of(runs: [Run], recording: Recording, model: Correction) -> Bool {
   runs.size >= 1
     and runs[0].span.start == recording.start()
     and runs[runs.size - 1].span.end == recording.start() + recording.length()
     and (every at in 1..runs.size { runs[at].span.start == runs[at - 1].span.end })
     and (every run in runs { recording.has_part(run.span.start, run.span.end, run.window) })
+    and (every run in runs {
+      identical(run.rate, model.true_rate(run.window)) and is_cautious(run.rate, run.window, model)
+    })
 }
 
 // The runs of the whole recording, oldest first.
 pub fn steady_runs(recording: Recording, model: Correction) -> List<Run> {
-  claim fill(result, recording)
+  claim are_runs_of(result, recording, model)
 
   cuts = cuts_at_changes(recording, model)
   List.filled_by(cuts.size - 1, at => {

@@ -4,7 +4,7 @@ import ./answer { Answer }
 import ./averaging { Averaging, seconds_enough }
 import ./correction { Correction, is_cautious }
 import ./recording { Recording, counts_add_up }
-import ./runs { Run, fill }
+import ./runs { Run, are_runs_of }
 import ./uncertainty { Uncertain }
 import ./window { Window }
 
@@ -65,7 +65,7 @@ pub fn divide(
   background: Uncertain,
   precision: F64,
 ) -> List<Stretch> {
-  proved require fill(runs, recording)
+  proved require are_runs_of(runs, recording, model)
   claim result.size > 0 and cover(result, recording, recording.end())
   claim result.sum(each => each.window.count) == recording.count()
   claim not result[0].starts_with_change and fall_short_only_between_changes(result)
@@ -94,8 +94,11 @@ pub fn divide(
       or stretches.size <= 1
       or stretches.all(each => each.averaging is :precise)
 
-    cuts =
-      cuts_in_run(recording, run, window => { model.is_precise(window, background, precision) })
+    cuts: List<Int> = if run.window.length > 1 and run.rate.minus(background).is_within(precision) {
+      cuts_in_run(recording, run, window => model.is_precise(window, background, precision))
+    } else {
+      [run.span.start, run.span.end]
+    }
 
     for at in 1..cuts.size {
       invariant cover(stretches, recording, cuts[at - 1]) and stretches.size >= done + at - 1
@@ -105,9 +108,12 @@ pub fn divide(
       invariant if cuts.size > 2 and at > 1 { stretches[stretches.size - 1].averaging is :precise }
       invariant runs.size > 1 or cuts.size == 2 or stretches.all(each => each.averaging is :precise)
 
-      window = recording.between(cuts[at - 1], cuts[at])
+      is_whole_run = cuts.size == 2
+      window = if is_whole_run { run.window } else { recording.between(cuts[at - 1], cuts[at]) }
       proof counts_add_up(recording, cuts[at - 1], cuts[at])
-      gross_rate = model.true_rate(window)
+      gross_rate = if is_whole_run { run.rate } else { model.true_rate(window) }
+      prove identical(gross_rate, model.true_rate(window))
+        and is_cautious(gross_rate, window, model)
       rate = gross_rate.minus(background)
       shortfall: Averaging = if runs.size > 1 { :rate_changed } else { :out_of_reach }
       stretches.push(Stretch {
@@ -133,9 +139,9 @@ spec fn reached(runs: [Run], done: Int, recording: Recording) -> Int {
   if 0 < done <= runs.size { runs[done - 1].span.end } else { recording.start() }
 }
 
-// The run's start, and the end of each of its stretches. As with an estimate's window, a stretch
-// has to be long enough at the rate of the whole run too, so that luck alone doesn't make it
-// precise.
+// A precise run's start, and the end of each of its stretches. As with an estimate's window, a
+// stretch has to be long enough at the rate of the whole run too, so that luck alone doesn't make
+// it precise.
 fn cuts_in_run(recording: Recording, run: Run, is_precise: pure fn(Window) -> Bool) -> List<Int> {
   proved require recording.start() <= run.span.start < run.span.end <= recording.end()
   claim result.size >= 2 and result[0] == run.span.start and result[result.size - 1] == run.span.end
@@ -145,8 +151,6 @@ fn cuts_in_run(recording: Recording, run: Run, is_precise: pure fn(Window) -> Bo
   }
 
   (start, end) = (run.span.start, run.span.end)
-  if run.window.length == 1 or not is_precise(run.window) { return [start, end] }
-
   enough = seconds_enough(run.window, is_precise)
   var cuts: List<Int> = [start]
   while precise_end(recording, cuts[cuts.size - 1], enough, end, is_precise) is some(cut) {

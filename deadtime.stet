@@ -65,7 +65,7 @@ pub data Estimate {
   gross_rate: Answer,
   background: Uncertain,
   blind_time: BlindTime,
-  // The stretch that was averaged, with its raw count.
+  // The latest part of the recording, which was averaged, with its raw count.
   window: Window,
   averaging: Averaging,
 }

@@ -22,7 +22,7 @@ pub type Averaging =
 //
 // Among so many windows, chance makes some look like a source where there's only background, or
 // like a reading below saturation. So a window also has to be long enough at the rate of the whole
-// steady stretch, which luck moves the least.
+// steady run, which luck moves the least.
 pub fn choose_window(
   recording: Recording,
   model: Correction,

@@ -1,7 +1,7 @@
 // Learns a counter's blind time from the shortest gaps between its events.
 //
 // No gap is shorter than the blind time, and random events crowd the lengths just above it. So the
-// sorted gaps have an edge there: an empty stretch, far wider than the spaces that follow it.
+// sorted gaps have an edge there: an empty band, far wider than the spaces that follow it.
 
 import ./blur { blur_above }
 import ./clock/clumps { hidden_step }

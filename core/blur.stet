@@ -10,16 +10,16 @@ import ./gaps { Gaps }
 // `middle` is the best value for the mean blind time, and `top` is the most that it could be.
 pub data Blur { middle: F64, top: F64 }
 
-// Two stretches of lengths, which are about equally wide: from the edge up to `length`, and for
+// Two bands of lengths, which are about equally wide: from the edge up to `length`, and for
 // `reach` seconds more. They hold `below` and `above` gaps.
 data Split {
   length: F64,
   reach: F64,
   below: Int,
   above: Int,
-  // If the edge is sharp, the lower stretch can expect at least this share of those gaps.
+  // If the edge is sharp, the lower band can expect at least this share of those gaps.
   least_share: F64,
-  // How crowded its first quarter is, as a fraction of the upper stretch.
+  // How crowded its first quarter is, as a fraction of the upper band.
   start_crowding: F64,
 }
 
@@ -30,7 +30,7 @@ const plain_rise = 20.0
 // This is 8, since a drop only shows that the spells vary if the events are really random.
 const plain_drop = 64.0
 
-// A stretch is level with an earlier one if it's at least this crowded, as a fraction of it.
+// A band is level with an earlier one if it's at least this crowded, as a fraction of it.
 const level = 0.9
 
 // With fewer below a split, one stray just under the edge could pass for a rise.
@@ -44,7 +44,7 @@ pub fn blur_above(gaps: Gaps, first: Int) -> Blur? {
     count += count / 8
   }
 
-  // A rise is plainest about halfway up, so its upper stretch covers the rest of the blur.
+  // A rise is plainest about halfway up, so its upper band covers the rest of the blur.
   var blur: Blur? = none
   if splits.max_by(split => split.rise()) is some(plainest) and plainest.rise() >= plain_rise {
     middle = plainest.sharp_equivalent(gaps.lengths.size - first)
@@ -61,7 +61,7 @@ pub fn blur_above(gaps: Gaps, first: Int) -> Blur? {
 
 // Splits the gaps after the one at position `last`. Returns none if they've thinned out by then.
 fn level_or_rising(gaps: Gaps, first: Int, last: Int) -> Split? {
-  // Rounding lets a sharp edge be up to a step above the first gap. Stretches end between steps.
+  // Rounding lets a sharp edge be up to a step above the first gap. Bands end between steps.
   step = gaps.step_seconds
   edge = gaps.lengths[first] + step
   length = gaps.lengths[last] + step / 2.0
@@ -87,13 +87,13 @@ fn level_or_rising(gaps: Gaps, first: Int, last: Int) -> Split? {
   Split { length, reach, below, above, least_share, start_crowding }
 }
 
-// The evidence that the upper stretch is the more crowded. Gaps also rise again after a dip if the
+// The evidence that the upper band is the more crowded. Gaps also rise again after a dip if the
 // source flickers, but only a blur is sparse from its start.
 fn Split.rise(self) -> F64 {
   if @start_crowding > 1.0 { 0.0 } else { evidence_of_shortfall(@below, @above, @least_share) }
 }
 
-// Whether the next stretch plainly holds under half as many as the upper one. Waits for an event
+// Whether the next band plainly holds under half as many as the upper one. Waits for an event
 // can't thin out that fast, so soon after being level.
 fn Split.is_hump(self, gaps: Gaps) -> Bool {
   // A sparse start can make gaps that are already falling look level.
@@ -104,7 +104,7 @@ fn Split.is_hump(self, gaps: Gaps) -> Bool {
   evidence_of_shortfall(beyond, @above, 1.0 / 3.0) >= plain_drop
 }
 
-// The sharp edge that would put as many of this many gaps in each of the two stretches.
+// The sharp edge that would put as many of this many gaps in each of the two bands.
 fn Split.sharp_equivalent(self, gap_count: Int) -> F64 {
   waited_below = -(-F64(@below) / F64(gap_count)).log1p()
   waited_above = -(-F64(@above) / F64(gap_count - @below)).log1p()

@@ -7,7 +7,7 @@ import ./gaps { Gaps, far_below, gaps_as_logged, gaps_of }
 import ./recording { Recording }
 import ./uncertainty { Uncertain }
 
-// The stretch above the echoes may hold one gap for this many of them, or a single stray would hide
+// The band above the echoes may hold one gap for this many of them, or a single stray would hide
 // them all.
 const echoes_per_straggler = 16
 
@@ -23,14 +23,14 @@ pub fn echo_limit(recording: Recording, gaps: Gaps, has_edge: Bool, nominal: Unc
   limit_below_other_gaps(gaps, has_edge, nominal)
 }
 
-// Finds echoes by the empty stretch between them and the rest of the gaps.
+// Finds echoes by the empty band between them and the rest of the gaps.
 fn limit_below_other_gaps(gaps: Gaps, has_edge: Bool, nominal: Uncertain?) -> F64? {
   claim if gaps.is_in_order() and show_echoes(gaps) { result is not none }
 
   most_strays = gaps.max_strays()
   var short = gaps.lengths.size
 
-  // Echoes can come at several delays, and the highest empty stretch is above them all.
+  // Echoes can come at several delays, and the highest empty band is above them all.
   for at, gap in reverse gaps.lengths {
     invariant 0 <= short <= gaps.lengths.size
     invariant every start: Int {
@@ -71,7 +71,7 @@ fn still_under(lengths: [F64], limit: F64) -> Int {
   count
 }
 
-// Whether the stretch from the first `short` gaps up to the one at this position is plainly empty.
+// Whether the band from the first `short` gaps up to the one at this position is plainly empty.
 fn is_empty_between(gaps: Gaps, short: Int, at: Int) -> Bool {
   claim if short == at and gaps_echo_before(gaps, at) { result }
 
@@ -85,7 +85,7 @@ fn is_empty_between(gaps: Gaps, short: Int, at: Int) -> Bool {
 }
 
 // Whether the first `short` gaps are better explained by bursts of real events, and the rest by
-// lulls between them. A source that's switched on and off leaves an empty stretch too.
+// lulls between them. A source that's switched on and off leaves an empty band too.
 fn are_bursts(gaps: Gaps, short: Int, has_edge: Bool) -> Bool {
   claim if 2 * short <= gaps.lengths.size { not result }
 
@@ -119,7 +119,7 @@ fn are_bursts(gaps: Gaps, short: Int, has_edge: Bool) -> Bool {
 const false_bunch_chance = 0.01
 
 // Finds echoes by a nominal blind time that's at least `shortest`. Scarce events leave wide
-// spaces among all their gaps, so no empty stretch is plain. Instead this drops what's far below
+// spaces among all their gaps, so no empty band is plain. Instead this drops what's far below
 // that blind time, as a caller would, and sees whether the rest agree with it.
 fn limit_below_nominal(recording: Recording, gaps: Gaps, shortest: F64) -> F64? {
   limit = far_below * shortest - gaps.step_seconds
@@ -159,7 +159,7 @@ pub spec fn show_echoes(gaps: Gaps) -> Bool {
 }
 
 // The plainest case: more gaps than the strays, and up to half of them all, are under half the
-// length at which the rest begin, and chance wouldn't leave the stretch between so empty.
+// length at which the rest begin, and chance wouldn't leave the band between so empty.
 spec fn gaps_echo_before(gaps: Gaps, start: Int) -> Bool {
   gaps.lengths.size.isqrt() / 2 < start <= gaps.lengths.size / 2
     and gaps.lengths[start - 1] < gaps.lengths[start] / 2.0

@@ -1,4 +1,7 @@
 // The gaps between one event and the next, and the spaces that chance leaves among their lengths.
+//
+// A band is the lengths from one figure to another. An edge is the foot of the gaps: the length at
+// which they begin, above an empty band.
 
 import ./recording { Recording }
 
@@ -16,7 +19,7 @@ pub const crowd_size = 32
 // since the gap after an echo is shortened by as much as the echo was late.
 pub const far_below = 0.75
 
-// A stretch is plainly empty if chance would leave one so wide less often than this.
+// A band is plainly empty if chance would leave one so wide less often than this.
 const false_edge_chance = 1e-6
 
 // Returns none without two event times.
@@ -67,7 +70,7 @@ pub fn Crowd.chance_space(self, chance: F64) -> F64 {
   @spread * (chance.pow(-1.0 / F64(@size)) - 1.0)
 }
 
-// An empty stretch just below the crowd is no accident if it's wider than this.
+// An empty band just below the crowd is no accident if it's wider than this.
 pub fn Crowd.widest_space(self) -> F64 { @chance_space(false_edge_chance) }
 
 pub spec fn Gaps.is_in_order(self) -> Bool {

@@ -10,7 +10,7 @@ import ./jams { reaches_any }
 import ./recording { Recording }
 import ./runs { Run, runs_reaching }
 import ./span { Span }
-import ./total { Share, share_at, share_of, sum_of }
+import ./total { Share, share_at, share_of, total_of }
 import ./uncertainty { Uncertain }
 import ./unseen { Unseen }
 import ./waves { Waves }
@@ -114,7 +114,7 @@ fn mean_of(parts: [Part], window: Window, as_one: Answer) -> Answer {
   claim if result is :single(_) { as_one is :single(_) }
 
   seconds = window.seconds
-  match sum_of(parts.map(part => part.share), window.count, as_one is :at_least(_)) {
+  match total_of(parts.map(part => part.share), window.count, as_one is :at_least(_)) {
     :at_least(total) =>
       :at_least(LowerBound { value: total.value / seconds, low: total.low / seconds })
     :about(total) => {

@@ -44,7 +44,7 @@ pub fn add_up(recording: Recording, runs: [Run], model: Correction, has_one_rate
     share_of(runs[at].window, runs[at].rate, changes, model)
   })
 
-  total = sum_of(shares, recording.count(), not has_one_rate)
+  total = total_of(shares, recording.count(), not has_one_rate)
   :about(range) = total else return total
   whole = Span { start: recording.start(), end: recording.end() }
   unseen = Unseen(recording, runs, waves_of(recording, runs, model), whole, model)
@@ -52,7 +52,7 @@ pub fn add_up(recording: Recording, runs: [Run], model: Correction, has_one_rate
 }
 
 // The total of runs that have this raw count between them.
-internal fn sum_of(shares: [Share], raw_count: Int, is_bound: Bool) -> Total {
+internal fn total_of(shares: [Share], raw_count: Int, is_bound: Bool) -> Total {
   proved require raw_count >= 0 and shares.all(each => each.missed.value >= 0.0)
   claim if is_bound { result is :at_least(_) }
   claim result.value() >= F64(raw_count)

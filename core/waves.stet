@@ -82,7 +82,7 @@ fn Waves.add_part(edit self, take cells: List<Interval>, bend: F64) {
 // The excess is the variance of the reading, times the square of a cell's seconds for each cell.
 // Each second hides half the bend times that variance.
 fn Measure.new(excess: Excess, cells: [Interval], bend: F64) -> Measure {
-  whole = sum_of(cells)
+  whole = joined(cells)
   stake = F64(whole.count) * bend / 2.0 * F64(cells.size) / whole.seconds
   Measure { excess, count: whole.count, stake }
 }
@@ -90,7 +90,7 @@ fn Measure.new(excess: Excess, cells: [Interval], bend: F64) -> Measure {
 // How much more the cells vary than random events can. This sees a wave that's no longer than a
 // cell.
 fn excess_scatter(cells: [Interval]) -> Excess {
-  whole = sum_of(cells)
+  whole = joined(cells)
   var excess = Excess { variance: least_variance }
   for cell in cells {
     (count, share) = (F64(cell.count), cell.seconds / whole.seconds)
@@ -103,7 +103,7 @@ fn excess_scatter(cells: [Interval]) -> Excess {
 
 // The covariance of each cell with the next, added up.
 fn likeness(cells: [Interval]) -> Excess {
-  whole = sum_of(cells)
+  whole = joined(cells)
   observed = whole.observed_rate()
   unlikeness = chance_unlikeness(cells)
   var excess = Excess { variance: least_variance }, previous = 0.0
@@ -131,14 +131,14 @@ fn chance_unlikeness(cells: [Interval]) -> F64 {
   neighbors / all_pairs
 }
 
-fn sum_of(cells: [Interval]) -> Interval {
+fn joined(cells: [Interval]) -> Interval {
   Interval { count: cells.sum(each => each.count), seconds: cells.sum(each => each.seconds) }
 }
 
 // An odd one at the end is left out.
 fn merge_pairs(edit cells: List<Interval>) {
   pairs = cells.size / 2
-  for at in 0..pairs { cells[at] = sum_of(cells[2 * at..2 * at + 2]) }
+  for at in 0..pairs { cells[at] = joined(cells[2 * at..2 * at + 2]) }
   cells.truncate(pairs)
 }
 

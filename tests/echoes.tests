@@ -53,7 +53,7 @@ test "the figure is above every echo, when they come at two delays or late in th
   expect 50e-6 < echo_figure(minute_of(times), unknown) <= 0.001
 }
 
-test "a few strays in the empty stretch don't hide the echoes" {
+test "a few strays in the empty band don't hide the echoes" {
   times = logged(bounce, 1)
   strays = List.filled_by(9, at => times[at * 1000] + (at + 1) * 100_000)
   expect read_minute((times + strays).sorted()) fails :echoing(_)

@@ -3,8 +3,7 @@
 
 part of recording
 
-// Whether the window is one of the recording's latest stretches, with exactly its count and
-// seconds.
+// Whether the window reaches to the recording's end, and has exactly its count and seconds.
 pub spec fn Recording.ends_with(self, window: Window) -> Bool {
   1 <= window.length <= @length()
     and window.count == @count_in_last(window.length)

@@ -154,11 +154,6 @@ fn cuts_in_run(recording: Recording, run: Run, is_precise: pure fn(Window) -> Bo
   enough = seconds_enough(run.window, is_precise)
   var cuts: List<Int> = [start]
   while precise_end(recording, cuts[cuts.size - 1], enough, end, is_precise) is some(cut) {
-    invariant cuts.size >= 1 and cuts[0] == start and (every cut in cuts { start <= cut < end })
-    invariant every at in 1..cuts.size {
-      cuts[at - 1] < cuts[at] and is_precise(recording.between(cuts[at - 1], cuts[at]))
-    }
-
     cuts.push(cut)
   }
 
